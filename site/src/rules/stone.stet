@@ -1,0 +1,17 @@
+// The carved stones.
+import ./grid { Tile }
+
+// A stone's symbol decides its weight, so that a player only has to learn each weight once.
+pub table Symbol | label: Str | weight: Int {
+  leaf           | "Leaf"     | 1
+  moon           | "Moon"     | 1
+  sun            | "Sun"      | 2
+  eye            | "Eye"      | 2
+  peak           | "Peak"     | 3
+}
+
+// `socket` is the tile that has this stone's symbol carved in it.
+pub data Stone { symbol: Symbol, tile: Tile, socket: Tile }
+
+// Being locked isn't stored, so a stone can't be on its symbol and loose, or locked anywhere else.
+pub fn Stone.is_locked(self) -> Bool { @tile == @socket }
