@@ -38,10 +38,7 @@ pub fn Room.of(take floor: Floor, explorer: Tile, take stones: List<Stone>) -> R
 
 // Each weight times its distance from the pivot, added up. A locked stone counts like any other.
 pub fn Room.lean(self) -> Lean {
-  claim result.east
-    == explorer_weight * @explorer.east + @stones.sum(it => it.symbol.weight * it.tile.east)
-  claim result.north
-    == explorer_weight * @explorer.north + @stones.sum(it => it.symbol.weight * it.tile.north)
+  claim result.east == @east_sum() and result.north == @north_sum()
 
   var total = leverage(explorer_weight, @explorer)
   for stone in @stones {
@@ -51,6 +48,14 @@ pub fn Room.lean(self) -> Lean {
   }
 
   total
+}
+
+spec fn Room.east_sum(self) -> Int {
+  explorer_weight * @explorer.east + @stones.sum(it => it.symbol.weight * it.tile.east)
+}
+
+spec fn Room.north_sum(self) -> Int {
+  explorer_weight * @explorer.north + @stones.sum(it => it.symbol.weight * it.tile.north)
 }
 
 pub fn Room.is_free(self, tile: Tile) -> Bool {
@@ -78,4 +83,113 @@ pub fn Room.walk(edit self, heading: Heading) -> Bool {
   if not @is_free(target) { return false }
   @explorer = target
   true
+}
+
+// Whether the stone is loose, and has nothing in its way.
+pub fn Room.can_slide(self, stone: Stone, heading: Heading) -> Bool {
+  not stone.is_locked() and @is_free(stone.tile.next(heading))
+}
+
+// The way that stones slide next, or none if all is at rest. They take the steeper slope while any
+// of them can, and otherwise the other one, if that's past the threshold too.
+pub fn Room.downhill(self) -> Heading? {
+  claim if result is some(heading) { @is_giving_way(heading) }
+  claim every other: Heading {
+    if @is_giving_way(other) {
+      result is some(heading) and @lean().toward(heading) >= @lean().toward(other)
+    }
+  }
+
+  slopes = @lean().slopes(@floor.threshold)
+  slopes.first_where(heading => @stones.any(stone => @can_slide(stone, heading)))
+}
+
+// Whether the sum is past the threshold that way, and some stone is free to follow it.
+pub spec fn Room.is_giving_way(self, heading: Heading) -> Bool {
+  @lean().toward(heading) > @floor.threshold and any stone in @stones { @can_slide(stone, heading) }
+}
+
+// Slides each stone that can go by one tile, and returns false if all is at rest. Going by single
+// tiles means that no stone can jump over its symbol, and that the lean is summed afresh each time.
+pub fn Room.slide(edit self) -> Bool {
+  claim result == (old @downhill() is not none)
+  claim if old @downhill() is some(heading) { has_slid(old self, self, heading) }
+  claim if result { @steepness() > old @steepness() } else { identical(self, old self) }
+
+  heading = @downhill() else return false
+  @shift(heading)
+  true
+}
+
+fn Room.shift(edit self, heading: Heading) {
+  claim has_slid(old self, self, heading)
+  claim has_gained(old self, self, heading)
+
+  // The lowest stones go first, so that a row of them slides together.
+  for rank in reverse -@floor.radius..=@floor.radius {
+    invariant is_sliding(old self, self, heading, rank, 0) and has_gained(old self, self, heading)
+
+    for index in 0..@stones.size {
+      invariant is_sliding(old self, self, heading, rank, index)
+      invariant has_gained(old self, self, heading)
+
+      stone = @stones[index]
+      if stone.tile.along(heading) == rank and @can_slide(stone, heading) {
+        @stones[index].tile = stone.tile.next(heading)
+      }
+    }
+  }
+}
+
+// Only the stones have changed, and each has had its turn.
+pub spec fn has_slid(before: Room, after: Room, heading: Heading) -> Bool {
+  only_stones_differ(before, after)
+    and every index, stone in before.stones { had_turn(stone, after.stones[index], after, heading) }
+}
+
+// A stone was either loose and went one tile, or has stayed because it's locked or blocked.
+spec fn had_turn(was: Stone, now: Stone, room: Room, heading: Heading) -> Bool {
+  if now == was {
+    not room.can_slide(was, heading)
+  } else {
+    not was.is_locked() and now == Stone { ..was, tile: was.tile.next(heading) }
+  }
+}
+
+spec fn only_stones_differ(before: Room, after: Room) -> Bool {
+  after.floor == before.floor
+    and after.explorer == before.explorer
+    and after.stones.size == before.stones.size
+}
+
+// The stones that are lower than `rank` have had their turns, and so have those in it up to `next`.
+spec fn is_sliding(before: Room, now: Room, heading: Heading, rank: Int, next: Int) -> Bool {
+  only_stones_differ(before, now) and every index, stone in before.stones {
+    if stone.tile.along(heading) > rank or (stone.tile.along(heading) == rank and index < next) {
+      had_turn(stone, now.stones[index], now, heading)
+    } else {
+      now.stones[index] == stone
+    }
+  }
+}
+
+// If any stone has moved, the floor leans further that way. The other sum is as it was.
+spec fn has_gained(before: Room, after: Room, heading: Heading) -> Bool {
+  eastward = after.east_sum() - before.east_sum()
+  northward = after.north_sum() - before.north_sum()
+  (gain, drift) = match heading {
+    :north => (northward, eastward)
+    :east => (eastward, northward)
+    :south => (-northward, eastward)
+    :west => (-eastward, northward)
+  }
+
+  drift == 0 and (gain > 0 or (gain == 0 and after.stones == before.stones))
+}
+
+// Each slide makes this greater, and it has a limit, which is why the stones always come to rest.
+pub spec fn Room.steepness(self) -> Int {
+  claim result <= 40 + 24 * @stones.size
+
+  @east_sum().abs() + @north_sum().abs()
 }

@@ -1,0 +1,61 @@
+// One step by the explorer, and all that it sets off.
+import ./grid { Heading }
+import ./room { Room, has_slid }
+
+// Returns the room just after the step, and then after each tile that the stones slide, until they
+// come to rest. It's empty if the step can't be taken.
+pub fn play(room: Room, heading: Heading) -> List<Room> {
+  claim result.is_empty() == not room.is_free(room.explorer.next(heading))
+  claim if result.first() is some(first) { first.stones == room.stones }
+  claim every moment in result {
+    moment.explorer == room.explorer.next(heading) and moment.floor == room.floor
+  }
+
+  claim every index in 1..result.size { slides_to(result[index - 1], result[index]) }
+  claim if result.last() is some(last) {
+    every way: Heading { not last.is_giving_way(way) }
+  }
+
+  claim terminates
+
+  // Whatever else happens, the player never loses a stone, or one that they've already seated.
+  claim every moment in result { keeps_stones(room, moment) }
+
+  var now = copy room
+  if not now.walk(heading) { return [] }
+  var moments: List<Room> = [now]
+  while now.slide() {
+    invariant moments.last() == now and moments[0].stones == room.stones
+    invariant every moment in moments {
+      moment.explorer == room.explorer.next(heading) and moment.floor == room.floor
+    }
+
+    invariant every moment in moments { keeps_stones(room, moment) }
+    invariant every index in 1..moments.size { slides_to(moments[index - 1], moments[index]) }
+    decreases 40 + 24 * now.stones.size - now.steepness()
+
+    moments.push(now)
+  }
+
+  moments
+}
+
+// The room once all is at rest, or none if the step can't be taken.
+pub fn outcome(room: Room, heading: Heading) -> Room? {
+  var moments = play(room, heading)
+  moments.pop()
+}
+
+spec fn slides_to(before: Room, after: Room) -> Bool {
+  before.downhill() is some(heading)
+    and before.lean().toward(heading) > before.floor.threshold
+    and has_slid(before, after, heading)
+}
+
+spec fn keeps_stones(before: Room, after: Room) -> Bool {
+  after.stones.size == before.stones.size and every index, stone in before.stones {
+    after.stones[index].symbol == stone.symbol
+      and after.stones[index].socket == stone.socket
+      and (if stone.tile == stone.socket { after.stones[index].tile == stone.socket })
+  }
+}

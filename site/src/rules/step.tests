@@ -1,0 +1,73 @@
+import ./grid { Tile }
+import ./plan
+
+fn tile(east: Int, north: Int) -> Tile { Tile { east, north } }
+
+// Where the stones are at each moment, in the order leaf, moon, sun, eye, peak.
+fn trail(room: Room, heading: Heading) -> List<List<Tile>> {
+  play(room, heading).map(moment => moment.stones.map(stone => stone.tile))
+}
+
+const lone_moon = """
+  . . . . .
+  . . . . .
+  . . @ . .
+  M . . m .
+  . . . . .
+  """
+
+test "a stone stays at the threshold, and slides once the sum passes it" {
+  // A step east makes the sum 5 - 2.
+  expect trail(plan.read(lone_moon, 3), :east).size == 1
+  expect trail(plan.read(lone_moon, 2), :east).size > 1
+}
+
+test "a stone locks as it crosses its symbol, though the floor is still tipped" {
+  expect trail(plan.read(lone_moon, 2), :east)
+    == [[tile(-2, -1)], [tile(-1, -1)], [tile(0, -1)], [tile(1, -1)]]
+}
+
+test "a locked stone stays put when the floor tips, and still counts" {
+  locked = outcome(plan.read(lone_moon, 2), :east) else panic("blocked")
+  expect trail(locked, :east) == [[tile(1, -1)]]
+  expect locked.lean().east == 5 + 1 and locked.lean().north == -1
+}
+
+test "a row slides together, over the wrong symbols, until the explorer stops it" {
+  room = plan.read(
+    """
+      . . . . m
+      . . . . .
+      L M l @ .
+      . . . . .
+      . . . . .
+      """,
+    5,
+  )
+  expect trail(room, :east)
+    == [[tile(-2, 0), tile(-1, 0)], [tile(-1, 0), tile(0, 0)], [tile(0, 0), tile(1, 0)]]
+}
+
+test "a stone turns a corner when it jams and the other sum is past the threshold too" {
+  room = plan.read(
+    """
+      . . . . .
+      m . . . @
+      . . . . .
+      . . . . .
+      . . M # .
+      """,
+    7,
+  )
+
+  // The post holds it against the eastward slope, so it goes north, and then east at once.
+  expect trail(room, :north)
+    == [[tile(0, -2)], [tile(0, -1)], [tile(1, -1)], [tile(2, -1)], [tile(2, 0)], [tile(2, 1)]]
+}
+
+test "a step into a post or off the floor does nothing" {
+  room = plan.read(". # .\n. @ .\n. . .", 5)
+  expect play(room, :north).is_empty()
+  edge = outcome(room, :east) else panic("blocked")
+  expect outcome(edge, :east) is none
+}
