@@ -10,7 +10,7 @@ import ./room { Room }
 import ./stone { Stone, Symbol }
 
 // A plan is written by a programmer, so a mistake in one is a panic.
-pub fn read(plan: Str, threshold: Threshold) -> Room {
+pub fn read(threshold: Threshold, plan: Str) -> Room {
   radius = Radius.of(plan.lines().size / 2) else panic("the plan has too few or too many rows")
   floor = Floor { radius, threshold, posts: tiles_marked(plan, "#") }
   explorer = tiles_marked(plan, "@").first() else panic("the plan has no explorer")

@@ -3,16 +3,13 @@ import ./plan
 import ./stone { Symbol }
 
 fn cramped() -> Room {
-  plan.read(
-    """
+  plan.read(9, """
       m . . . P
       . . # . .
       . M . . .
       . . . S @
       p . . . s
-      """,
-    9,
-  )
+      """)
 }
 
 test "the lean adds up each weight times its distance, with the explorer's" {

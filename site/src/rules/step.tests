@@ -18,47 +18,41 @@ const lone_moon = """
 
 test "a stone stays at the threshold, and slides once the sum passes it" {
   // A step east makes the sum 5 - 2.
-  expect trail(plan.read(lone_moon, 3), :east).size == 1
-  expect trail(plan.read(lone_moon, 2), :east).size > 1
+  expect trail(plan.read(3, lone_moon), :east).size == 1
+  expect trail(plan.read(2, lone_moon), :east).size > 1
 }
 
 test "a stone locks as it crosses its symbol, though the floor is still tipped" {
-  expect trail(plan.read(lone_moon, 2), :east)
+  expect trail(plan.read(2, lone_moon), :east)
     == [[tile(-2, -1)], [tile(-1, -1)], [tile(0, -1)], [tile(1, -1)]]
 }
 
 test "a locked stone stays put when the floor tips, and still counts" {
-  locked = outcome(plan.read(lone_moon, 2), :east) else panic("blocked")
+  locked = outcome(plan.read(2, lone_moon), :east) else panic("blocked")
   expect trail(locked, :east) == [[tile(1, -1)]]
   expect locked.lean().east == 5 + 1 and locked.lean().north == -1
 }
 
 test "a row slides together, over the wrong symbols, until the explorer stops it" {
-  room = plan.read(
-    """
+  room = plan.read(5, """
       . . . . m
       . . . . .
       L M l @ .
       . . . . .
       . . . . .
-      """,
-    5,
-  )
+      """)
   expect trail(room, :east)
     == [[tile(-2, 0), tile(-1, 0)], [tile(-1, 0), tile(0, 0)], [tile(0, 0), tile(1, 0)]]
 }
 
 test "a stone turns a corner when it jams and the other sum is past the threshold too" {
-  room = plan.read(
-    """
+  room = plan.read(7, """
       . . . . .
       m . . . @
       . . . . .
       . . . . .
       . . M # .
-      """,
-    7,
-  )
+      """)
 
   // The post holds it against the eastward slope, so it goes north, and then east at once.
   expect trail(room, :north)
@@ -66,7 +60,7 @@ test "a stone turns a corner when it jams and the other sum is past the threshol
 }
 
 test "a step into a post or off the floor does nothing" {
-  room = plan.read(". # .\n. @ .\n. . .", 5)
+  room = plan.read(5, ". # .\n. @ .\n. . .")
   expect play(room, :north).is_empty()
   edge = outcome(room, :east) else panic("blocked")
   expect outcome(edge, :east) is none
