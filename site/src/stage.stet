@@ -1,19 +1,25 @@
 // The canvas that the chamber is drawn on.
 import browser
-import ./rules/temple { chambers }
+import ./game
 import ./scene/brush { Brush }
 import ./scene/lens { Lens }
 import ./scene/picture
+import ./words
 
 pub view Stage() {
-  <canvas id="floor" role="img" aria-label="The floor" on.mount={await paint(element)}></canvas>
+  <canvas
+    id="floor"
+    role="img"
+    aria-label={words.describe(game.shown)}
+    on.mount={await paint(element)}
+  ></canvas>
 }
 
 fn paint(canvas: HTMLCanvasElement) {
   pen = canvas.get_context("2d") else return
   loop {
     lens = Lens { width: F64(canvas.client_width), height: F64(canvas.client_height) }
-    picture.draw(wipe(canvas, pen, lens), chambers[12].start)
+    picture.draw(wipe(canvas, pen, lens), game.playback)
     _ = await Window.next_frame()
   }
 }

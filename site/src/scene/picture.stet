@@ -1,21 +1,21 @@
 // Puts the picture of a room together.
-import ../rules/grid { Heading }
-import ../rules/room { Room }
 import ./brush { Brush }
 import ./explorer
-import ./lens { Place, Tilt, center_of }
+import ./lens { Place, center_of }
 import ./pieces
+import ./playback { Playback }
 import ./slab
 
 type Figure = post | stone(index: Int) | walker
 
-pub fn draw(chamber: Brush, room: Room) {
-  brush = Brush { ..chamber, lens: chamber.lens.on(room.floor, Tilt {}) }
+pub fn draw(chamber: Brush, playback: Playback) {
+  room = playback.room
+  brush = Brush { ..chamber, lens: chamber.lens.on(room.floor, playback.tilt) }
   slab.draw(brush, room)
 
-  var figures: List<(Place, Figure)> = [(center_of(room.explorer), :walker)]
+  var figures: List<(Place, Figure)> = [(playback.explorer_place(), :walker)]
   for tile in room.floor.posts { figures.push((center_of(tile), :post)) }
-  for index, stone in room.stones { figures.push((center_of(stone.tile), :stone(index))) }
+  for index in 0..room.stones.size { figures.push((playback.stone_place(index), :stone(index))) }
 
   // Far things are drawn first, so that near ones cover them.
   figures.sort_with((a, b) => a.0.north > b.0.north)
@@ -23,10 +23,9 @@ pub fn draw(chamber: Brush, room: Room) {
     match figure {
       :post => pieces.draw_post(brush, place)
       :stone(index) => {
-        stone = room.stones[index]
-        pieces.draw_stone(brush, stone.symbol, place, stone.is_locked())
+        pieces.draw_stone(brush, room.stones[index].symbol, place, playback.looks_locked(index))
       }
-      :walker => explorer.draw(brush, place, Heading.south, 0.0)
+      :walker => explorer.draw(brush, place, playback.facing, playback.stride())
     }
   }
 }

@@ -1,0 +1,30 @@
+// What the keys do.
+import widgets/shortcuts { Command }
+import ./game
+import ./rules/grid { Heading }
+
+pub type Order = walk(Heading)
+
+pub const commands: List<Command<Order>> = [
+  Command { id: Order.walk(:north), label: "Step north", keys: "up" },
+  Command { id: Order.walk(:east), label: "Step east", keys: "right" },
+  Command { id: Order.walk(:south), label: "Step south", keys: "down" },
+  Command { id: Order.walk(:west), label: "Step west", keys: "left" },
+]
+
+// These work too, but the help leaves them out of its list.
+const spare_keys: List<Command<Order>> = [
+  Command { id: Order.walk(:north), label: "Step north", keys: "w" },
+  Command { id: Order.walk(:east), label: "Step east", keys: "d" },
+  Command { id: Order.walk(:south), label: "Step south", keys: "s" },
+  Command { id: Order.walk(:west), label: "Step west", keys: "a" },
+]
+
+var listener = shortcuts.Listener()
+
+pub fn press(event: KeyEvent) {
+  order = @listener.press(event, commands + spare_keys) else return
+  match order {
+    :walk(heading) => game.take_step(heading)
+  }
+}

@@ -1,0 +1,33 @@
+// Helpers that play the page as a person would.
+import test_tabs { BrowserTab, css, open_blank_tab, wait }
+
+// Few frames keep the tests quick. The game doesn't depend on their rate.
+pub fn open_game() -> BrowserTab {
+  tab = open_blank_tab()
+  tab.set_frame_rate(2)
+  tab.visit("/")
+  tab
+}
+
+// Presses an arrow key for each letter of a route such as "enw", without waiting between them.
+pub fn press_arrows(tab: BrowserTab, route: Str) {
+  for letter in route.bytes {
+    tab.press(match letter {
+      'n' => "up"
+      'e' => "right"
+      's' => "down"
+      else => "left"
+    })
+  }
+}
+
+pub fn walk(tab: BrowserTab, route: Str) {
+  press_arrows(tab, route)
+  wait(3s)
+}
+
+// What the canvas says that it shows, after its first sentence.
+pub fn scene(tab: BrowserTab) -> Text {
+  label = tab.attribute(css("#floor"), "aria-label") else panic("the canvas has no label")
+  label.cut_text(". ").1 else panic("the label is too short")
+}

@@ -1,0 +1,56 @@
+import ../rules/step
+import ../rules/temple { chambers }
+
+// Queues up steps through the first chamber, all at once.
+fn queued(steps: [Heading]) -> Playback {
+  var room = copy chambers[0].start
+  var playback = Playback(room)
+  for heading in steps {
+    playback.add(step.play(room, heading))
+    room = step.outcome(room, heading) else panic("blocked")
+  }
+
+  playback
+}
+
+fn run(edit playback: Playback, frames_a_second: Int) -> List<Cue> {
+  var cues = List<Cue>()
+  for _ in 0..3 * frames_a_second { cues.append(playback.advance(1.0 / F64(frames_a_second))) }
+  cues
+}
+
+test "everything is cued once and in order, at any frame rate" {
+  var playback = queued([:east, :east, :west, :west])
+  expect run(edit playback, each(2, 60, 240)) == [
+    Cue.footstep,
+    :footstep,
+    :tipped,
+    :scraped(Tile { east: -1, north: 1 }),
+    :scraped(Tile { east: 0, north: 1 }),
+    :locked(0),
+    :footstep,
+    :footstep,
+    :opened,
+  ]
+  expect playback.is_done() and playback.facing == :west
+  expect playback.explorer_place() == Place {}
+  expect playback.stone_place(0) == Place { east: 1.0, north: 1.0 }
+}
+
+test "a stone waits for the floor to tip" {
+  var playback = queued([:east])
+  _ = run(edit playback, 60)
+  playback.add(step.play(playback.room, :east))
+  _ = playback.advance(step_seconds + tipping_seconds - 0.01)
+  expect playback.stone_place(0).east == -2.0
+  _ = playback.advance(0.01 + slide_seconds / 2.0)
+  expect (playback.stone_place(0).east + 1.5).abs() < 0.001
+  expect not playback.looks_locked(0)
+}
+
+test "the floor comes to rest tipped toward the sum, and steeply only past the threshold" {
+  var playback = queued([:east, :east])
+  _ = run(edit playback, 60)
+  expect playback.tilt.east > 0.09 and 0.0 < playback.tilt.north < 0.03
+  expect slope(-5, 5) == -0.03 and slope(-6, 5) < -0.09
+}
