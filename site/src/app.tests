@@ -1,20 +1,21 @@
 import test_tabs { BrowserTab, TestColor, css, wait }
 import ./player { open_game, scene, walk }
 import ./rules/temple { chambers }
+import ./scene/hall { far_wall }
 import ./scene/lens { Lens, Place, Tilt }
 
 with test_tabs
 
-// The color at a place on the first chamber's floor, while that's close to level.
-fn color_at(tab: BrowserTab, place: Place) -> TestColor {
+// The color at a place on the first chamber's floor.
+fn color_at(tab: BrowserTab, tilt: Tilt, place: Place) -> TestColor {
   box = tab.bounding_box(css("#floor"))
-  lens = Lens { width: box.width, height: box.height }.on(chambers[0].start.floor, Tilt {})
+  lens = Lens { width: box.width, height: box.height }.on(chambers[0].start.floor, tilt)
   tab.color_at(css("#floor"), lens.pixel(place).x, lens.pixel(place).y)
 }
 
-// Whether there's a moon-blue stone's face at this tile.
-fn shows_moon(tab: BrowserTab, east: F64, north: F64) -> Bool {
-  color = color_at(tab, Place { east: east + 0.2, north: north - 0.39, up: 0.17 })
+// Whether a moon-blue stone is on this tile. It looks at the top, which the explorer can't hide.
+fn shows_moon(tab: BrowserTab, tilt: Tilt, east: F64, north: F64) -> Bool {
+  color = color_at(tab, tilt, Place { east: east + 0.24, north: north + 0.22, up: 0.36 })
   color.b > color.r + 30 and color.b > 85
 }
 
@@ -23,11 +24,13 @@ test "walking far enough tips the floor, and the stone is drawn where it locks" 
   walk(tab, "e")
   expect scene(tab)
     == "You are at 1 east. Moon is at 2 west 1 north, and belongs at 1 east 1 north."
-  expect shows_moon(tab, -2.0, 1.0) and not shows_moon(tab, 1.0, 1.0)
+  holding = Tilt { east: 0.02 }
+  expect shows_moon(tab, holding, -2.0, 1.0) and not shows_moon(tab, holding, 1.0, 1.0)
 
   walk(tab, "ew")
   expect scene(tab) == "You are at 1 east. Moon is locked at 1 east 1 north."
-  expect shows_moon(tab, 1.0, 1.0) and not shows_moon(tab, -2.0, 1.0)
+  tipped = Tilt { east: 0.1 }
+  expect shows_moon(tab, tipped, 1.0, 1.0) and not shows_moon(tab, tipped, -2.0, 1.0)
 }
 
 test "W, A, S and D walk too, and the rim stops the explorer" {
@@ -35,4 +38,23 @@ test "W, A, S and D walk too, and the rim stops the explorer" {
   for key in ["d", "s", "s", "s", "w", "a"] { tab.press(key) }
   wait(3s)
   expect scene(tab).starts_with("You are at 1 south.")
+}
+
+fn is_doorway_bright(tab: BrowserTab) -> Bool {
+  box = tab.bounding_box(css("#floor"))
+  doorway = Place { east: 0.6, north: far_wall, up: 0.5 }
+  pixel = Lens { width: box.width, height: box.height }.pixel(doorway)
+  tab.color_at(css("#floor"), pixel.x, pixel.y).g > 220
+}
+
+test "the door stays shut while the floor leans, and opens once it's level" {
+  tab = open_game()
+  walk(tab, "eew")
+  expect not is_doorway_bright(tab)
+  walk(tab, "w")
+  expect is_doorway_bright(tab)
+
+  // The chamber is over, so the explorer stays put.
+  walk(tab, "n")
+  expect is_doorway_bright(tab) and scene(tab).starts_with("You are at the pivot.")
 }

@@ -1,25 +1,46 @@
-// The canvas that the chamber is drawn on.
+// The two canvases that the chamber is drawn on. The hall has its own, since it seldom changes.
 import browser
 import ./game
 import ./scene/brush { Brush }
-import ./scene/lens { Lens }
+import ./scene/hall
+import ./scene/lens { Lens, pitch_after, playing_pitch }
 import ./scene/picture
 import ./words
 
 pub view Stage() {
+  <canvas aria-hidden="true" on.mount={await paint_hall(element)}></canvas>
   <canvas
     id="floor"
     role="img"
     aria-label={words.describe(game.shown)}
-    on.mount={await paint(element)}
+    on.mount={await paint_room(element)}
   ></canvas>
 }
 
-fn paint(canvas: HTMLCanvasElement) {
+fn is_motion_reduced() -> Bool { Window.matches_media("(prefers-reduced-motion: reduce)") }
+
+fn lens_for(width: F64, height: F64) -> Lens {
+  pitch = if is_motion_reduced() { playing_pitch } else { pitch_after(game.playback.age) }
+  Lens { width, height, pitch }
+}
+
+fn paint_hall(canvas: HTMLCanvasElement) {
+  pen = canvas.get_context("2d") else return
+  var painted: Lens? = none
+  loop {
+    lens = lens_for(F64(canvas.client_width), F64(canvas.client_height))
+    if painted != lens { hall.draw(wipe(canvas, pen, lens)) }
+    painted = lens
+    _ = await Window.next_frame()
+  }
+}
+
+fn paint_room(canvas: HTMLCanvasElement) {
   pen = canvas.get_context("2d") else return
   loop {
-    lens = Lens { width: F64(canvas.client_width), height: F64(canvas.client_height) }
-    picture.draw(wipe(canvas, pen, lens), game.playback)
+    lens = lens_for(F64(canvas.client_width), F64(canvas.client_height))
+    seconds = if is_motion_reduced() { 0.0 } else { game.playback.age }
+    picture.draw(wipe(canvas, pen, lens), game.playback, seconds)
     _ = await Window.next_frame()
   }
 }

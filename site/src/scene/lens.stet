@@ -58,7 +58,7 @@ fn Lens.in_chamber(self, place: Place) -> Place {
 }
 
 // Pixels to a unit of the chamber, at the pivot. It leaves room for the door and the spire.
-fn Lens.zoom(self) -> F64 { min(@width / 9.7, @height / 11.0) }
+fn Lens.zoom(self) -> F64 { min(@width / 9.7, @height / 11.5) }
 
 fn Lens.scale_in_chamber(self, place: Place) -> F64 {
   depth = camera_distance + place.north * @pitch.cos() - place.up * @pitch.sin()
@@ -78,4 +78,10 @@ pub fn Lens.pixel(self, place: Place) -> Pixel {
 // Whether someone who goes from `a` to `b` on the screen has `point` to their left.
 pub fn is_left_of(point: Pixel, a: Pixel, b: Pixel) -> Bool {
   (b.x - a.x) * (point.y - a.y) <= (b.y - a.y) * (point.x - a.x)
+}
+
+// The camera begins beside the floor, where the point that it rests on can be seen, and then rises.
+pub fn pitch_after(seconds: F64) -> F64 {
+  share = ((seconds - 0.5) / 1.3).clamp(0.0, 1.0)
+  playing_pitch - 0.78 * (1.0 - share * share * (3.0 - 2.0 * share))
 }

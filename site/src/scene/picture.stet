@@ -1,5 +1,6 @@
 // Puts the picture of a room together.
 import ./brush { Brush }
+import ./door
 import ./explorer
 import ./lens { Place, center_of }
 import ./pieces
@@ -8,11 +9,17 @@ import ./slab
 
 type Figure = post | stone(index: Int) | walker
 
-pub fn draw(chamber: Brush, playback: Playback) {
-  room = playback.room
-  brush = Brush { ..chamber, lens: chamber.lens.on(room.floor, playback.tilt) }
-  slab.draw(brush, room)
+// `seconds` only makes the flames flicker.
+pub fn draw(chamber: Brush, playback: Playback, seconds: F64) {
+  on_floor = Brush { ..chamber, lens: chamber.lens.on(playback.room.floor, playback.tilt) }
+  door.draw(chamber, playback, seconds)
+  slab.draw(on_floor, playback.room)
+  draw_figures(on_floor, playback)
+  door.draw_daylight(chamber, playback.opening)
+}
 
+fn draw_figures(brush: Brush, playback: Playback) {
+  room = playback.room
   var figures: List<(Place, Figure)> = [(playback.explorer_place(), :walker)]
   for tile in room.floor.posts { figures.push((center_of(tile), :post)) }
   for index in 0..room.stones.size { figures.push((playback.stone_place(index), :stone(index))) }

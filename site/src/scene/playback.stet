@@ -6,6 +6,7 @@ import ./lens { Place, Tilt, center_of }
 
 const step_seconds = 0.15
 const slide_seconds = 0.12
+const door_seconds = 0.9
 
 // The floor gets this long to tip before its stones set off in a new direction.
 const tipping_seconds = 0.2
@@ -23,6 +24,10 @@ pub type Playback {
   pub readonly facing: Heading = :south,
   pub readonly tilt: Tilt = Tilt {},
   swing: Tilt = Tilt {},
+  // How far the door has opened, from 0 to 1.
+  pub readonly opening: F64 = 0.0,
+  // How long the room has been on the screen, in seconds.
+  pub readonly age: F64 = 0.0,
 }
 
 pub fn Playback.new(room: Room) -> Playback { Playback { before: room, room } }
@@ -32,7 +37,13 @@ pub fn Playback.add(edit self, moments: [Room]) { @waiting.extend(moments) }
 pub fn Playback.is_done(self) -> Bool { @progress >= 1.0 and @waiting.is_empty() }
 
 pub fn Playback.advance(edit self, seconds: F64) -> List<Cue> {
+  @age += seconds
   @settle_floor(seconds)
+  @opening = if @is_done() and @room.is_door_open() {
+    min(@opening + seconds / door_seconds, 1.0)
+  } else {
+    0.0
+  }
 
   var cues = List<Cue>()
   var time_left = seconds
