@@ -3,11 +3,106 @@
 @palette { color: #e0a63c; gray: warm }
 
 :root {
+  --font-heading: "Iowan Old Style", "Palatino Linotype", Palatino, Georgia, serif;
   --night: #0b1014;
+  --panel: #171412;
+  --line: #372f28;
+  --brass: #f0be58;
+  --ember: #ff8a4c;
+  --jade: #5fd0b4;
 }
 
-body { background: var(--night) }
+/* The frame: the stage fills the window, beside a column of everything else. */
 
-.temple { height: 100dvh; display: grid }
-.stage { position: relative; overflow: hidden }
+.temple {
+  display: grid;
+  grid-template:
+    "stage masthead" auto
+    "stage brief" auto
+    "stage balance" 1fr
+    / minmax(0, 1fr) 23rem;
+  min-height: 100dvh;
+  background: var(--panel);
+}
+
+.masthead, .brief, .balance { padding: 0.75rem 1.25rem }
+
+.stage {
+  grid-area: stage;
+  position: sticky;
+  top: 0;
+  height: 100dvh;
+  overflow: hidden;
+  background: var(--night);
+}
+
 .stage canvas { position: absolute; inset: 0; width: 100%; height: 100% }
+
+.masthead {
+  grid-area: masthead;
+  display: flex;
+  align-items: center;
+  border-bottom: 1px solid var(--line);
+}
+
+.masthead h1 { flex: 1; margin: 0; font-size: 1.1rem; color: var(--brass) }
+
+/* The chamber's name and score. */
+
+.brief { grid-area: brief; display: grid; gap: 0.5rem }
+.brief h2 { margin: 0; font: 600 1.6rem / 1.2 var(--font-heading) }
+.advice { margin: 0; color: var(--muted-foreground) }
+
+.score { display: flex; gap: 1.75rem; margin: 0 }
+.score div { display: flex; align-items: baseline; gap: 0.5rem }
+.score dt { color: var(--muted-foreground) }
+.score dd { margin: 0; font-size: 1.4rem; font-weight: 600; font-variant-numeric: tabular-nums }
+
+/* The gauge, and the words beside it. */
+
+.balance {
+  grid-area: balance;
+  display: grid;
+  grid-template-columns: 8.5rem 1fr;
+  align-content: start;
+  align-items: center;
+  gap: 0.5rem 0.75rem;
+  border-top: 1px solid var(--line);
+}
+
+.gauge { width: 100%; height: auto }
+.gauge text { fill: var(--muted-foreground); font-size: 9px; text-anchor: middle; dominant-baseline: central }
+.gauge .tipping { fill: #38211a }
+.gauge .threshold { fill: var(--night); stroke: var(--ember); stroke-width: 1.5 }
+.gauge .axes { stroke: #fff2 }
+.gauge .level { fill: #5fd0b433; stroke: var(--jade) }
+.gauge .bob { fill: #fff6d6; stroke: var(--night); transition: translate 0.25s ease-out }
+.gauge .bob.past { fill: var(--ember) }
+
+.reading { display: grid; gap: 0.6rem }
+.reading p { display: grid; font-size: 0.85rem }
+.reading strong { font-size: 1rem }
+.reading .past { color: var(--ember) }
+
+.marks { margin: 0; padding: 0; list-style: none; font-size: 0.8rem; color: var(--muted-foreground) }
+.marks li { margin: 0 }
+.marks li::before { content: ""; display: inline-block; width: 0.7em; height: 0.7em; margin-right: 0.5em; border: 1.5px solid }
+.marks .threshold::before { color: var(--ember) }
+.marks .level::before { color: var(--jade) }
+
+/* The ledger. */
+
+.ledger { grid-column: 1 / -1; border: 0; background: none; --row-background: transparent }
+.ledger table { table-layout: fixed; font-size: 0.85rem }
+.ledger :is(th, td) { height: auto; padding: 0.3rem 0; background: none; white-space: nowrap }
+.ledger tbody tr:last-child { font-size: 1rem; font-weight: 700; color: var(--brass) }
+.ledger .name { display: flex; align-items: center; gap: 0.45rem }
+.ledger .name svg { width: 1.1rem; height: 1.1rem }
+.ledger .name [aria-label="locked"] { width: 0.8rem; color: var(--brass) }
+
+.glyph { fill: none; stroke: currentColor; stroke-width: 2; stroke-linecap: round; stroke-linejoin: round }
+.leaf { color: #68ba6c }
+.moon { color: #70b0e8 }
+.sun { color: #fabc34 }
+.eye { color: #b284e2 }
+.peak { color: #e46252 }

@@ -1,4 +1,5 @@
 // Says in words what the canvas shows.
+import ./rules/balance { door_mark }
 import ./rules/grid { Tile }
 import ./rules/room { Room }
 
@@ -34,4 +35,25 @@ pub fn describe(room: Room) -> Text {
   }
 
   text
+}
+
+// A number with a true minus sign.
+pub fn signed(number: Int) -> Text {
+  if number < 0 { "−{-number}" } else { "{number}" }
+}
+
+pub fn tilt(room: Room) -> Text {
+  slopes = room.lean().slopes(room.floor.threshold)
+  if not slopes.is_empty() {
+    return "Tipped {slopes.map(slope => slope.name).join(" and ")}"
+  }
+
+  if room.lean().is_within(door_mark) { "Level" } else { "Leaning, but holding" }
+}
+
+// What the door is waiting for.
+pub fn goal(room: Room) -> Text {
+  loose = room.stones.count(stone => not stone.is_locked())
+  if loose > 0 { return "{loose.with_noun("stone", "stones")} to lock." }
+  if room.is_door_open() { "The door is open." } else { "All locked. Now level the floor." }
 }
