@@ -33,6 +33,25 @@ test "walking far enough tips the floor, and the stone is drawn where it locks" 
   expect shows_moon(tab, tipped, 1.0, 1.0) and not shows_moon(tab, tipped, -2.0, 1.0)
 }
 
+// A letter for each tile in the row just south of the pivot, from the west.
+fn pale_or_dark(tab: BrowserTab, tilt: Tilt) -> Text {
+  reds =
+    List.filled_by(5, column => color_at(tab, tilt, Place { east: F64(column - 2), north: -1.0 }).r)
+  reds.map(red => if red > 190 { "p" } else { "d" }).join("")
+}
+
+test "the pale tiles are those that wouldn't tip the floor, and they follow the stones" {
+  tab = open_game()
+  wait(3s)
+
+  // The moon adds −2 to the eastward sum, so one step west would make it −7.
+  expect pale_or_dark(tab, Tilt {}) == "ddppd"
+
+  // Once it's locked it adds 1, so one step east makes it 6.
+  walk(tab, "ee")
+  expect pale_or_dark(tab, Tilt { east: 0.12 }) == "dppdd"
+}
+
 test "W, A, S and D walk too, and the rim stops the explorer" {
   tab = open_game()
   for key in ["d", "s", "s", "s", "w", "a"] { tab.press(key) }

@@ -50,6 +50,16 @@ pub fn Room.lean(self) -> Lean {
   total
 }
 
+// What the lean would be if the explorer stood on that tile, with the stones where they are now.
+pub fn Room.lean_from(self, tile: Tile) -> Lean {
+  claim result.east == @east_sum() + explorer_weight * (tile.east - @explorer.east)
+  claim result.north == @north_sum() + explorer_weight * (tile.north - @explorer.north)
+
+  (now, here) = (@lean(), leverage(explorer_weight, @explorer))
+  there = leverage(explorer_weight, tile)
+  Lean { east: now.east - here.east + there.east, north: now.north - here.north + there.north }
+}
+
 spec fn Room.east_sum(self) -> Int {
   explorer_weight * @explorer.east + @stones.sum(it => it.symbol.weight * it.tile.east)
 }

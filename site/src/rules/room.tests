@@ -17,6 +17,10 @@ test "the lean adds up each weight times its distance, with the explorer's" {
   expect cramped().lean() == Lean { east: 10 - 1 + 2 + 6, north: -5 + 0 - 2 + 6 }
 }
 
+test "the lean from another tile moves only the explorer's share" {
+  expect cramped().lean_from(Tile { east: -1, north: 2 }) == Lean { east: -5 + 7, north: 10 + 4 }
+}
+
 test "the explorer can't walk off the floor, or into a stone or a post" {
   var room = cramped()
   expect not room.walk(:east) and not room.walk(:west)

@@ -15,6 +15,7 @@ pub fn Color.css(self, alpha: F64 = 1.0) -> Text {
 pub const night = rgb(11.0, 16.0, 20.0)
 pub const shadow = rgb(30.0, 20.0, 18.0)
 pub const sandstone = rgb(206.0, 172.0, 124.0)
+pub const clay = rgb(166.0, 128.0, 96.0)
 pub const basalt = rgb(84.0, 80.0, 82.0)
 pub const brass = rgb(240.0, 190.0, 88.0)
 pub const ember = rgb(255.0, 122.0, 56.0)

@@ -1,6 +1,6 @@
 // Perspective, from places in the chamber to pixels on the canvas.
 import ../rules/floor { Floor }
-import ../rules/grid { Tile }
+import ../rules/grid { Heading, Tile }
 
 // A place in the chamber. The middle of the floor's top is at zero.
 pub data Place { east: F64 = 0.0, north: F64 = 0.0, up: F64 = 0.0 }
@@ -39,11 +39,19 @@ pub fn Lens.on(self, floor: Floor, tilt: Tilt) -> Lens {
 
 pub fn center_of(tile: Tile) -> Place { Place { east: F64(tile.east), north: F64(tile.north) } }
 
+pub fn toward(heading: Heading) -> Place {
+  Place { east: F64(heading.eastward), north: F64(heading.northward) }
+}
+
+pub fn across(heading: Heading) -> Place {
+  Place { east: F64(heading.northward), north: F64(heading.eastward) }
+}
+
 // The corners of a level square, counterclockwise as seen from above.
 pub fn Place.square(self, half: F64) -> List<Place> { @rectangle(half, half) }
 
-pub fn Place.rectangle(self, across: F64, along: F64) -> List<Place> {
-  [(-across, -along), (across, -along), (across, along), (-across, along)].map(
+pub fn Place.rectangle(self, wide: F64, deep: F64) -> List<Place> {
+  [(-wide, -deep), (wide, -deep), (wide, deep), (-wide, deep)].map(
     ((east, north)) => self + Place { east, north }
   )
 }

@@ -1,11 +1,12 @@
 // Draws the floor itself: its tiles, its rim and what's carved in them.
 import browser
+import math { tau }
 import ../rules/grid { Heading, Tile, pivot }
 import ../rules/room { Room }
 import ../rules/stone { Stone }
 import ./brush { Brush }
-import ./color { brass, color_of, daylight, ember, noise, outline_of, sandstone, shadow }
-import ./lens { Place, center_of, rim_width }
+import ./color { brass, clay, color_of, daylight, ember, noise, outline_of, sandstone, shadow }
+import ./lens { Place, across, center_of, rim_width, toward }
 
 // How far the point that the floor rests on is below its top, in the chamber's units.
 pub const point_depth = 1.9
@@ -14,12 +15,17 @@ pub fn draw(brush: Brush, room: Room) {
   half = F64(room.floor.radius) + 0.5
   draw_body(brush, half + rim_width)
   brush.fill(Place {}.square(half + 0.03), (sandstone * 0.3).css())
-  for tile in room.floor.tiles() { draw_tile(brush, tile) }
+  for tile in room.floor.tiles() { draw_tile(brush, tile, slopes_from(room, tile)) }
+  draw_threshold(brush, room)
   draw_pivot(brush)
   for stone in room.stones { draw_carving(brush, stone) }
 
-  slopes = room.lean().slopes(room.floor.threshold)
+  slopes = slopes_from(room, room.explorer)
   for heading in Heading.all { draw_rim(brush, half, heading, slopes.has(heading)) }
+}
+
+fn slopes_from(room: Room, tile: Tile) -> List<Heading> {
+  room.lean_from(tile).slopes(room.floor.threshold)
 }
 
 // The underside tapers to a point.
@@ -30,10 +36,11 @@ fn draw_body(brush: Brush, half: F64) {
   brush.solid(underside.square(half), Place {}.square(half), sandstone * 0.62)
 }
 
-fn draw_tile(brush: Brush, tile: Tile) {
+// A tile that would tip the floor is darker, and has an arrow for each way that it would tip.
+fn draw_tile(brush: Brush, tile: Tile, slopes: [Heading]) {
   center = center_of(tile)
   grain = noise(tile.east, tile.north)
-  color = sandstone * (0.9 + 0.09 * grain)
+  color = (if slopes.is_empty() { sandstone * 1.08 } else { clay }) * (0.92 + 0.07 * grain)
   brush.fill(center.square(0.48), (color * 0.8).css())
   brush.fill((center + Place { north: 0.015 }).rectangle(0.465, 0.455), color.css())
   if grain > 0.7 {
@@ -41,6 +48,26 @@ fn draw_tile(brush: Brush, tile: Tile) {
       brush.pen.rotate(F64(tile.east + 2 * tile.north) * 1.5708)
       brush.stroke_path("M-45-22L-33-17L-28-25L-17-21M-33-17L-30-8", shadow.css(alpha: 0.2), 1.4)
     })
+  }
+
+  for slope in slopes {
+    brush.lying(center + toward(slope) * 0.27, () => {
+      brush.pen.rotate(F64(Int(slope)) * tau / 4.0)
+      brush.stroke_path("M-11 5L0-5L11 5", (clay * 0.66).css(), 4.5)
+    })
+  }
+}
+
+// A line goes round the tiles where the explorer can stand without tipping the floor.
+fn draw_threshold(brush: Brush, room: Room) {
+  for tile in room.floor.tiles() {
+    if not slopes_from(room, tile).is_empty() { continue }
+    for heading in Heading.all {
+      if slopes_from(room, tile.next(heading)).is_empty() { continue }
+      middle = center_of(tile) + toward(heading) * 0.5
+      along = across(heading) * 0.5
+      brush.line([middle - along, middle + along], ember.css(), 0.06)
+    }
   }
 }
 
@@ -67,9 +94,8 @@ fn draw_carving(brush: Brush, stone: Stone) {
 
 // Each side of the rim has its compass letter, and lights up while the floor is tipped that way.
 fn draw_rim(brush: Brush, half: F64, heading: Heading, is_downhill: Bool) {
-  outward = Place { east: F64(heading.eastward), north: F64(heading.northward) }
-  sideways = Place { east: outward.north, north: outward.east }
-  middle = outward * (half + 0.015 + rim_width / 2.0)
+  sideways = across(heading)
+  middle = toward(heading) * (half + 0.015 + rim_width / 2.0)
   color = if is_downhill { ember } else { sandstone * 0.42 }
   for side in [-1.0, 1.0] {
     brush.line(
