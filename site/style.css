@@ -19,13 +19,14 @@
   grid-template:
     "stage masthead" auto
     "stage brief" auto
+    "stage tools" auto
     "stage balance" 1fr
     / minmax(0, 1fr) 23rem;
   min-height: 100dvh;
   background: var(--panel);
 }
 
-.masthead, .brief, .balance { padding: 0.75rem 1.25rem }
+.masthead, .brief, .tools, .balance { padding: 0.75rem 1.25rem }
 
 .stage {
   grid-area: stage;
@@ -49,9 +50,14 @@
 
 /* The chamber's name and score. */
 
-.brief { grid-area: brief; display: grid; gap: 0.5rem }
+.brief { grid-area: brief; display: grid; gap: 0.25rem; padding-bottom: 0 }
+.eyebrow { margin: 0; font-size: 0.72rem; letter-spacing: 0.12em; text-transform: uppercase; color: var(--brass) }
 .brief h2 { margin: 0; font: 600 1.6rem / 1.2 var(--font-heading) }
 .advice { margin: 0; color: var(--muted-foreground) }
+
+.tools { grid-area: tools; display: grid; gap: 0.5rem }
+.buttons { display: flex; gap: 0.5rem }
+.buttons button { flex: 1 }
 
 .score { display: flex; gap: 1.75rem; margin: 0 }
 .score div { display: flex; align-items: baseline; gap: 0.5rem }
@@ -106,3 +112,37 @@
 .sun { color: #fabc34 }
 .eye { color: #b284e2 }
 .peak { color: #e46252 }
+
+/* The card that appears when the door opens. */
+
+.victory {
+  position: absolute;
+  inset: auto 0 1rem;
+  display: grid;
+  justify-items: center;
+  gap: 0.4rem;
+  width: min(22rem, 100% - 2rem);
+  margin: auto;
+  padding: 1rem;
+  border: 1px solid #f0be5866;
+  border-radius: 0.75rem;
+  background: #171412ee;
+  box-shadow: 0 0.5rem 2rem #000a;
+  text-align: center;
+  animation: rise 0.4s 0.5s backwards;
+}
+
+.victory h2 { margin: 0; font: 600 1.4rem var(--font-heading) }
+.victory p { margin: 0 0 0.3rem }
+.victory .stars { font-size: 1.7rem }
+
+.stars { display: inline-flex; gap: 0.15em; color: #6b5f53 }
+.stars svg { width: 1em; height: 1em }
+.stars .earned { color: var(--brass); fill: currentColor }
+
+@keyframes rise { from { opacity: 0; translate: 0 1rem } }
+
+@media (prefers-reduced-motion: reduce) {
+  .victory { animation: none }
+  .gauge .bob { transition: none }
+}

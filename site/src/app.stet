@@ -1,30 +1,63 @@
 // A puzzle in which the explorer's weight tips a temple floor, and slides its stones into place.
+import icons { Icon }
+import widgets/tooltips
 import ./commands
 import ./game
 import ./gauge { Gauge }
 import ./ledger { Ledger }
 import ./rules/balance { door_mark }
 import ./rules/room { Room }
+import ./rules/temple { chambers }
 import ./stage { Stage }
+import ./victory { Victory }
 import ./words
 
 view Page() {
   <main class="temple dark" on.keydown={commands.press(event)}>
     <header class="masthead"><h1>"The Floor on a Pivot"</h1></header>
     <Brief/>
-    <div class="stage"><Stage/></div>
+    <div class="stage">
+      <Stage/>
+      if game.is_won { <Victory/> }
+    </div>
+    <Tools/>
     <Balance room={game.shown}/>
+    <tooltips.Tooltips/>
   </main>
 }
 
 view Brief() {
   <section class="brief">
+    if game.number is some(number) { <p class="eyebrow">"Chamber {number} of {chambers.size}"</p> }
     <h2>{game.chamber.name}</h2>
     <p class="advice">{game.chamber.advice}</p>
+  </section>
+}
+
+view Tools() {
+  <section class="tools">
     <dl class="score">
       <div><dt>"Steps"</dt><dd>{game.attempt.steps}</dd></div>
-      <div><dt>"Fewest"</dt><dd>{game.chamber.par}</dd></div>
+      <div><dt>"Par"</dt><dd>{game.chamber.par}</dd></div>
     </dl>
+    <div class="buttons">
+      <button
+        disabled={not game.can_undo}
+        data-tip="Take back a step"
+        data-tip-keys="Z"
+        on.click={game.undo()}
+      >
+        <Icon name={icons.undo_2}/>"Undo"
+      </button>
+      <button
+        disabled={game.attempt.steps == 0}
+        data-tip="Begin this chamber again"
+        data-tip-keys="R"
+        on.click={game.restart()}
+      >
+        <Icon name={icons.rotate_ccw}/>"Restart"
+      </button>
+    </div>
   </section>
 }
 

@@ -3,13 +3,15 @@ import widgets/shortcuts { Command }
 import ./game
 import ./rules/grid { Heading }
 
-pub type Order = walk(Heading)
+pub type Order = walk(Heading) | undo | restart
 
 pub const commands: List<Command<Order>> = [
   Command { id: Order.walk(:north), label: "Step north", keys: "up" },
   Command { id: Order.walk(:east), label: "Step east", keys: "right" },
   Command { id: Order.walk(:south), label: "Step south", keys: "down" },
   Command { id: Order.walk(:west), label: "Step west", keys: "left" },
+  Command { id: Order.undo, label: "Undo", keys: "z" },
+  Command { id: Order.restart, label: "Restart", keys: "r" },
 ]
 
 // These work too, but the help leaves them out of its list.
@@ -18,6 +20,7 @@ const spare_keys: List<Command<Order>> = [
   Command { id: Order.walk(:east), label: "Step east", keys: "d" },
   Command { id: Order.walk(:south), label: "Step south", keys: "s" },
   Command { id: Order.walk(:west), label: "Step west", keys: "a" },
+  Command { id: Order.undo, label: "Undo", keys: "mod+z" },
 ]
 
 var listener = shortcuts.Listener()
@@ -26,5 +29,7 @@ pub fn press(event: KeyEvent) {
   order = @listener.press(event, commands + spare_keys) else return
   match order {
     :walk(heading) => game.take_step(heading)
+    :undo => game.undo()
+    :restart => game.restart()
   }
 }

@@ -31,3 +31,5 @@ pub fn scene(tab: BrowserTab) -> Text {
   label = tab.attribute(css("#floor"), "aria-label") else panic("the canvas has no label")
   label.cut_text(". ").1 else panic("the label is too short")
 }
+
+pub fn steps_taken(tab: BrowserTab) -> Text { tab.texts(css(".score dd"))[0] }

@@ -34,6 +34,11 @@ pub fn Playback.new(room: Room) -> Playback { Playback { before: room, room } }
 
 pub fn Playback.add(edit self, moments: [Room]) { @waiting.extend(moments) }
 
+// Drops whatever was still to be shown. The floor swings to its new tilt from where it is.
+pub fn Playback.jump_to(edit self, room: Room) {
+  self = Playback { before: room, room, facing: @facing, tilt: @tilt, age: @age }
+}
+
 pub fn Playback.is_done(self) -> Bool { @progress >= 1.0 and @waiting.is_empty() }
 
 pub fn Playback.advance(edit self, seconds: F64) -> List<Cue> {

@@ -1,0 +1,33 @@
+// The card that appears when the door opens.
+import icons { Icon }
+import ./game
+import ./rules/score
+
+pub view Victory() {
+  live steps = game.attempt.steps
+  live par = game.chamber.par
+
+  <section class="victory" aria-label="The door is open">
+    <Stars count={score.stars(@steps, @par)}/>
+    <h2>"The door opens"</h2>
+    <p>
+      if @steps <= @par {
+        "{@steps} steps. Nobody could take fewer."
+      } else {
+        "{@steps} steps. It can be done in {@par}."
+      }
+    </p>
+    <div class="row">
+      <button on.click={game.restart()}>"Play again"</button>
+      if game.next_chamber is some(next) {
+        <button class="primary" autofocus on.click={game.enter(next)}>"Next chamber"</button>
+      }
+    </div>
+  </section>
+}
+
+pub view Stars(count: Int) {
+  <span class="stars" role="img" aria-label="{count} of 3 stars">
+    for star in 1..=3 { <Icon name={icons.star} class.earned={star <= count}/> }
+  </span>
+}
