@@ -43,6 +43,7 @@
   grid-area: masthead;
   display: flex;
   align-items: center;
+  padding-block: 0.4rem;
   border-bottom: 1px solid var(--line);
 }
 
@@ -98,7 +99,7 @@
 
 /* The ledger. */
 
-.ledger { grid-column: 1 / -1; border: 0; background: none; --row-background: transparent }
+.ledger { grid-column: 1 / -1; border: 0; background: none; pointer-events: none }
 .ledger table { table-layout: fixed; font-size: 0.85rem }
 .ledger :is(th, td) { height: auto; padding: 0.3rem 0; background: none; white-space: nowrap }
 .ledger tbody tr:last-child { font-size: 1rem; font-weight: 700; color: var(--brass) }
@@ -139,6 +140,36 @@
 .stars { display: inline-flex; gap: 0.15em; color: #6b5f53 }
 .stars svg { width: 1em; height: 1em }
 .stars .earned { color: var(--brass); fill: currentColor }
+
+/* The dialogs. */
+
+dialog > header { display: flex; align-items: center; gap: 1rem; margin-bottom: 0.75rem }
+dialog > header h2 { flex: 1; margin: 0; font: 600 1.5rem var(--font-heading) }
+dialog > header p { margin: 0; color: var(--brass) }
+
+.atlas { width: min(60rem, 100% - 1rem); max-width: none }
+.doors { display: grid; grid-template-columns: repeat(auto-fill, minmax(13rem, 1fr)); gap: 0.6rem }
+
+.door {
+  display: flex;
+  align-items: center;
+  justify-content: start;
+  gap: 0.7rem;
+  padding: 0.6rem;
+  border: 1px solid var(--line);
+  border-radius: 0.6rem;
+  text-align: start;
+}
+
+.door:hover { background: #fff1 }
+.door[aria-current="true"] { border-color: var(--brass) }
+.door > span { display: grid; gap: 0.2rem; line-height: 1.2 }
+.door small { color: var(--muted-foreground) }
+
+.door .miniature { flex: none; width: 4.2rem; height: 4.2rem; border-radius: 0.3rem; background: #3b3026 }
+.miniature rect { fill: currentColor }
+.miniature .post { fill: #7d746e }
+.miniature .socket { fill: none; stroke: currentColor; stroke-width: 0.16 }
 
 @keyframes rise { from { opacity: 0; translate: 0 1rem } }
 

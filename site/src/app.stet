@@ -1,10 +1,12 @@
 // A puzzle in which the explorer's weight tips a temple floor, and slides its stones into place.
 import icons { Icon }
 import widgets/tooltips
+import ./atlas { Atlas }
 import ./commands
 import ./game
 import ./gauge { Gauge }
 import ./ledger { Ledger }
+import ./progress
 import ./rules/balance { door_mark }
 import ./rules/room { Room }
 import ./rules/temple { chambers }
@@ -14,7 +16,7 @@ import ./words
 
 view Page() {
   <main class="temple dark" on.keydown={commands.press(event)}>
-    <header class="masthead"><h1>"The Floor on a Pivot"</h1></header>
+    <Masthead/>
     <Brief/>
     <div class="stage">
       <Stage/>
@@ -22,8 +24,24 @@ view Page() {
     </div>
     <Tools/>
     <Balance room={game.shown}/>
+    if commands.sheet == :atlas { <Atlas on.close={commands.close()}/> }
     <tooltips.Tooltips/>
   </main>
+}
+
+view Masthead() {
+  <header class="masthead">
+    <h1>"The Floor on a Pivot"</h1>
+    <button
+      class="ghost icon"
+      aria-label="Chambers"
+      data-tip="Chambers"
+      data-tip-keys="C"
+      on.click={commands.open(:atlas)}
+    >
+      <Icon name={icons.layout_grid}/>
+    </button>
+  </header>
 }
 
 view Brief() {
@@ -39,6 +57,9 @@ view Tools() {
     <dl class="score">
       <div><dt>"Steps"</dt><dd>{game.attempt.steps}</dd></div>
       <div><dt>"Par"</dt><dd>{game.chamber.par}</dd></div>
+      if progress.records.best.get(game.chamber.name) is some(best) {
+        <div><dt>"Your best"</dt><dd>{best}</dd></div>
+      }
     </dl>
     <div class="buttons">
       <button

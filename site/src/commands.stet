@@ -1,9 +1,10 @@
-// What the keys do.
+// What the keys do, and which dialog is open.
 import widgets/shortcuts { Command }
 import ./game
 import ./rules/grid { Heading }
 
-pub type Order = walk(Heading) | undo | restart
+pub type Sheet = atlas
+pub type Order = walk(Heading) | undo | restart | open(Sheet)
 
 pub const commands: List<Command<Order>> = [
   Command { id: Order.walk(:north), label: "Step north", keys: "up" },
@@ -12,6 +13,7 @@ pub const commands: List<Command<Order>> = [
   Command { id: Order.walk(:west), label: "Step west", keys: "left" },
   Command { id: Order.undo, label: "Undo", keys: "z" },
   Command { id: Order.restart, label: "Restart", keys: "r" },
+  Command { id: Order.open(:atlas), label: "Choose a chamber", keys: "c" },
 ]
 
 // These work too, but the help leaves them out of its list.
@@ -24,6 +26,11 @@ const spare_keys: List<Command<Order>> = [
 ]
 
 var listener = shortcuts.Listener()
+pub var sheet: Sheet? = none
+
+pub fn open(sheet: Sheet) { @sheet = sheet }
+
+pub fn close() { @sheet = none }
 
 pub fn press(event: KeyEvent) {
   order = @listener.press(event, commands + spare_keys) else return
@@ -31,5 +38,6 @@ pub fn press(event: KeyEvent) {
     :walk(heading) => game.take_step(heading)
     :undo => game.undo()
     :restart => game.restart()
+    :open(sheet) => open(sheet)
   }
 }

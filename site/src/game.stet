@@ -1,5 +1,6 @@
 // The game in progress. Every change to it goes through this file.
 import extra/undo { History }
+import ./progress
 import ./rules/grid { Heading }
 import ./rules/room { Room }
 import ./rules/step
@@ -8,9 +9,9 @@ import ./scene/playback { Playback }
 
 pub data Attempt { room: Room, steps: Int = 0 }
 
-pub var chamber: Chamber = chambers[0]
-pub var attempt = Attempt { room: chambers[0].start }
-pub var playback = Playback(chambers[0].start)
+pub var chamber: Chamber = progress.records.resume()
+pub var attempt = Attempt { room: @chamber.start }
+pub var playback = Playback(@chamber.start)
 var history = History<Attempt>.new()
 
 // The room that's on the screen, which trails the attempt's while things are moving.
@@ -27,6 +28,7 @@ pub fn enter(chamber: Chamber) {
   @attempt = Attempt { room: chamber.start }
   @playback = Playback(chamber.start)
   @history.clear()
+  progress.note_entry(chamber.name)
 }
 
 pub fn take_step(heading: Heading) {
@@ -36,6 +38,7 @@ pub fn take_step(heading: Heading) {
   @history.record(@attempt)
   @attempt = Attempt { room, steps: @attempt.steps + 1 }
   @playback.add(moments)
+  if room.is_door_open() { progress.note_finish(@chamber.name, @attempt.steps) }
 }
 
 pub fn undo() {

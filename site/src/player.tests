@@ -1,10 +1,11 @@
 // Helpers that play the page as a person would.
 import test_tabs { BrowserTab, css, open_blank_tab, wait }
 
-// Few frames keep the tests quick. The game doesn't depend on their rate.
+// Few frames and a small window keep the tests quick. The game doesn't depend on their rate.
 pub fn open_game() -> BrowserTab {
   tab = open_blank_tab()
   tab.set_frame_rate(2)
+  tab.resize(900, 540)
   tab.visit("/")
   tab
 }
@@ -30,6 +31,12 @@ pub fn walk(tab: BrowserTab, route: Str) {
 pub fn scene(tab: BrowserTab) -> Text {
   label = tab.attribute(css("#floor"), "aria-label") else panic("the canvas has no label")
   label.cut_text(". ").1 else panic("the label is too short")
+}
+
+// Opens the atlas, and picks a chamber by a label such as "2. Two Slopes".
+pub fn choose(tab: BrowserTab, label: Str) {
+  tab.click("Chambers")
+  tab.click(css(".door b", text: label))
 }
 
 pub fn steps_taken(tab: BrowserTab) -> Text { tab.texts(css(".score dd"))[0] }

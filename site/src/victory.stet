@@ -1,5 +1,7 @@
 // The card that appears when the door opens.
 import icons { Icon }
+import ./rules/temple { chambers }
+import ./commands
 import ./game
 import ./rules/score
 
@@ -9,7 +11,9 @@ pub view Victory() {
 
   <section class="victory" aria-label="The door is open">
     <Stars count={score.stars(@steps, @par)}/>
-    <h2>"The door opens"</h2>
+    <h2>
+      if game.number == chambers.size { "The last door opens" } else { "The door opens" }
+    </h2>
     <p>
       if @steps <= @par {
         "{@steps} steps. Nobody could take fewer."
@@ -21,6 +25,8 @@ pub view Victory() {
       <button on.click={game.restart()}>"Play again"</button>
       if game.next_chamber is some(next) {
         <button class="primary" autofocus on.click={game.enter(next)}>"Next chamber"</button>
+      } else {
+        <button class="primary" autofocus on.click={commands.open(:atlas)}>"All chambers"</button>
       }
     </div>
   </section>

@@ -133,7 +133,7 @@ pub const chambers: List<Chamber> = [
       """),
   },
   Chamber {
-    name: "Close Quarters",
+    name: "Tight Fit",
     advice: "Three stones share a small floor, and you're in their way. Make that count.",
     par: 20,
     start: plan.read(4, """
@@ -159,7 +159,7 @@ pub const chambers: List<Chamber> = [
       """),
   },
   Chamber {
-    name: "The Mountain's Share",
+    name: "Outweighed",
     advice: "The stones outweigh you now, so set them against each other.",
     par: 24,
     start: plan.read(5, """
@@ -173,7 +173,7 @@ pub const chambers: List<Chamber> = [
       """),
   },
   Chamber {
-    name: "The Procession",
+    name: "Procession",
     advice: "Each stone that locks is one fewer to steer, and one more to balance.",
     par: 28,
     start: plan.read(6, """
@@ -187,7 +187,7 @@ pub const chambers: List<Chamber> = [
       """),
   },
   Chamber {
-    name: "The Colonnade",
+    name: "Colonnade",
     advice: "The posts are all that keep these stones within reach.",
     par: 31,
     start: plan.read(8, """

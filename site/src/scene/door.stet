@@ -54,11 +54,11 @@ fn draw_leaves(brush: Brush, opening: F64) {
 fn draw_lamps(brush: Brush, playback: Playback) {
   stones = playback.room.stones
   for index, stone in stones {
-    east = 0.62 * (F64(index) - F64(stones.size - 1) / 2.0)
+    east = 0.58 * (F64(index) - F64(stones.size - 1) / 2.0)
     color = color_of(stone.symbol)
     is_lit = playback.looks_locked(index)
-    brush.facing(sill + Place { east, up: 2.8 }, () => {
-      brush.oval(0.0, 0.0, 25.0, 25.0, (if is_lit { color } else { shadow }).css())
+    brush.facing(sill + Place { east, up: 2.66 }, () => {
+      brush.oval(0.0, 0.0, 23.0, 23.0, (if is_lit { color } else { shadow }).css())
       if is_lit { brush.glow(70.0, color * 1.3, 0.8) }
       ink = if is_lit { daylight } else { color * 0.6 }
       brush.stroke_path(outline_of(stone.symbol), ink.css(), 2.2, scale: 1.6)

@@ -1,0 +1,75 @@
+// The dialog for choosing a chamber. They're all open from the start, so nobody is ever held up.
+import icons { Icon }
+import widgets/dialog
+import ./game
+import ./progress
+import ./rules/room { Room }
+import ./rules/temple { Chamber, chambers }
+import ./victory { Stars }
+
+pub view Atlas(on.close) {
+  fn choose(chamber: Chamber) {
+    game.enter(chamber)
+    on.close()
+  }
+
+  <dialog.Dialog class="atlas" aria-label="Chambers" on.close={on.close()}>
+    <header>
+      <h2>"Chambers"</h2>
+      <p>"{progress.records.total_stars()} of {3 * chambers.size} stars"</p>
+      <button class="ghost icon" aria-label="Close" on.click={on.close()}>
+        <Icon name={icons.x}/>
+      </button>
+    </header>
+    <div class="doors">
+      for index, chamber in chambers key index {
+        <Door label="{index + 1}. {chamber.name}" chamber={chamber} on.choose={choose(chamber)}/>
+      }
+    </div>
+  </dialog.Dialog>
+}
+
+view Door(label: Str, chamber: Chamber, on.choose) {
+  live is_current = chamber.name == game.chamber.name
+
+  <button
+    class="plain door"
+    aria-current={@is_current}
+    autofocus={@is_current}
+    on.click={on.choose()}
+  >
+    <Miniature room={chamber.start}/>
+    <span>
+      <b>{label}</b>
+      <Stars count={progress.records.stars(chamber)}/>
+      <small>
+        if progress.records.best.get(chamber.name) is some(best) {
+          "Best {best}, par {chamber.par}"
+        } else {
+          "Par {chamber.par}"
+        }
+      </small>
+    </span>
+  </button>
+}
+
+view Miniature(room: Room) {
+  live half = F64(room.floor.radius) + 0.7
+
+  <svg class="miniature" viewBox="{-@half} {-@half} {2.0 * @half} {2.0 * @half}" aria-hidden="true">
+    for index, post in room.floor.posts key index {
+      <circle class="post" cx={post.east} cy={-post.north} r="0.36"/>
+    }
+    for stone in room.stones key stone.symbol {
+      <g class="{stone.symbol.name}">
+        <rect
+          x={F64(stone.tile.east) - 0.45}
+          y={F64(-stone.tile.north) - 0.45}
+          width="0.9"
+          height="0.9"
+        />
+        <circle class="socket" cx={stone.socket.east} cy={-stone.socket.north} r="0.3"/>
+      </g>
+    }
+  </svg>
+}

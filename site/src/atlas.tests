@@ -1,0 +1,73 @@
+import test_tabs { css, role }
+import ./player { choose, open_game, press_arrows, scene, steps_taken, walk }
+
+with test_tabs
+
+test "the best run is kept through a worse one and a reload, and the atlas adds up the stars" {
+  tab = open_game()
+  walk(tab, "seewwn")
+  expect tab.texts(css(".score dd")) == ["6", "4", "6"]
+  tab.click("Play again")
+  walk(tab, "ewseewwn")
+  expect tab.texts(css(".score dd")) == ["8", "4", "6"]
+
+  // This run is saved, though the page is reloaded before its door is seen to open.
+  choose(tab, "2. Two Slopes")
+  press_arrows(tab, "ssnwween")
+  tab.reload()
+  expect tab.is_visible("Two Slopes") and tab.texts(css(".score dd")) == ["0", "8", "8"]
+
+  tab.press("c")
+  expect tab.is_visible("5 of 48 stars")
+  expect tab.texts(css(".door small"))[..3] == ["Best 6, par 4", "Best 8, par 8", "Par 8"]
+  expect tab.count(role(:img, "2 of 3 stars")) == 1 and tab.count(role(:img, "3 of 3 stars")) == 1
+}
+
+test "the arrow keys don't walk behind the atlas, and closing it leaves the game as it was" {
+  tab = open_game()
+  walk(tab, "e")
+  tab.click("Chambers")
+  press_arrows(tab, "ee")
+  tab.press("escape")
+  expect steps_taken(tab) == "1"
+  press_arrows(tab, "s")
+  expect steps_taken(tab) == "2"
+}
+
+test "choosing a chamber in the middle of a slide shows only the new one" {
+  tab = open_game()
+  press_arrows(tab, "eeww")
+  choose(tab, "4. Sun and Moon")
+  walk(tab, "")
+  expect scene(tab).starts_with("You are at the pivot. Moon is at 2 west 1 south")
+  expect not tab.is_visible("The door opens")
+}
+
+test "the last door leads back to the atlas" {
+  tab = open_game()
+  choose(tab, "16. The Sanctum")
+  walk(tab, "eneenwwnsswwwwweeeeeeesssssnnnwwwwee")
+  expect tab.is_visible("The last door opens")
+    and tab.is_visible("36 steps. Nobody could take fewer.")
+  tab.click("All chambers")
+  expect tab.is_visible("3 of 48 stars")
+}
+
+test "records that can't be read start the game afresh" {
+  tab = open_game()
+  tab.store(:local, "records", "not what was saved")
+  tab.reload()
+  walk(tab, "eeww")
+  expect tab.texts(css(".score dd")) == ["4", "4", "4"]
+}
+
+test "two tabs don't lose each other's records" {
+  (first, second) = (open_game(), open_game())
+  choose(second, "2. Two Slopes")
+  press_arrows(first, "eew")
+  press_arrows(second, "ssnwween")
+  press_arrows(first, "w")
+  expect first.is_visible("The First Step")
+  second.press("c")
+  expect second.is_visible("6 of 48 stars")
+}
