@@ -37,7 +37,8 @@
   background: var(--night);
 }
 
-.stage canvas { position: absolute; inset: 0; width: 100%; height: 100% }
+.stage canvas { position: absolute; inset: 0; width: 100%; height: 100%; touch-action: none }
+.stage .aiming { cursor: pointer }
 
 .masthead {
   grid-area: masthead;

@@ -1,17 +1,9 @@
-import test_tabs { BrowserTab, TestColor, css, wait }
-import ./player { open_game, scene, walk }
-import ./rules/temple { chambers }
+import test_tabs { BrowserTab, css, wait }
+import ./player { color_at, open_game, scene, walk }
 import ./scene/hall { far_wall }
 import ./scene/lens { Lens, Place, Tilt }
 
 with test_tabs
-
-// The color at a place on the first chamber's floor.
-fn color_at(tab: BrowserTab, tilt: Tilt, place: Place) -> TestColor {
-  box = tab.bounding_box(css("#floor"))
-  lens = Lens { width: box.width, height: box.height }.on(chambers[0].start.floor, tilt)
-  tab.color_at(css("#floor"), lens.pixel(place).x, lens.pixel(place).y)
-}
 
 // Whether a moon-blue stone is on this tile. It looks at the top, which the explorer can't hide.
 fn shows_moon(tab: BrowserTab, tilt: Tilt, east: F64, north: F64) -> Bool {

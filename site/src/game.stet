@@ -1,8 +1,9 @@
 // The game in progress. Every change to it goes through this file.
 import extra/undo { History }
 import ./progress
-import ./rules/grid { Heading }
+import ./rules/grid { Heading, Tile }
 import ./rules/room { Room }
+import ./rules/route { Route }
 import ./rules/step
 import ./rules/temple { Chamber, chambers }
 import ./scene/playback { Playback }
@@ -14,10 +15,21 @@ pub var attempt = Attempt { room: @chamber.start }
 pub var playback = Playback(@chamber.start)
 var history = History<Attempt>.new()
 
+// The tile that the mouse is over.
+var aim: Tile? = none
+
 // The room that's on the screen, which trails the attempt's while things are moving.
 pub live shown = @playback.room
-pub live is_won = @shown.is_door_open() and @playback.is_done()
+live is_still = @playback.is_done()
+pub live is_won = @is_still and @shown.is_door_open()
 pub live can_undo = @history.can_undo()
+
+// The route to draw on the floor, which is what a click would do.
+pub live forecast: Route? = if @is_still and @aim is some(tile) {
+  route.toward(@attempt.room, tile)
+} else {
+  none
+}
 
 // A chamber's place in the temple, counting from 1.
 pub live number = chambers.find_where(it => it.name == @chamber.name).map(index => index + 1)
@@ -28,6 +40,7 @@ pub fn enter(chamber: Chamber) {
   @attempt = Attempt { room: chamber.start }
   @playback = Playback(chamber.start)
   @history.clear()
+  @aim = none
   progress.note_entry(chamber.name)
 }
 
@@ -38,7 +51,17 @@ pub fn take_step(heading: Heading) {
   @history.record(@attempt)
   @attempt = Attempt { room, steps: @attempt.steps + 1 }
   @playback.add(moments)
+  @aim = none
   if room.is_door_open() { progress.note_finish(@chamber.name, @attempt.steps) }
+}
+
+pub fn aim_at(tile: Tile?) { @aim = tile }
+
+// This waits for stones to stop, so that a double click can't walk on through the first's slide.
+pub fn walk_toward(tile: Tile) {
+  if @shown.stones != @attempt.room.stones { return }
+  chosen = route.toward(@attempt.room, tile) else return
+  for heading in chosen.steps { take_step(heading) }
 }
 
 pub fn undo() {

@@ -1,5 +1,7 @@
 // Helpers that play the page as a person would.
-import test_tabs { BrowserTab, css, open_blank_tab, wait }
+import test_tabs { BrowserTab, TestColor, css, open_blank_tab, wait }
+import ./rules/temple { chambers }
+import ./scene/lens { Lens, Pixel, Place, Tilt }
 
 // Few frames and a small window keep the tests quick. The game doesn't depend on their rate.
 pub fn open_game() -> BrowserTab {
@@ -40,3 +42,14 @@ pub fn choose(tab: BrowserTab, label: Str) {
 }
 
 pub fn steps_taken(tab: BrowserTab) -> Text { tab.texts(css(".score dd"))[0] }
+
+// Where a place on the first chamber's floor is on the canvas.
+pub fn pixel_of(tab: BrowserTab, tilt: Tilt, place: Place) -> Pixel {
+  box = tab.bounding_box(css("#floor"))
+  Lens { width: box.width, height: box.height }.on(chambers[0].start.floor, tilt).pixel(place)
+}
+
+pub fn color_at(tab: BrowserTab, tilt: Tilt, place: Place) -> TestColor {
+  pixel = pixel_of(tab, tilt, place)
+  tab.color_at(css("#floor"), pixel.x, pixel.y)
+}

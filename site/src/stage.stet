@@ -1,6 +1,7 @@
 // The two canvases that the chamber is drawn on. The hall has its own, since it seldom changes.
 import browser
 import ./game
+import ./pointer
 import ./scene/brush { Brush }
 import ./scene/hall
 import ./scene/lens { Lens, pitch_after, playing_pitch }
@@ -13,6 +14,12 @@ pub view Stage() {
     id="floor"
     role="img"
     aria-label={words.describe(game.shown)}
+    class.aiming={game.forecast is not none}
+    on.pointerdown={pointer.press(event)}
+    on.pointermove={pointer.move(event, lens_for(event.width, event.height))}
+    on.pointerup={pointer.lift(event, lens_for(event.width, event.height))}
+    on.pointercancel={pointer.cancel(event)}
+    on.pointerleave={game.aim_at(none)}
     on.mount={await paint_room(element)}
   ></canvas>
 }
@@ -40,7 +47,7 @@ fn paint_room(canvas: HTMLCanvasElement) {
   loop {
     lens = lens_for(F64(canvas.client_width), F64(canvas.client_height))
     seconds = if is_motion_reduced() { 0.0 } else { game.playback.age }
-    picture.draw(wipe(canvas, pen, lens), game.playback, seconds)
+    picture.draw(wipe(canvas, pen, lens), game.playback, game.forecast, seconds)
     _ = await Window.next_frame()
   }
 }

@@ -93,3 +93,11 @@ pub fn pitch_after(seconds: F64) -> F64 {
   share = ((seconds - 0.5) / 1.3).clamp(0.0, 1.0)
   playing_pitch - 0.78 * (1.0 - share * share * (3.0 - 2.0 * share))
 }
+
+// The tile that's drawn at this pixel, for a lens that's on the floor.
+pub fn Lens.tile_at(self, floor: Floor, pixel: Pixel) -> Tile? {
+  floor.tiles().first_where(tile => {
+    corners = center_of(tile).square(0.5).map(corner => @pixel(corner))
+    every index in 0..4 { is_left_of(pixel, corners[index], corners[(index + 1) % 4]) }
+  })
+}

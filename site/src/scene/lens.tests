@@ -22,3 +22,15 @@ test "the whole floor fits on the canvas, whatever its shape" {
     expect 0.0 < pixel.x < width and 0.0 < pixel.y < height
   }
 }
+
+test "each tile is found where it's drawn, however the floor is tipped" {
+  floor = Floor { radius: 4, threshold: 5, posts: [] }
+  lens = level.on(floor, Tilt { east: each(-0.17, 0.0, 0.17), north: each(-0.17, 0.0, 0.17) })
+  for tile in floor.tiles() {
+    for place in center_of(tile).square(0.45) {
+      expect lens.tile_at(floor, lens.pixel(place)) == tile
+    }
+  }
+
+  expect lens.tile_at(floor, lens.pixel(Place { east: 4.6 })) is none
+}

@@ -1,7 +1,9 @@
 // Puts the picture of a room together.
+import ../rules/route { Route }
 import ./brush { Brush }
 import ./door
 import ./explorer
+import ./forecast
 import ./lens { Place, center_of }
 import ./pieces
 import ./playback { Playback }
@@ -10,11 +12,13 @@ import ./slab
 type Figure = post | stone(index: Int) | walker
 
 // `seconds` only makes the flames flicker.
-pub fn draw(chamber: Brush, playback: Playback, seconds: F64) {
+pub fn draw(chamber: Brush, playback: Playback, route: Route?, seconds: F64) {
   on_floor = Brush { ..chamber, lens: chamber.lens.on(playback.room.floor, playback.tilt) }
   door.draw(chamber, playback, seconds)
   slab.draw(on_floor, playback.room)
+  if route is some(planned) { forecast.draw_trails(on_floor, planned) }
   draw_figures(on_floor, playback)
+  if route is some(planned) { forecast.draw_stops(on_floor, planned) }
   door.draw_daylight(chamber, playback.opening)
 }
 

@@ -1,0 +1,55 @@
+// Playing with a mouse or a finger. A tap walks to a tile, and a swipe takes one step.
+import extra/gestures
+import ./game
+import ./rules/grid { Heading, Tile }
+import ./scene/lens { Lens, Pixel }
+
+// A drag has to cover this many pixels to count as a swipe.
+const shortest_swipe = 24.0
+
+var pointers = gestures.Pointers.new()
+
+// How far the press has been dragged. It's none when there's no press, or after a pinch.
+var dragged: Pixel? = none
+
+pub fn press(event: PointerEvent) {
+  if event.button != 0 { return }
+  @pointers.press(event)
+  @dragged = if @pointers.count() == 1 { Pixel { x: 0.0, y: 0.0 } } else { none }
+}
+
+pub fn move(event: PointerEvent, lens: Lens) {
+  if @pointers.move(event) is some(motion) {
+    @dragged = @dragged.map(so_far => Pixel { x: so_far.x + motion.dx, y: so_far.y + motion.dy })
+  }
+
+  if not event.touch { game.aim_at(tile_under(event, lens)) }
+}
+
+pub fn lift(event: PointerEvent, lens: Lens) {
+  @pointers.lift(event)
+  drag = @dragged.take() else return
+  if max(drag.x.abs(), drag.y.abs()) >= shortest_swipe {
+    game.take_step(heading_of(drag))
+  } else if tile_under(event, lens) is some(tile) {
+    game.walk_toward(tile)
+  }
+}
+
+pub fn cancel(event: PointerEvent) {
+  @pointers.cancel(event)
+  @dragged = none
+}
+
+fn tile_under(event: PointerEvent, lens: Lens) -> Tile? {
+  floor = game.shown.floor
+  lens.on(floor, game.playback.tilt).tile_at(floor, Pixel { x: event.x, y: event.y })
+}
+
+fn heading_of(drag: Pixel) -> Heading {
+  if drag.x.abs() > drag.y.abs() {
+    return if drag.x > 0.0 { :east } else { :west }
+  }
+
+  if drag.y > 0.0 { :south } else { :north }
+}

@@ -1,0 +1,85 @@
+import test_tabs { BrowserTab, css, wait }
+import ./player { color_at, open_game, pixel_of, scene, steps_taken }
+import ./scene/lens { Place, Tilt }
+
+with test_tabs
+
+fn settled_game() -> BrowserTab {
+  tab = open_game()
+  wait(3s)
+  tab
+}
+
+fn point_at_tile(tab: BrowserTab, east: F64, north: F64) {
+  pixel = pixel_of(tab, Tilt {}, Place { east, north })
+  tab.point_at(css("#floor"), pixel.x, pixel.y)
+}
+
+fn click(tab: BrowserTab) {
+  tab.pointer_down()
+  tab.pointer_up()
+}
+
+// Whether the moon's carving is covered by the token that shows where it would stop.
+fn shows_forecast(tab: BrowserTab) -> Bool {
+  wait(1s)
+  color_at(tab, Tilt { east: -0.012 }, Place { east: 1.12, north: 1.13 }).b > 150
+}
+
+test "pointing at a tile shows where the stone would stop, and a click walks there" {
+  tab = settled_game()
+  point_at_tile(tab, 1.0, -1.0)
+  expect not shows_forecast(tab)
+  point_at_tile(tab, 2.0, -1.0)
+  expect shows_forecast(tab) and steps_taken(tab) == "0"
+  tab.hover(css("h1"))
+  expect not shows_forecast(tab)
+
+  point_at_tile(tab, 2.0, -1.0)
+  click(tab)
+  wait(3s)
+  expect scene(tab) == "You are at 2 east 1 south. Moon is locked at 1 east 1 north."
+  expect steps_taken(tab) == "3"
+}
+
+test "a walk stops when a stone slides, even if it was a double click" {
+  tab = settled_game()
+  point_at_tile(tab, 0.0, 2.0)
+  click(tab)
+  click(tab)
+  wait(3s)
+  expect scene(tab).starts_with("You are at 1 north. Moon is at 2 west 2 north")
+}
+
+test "a right click, or a click on a stone or off the floor, does nothing" {
+  tab = settled_game()
+  point_at_tile(tab, 1.0, 0.0)
+  tab.right_click(css("#floor"))
+  point_at_tile(tab, -2.0, 1.0)
+  click(tab)
+  point_at_tile(tab, 3.0, 0.0)
+  click(tab)
+  expect steps_taken(tab) == "0"
+}
+
+test "a swipe takes one step, a tap walks, and a pinch does nothing" {
+  tab = settled_game()
+  floor = css("#floor")
+  tab.finger_down(floor, 200.0, 200.0)
+  tab.finger_move(floor, 230.0, 400.0)
+  tab.finger_up()
+  expect steps_taken(tab) == "1"
+
+  tab.finger_down(floor, 200.0, 300.0)
+  tab.finger_down(floor, 300.0, 300.0, finger: 2)
+  tab.finger_move(floor, 400.0, 300.0, finger: 2)
+  tab.finger_up(finger: 2)
+  tab.finger_up()
+  expect steps_taken(tab) == "1"
+
+  pixel = pixel_of(tab, Tilt {}, Place { east: 1.0, north: -1.0 })
+  tab.finger_down(floor, pixel.x, pixel.y)
+  tab.finger_up()
+  wait(2s)
+  expect scene(tab).starts_with("You are at 1 east 1 south.") and steps_taken(tab) == "2"
+}
