@@ -115,6 +115,25 @@
 .eye { color: #b284e2 }
 .peak { color: #e46252 }
 
+/* The line at the foot of the stage. */
+
+.notice {
+  position: absolute;
+  inset: auto 0 0.75rem;
+  display: flex;
+  flex-wrap: wrap;
+  align-items: center;
+  justify-content: center;
+  gap: 0.4rem 0.75rem;
+  width: fit-content;
+  max-width: calc(100% - 1rem);
+  margin: auto;
+  text-align: center;
+}
+
+.notice:has(p) { padding: 0.5rem 1rem; border: 1px solid #f0be5866; border-radius: 0.75rem; background: #171412ee }
+.notice p { margin: 0 }
+
 /* The card that appears when the door opens. */
 
 .victory {

@@ -6,6 +6,7 @@ import ./commands
 import ./game
 import ./gauge { Gauge }
 import ./ledger { Ledger }
+import ./notice { Notice }
 import ./progress
 import ./rules/balance { door_mark }
 import ./rules/room { Room }
@@ -20,6 +21,7 @@ view Page() {
     <Brief/>
     <div class="stage">
       <Stage/>
+      <Notice/>
       if game.is_won { <Victory/> }
     </div>
     <Tools/>
@@ -77,6 +79,14 @@ view Tools() {
         on.click={game.restart()}
       >
         <Icon name={icons.rotate_ccw}/>"Restart"
+      </button>
+      <button
+        disabled={game.attempt.room.is_door_open()}
+        data-tip="Show the way to the next slide"
+        data-tip-keys="H"
+        on.click={game.ask_for_hint()}
+      >
+        <Icon name={icons.lightbulb}/>"Hint"
       </button>
     </div>
   </section>

@@ -4,7 +4,7 @@ import ./game
 import ./rules/grid { Heading }
 
 pub type Sheet = atlas
-pub type Order = walk(Heading) | undo | restart | open(Sheet)
+pub type Order = walk(Heading) | undo | restart | hint | open(Sheet)
 
 pub const commands: List<Command<Order>> = [
   Command { id: Order.walk(:north), label: "Step north", keys: "up" },
@@ -13,6 +13,7 @@ pub const commands: List<Command<Order>> = [
   Command { id: Order.walk(:west), label: "Step west", keys: "left" },
   Command { id: Order.undo, label: "Undo", keys: "z" },
   Command { id: Order.restart, label: "Restart", keys: "r" },
+  Command { id: Order.hint, label: "Hint", keys: "h" },
   Command { id: Order.open(:atlas), label: "Choose a chamber", keys: "c" },
 ]
 
@@ -38,6 +39,7 @@ pub fn press(event: KeyEvent) {
     :walk(heading) => game.take_step(heading)
     :undo => game.undo()
     :restart => game.restart()
+    :hint => game.ask_for_hint()
     :open(sheet) => open(sheet)
   }
 }

@@ -2,8 +2,10 @@
 import extra/undo { History }
 import ./progress
 import ./rules/grid { Heading, Tile }
+import ./rules/hint { Hint }
 import ./rules/room { Room }
 import ./rules/route { Route }
+import ./rules/solver
 import ./rules/step
 import ./rules/temple { Chamber, chambers }
 import ./scene/playback { Playback }
@@ -17,6 +19,7 @@ var history = History<Attempt>.new()
 
 // The tile that the mouse is over.
 var aim: Tile? = none
+var asked_for: Hint? = none
 
 // The room that's on the screen, which trails the attempt's while things are moving.
 pub live shown = @playback.room
@@ -24,11 +27,22 @@ live is_still = @playback.is_done()
 pub live is_won = @is_still and @shown.is_door_open()
 pub live can_undo = @history.can_undo()
 
-// The route to draw on the floor, which is what a click would do.
-pub live forecast: Route? = if @is_still and @aim is some(tile) {
-  route.toward(@attempt.room, tile)
+live is_lost = hint.should_warn(@attempt.room)
+
+pub live advice: Hint? = if @is_lost and @shown.stones == @attempt.room.stones {
+  :dead_end
 } else {
-  none
+  @asked_for
+}
+
+// The route to draw on the floor, which is what a click would do, or else the hint's.
+pub live forecast: Route? = if @is_still { aimed_route() else hinted_route() } else { none }
+
+fn aimed_route() -> Route? { route.toward(@attempt.room, try @aim) }
+
+fn hinted_route() -> Route? {
+  :go(steps, _) = try @asked_for else return none
+  route.along(@attempt.room, steps)
 }
 
 // A chamber's place in the temple, counting from 1.
@@ -40,6 +54,7 @@ pub fn enter(chamber: Chamber) {
   @attempt = Attempt { room: chamber.start }
   @playback = Playback(chamber.start)
   @history.clear()
+  @asked_for = none
   @aim = none
   progress.note_entry(chamber.name)
 }
@@ -51,6 +66,7 @@ pub fn take_step(heading: Heading) {
   @history.record(@attempt)
   @attempt = Attempt { room, steps: @attempt.steps + 1 }
   @playback.add(moments)
+  @asked_for = @asked_for?.after(heading)
   @aim = none
   if room.is_door_open() { progress.note_finish(@chamber.name, @attempt.steps) }
 }
@@ -65,7 +81,7 @@ pub fn walk_toward(tile: Tile) {
 }
 
 pub fn undo() {
-  if @history.undo(edit @attempt) { @playback.jump_to(@attempt.room) }
+  if @history.undo(edit @attempt) { show_attempt() }
 }
 
 // This can be undone too, in case it was a slip.
@@ -73,7 +89,27 @@ pub fn restart() {
   if @attempt.steps == 0 { return }
   @history.record(@attempt)
   @attempt = Attempt { room: @chamber.start }
+  show_attempt()
+}
+
+// Undoes steps until the door can be opened again. A chamber's start always can be.
+pub fn rewind() {
+  while @history.can_undo() and solver.solve(@attempt.room) is none { undo_through_slide() }
+}
+
+// A step that moved no stone can be walked back, so it's never the one that lost the chamber.
+fn undo_through_slide() {
+  stones = copy @attempt.room.stones
+  while @history.can_undo() and @attempt.room.stones == stones { undo() }
+}
+
+fn show_attempt() {
   @playback.jump_to(@attempt.room)
+  @asked_for = none
+}
+
+pub fn ask_for_hint() {
+  if not @attempt.room.is_door_open() { @asked_for = hint.for_room(@attempt.room) }
 }
 
 task animate {

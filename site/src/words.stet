@@ -1,6 +1,6 @@
 // Says in words what the canvas shows.
 import ./rules/balance { door_mark }
-import ./rules/grid { Tile }
+import ./rules/grid { Heading, Tile }
 import ./rules/room { Room }
 
 fn position(tile: Tile) -> Text {
@@ -56,4 +56,17 @@ pub fn goal(room: Room) -> Text {
   loose = room.stones.count(stone => not stone.is_locked())
   if loose > 0 { return "{loose.with_noun("stone", "stones")} to lock." }
   if room.is_door_open() { "The door is open." } else { "All locked. Now level the floor." }
+}
+
+// Such as "2 east, then 1 north".
+pub fn directions(steps: [Heading]) -> Text {
+  var legs = List<Text>(), length = 0
+  for index, heading in steps {
+    length += 1
+    if steps.get(index + 1) == heading { continue }
+    legs.push("{length} {heading.name}")
+    length = 0
+  }
+
+  legs.join(", then ")
 }

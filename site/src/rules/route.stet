@@ -17,7 +17,7 @@ fn Route.is_eventful(self) -> Bool { @end().stones != @moments[0].stones or @end
 fn Route.then(self, heading: Heading) -> Route? {
   moments = step.play(@end(), heading)
   if @is_eventful() or moments.is_empty() { return none }
-  Route { steps: @steps + [heading], moments: @moments + moments }
+  Route { steps: copy @steps + [heading], moments: copy @moments + moments }
 }
 
 // The shortest route to each tile that has one, nearest first.
@@ -44,3 +44,13 @@ pub fn toward(room: Room, target: Tile) -> Route? {
   nearest = try all_from(room).min_by(route => route.end().explorer.steps_to(target))
   if nearest.steps.is_empty() { none } else { nearest }
 }
+
+// Takes these steps, up to the first that moves a stone.
+pub fn along(room: Room, steps: [Heading]) -> Route {
+  var route = Route(room)
+  for heading in steps { route = route.then(heading) else break }
+  route
+}
+
+// Whether it's plain that the chamber is lost, since no walk moves a stone or opens the door.
+pub fn is_stuck(room: Room) -> Bool { not all_from(room).any(route => route.is_eventful()) }

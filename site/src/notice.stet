@@ -1,0 +1,22 @@
+// The line at the foot of the stage, which gives a hint or says that there's no way on.
+import ./game
+import ./rules/hint { Hint }
+import ./words
+
+pub view Notice() {
+  <div class="notice" role="status">
+    if game.advice is some(hint) { <Advice hint={hint}/> }
+  </div>
+}
+
+view Advice(hint: Hint) {
+  match hint {
+    :go(steps, to_door) => <p>
+      "Go {words.directions(steps)}. The door is {to_door.with_noun("step", "steps")} away."
+    </p>
+    :dead_end => {
+      <p>"The door can't be opened from here."</p>
+      <button class="primary small" on.click={game.rewind()}>"Rewind to where it can"</button>
+    }
+  }
+}
