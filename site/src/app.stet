@@ -11,6 +11,7 @@ import ./progress
 import ./rules/balance { door_mark }
 import ./rules/room { Room }
 import ./rules/temple { chambers }
+import ./sound
 import ./stage { Stage }
 import ./victory { Victory }
 import ./words
@@ -42,6 +43,15 @@ view Masthead() {
       on.click={commands.open(:atlas)}
     >
       <Icon name={icons.layout_grid}/>
+    </button>
+    <button
+      class="ghost icon"
+      aria-label={if sound.is_muted { "Turn sound on" } else { "Turn sound off" }}
+      data-tip="Sound"
+      data-tip-keys="M"
+      on.click={sound.toggle()}
+    >
+      <Icon name={if sound.is_muted { icons.volume_x } else { icons.volume_2 }}/>
     </button>
   </header>
 }

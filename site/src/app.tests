@@ -69,3 +69,12 @@ test "the door stays shut while the floor leans, and opens once it's level" {
   walk(tab, "n")
   expect is_doorway_bright(tab) and scene(tab).starts_with("You are at the pivot.")
 }
+
+test "the sound can be turned off, and stays off after a reload" {
+  tab = open_game()
+  tab.click("Turn sound off")
+  tab.reload()
+  expect tab.is_visible("Turn sound on")
+  tab.press("m")
+  expect tab.is_visible("Turn sound off")
+}

@@ -2,9 +2,10 @@
 import widgets/shortcuts { Command }
 import ./game
 import ./rules/grid { Heading }
+import ./sound
 
 pub type Sheet = atlas
-pub type Order = walk(Heading) | undo | restart | hint | open(Sheet)
+pub type Order = walk(Heading) | undo | restart | hint | mute | open(Sheet)
 
 pub const commands: List<Command<Order>> = [
   Command { id: Order.walk(:north), label: "Step north", keys: "up" },
@@ -15,6 +16,7 @@ pub const commands: List<Command<Order>> = [
   Command { id: Order.restart, label: "Restart", keys: "r" },
   Command { id: Order.hint, label: "Hint", keys: "h" },
   Command { id: Order.open(:atlas), label: "Choose a chamber", keys: "c" },
+  Command { id: Order.mute, label: "Sound on or off", keys: "m" },
 ]
 
 // These work too, but the help leaves them out of its list.
@@ -40,6 +42,7 @@ pub fn press(event: KeyEvent) {
     :undo => game.undo()
     :restart => game.restart()
     :hint => game.ask_for_hint()
+    :mute => sound.toggle()
     :open(sheet) => open(sheet)
   }
 }

@@ -9,6 +9,7 @@ import ./rules/solver
 import ./rules/step
 import ./rules/temple { Chamber, chambers }
 import ./scene/playback { Playback }
+import ./sound
 
 pub data Attempt { room: Room, steps: Int = 0 }
 
@@ -118,7 +119,7 @@ task animate {
     now = await Window.next_frame()
 
     // A hidden tab gets no frames, so a long gap counts as a short one.
-    _ = @playback.advance(min(now - last_frame, 500.0) / 1000.0)
+    for cue in @playback.advance(min(now - last_frame, 500.0) / 1000.0) { sound.play(cue) }
     last_frame = now
   }
 }

@@ -18,6 +18,7 @@ pub fn draw(chamber: Brush, playback: Playback, route: Route?, seconds: F64) {
   slab.draw(on_floor, playback.room)
   if route is some(planned) { forecast.draw_trails(on_floor, planned) }
   draw_figures(on_floor, playback)
+  for effect in playback.effects { effect.draw(on_floor, playback.age) }
   if route is some(planned) { forecast.draw_stops(on_floor, planned) }
   door.draw_daylight(chamber, playback.opening)
 }

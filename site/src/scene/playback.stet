@@ -2,6 +2,8 @@
 // The game never waits for it, and it hurries when it falls behind.
 import ../rules/grid { Heading, Tile }
 import ../rules/room { Room }
+import ./color { color_of }
+import ./effects { Effect, effect_seconds }
 import ./lens { Place, Tilt, center_of }
 
 const step_seconds = 0.15
@@ -28,6 +30,7 @@ pub type Playback {
   pub readonly opening: F64 = 0.0,
   // How long the room has been on the screen, in seconds.
   pub readonly age: F64 = 0.0,
+  pub readonly effects: List<Effect> = [],
 }
 
 pub fn Playback.new(room: Room) -> Playback { Playback { before: room, room } }
@@ -62,7 +65,22 @@ pub fn Playback.advance(edit self, seconds: F64) -> List<Cue> {
     if @progress >= 1.0 { cues.append(@arrivals()) }
   }
 
+  now = @age
+  @effects.retain(effect => now - effect.began < effect_seconds)
+  @effects.append(cues.filter_map(cue => @effect_of(cue)))
   cues
+}
+
+fn Playback.effect_of(self, cue: Cue) -> Effect? {
+  match cue {
+    :scraped(tile) => Effect { kind: :dust(0.35), tile, began: @age }
+    :stopped(tile) => Effect { kind: :dust(1.0), tile, began: @age }
+    :locked(index) => {
+      stone = @room.stones[index]
+      Effect { kind: :sparks(color_of(stone.symbol)), tile: stone.tile, began: @age }
+    }
+    :footstep | :tipped | :opened => none
+  }
 }
 
 fn Playback.steps_behind(self) -> Int {

@@ -54,3 +54,11 @@ test "the floor comes to rest tipped toward the sum, and steeply only past the t
   expect playback.tilt.east > 0.09 and 0.0 < playback.tilt.north < 0.03
   expect slope(-5, 5) == -0.03 and slope(-6, 5) < -0.09
 }
+
+test "a sliding stone raises dust and a locking one sparks, and both clear" {
+  var playback = queued([:east, :east])
+  _ = playback.advance(2.0)
+  expect playback.effects.map(effect => effect.kind is :sparks(_)) == [false, false, true]
+  _ = playback.advance(effect_seconds + 0.01)
+  expect playback.effects.is_empty()
+}
