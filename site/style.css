@@ -181,6 +181,8 @@ dialog > header p { margin: 0; color: var(--brass) }
   text-align: start;
 }
 
+.daily { width: 100%; margin-bottom: 0.6rem }
+.daily > svg { width: 2rem; height: 2rem; margin: 0 1.1rem; color: var(--brass) }
 .door:hover { background: #fff1 }
 .door[aria-current="true"] { border-color: var(--brass) }
 .door > span { display: grid; gap: 0.2rem; line-height: 1.2 }

@@ -1,13 +1,18 @@
 // The dialog for choosing a chamber. They're all open from the start, so nobody is ever held up.
 import icons { Icon }
+import locale
+import time { Date }
 import widgets/dialog
 import ./game
 import ./progress
+import ./rules/daily
 import ./rules/room { Room }
 import ./rules/temple { Chamber, chambers }
 import ./victory { Stars }
 
 pub view Atlas(on.close) {
+  var today = locale.local_date(Clock.now())
+
   fn choose(chamber: Chamber) {
     game.enter(chamber)
     on.close()
@@ -21,12 +26,29 @@ pub view Atlas(on.close) {
         <Icon name={icons.x}/>
       </button>
     </header>
+    if @today is some(today) { <Daily today={today} on.choose={choose(value)}/> }
     <div class="doors">
       for index, chamber in chambers key index {
         <Door label="{index + 1}. {chamber.name}" chamber={chamber} on.choose={choose(chamber)}/>
       }
     </div>
   </dialog.Dialog>
+}
+
+view Daily(today: Date, on.choose: Chamber) {
+  <button class="plain door daily" on.click={on.choose(daily.chamber_on(today))}>
+    <Icon name={icons.calendar_days}/>
+    <span>
+      <b>"Today's floor"</b>
+      <small>
+        if progress.records.best.get(daily.name_on(today)) is some(best) {
+          "You've opened it in {best} steps."
+        } else {
+          "A new chamber each day, and the same for everyone."
+        }
+      </small>
+    </span>
+  </button>
 }
 
 view Door(label: Str, chamber: Chamber, on.choose) {

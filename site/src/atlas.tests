@@ -1,4 +1,7 @@
 import test_tabs { css, role }
+import time { Date }
+import ./rules/daily
+import ./rules/solver
 import ./player { choose, open_game, press_arrows, scene, steps_taken, walk }
 
 with test_tabs
@@ -19,7 +22,7 @@ test "the best run is kept through a worse one and a reload, and the atlas adds 
 
   tab.press("c")
   expect tab.is_visible("5 of 48 stars")
-  expect tab.texts(css(".door small"))[..3] == ["Best 6, par 4", "Best 8, par 8", "Par 8"]
+  expect tab.texts(css(".doors small"))[..3] == ["Best 6, par 4", "Best 8, par 8", "Par 8"]
   expect tab.count(role(:img, "2 of 3 stars")) == 1 and tab.count(role(:img, "3 of 3 stars")) == 1
 }
 
@@ -70,4 +73,19 @@ test "two tabs don't lose each other's records" {
   expect first.is_visible("The First Step")
   second.press("c")
   expect second.is_visible("6 of 48 stars")
+}
+
+test "today's floor can be finished, and is recorded apart from the temple's stars" {
+  tab = open_game()
+  choose(tab, "2. Two Slopes")
+  choose(tab, "Today's floor")
+  name = tab.texts(css(".brief h2"))[0]
+  date = Date.parse(name.strip_prefix("The Floor of ") else "") else panic("it has no date")
+  way = solver.solve(daily.chamber_on(date).start) else panic("it can't be solved")
+  walk(tab, way.map(heading => heading.name.first_bytes(1)).join(""))
+  tab.click("All chambers")
+  expect tab.is_visible("You've opened it in {way.size} steps.") and tab.is_visible("0 of 48 stars")
+
+  tab.reload()
+  expect tab.is_visible("Two Slopes")
 }

@@ -57,7 +57,9 @@ pub fn enter(chamber: Chamber) {
   @history.clear()
   @asked_for = none
   @aim = none
-  progress.note_entry(chamber.name)
+
+  // A day's floor isn't returned to after a reload, since its day may be over.
+  if @number is not none { progress.note_entry(chamber.name) }
 }
 
 pub fn take_step(heading: Heading) {

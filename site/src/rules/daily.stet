@@ -1,0 +1,71 @@
+// Makes a new chamber for each day. It depends only on the date, so friends get the same one.
+import random { Rng }
+import time { Date }
+import ./floor { Floor }
+import ./grid { Heading, Tile, pivot }
+import ./room { Room }
+import ./solver
+import ./step
+import ./stone { Stone, Symbol }
+import ./temple { Chamber }
+
+const least_par = 14
+const most_par = 30
+
+pub fn name_on(date: Date) -> Text { "The Floor of {date}" }
+
+// Chance proposes rooms until the solver finds one that's worth playing.
+pub fn chamber_on(date: Date) -> Chamber {
+  var rng = random.new(date.day_number())
+  loop {
+    start = propose(edit rng) else continue
+    way = solver.solve(start) else continue
+    if least_par <= way.size <= most_par {
+      advice = "Everyone gets this same floor today. Tomorrow the temple will build another."
+      return Chamber { name: name_on(date), advice, par: way.size, start }
+    }
+  }
+}
+
+// Sockets that are scattered at random are seldom in reach. So this wanders about first, and
+// carves each symbol where its stone has got to.
+fn propose(edit rng: Rng) -> Room? {
+  bare = try scatter(edit rng)
+  if not bare.lean().is_within(bare.floor.threshold) { return none }
+
+  var room = copy bare
+  for index in 0..room.stones.size {
+    for _ in 0..40 {
+      room = step.outcome(room, Heading.all[rng.below(4)]) else continue
+    }
+
+    var stones = copy room.stones
+    stones[index].socket = stones[index].tile
+    if stones[index].tile == pivot or bare.stones.any(it => it.tile == stones[index].tile) {
+      return none
+    }
+
+    room = try Room.of(room.floor, room.explorer, stones)
+  }
+
+  carved = List.filled_by(bare.stones.size, at => Stone {
+    ..bare.stones[at],
+    socket: room.stones[at].socket,
+  })
+
+  Room.of(bare.floor, pivot, carved)
+}
+
+// Three pairs of posts that face each other across the pivot, and three stones with no sockets yet.
+fn scatter(edit rng: Rng) -> Room? {
+  var floor = Floor { radius: 3, threshold: 5 + rng.below(3), posts: [] }
+  for tile in rng.sample(floor.tiles().filter(it => it.north > 0), 3) {
+    floor.posts.extend([tile, Tile { east: -tile.east, north: -tile.north }])
+  }
+
+  symbols = rng.sample(Symbol.all, 3).sorted_by(symbol => Int(symbol))
+  tiles = rng.sample(floor.tiles(), 3)
+  nowhere = Tile { east: 9, north: 9 }
+  stones = List.filled_by(3, at => Stone { symbol: symbols[at], tile: tiles[at], socket: nowhere })
+  Room.of(floor, pivot, stones)
+}
