@@ -129,10 +129,12 @@
   max-width: calc(100% - 1rem);
   margin: auto;
   text-align: center;
+  pointer-events: none;
 }
 
 .notice:has(p) { padding: 0.5rem 1rem; border: 1px solid #f0be5866; border-radius: 0.75rem; background: #171412ee }
 .notice p { margin: 0 }
+.notice button { pointer-events: auto }
 
 /* The card that appears when the door opens. */
 
@@ -167,6 +169,11 @@ dialog > header { display: flex; align-items: center; gap: 1rem; margin-bottom: 
 dialog > header h2 { flex: 1; margin: 0; font: 600 1.5rem var(--font-heading) }
 dialog > header p { margin: 0; color: var(--brass) }
 
+.help { width: min(52rem, 100% - 1rem); max-width: none }
+.help ol { display: grid; align-content: start; gap: 0.7rem; margin: 0; padding-left: 1.3rem }
+.help b, .help ::marker { color: var(--brass) }
+.help .muted { margin-top: 0.75rem; font-size: 0.85rem }
+
 .atlas { width: min(60rem, 100% - 1rem); max-width: none }
 .doors { display: grid; grid-template-columns: repeat(auto-fill, minmax(13rem, 1fr)); gap: 0.6rem }
 
@@ -194,6 +201,16 @@ dialog > header p { margin: 0; color: var(--brass) }
 .miniature .socket { fill: none; stroke: currentColor; stroke-width: 0.16 }
 
 @keyframes rise { from { opacity: 0; translate: 0 1rem } }
+
+/* A narrow window that's upright has one column, with the buttons just under the floor. */
+
+@media (max-width: 60rem) and (orientation: portrait), (max-width: 36rem) {
+  .temple { grid-template: "masthead" auto "brief" auto "stage" auto "tools" auto "balance" 1fr / minmax(0, 1fr) }
+  .masthead, .brief, .tools, .balance { padding-inline: 1rem }
+  .brief { padding-block: 0.5rem }
+  .brief h2 { font-size: 1.3rem }
+  .stage { position: relative; height: min(116vw, max(60svh, 20rem)) }
+}
 
 @media (prefers-reduced-motion: reduce) {
   .victory { animation: none }

@@ -5,6 +5,7 @@ import ./atlas { Atlas }
 import ./commands
 import ./game
 import ./gauge { Gauge }
+import ./help { Help }
 import ./ledger { Ledger }
 import ./notice { Notice }
 import ./progress
@@ -28,6 +29,7 @@ view Page() {
     <Tools/>
     <Balance room={game.shown}/>
     if commands.sheet == :atlas { <Atlas on.close={commands.close()}/> }
+    if commands.sheet == :help { <Help on.close={commands.close()}/> }
     <tooltips.Tooltips/>
   </main>
 }
@@ -52,6 +54,15 @@ view Masthead() {
       on.click={sound.toggle()}
     >
       <Icon name={if sound.is_muted { icons.volume_x } else { icons.volume_2 }}/>
+    </button>
+    <button
+      class="ghost icon"
+      aria-label="How to play"
+      data-tip="How to play"
+      data-tip-keys="?"
+      on.click={commands.open(:help)}
+    >
+      <Icon name={icons.circle_question_mark}/>
     </button>
   </header>
 }

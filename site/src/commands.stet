@@ -4,7 +4,7 @@ import ./game
 import ./rules/grid { Heading }
 import ./sound
 
-pub type Sheet = atlas
+pub type Sheet = atlas | help
 pub type Order = walk(Heading) | undo | restart | hint | mute | open(Sheet)
 
 pub const commands: List<Command<Order>> = [
@@ -17,6 +17,7 @@ pub const commands: List<Command<Order>> = [
   Command { id: Order.hint, label: "Hint", keys: "h" },
   Command { id: Order.open(:atlas), label: "Choose a chamber", keys: "c" },
   Command { id: Order.mute, label: "Sound on or off", keys: "m" },
+  Command { id: Order.open(:help), label: "How to play", keys: "?" },
 ]
 
 // These work too, but the help leaves them out of its list.

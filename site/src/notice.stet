@@ -1,11 +1,16 @@
-// The line at the foot of the stage, which gives a hint or says that there's no way on.
+// The line at the foot of the stage, which says how to begin, gives a hint or says that there's no
+// way on.
 import ./game
 import ./rules/hint { Hint }
 import ./words
 
 pub view Notice() {
   <div class="notice" role="status">
-    if game.advice is some(hint) { <Advice hint={hint}/> }
+    if game.advice is some(hint) {
+      <Advice hint={hint}/>
+    } else if game.number == 1 and game.attempt.steps == 0 {
+      <p>"Walk with the arrow keys, or click or tap a tile."</p>
+    }
   </div>
 }
 

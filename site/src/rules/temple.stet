@@ -8,7 +8,7 @@ pub data Chamber { name: Text, advice: Text, par: Int, start: Room }
 pub const chambers: List<Chamber> = [
   Chamber {
     name: "The First Step",
-    advice: "Walk east until the floor tips. When the moon has locked, walk back to level it.",
+    advice: "Walk east, over the orange line, to tip the floor. When the moon has locked, walk back to level it.",
     par: 4,
     start: plan.read(5, """
       . . . . .
