@@ -1,6 +1,7 @@
 // Draws a route before it's taken: the explorer's steps, and where each stone would end up.
 import browser
 import ../rules/route { Route }
+import ../rules/stone { Symbol }
 import ./brush { Brush }
 import ./color { Color, color_of, daylight, outline_of, shadow }
 import ./lens { Place, center_of }
@@ -22,18 +23,15 @@ pub fn draw_trails(brush: Brush, route: Route) {
   })
 }
 
-// These go over the stones, since one stone often stops where another is now.
-pub fn draw_stops(brush: Brush, route: Route) {
-  for index, stone in route.end().stones {
-    if stone == route.moments[0].stones[index] { continue }
-    color = color_of(stone.symbol)
-    brush.facing(center_of(stone.tile), () => {
-      brush.oval(0.0, 2.0, 30.0, 30.0, shadow.css(alpha: 0.5))
-      brush.oval(0.0, 0.0, 25.0, 25.0, color.css())
-      brush.ring(25.0, daylight.css(), 4.0)
-      brush.stroke_path(outline_of(stone.symbol), (color * 0.26).css(), 2.4, scale: 1.5)
-    })
-  }
+// A token stands where a stone would stop.
+pub fn draw_token(brush: Brush, symbol: Symbol, place: Place) {
+  color = color_of(symbol)
+  brush.facing(place, () => {
+    brush.oval(0.0, 2.0, 30.0, 30.0, shadow.css(alpha: 0.5))
+    brush.oval(0.0, 0.0, 25.0, 25.0, color.css())
+    brush.ring(25.0, daylight.css(), 4.0)
+    brush.stroke_path(outline_of(symbol), (color * 0.26).css(), 2.4, scale: 1.5)
+  })
 }
 
 // A line of dots, with dark edges so that it shows on pale tiles too.

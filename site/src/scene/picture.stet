@@ -1,5 +1,6 @@
 // Puts the picture of a room together.
 import ../rules/route { Route }
+import ../rules/stone { Symbol }
 import ./brush { Brush }
 import ./door
 import ./explorer
@@ -9,7 +10,7 @@ import ./pieces
 import ./playback { Playback }
 import ./slab
 
-type Figure = post | stone(index: Int) | walker
+type Figure = post | stone(index: Int) | walker | token(Symbol)
 
 // `seconds` only makes the flames flicker.
 pub fn draw(chamber: Brush, playback: Playback, route: Route?, seconds: F64) {
@@ -17,17 +18,23 @@ pub fn draw(chamber: Brush, playback: Playback, route: Route?, seconds: F64) {
   door.draw(chamber, playback, seconds)
   slab.draw(on_floor, playback.room)
   if route is some(planned) { forecast.draw_trails(on_floor, planned) }
-  draw_figures(on_floor, playback)
+  draw_figures(on_floor, playback, route)
   for effect in playback.effects { effect.draw(on_floor, playback.age) }
-  if route is some(planned) { forecast.draw_stops(on_floor, planned) }
   door.draw_daylight(chamber, playback.opening)
 }
 
-fn draw_figures(brush: Brush, playback: Playback) {
+fn draw_figures(brush: Brush, playback: Playback, route: Route?) {
   room = playback.room
   var figures: List<(Place, Figure)> = [(playback.explorer_place(), :walker)]
   for tile in room.floor.posts { figures.push((center_of(tile), :post)) }
   for index in 0..room.stones.size { figures.push((playback.stone_place(index), :stone(index))) }
+
+  // The tokens are added last, since one stone often stops where another is now.
+  if route is some(planned) {
+    for stone in planned.end().stones {
+      if not room.stones.has(stone) { figures.push((center_of(stone.tile), :token(stone.symbol))) }
+    }
+  }
 
   // Far things are drawn first, so that near ones cover them.
   figures.sort_with((a, b) => a.0.north > b.0.north)
@@ -37,6 +44,7 @@ fn draw_figures(brush: Brush, playback: Playback) {
       :stone(index) => {
         pieces.draw_stone(brush, room.stones[index].symbol, place, playback.looks_locked(index))
       }
+      :token(symbol) => forecast.draw_token(brush, symbol, place)
       :walker => explorer.draw(brush, place, playback.facing, playback.stride())
     }
   }
