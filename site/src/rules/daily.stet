@@ -19,12 +19,18 @@ pub fn chamber_on(date: Date) -> Chamber {
   var rng = random.new(date.day_number())
   loop {
     start = propose(edit rng) else continue
+    if not are_sockets_spread(start.stones) { continue }
     way = solver.solve(start) else continue
     if least_par <= way.size <= most_par {
       advice = "Everyone gets this same floor today. Tomorrow the temple will build another."
       return Chamber { name: name_on(date), advice, par: way.size, start }
     }
   }
+}
+
+// Stones that wander together end up in one corner, which makes a dull chamber.
+fn are_sockets_spread(stones: [Stone]) -> Bool {
+  stones.all(a => stones.all(b => a == b or a.socket.steps_to(b.socket) >= 3))
 }
 
 // Sockets that are scattered at random are seldom in reach. So this wanders about first, and

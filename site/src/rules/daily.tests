@@ -10,7 +10,9 @@ test "every day has a fair chamber, which can be solved in its par" {
     expect solver.solve(room)?.size == chamber.par and 14 <= chamber.par <= 30
     expect room.lean().is_within(room.floor.threshold)
     expect room.stones.all(stone => room.is_free(stone.socket))
-    expect Set.of(room.stones.map(stone => stone.socket)).size == 3
+    for (a, b) in [(0, 1), (0, 2), (1, 2)] {
+      expect room.stones[a].socket.steps_to(room.stones[b].socket) >= 3
+    }
   }
 }
 
