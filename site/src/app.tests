@@ -104,3 +104,17 @@ test "clicking and reloading at random never breaks the page" {
   set_time_limit(120s)
   open_game().run_random_steps(40)
 }
+
+test "with reduced motion the camera is still, and a sleeping picture wakes for each change" {
+  tab = open_game()
+  tab.set_reduced_motion(true)
+  wait(500ms)
+  expect shows_moon(tab, Tilt {}, -2.0, 1.0)
+
+  wait(3s)
+  walk(tab, "ee")
+  expect shows_moon(tab, Tilt { east: 0.12 }, 1.0, 1.0)
+  tab.press("z")
+  wait(1s)
+  expect shows_moon(tab, Tilt { east: 0.02 }, -2.0, 1.0)
+}

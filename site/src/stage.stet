@@ -2,11 +2,14 @@
 import browser
 import ./game
 import ./pointer
+import ./rules/route { Route }
 import ./scene/brush { Brush }
 import ./scene/hall
 import ./scene/lens { Lens, pitch_after, playing_pitch }
 import ./scene/picture
 import ./words
+
+const flickers_a_second = 15.0
 
 pub view Stage() {
   <canvas aria-hidden="true" on.mount={await paint_hall(element)}></canvas>
@@ -42,12 +45,24 @@ fn paint_hall(canvas: HTMLCanvasElement) {
   }
 }
 
+// A player spends most of the time thinking, and then this only paints when the flames flicker.
 fn paint_room(canvas: HTMLCanvasElement) {
   pen = canvas.get_context("2d") else return
+  var painted: (Lens, Route?, F64)? = none
   loop {
     lens = lens_for(F64(canvas.client_width), F64(canvas.client_height))
-    seconds = if is_motion_reduced() { 0.0 } else { game.playback.age }
-    picture.draw(wipe(canvas, pen, lens), game.playback, game.forecast, seconds)
+    seconds = if is_motion_reduced() {
+      0.0
+    } else {
+      (game.playback.age * flickers_a_second).floor() / flickers_a_second
+    }
+
+    look = (lens, game.forecast, seconds)
+    if painted != look or not game.playback.is_asleep() {
+      picture.draw(wipe(canvas, pen, lens), game.playback, game.forecast, seconds)
+    }
+
+    painted = look
     _ = await Window.next_frame()
   }
 }

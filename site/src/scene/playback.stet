@@ -30,6 +30,8 @@ pub type Playback {
   pub readonly opening: F64 = 0.0,
   // How long the room has been on the screen, in seconds.
   pub readonly age: F64 = 0.0,
+  // Its age when something last moved.
+  stirred: F64 = 0.0,
   pub readonly effects: List<Effect> = [],
 }
 
@@ -39,13 +41,17 @@ pub fn Playback.add(edit self, moments: [Room]) { @waiting.extend(moments) }
 
 // Drops whatever was still to be shown. The floor swings to its new tilt from where it is.
 pub fn Playback.jump_to(edit self, room: Room) {
-  self = Playback { before: room, room, facing: @facing, tilt: @tilt, age: @age }
+  self = Playback { before: room, room, facing: @facing, tilt: @tilt, age: @age, stirred: @age }
 }
 
 pub fn Playback.is_done(self) -> Bool { @progress >= 1.0 and @waiting.is_empty() }
 
+// By now the floor has stopped swinging, the dust has cleared and the door has opened.
+pub fn Playback.is_asleep(self) -> Bool { @is_done() and @age - @stirred > 2.0 }
+
 pub fn Playback.advance(edit self, seconds: F64) -> List<Cue> {
   @age += seconds
+  if not @is_done() { @stirred = @age }
   @settle_floor(seconds)
   @opening = if @is_done() and @room.is_door_open() {
     min(@opening + seconds / door_seconds, 1.0)
