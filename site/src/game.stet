@@ -95,9 +95,12 @@ pub fn restart() {
   show_attempt()
 }
 
-// Undoes steps until the door can be opened again. A chamber's start always can be.
+// Undoes steps until the door can be opened again. If the history doesn't reach that far, it goes
+// to the chamber's start, from which the door can always be opened.
 pub fn rewind() {
-  while @history.can_undo() and solver.solve(@attempt.room) is none { undo_through_slide() }
+  while solver.solve(@attempt.room) is none {
+    if @history.can_undo() { undo_through_slide() } else { restart() }
+  }
 }
 
 // A step that moved no stone can be walked back, so it's never the one that lost the chamber.
@@ -112,7 +115,9 @@ fn show_attempt() {
 }
 
 pub fn ask_for_hint() {
-  if not @attempt.room.is_door_open() { @asked_for = hint.for_room(@attempt.room) }
+  if @attempt.room.is_door_open() { return }
+  @asked_for = hint.for_room(@attempt.room)
+  @aim = none
 }
 
 task animate {

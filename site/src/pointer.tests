@@ -83,3 +83,11 @@ test "a swipe takes one step, a tap walks, and a pinch does nothing" {
   wait(2s)
   expect scene(tab).starts_with("You are at 1 east 1 south.") and steps_taken(tab) == "2"
 }
+
+test "a hint is drawn even though the mouse is resting on another tile" {
+  tab = settled_game()
+  point_at_tile(tab, 0.0, -1.0)
+  expect not shows_forecast(tab)
+  tab.press("h")
+  expect shows_forecast(tab)
+}
