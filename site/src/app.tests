@@ -1,4 +1,4 @@
-import test_tabs { BrowserTab, css, wait }
+import test_tabs { BrowserTab, TestColor, css, wait }
 import ./player { choose, color_at, open_game, scene, walk }
 import ./scene/hall { far_wall }
 import ./scene/lens { Lens, Place, Tilt }
@@ -51,11 +51,32 @@ test "W, A, S and D walk too, and the rim stops the explorer" {
   expect scene(tab).starts_with("You are at 1 south.")
 }
 
-fn is_doorway_bright(tab: BrowserTab) -> Bool {
+fn wall_color(tab: BrowserTab, east: F64, up: F64) -> TestColor {
   box = tab.bounding_box(css("#floor"))
-  doorway = Place { east: 0.6, north: far_wall, up: 0.5 }
-  pixel = Lens { width: box.width, height: box.height }.pixel(doorway)
-  tab.color_at(css("#floor"), pixel.x, pixel.y).g > 220
+  pixel = Lens { width: box.width, height: box.height }.pixel(Place { east, north: far_wall, up })
+  tab.color_at(css("#floor"), pixel.x, pixel.y)
+}
+
+fn is_doorway_bright(tab: BrowserTab) -> Bool { wall_color(tab, 0.6, 0.5).g > 220 }
+
+test "the carving, the arrows, the rim and the door's lamp show what they should" {
+  tab = open_game()
+  wait(3s)
+  resting = Tilt { east: -0.012, north: 0.006 }
+  expect color_at(tab, resting, Place { east: 1.28, north: 0.75 }).r < 100
+  expect color_at(tab, resting, Place { east: 2.28, north: 0.75 }).r > 130
+
+  // The tile 2 east has an arrow on its east side, and none on its west.
+  expect color_at(tab, resting, Place { east: 2.31 }).r < 130
+  expect color_at(tab, resting, Place { east: 1.69 }).r > 140
+
+  (east_rim, west_rim) = (Place { east: 2.685, north: -1.5 }, Place { east: -2.685, north: -1.5 })
+  expect color_at(tab, resting, east_rim).r < 130 and wall_color(tab, 0.18, 2.66).b < 100
+
+  walk(tab, "ee")
+  tipped = Tilt { east: 0.12, north: 0.006 }
+  expect color_at(tab, tipped, east_rim).r > 230 and color_at(tab, tipped, west_rim).r < 130
+  expect wall_color(tab, 0.18, 2.66).b > 200
 }
 
 test "the door stays shut while the floor leans, and opens once it's level" {

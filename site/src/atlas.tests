@@ -89,3 +89,12 @@ test "today's floor can be finished, and is recorded apart from the temple's sta
   tab.reload()
   expect tab.is_visible("Two Slopes")
 }
+
+test "a miniature has its stone and its carving in place, with north at the top" {
+  tab = open_game()
+  tab.click("Chambers")
+  stone = css(".doors > :nth-child(3) rect")
+  socket = css(".doors > :nth-child(3) .socket")
+  expect tab.attribute(stone, "x") == "-1.45" and tab.attribute(stone, "y") == "-1.45"
+  expect tab.attribute(socket, "cx") == "2" and tab.attribute(socket, "cy") == "-2"
+}
