@@ -198,6 +198,7 @@ spec fn has_gained(before: Room, after: Room, heading: Heading) -> Bool {
 }
 
 // Each slide makes this greater, and it has a limit, which is why the stones always come to rest.
+// No distance is over 4 on either axis, so the explorer adds at most 40, and a stone at most 24.
 pub spec fn Room.steepness(self) -> Int {
   claim result <= 40 + 24 * @stones.size
 

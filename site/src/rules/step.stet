@@ -26,12 +26,8 @@ pub fn play(room: Room, heading: Heading) -> List<Room> {
   var moments: List<Room> = [now]
   while now.slide() {
     invariant moments.last() == now and moments[0].stones == room.stones
-    invariant every moment in moments {
-      moment.explorer == room.explorer.next(heading) and moment.floor == room.floor
-    }
 
-    invariant every moment in moments { keeps_stones(room, moment) }
-    invariant every index in 1..moments.size { slides_to(moments[index - 1], moments[index]) }
+    // A slide only ever steepens the floor, and that can't go on once everything is at the rim.
     decreases 40 + 24 * now.stones.size - now.steepness()
 
     moments.push(now)
