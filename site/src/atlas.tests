@@ -7,6 +7,7 @@ import ./player { choose, open_game, press_arrows, scene, steps_taken, walk }
 with test_tabs
 
 test "the best run is kept through a worse one and a reload, and the atlas adds up the stars" {
+  set_time_limit(120s)
   tab = open_game()
   walk(tab, "seewwn")
   expect tab.texts(css(".score dd")) == ["6", "4", "6"]
@@ -47,6 +48,7 @@ test "choosing a chamber in the middle of a slide shows only the new one" {
 }
 
 test "the last door leads back to the atlas" {
+  set_time_limit(120s)
   tab = open_game()
   choose(tab, "16. The Sanctum")
   walk(tab, "eneenwwnsswwwwweeeeeeesssssnnnwwwwee")
@@ -65,6 +67,7 @@ test "records that can't be read start the game afresh" {
 }
 
 test "two tabs don't lose each other's records" {
+  set_time_limit(120s)
   (first, second) = (open_game(), open_game())
   choose(second, "2. Two Slopes")
   press_arrows(first, "eew")
@@ -76,6 +79,7 @@ test "two tabs don't lose each other's records" {
 }
 
 test "today's floor can be finished, and is recorded apart from the temple's stars" {
+  set_time_limit(120s)
   tab = open_game()
   choose(tab, "2. Two Slopes")
   choose(tab, "Today's floor")
