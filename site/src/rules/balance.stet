@@ -20,6 +20,8 @@ pub fn leverage(weight: Int, tile: Tile) -> Lean {
 
 // How hard the floor leans that way. It's negative if that way is uphill.
 pub fn Lean.toward(self, heading: Heading) -> Int {
+  claim result == @east * heading.eastward + @north * heading.northward
+
   match heading {
     :north => @north
     :east => @east
@@ -29,7 +31,7 @@ pub fn Lean.toward(self, heading: Heading) -> Int {
 }
 
 pub fn Lean.is_within(self, mark: Int) -> Bool {
-  claim result == every heading: Heading { @toward(heading) <= mark }
+  claim result == (-mark <= @east <= mark and -mark <= @north <= mark)
 
   @east.abs() <= mark and @north.abs() <= mark
 }
@@ -40,6 +42,7 @@ pub fn Lean.slopes(self, threshold: Threshold) -> List<Heading> {
   claim every heading: Heading { result.has(heading) == (@toward(heading) > threshold) }
   claim result.size <= 2
   claim if result.size == 2 { @toward(result[0]) >= @toward(result[1]) }
+  claim if result.size == 2 and @east.abs() == @north.abs() { result[0] is :east | :west }
 
   across = if @east > 0 { Heading.east } else { Heading.west }
   along = if @north > 0 { Heading.north } else { Heading.south }

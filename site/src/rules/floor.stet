@@ -13,7 +13,12 @@ pub fn Floor.has(self, tile: Tile) -> Bool {
 }
 
 // Whether a stone or the explorer could be on this tile.
-pub fn Floor.is_open(self, tile: Tile) -> Bool { @has(tile) and not @posts.has(tile) }
+pub fn Floor.is_open(self, tile: Tile) -> Bool {
+  claim result
+    == (max(tile.east.abs(), tile.north.abs()) <= @radius and every post in @posts { post != tile })
+
+  @has(tile) and not @posts.has(tile)
+}
 
 // Every tile, in rows from the north, each from the west.
 pub fn Floor.tiles(self) -> List<Tile> {

@@ -13,6 +13,13 @@ pub table Heading | eastward: Int | northward: Int {
 }
 
 pub fn Tile.next(self, heading: Heading) -> Tile {
+  claim (result.east - @east, result.north - @north) == match heading {
+    :north => (0, 1)
+    :east => (1, 0)
+    :south => (0, -1)
+    :west => (-1, 0)
+  }
+
   Tile { east: @east + heading.eastward, north: @north + heading.northward }
 }
 

@@ -9,9 +9,17 @@ pub type Room {
   pub readonly explorer: Tile,
   pub readonly stones: List<Stone>,
 }
-  claim has_space(@floor, @explorer, @stones)
+  claim is_roomy(@floor, @explorer, @stones)
 
 // Nothing is off the floor or inside a post, and no two things share a tile.
+spec fn is_roomy(floor: Floor, explorer: Tile, stones: [Stone]) -> Bool {
+  floor.is_open(explorer)
+    and (every stone in stones { floor.is_open(stone.tile) and stone.tile != explorer })
+    and every later in 0..stones.size {
+      every earlier in 0..later { stones[earlier].tile != stones[later].tile }
+    }
+}
+
 fn has_space(floor: Floor, explorer: Tile, stones: [Stone]) -> Bool {
   floor.is_open(explorer)
     and stones.all(stone => floor.is_open(stone.tile) and stone.tile != explorer)
@@ -32,6 +40,11 @@ fn are_apart(stones: [Stone]) -> Bool {
 
 // Returns none if something is off the floor, or on a tile that's taken.
 pub fn Room.of(take floor: Floor, explorer: Tile, take stones: List<Stone>) -> Room? {
+  claim (result is not none) == is_roomy(floor, explorer, stones)
+  claim if result is some(room) {
+    room.floor == floor and room.explorer == explorer and room.stones == stones
+  }
+
   if not has_space(floor, explorer, stones) { return none }
   Room { floor, explorer, stones }
 }
@@ -52,8 +65,8 @@ pub fn Room.lean(self) -> Lean {
 
 // What the lean would be if the explorer stood on that tile, with the stones where they are now.
 pub fn Room.lean_from(self, tile: Tile) -> Lean {
-  claim result.east == @east_sum() + explorer_weight * (tile.east - @explorer.east)
-  claim result.north == @north_sum() + explorer_weight * (tile.north - @explorer.north)
+  claim result.east == @east_sum() + 5 * (tile.east - @explorer.east)
+  claim result.north == @north_sum() + 5 * (tile.north - @explorer.north)
 
   (now, here) = (@lean(), leverage(explorer_weight, @explorer))
   there = leverage(explorer_weight, tile)
@@ -61,14 +74,19 @@ pub fn Room.lean_from(self, tile: Tile) -> Lean {
 }
 
 spec fn Room.east_sum(self) -> Int {
-  explorer_weight * @explorer.east + @stones.sum(it => it.symbol.weight * it.tile.east)
+  5 * @explorer.east + @stones.sum(it => it.symbol.weight * it.tile.east)
 }
 
 spec fn Room.north_sum(self) -> Int {
-  explorer_weight * @explorer.north + @stones.sum(it => it.symbol.weight * it.tile.north)
+  5 * @explorer.north + @stones.sum(it => it.symbol.weight * it.tile.north)
 }
 
 pub fn Room.is_free(self, tile: Tile) -> Bool {
+  claim result
+    == (@floor.is_open(tile)
+      and tile != @explorer
+      and every stone in @stones { stone.tile != tile })
+
   @floor.is_open(tile) and tile != @explorer and not @stones.any(stone => stone.tile == tile)
 }
 
@@ -97,6 +115,8 @@ pub fn Room.walk(edit self, heading: Heading) -> Bool {
 
 // Whether the stone is loose, and has nothing in its way.
 pub fn Room.can_slide(self, stone: Stone, heading: Heading) -> Bool {
+  claim result == (stone.tile != stone.socket and @is_free(stone.tile.next(heading)))
+
   not stone.is_locked() and @is_free(stone.tile.next(heading))
 }
 
@@ -108,6 +128,11 @@ pub fn Room.downhill(self) -> Heading? {
     if @is_giving_way(other) {
       result is some(heading) and @lean().toward(heading) >= @lean().toward(other)
     }
+  }
+
+  // East or west wins a tie, so stones only take north or south over it if that's steeper.
+  claim if result is some(:north | :south) and (@is_giving_way(:east) or @is_giving_way(:west)) {
+    @north_sum().abs() > @east_sum().abs()
   }
 
   slopes = @lean().slopes(@floor.threshold)

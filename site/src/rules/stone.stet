@@ -10,8 +10,16 @@ pub table Symbol | label: Str | weight: Int {
   peak           | "Peak"     | 3
 }
 
+claim Symbol.leaf.weight == 1 and Symbol.moon.weight == 1
+claim Symbol.sun.weight == 2 and Symbol.eye.weight == 2
+claim Symbol.peak.weight == 3
+
 // `socket` is the tile that has this stone's symbol carved in it.
 pub data Stone { symbol: Symbol, tile: Tile, socket: Tile }
 
 // Being locked isn't stored, so a stone can't be on its symbol and loose, or locked anywhere else.
-pub fn Stone.is_locked(self) -> Bool { @tile == @socket }
+pub fn Stone.is_locked(self) -> Bool {
+  claim result == (@tile.east == @socket.east and @tile.north == @socket.north)
+
+  @tile == @socket
+}
