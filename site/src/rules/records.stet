@@ -13,11 +13,18 @@ pub fn Records.add(edit self, name: Str, steps: Int) {
   // No run, however poor, costs the player a record that they already had.
   claim every other, record in old @best { @best.get(other) is some(now) and now <= record }
 
+  // Nor does it improve or invent the record of any other chamber.
+  claim every other: Text { other == name or @best.get(other) == (old @best).get(other) }
+  claim @last_entered == old @last_entered
+
   @best[name] = min(steps, @best.get(name) else steps)
 }
 
 // A chamber that hasn't been finished has none.
 pub fn Records.stars(self, chamber: Chamber) -> Int {
+  claim result
+    == if @best.get(chamber.name) is some(steps) { score.stars(steps, chamber.par) } else { 0 }
+
   @best.get(chamber.name).map(steps => score.stars(steps, chamber.par)) else 0
 }
 

@@ -4,6 +4,7 @@
 pub fn stars(steps: Int, par: Int) -> Int {
   claim 1 <= result <= 3
   claim (result == 3) == (steps <= par)
+  claim if par >= 0 { (result >= 2) == (2 * steps <= 3 * par) }
 
   if steps <= par { return 3 }
   if steps <= two_star_limit(par) { 2 } else { 1 }
