@@ -1,3 +1,5 @@
+import ./model { world_of }
+
 fn day(offset: Int) -> Date {
   Date.of(2027, 1, 8)?.plus_days(offset) else panic("the date is out of range")
 }
@@ -8,6 +10,7 @@ test "every day has a fair chamber, which can be solved in its par" {
     chamber = chamber_on(day(offset))
     room = chamber.start
     expect solver.solve(room)?.size == chamber.par and 14 <= chamber.par <= 30
+    expect world_of(room).fewest_steps() == chamber.par
     expect room.lean().is_within(room.floor.threshold)
     expect room.stones.all(stone => room.is_free(stone.socket))
     for (a, b) in [(0, 1), (0, 2), (1, 2)] {

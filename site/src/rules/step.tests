@@ -1,4 +1,5 @@
 import ./grid { Tile }
+import ./model { random_room, world_of }
 import ./plan
 
 fn tile(east: Int, north: Int) -> Tile { Tile { east, north } }
@@ -64,4 +65,31 @@ test "a step into a post or off the floor does nothing" {
   expect play(room, :north).is_empty()
   edge = outcome(room, :east) else panic("blocked")
   expect outcome(edge, :east) is none
+}
+
+test "stones go east or west first when the two sums are exactly as steep" {
+  room = plan.read(4, """
+      m . . . .
+      . . @ . .
+      . . M . .
+      . . . . .
+      . . . . .
+      """)
+
+  // A step east makes both sums 5.
+  expect trail(room, :east)[1] == [tile(1, 0)]
+}
+
+test "every moment of a walk through any room agrees with a plain model" (
+  seed: Int,
+  steps: List<Heading>,
+) {
+  var room = random_room(seed, 4, 5)
+  for heading in steps {
+    world = world_of(room)
+    expect (room.lean().east, room.lean().north) == world.sums()
+    expect room.is_door_open() == world.is_won()
+    expect play(room, heading).map(world_of) == world.moments(heading)
+    room = outcome(room, heading) else room
+  }
 }

@@ -1,3 +1,4 @@
+import ./model { world_of }
 import ./solver
 import ./step
 
@@ -13,6 +14,11 @@ test "every chamber's door opens in its par, and in no fewer steps" {
   }
 
   expect room.is_door_open()
+}
+
+test "a plain model, with a search of its own, finds the same pars" {
+  set_time_limit(120s)
+  for chamber in chambers { expect world_of(chamber.start).fewest_steps() == chamber.par }
 }
 
 test "every chamber begins untipped, with all of its stones loose" {
