@@ -93,12 +93,15 @@ pub fn Room.is_free(self, tile: Tile) -> Bool {
 pub fn Room.is_all_locked(self) -> Bool { @stones.all(stone => stone.is_locked()) }
 
 pub fn Room.is_door_open(self) -> Bool {
-  claim result
-    == ((every stone in @stones { stone.tile == stone.socket })
-      and @lean().east.abs() <= 2
-      and @lean().north.abs() <= 2)
+  claim result == @is_solved()
 
   @is_all_locked() and @lean().is_within(door_mark)
+}
+
+pub spec fn Room.is_solved(self) -> Bool {
+  (every stone in @stones { stone.tile == stone.socket })
+    and @east_sum().abs() <= 2
+    and @north_sum().abs() <= 2
 }
 
 // Moves the explorer one tile, if that tile is free. The explorer can't push a stone.

@@ -38,8 +38,16 @@ pub fn play(room: Room, heading: Heading) -> List<Room> {
 
 // The room once all is at rest, or none if the step can't be taken.
 pub fn outcome(room: Room, heading: Heading) -> Room? {
+  claim result == play(room, heading).last()
+  claim if result is some(after) { is_rearranged(room, after) }
+
   var moments = play(room, heading)
   moments.pop()
+}
+
+// Only the places of the explorer and the stones can differ.
+pub spec fn is_rearranged(before: Room, after: Room) -> Bool {
+  after.floor == before.floor and keeps_stones(before, after)
 }
 
 spec fn slides_to(before: Room, after: Room) -> Bool {
