@@ -8,6 +8,7 @@ import ./solver
 import ./step
 import ./stone { Stone, Symbol }
 import ./temple { Chamber }
+import ./way { is_fewest }
 
 const least_par = 14
 const most_par = 30
@@ -16,14 +17,17 @@ pub fn name_on(date: Date) -> Text { "The Floor of {date}" }
 
 // Chance proposes rooms until the solver finds one that's worth playing.
 pub fn chamber_on(date: Date) -> Chamber {
+  claim is_fewest(result.start, result.par) and 14 <= result.par <= 30
+  claim result.name == name_on(date)
+
   var rng = random.new(date.day_number())
   loop {
     start = propose(edit rng) else continue
     if not are_sockets_spread(start.stones) { continue }
-    way = solver.solve(start) else continue
-    if least_par <= way.size <= most_par {
+    steps = solver.solve(start) else continue
+    if least_par <= steps.size <= most_par {
       advice = "Everyone gets this same floor today. Tomorrow the temple will build another."
-      return Chamber { name: name_on(date), advice, par: way.size, start }
+      return Chamber { name: name_on(date), advice, par: steps.size, start }
     }
   }
 }

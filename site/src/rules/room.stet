@@ -147,6 +147,10 @@ pub spec fn Room.is_giving_way(self, heading: Heading) -> Bool {
   @lean().toward(heading) > @floor.threshold and any stone in @stones { @can_slide(stone, heading) }
 }
 
+pub spec fn Room.is_at_rest(self) -> Bool {
+  every heading: Heading { not @is_giving_way(heading) }
+}
+
 // Slides each stone that can go by one tile, and returns false if all is at rest. Going by single
 // tiles means that no stone can jump over its symbol, and that the lean is summed afresh each time.
 pub fn Room.slide(edit self) -> Bool {

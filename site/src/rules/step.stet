@@ -12,10 +12,7 @@ pub fn play(room: Room, heading: Heading) -> List<Room> {
   }
 
   claim every index in 1..result.size { slides_to(result[index - 1], result[index]) }
-  claim if result.last() is some(last) {
-    every way: Heading { not last.is_giving_way(way) }
-  }
-
+  claim if result.last() is some(last) { last.is_at_rest() }
   claim terminates
 
   // Whatever else happens, the player never loses a stone, or one that they've already seated.

@@ -32,3 +32,25 @@ test "every chamber begins untipped, with all of its stones loose" {
 test "the sixteen chambers have different names" {
   expect chambers.size == 16 and Set.of(chambers.map(chamber => chamber.name)).size == 16
 }
+
+// A record is kept under its chamber's name, and earns its stars against that chamber's par.
+test "the names and the pars are the ones that players' records were set under" {
+  expect chambers.map(chamber => "{chamber.name} {chamber.par}") == [
+    "The First Step 4",
+    "Two Slopes 8",
+    "Counterweight 8",
+    "Sun and Moon 8",
+    "The Doorstop 11",
+    "The Swing 9",
+    "Single File 12",
+    "The Long Hall 14",
+    "Dead Weight 15",
+    "The Watchers 19",
+    "Tight Fit 20",
+    "Three Winds 18",
+    "Outweighed 24",
+    "Procession 28",
+    "Colonnade 31",
+    "The Sanctum 36",
+  ]
+}
