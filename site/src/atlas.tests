@@ -94,6 +94,26 @@ test "today's floor can be finished, and is recorded apart from the temple's sta
   expect tab.is_visible("Two Slopes")
 }
 
+// A test begins at 09:00 UTC on 1 March 2027, which is still February in Honolulu.
+test "everyone with the same date gets the same floor, and that date is their own" {
+  set_time_limit(120s)
+  first_of_march =
+    "Moon is at 2 east 2 south, and belongs at 3 east 3 south. Eye is at 3 east 2 north"
+  last_of_february =
+    "Leaf is at 2 east 2 north, and belongs at 2 east 3 north. Moon is at 2 east 3 south"
+  (zone, date, par, stones) = each(
+    ("Europe/London", "2027-03-01", "16", first_of_march),
+    ("Asia/Tokyo", "2027-03-01", "16", first_of_march),
+    ("Pacific/Honolulu", "2027-02-28", "17", last_of_february),
+  )
+
+  tab = open_game(time_zone: zone)
+  choose(tab, "Today's floor")
+  expect tab.texts(css(".brief h2")) == ["The Floor of {date}"]
+  expect tab.texts(css(".score dd")) == ["0", par]
+  expect scene(tab).starts_with("You are at the pivot. {stones}")
+}
+
 test "a miniature has its stone and its carving in place, with north at the top" {
   tab = open_game()
   tab.click("Chambers")
