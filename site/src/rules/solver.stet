@@ -2,7 +2,7 @@
 import ./grid { Heading, Tile }
 import ./room { Room }
 import ./step { is_rearranged }
-import ./way { is_fewest, is_lost, opens, reached }
+import ./way { Way, is_lost, is_shortest, opens, reached }
 
 part proofs/solver
 
@@ -13,7 +13,7 @@ data Visit { room: Room, came_by: (Int, Heading)?, way: ProofOnly<List<Heading>>
 // Returns none if the door can't be opened from here. The search is breadth first, so the first way
 // that it finds is a shortest one.
 pub fn solve(start: Room) -> List<Heading>? {
-  claim if result is some(steps) { opens(start, steps) and is_fewest(start, steps.size) }
+  claim if result is some(steps) { is_shortest(start, steps) }
   claim (result is none) == is_lost(start)
 
   var visits: List<Visit> = [Visit { room: start, came_by: none, way: proof_only([]) }]
@@ -25,10 +25,10 @@ pub fn solve(start: Room) -> List<Heading>? {
     invariant is_in_order(visits, index), are_explored(visits, index)
 
     if visits[index].room.is_door_open() {
-      prove every steps: List<Heading> {
-        if opens(start, steps) { steps.size >= visits[index].way.size }
+      prove every other: Way {
+        if opens(start, other.steps) { other.steps.size >= visits[index].way.size }
       } by {
-        shorter_ways_are_explored(start, visits, index, steps)
+        shorter_ways_are_explored(start, visits, index, other.steps)
       }
 
       return steps_to(visits, index)
@@ -56,8 +56,8 @@ pub fn solve(start: Room) -> List<Heading>? {
     index += 1
   }
 
-  prove every steps: List<Heading> { not opens(start, steps) } by {
-    shorter_ways_are_explored(start, visits, index, steps)
+  prove every other: Way { not opens(start, other.steps) } by {
+    shorter_ways_are_explored(start, visits, index, other.steps)
   }
 
   none

@@ -36,10 +36,27 @@ pub fn play(room: Room, heading: Heading) -> List<Room> {
 // The room once all is at rest, or none if the step can't be taken.
 pub fn outcome(room: Room, heading: Heading) -> Room? {
   claim result == play(room, heading).last()
-  claim if result is some(after) { is_rearranged(room, after) }
+  claim if result is some(after) { is_rearranged(room, after) and after.is_at_rest() }
+  claim if result is some(after) { after.explorer == room.explorer.next(heading) }
+  claim (result is none) == not room.is_free(room.explorer.next(heading))
+
+  // A step moves no stone if it leads to where the floor would be at rest.
+  claim every calm: Room {
+    if result is some(after)
+        and calm.is_at_rest()
+        and is_walked(room, calm)
+        and calm.explorer == after.explorer {
+      after == calm
+    }
+  }
 
   var moments = play(room, heading)
   moments.pop()
+}
+
+// Only the explorer's place can differ.
+pub spec fn is_walked(before: Room, after: Room) -> Bool {
+  after.floor == before.floor and after.stones == before.stones
 }
 
 // Only the places of the explorer and the stones can differ.

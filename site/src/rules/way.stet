@@ -5,6 +5,10 @@ import ./step
 
 // The room that these steps lead to, or none if one of them is blocked.
 pub spec fn reached(start: Room, steps: [Heading]) -> Room? {
+  claim if result is some(room) {
+    room.floor == start.floor and (steps.size == 0 or room.is_at_rest())
+  }
+
   last = steps.last() else return start
   step.outcome(try reached(start, steps[..steps.size - 1]), last)
 }
@@ -13,15 +17,21 @@ pub spec fn opens(start: Room, steps: [Heading]) -> Bool {
   reached(start, steps) is some(room) and room.is_solved()
 }
 
-// The door can be opened in this many steps, and nobody could take fewer.
+// A series of steps of any length, even one that wouldn't fit in a List.
+pub spec data Way { steps: List<Heading> }
+
+// These steps open the door, and nobody could take fewer.
+pub spec fn is_shortest(start: Room, steps: [Heading]) -> Bool {
+  opens(start, steps) and every other: Way {
+    if opens(start, other.steps) { other.steps.size >= steps.size }
+  }
+}
+
 pub spec fn is_fewest(start: Room, count: Int) -> Bool {
-  (any steps: List<Heading> { opens(start, steps) and steps.size == count })
-    and every steps: List<Heading> {
-      if opens(start, steps) { steps.size >= count }
-    }
+  any way: Way { is_shortest(start, way.steps) and way.steps.size == count }
 }
 
 // The door can't be opened from here.
 pub spec fn is_lost(room: Room) -> Bool {
-  every steps: List<Heading> { not opens(room, steps) }
+  every way: Way { not opens(room, way.steps) }
 }
