@@ -73,5 +73,6 @@ The sounds are run by the tests, but nobody has listened to them.
 - site/src/scene draws it. playback.stet turns a step into motion, and lens.stet does perspective.
 - site/src has the state, in game.stet, and the views, from app.stet down.
 
-The page uses Stet's look, icons, dialog, tooltips, shortcuts, data_table, gestures and undo. It
-leaves out toasts, because a hint has to stay beside the floor for as long as it's being followed.
+The page uses Stet's look, icons, dialog, tooltips, shortcuts, data_table and gestures. It leaves
+out toasts, because a hint has to stay beside the floor for as long as it's being followed, and
+extra/undo, because a claim can't say what its history holds.

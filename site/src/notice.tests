@@ -54,3 +54,35 @@ test "a larger floor keeps a dead end to itself while stones can move, until it'
   walk(tab, "nw")
   expect tab.is_visible(dead_end)
 }
+
+test "Tight Fit is small too, so it points out a dead end while its stones can still move" {
+  tab = open_game()
+  choose(tab, "11. Tight Fit")
+  walk(tab, "w")
+  expect not tab.is_visible(dead_end)
+  walk(tab, "n")
+  expect tab.is_visible(dead_end)
+}
+
+test "a hint doesn't outlast a restart, or follow the player to another chamber" {
+  set_time_limit(120s)
+  tab = open_game()
+  notice = css(".notice p")
+  choose(tab, "2. Two Slopes")
+  walk(tab, "s")
+  tab.press("h")
+  expect tab.texts(notice) == ["Go 1 south. The door is 7 steps away."]
+  tab.press("r")
+  expect tab.count(notice) == 0
+
+  tab.press("h")
+  expect tab.count(notice) == 1
+  choose(tab, "13. Outweighed")
+  expect tab.count(notice) == 0
+
+  walk(tab, "w")
+  tab.press("h")
+  expect tab.is_visible(dead_end)
+  choose(tab, "2. Two Slopes")
+  expect tab.count(notice) == 0
+}
