@@ -17,6 +17,9 @@ import ./stage { Stage }
 import ./victory { Victory }
 import ./words
 
+// The records change only by the proved methods that these call.
+claim never uses Storage.set except [progress.note_entry, progress.note_finish, sound.toggle]
+
 view Page() {
   <main class="temple dark" on.keydown={commands.press(event)}>
     <Masthead/>

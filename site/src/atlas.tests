@@ -58,6 +58,24 @@ test "the last door leads back to the atlas" {
   expect tab.is_visible("3 of 48 stars")
 }
 
+test "what's saved is the steps that stand after undos and restarts, and only once a door opens" {
+  tab = open_game()
+  press_arrows(tab, "see")
+  tab.press("r")
+  press_arrows(tab, "eesn")
+  tab.press("z")
+  tab.press("z")
+  press_arrows(tab, "wsw")
+  expect tab.stored(:local, "records") is none
+  press_arrows(tab, "n")
+  expect tab.stored(:local, "records") == `{"best":{"The First Step":6},"last_entered":""}`
+
+  // The run can still be taken back and improved.
+  for _ in 0..3 { tab.press("z") }
+  press_arrows(tab, "w")
+  expect tab.stored(:local, "records") == `{"best":{"The First Step":4},"last_entered":""}`
+}
+
 test "records that can't be read start the game afresh" {
   tab = open_game()
   tab.store(:local, "records", "not what was saved")

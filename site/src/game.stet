@@ -55,11 +55,15 @@ pub fn enter(chamber: Chamber) {
 }
 
 pub fn take_step(heading: Heading) {
+  claim if @run.attempt.room.is_solved() and not (old @run).attempt.room.is_solved() {
+    progress.note_finish called
+  }
+
   moments = @run.take_step(heading)
   if moments.is_empty() { return }
   @playback.add(moments)
   @aim = none
-  if @attempt.room.is_door_open() { progress.note_finish(@chamber.name, @attempt.steps) }
+  if @attempt.room.is_door_open() { progress.note_finish(@run) }
 }
 
 pub fn aim_at(tile: Tile?) { @aim = tile }

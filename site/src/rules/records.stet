@@ -1,13 +1,22 @@
 // What's remembered between visits.
 import json { Json }
+import ./run { Run }
 import ./score
 import ./temple { Chamber, chambers }
 
 // Both fields know a chamber by its name. `best` has the fewest steps that have opened each door.
-pub data Records { best: Map<Text, Int> = Map(), last_entered: Text = "" }
+pub type Records { pub readonly best: Map<Text, Int> = Map(), last_entered: Text = "" }
+  claim every method except [add] { identical(@best, old @best) }
+
 pub Records is Json
 
-pub fn Records.add(edit self, name: Str, steps: Int) {
+pub fn Records.new() -> Records { Records {} }
+
+// This takes the whole run, so that a record is always a count of steps that opened that door.
+pub fn Records.add(edit self, run: Run) {
+  spec name = run.chamber.name
+  spec steps = run.attempt.steps
+  proved require run.attempt.room.is_solved()
   claim @best.get(name) == min(steps, (old @best).get(name) else steps)
 
   // No run, however poor, costs the player a record that they already had.
@@ -17,8 +26,11 @@ pub fn Records.add(edit self, name: Str, steps: Int) {
   claim every other: Text { other == name or @best.get(other) == (old @best).get(other) }
   claim @last_entered == old @last_entered
 
-  @best[name] = min(steps, @best.get(name) else steps)
+  best = @best.get(run.chamber.name) else run.attempt.steps
+  @best[run.chamber.name] = min(run.attempt.steps, best)
 }
+
+pub fn Records.enter(edit self, name: Str) { @last_entered = name }
 
 // A chamber that hasn't been finished has none.
 pub fn Records.stars(self, chamber: Chamber) -> Int {
