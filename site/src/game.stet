@@ -11,6 +11,12 @@ import ./sound
 var run = Run(progress.records.resume())
 pub var playback = Playback(@run.attempt.room)
 
+// The picture always comes to rest on the room that's being played. The playback changes on every
+// frame, so it's kept apart from the run, and each function that changes the run claims this too.
+tested claim is_in_step(@run, @playback)
+
+fn is_in_step(run: Run, playback: Playback) -> Bool { playback.destination() == run.attempt.room }
+
 // The tile that the mouse is over.
 var aim: Tile? = none
 
@@ -46,12 +52,21 @@ pub live number = chambers.find_where(it => it.name == @chamber.name).map(index 
 pub live next_chamber: Chamber? = if @number is some(number) { chambers.get(number) } else { none }
 
 pub fn enter(chamber: Chamber) {
-  @run = Run(chamber)
-  @playback = Playback(chamber.start)
-  @aim = none
+  begin(chamber)
 
   // A day's floor isn't returned to after a reload, since its day may be over.
   if @number is not none { progress.note_entry(chamber.name) }
+}
+
+// This and play_step leave the saving to their callers, since a proof can't follow vars past a
+// save.
+fn begin(chamber: Chamber) {
+  claim is_in_step(@run, @playback)
+  claim @run.chamber == chamber and @run.attempt.steps == 0 and @run.hint is none
+
+  @run = Run(chamber)
+  @playback = Playback(chamber.start)
+  @aim = none
 }
 
 pub fn take_step(heading: Heading) {
@@ -59,11 +74,19 @@ pub fn take_step(heading: Heading) {
     progress.note_finish called
   }
 
+  if play_step(heading) { progress.note_finish(@run) }
+}
+
+// Returns whether this step opened the door.
+fn play_step(heading: Heading) -> Bool {
+  claim if old is_in_step(@run, @playback) { is_in_step(@run, @playback) }
+  claim result == (@run.attempt.room.is_solved() and not (old @run).attempt.room.is_solved())
+
   moments = @run.take_step(heading)
-  if moments.is_empty() { return }
+  if moments.is_empty() { return false }
   @playback.add(moments)
   @aim = none
-  if @attempt.room.is_door_open() { progress.note_finish(@run) }
+  @attempt.room.is_door_open()
 }
 
 pub fn aim_at(tile: Tile?) { @aim = tile }
@@ -76,14 +99,20 @@ pub fn walk_toward(tile: Tile) {
 }
 
 pub fn undo() {
+  claim if old is_in_step(@run, @playback) { is_in_step(@run, @playback) }
+
   if @run.undo() { show_attempt() }
 }
 
 pub fn restart() {
+  claim if old is_in_step(@run, @playback) { is_in_step(@run, @playback) }
+
   if @run.restart() { show_attempt() }
 }
 
 pub fn rewind() {
+  claim is_in_step(@run, @playback)
+
   @run.rewind()
   show_attempt()
 }
@@ -91,6 +120,8 @@ pub fn rewind() {
 fn show_attempt() { @playback.jump_to(@attempt.room) }
 
 pub fn ask_for_hint() {
+  claim if old is_in_step(@run, @playback) { is_in_step(@run, @playback) }
+
   if @run.ask_for_hint() { @aim = none }
 }
 

@@ -34,22 +34,50 @@ pub type Playback {
   stirred: F64 = 0.0,
   pub readonly effects: List<Effect> = [],
 }
+  // Only new moments or a jump can change where the picture is heading.
+  claim every method except [add, jump_to] { @destination() == old @destination() }
 
-pub fn Playback.new(room: Room) -> Playback { Playback { before: room, room } }
+pub fn Playback.new(room: Room) -> Playback {
+  claim result.to_show() == [room]
 
-pub fn Playback.add(edit self, moments: [Room]) { @waiting.extend(moments) }
+  Playback { before: room, room }
+}
+
+// The room that's on the screen, and those that will follow it.
+pub spec fn Playback.to_show(self) -> [Room] { [@room] + @waiting }
+
+// The room that the picture will come to rest on.
+pub fn Playback.destination(self) -> Room {
+  claim result == @to_show().last()
+
+  @waiting.last() else @room
+}
+
+pub fn Playback.add(edit self, moments: [Room]) {
+  claim @to_show() == old @to_show() + moments
+
+  @waiting.extend(moments)
+}
 
 // Drops whatever was still to be shown. The floor swings to its new tilt from where it is.
 pub fn Playback.jump_to(edit self, room: Room) {
+  claim @to_show() == [room]
+
   self = Playback { before: room, room, facing: @facing, tilt: @tilt, age: @age, stirred: @age }
 }
 
-pub fn Playback.is_done(self) -> Bool { @progress >= 1.0 and @waiting.is_empty() }
+pub fn Playback.is_done(self) -> Bool {
+  claim if result { @room == @destination() }
+
+  @progress >= 1.0 and @waiting.is_empty()
+}
 
 // By now the floor has stopped swinging, the dust has cleared and the door has opened.
 pub fn Playback.is_asleep(self) -> Bool { @is_done() and @age - @stirred > 2.0 }
 
 pub fn Playback.advance(edit self, seconds: F64) -> List<Cue> {
+  claim has_moved_on(old self, self)
+
   @age += seconds
   if not @is_done() { @stirred = @age }
   @settle_floor(seconds)
@@ -62,6 +90,8 @@ pub fn Playback.advance(edit self, seconds: F64) -> List<Cue> {
   var cues = List<Cue>()
   var time_left = seconds
   while time_left > 0.0 and not @is_done() {
+    invariant has_moved_on(old self, self)
+
     if @progress >= 1.0 { cues.append(@begin_next()) }
     hurry = 1.0 + 0.5 * F64(@steps_behind())
     duration = (if @is_walking() { step_seconds } else { slide_seconds }) / hurry
@@ -75,6 +105,12 @@ pub fn Playback.advance(edit self, seconds: F64) -> List<Cue> {
   @effects.retain(effect => now - effect.began < effect_seconds)
   @effects.append(cues.filter_map(cue => @effect_of(cue)))
   cues
+}
+
+// Moments only leave from the front, so they're shown in order.
+spec fn has_moved_on(before: Playback, after: Playback) -> Bool {
+  after.waiting.size <= before.waiting.size
+    and after.to_show() == before.to_show()[before.waiting.size - after.waiting.size..]
 }
 
 fn Playback.effect_of(self, cue: Cue) -> Effect? {

@@ -1,3 +1,4 @@
+import random
 import ../rules/step
 import ../rules/temple { chambers }
 
@@ -61,4 +62,33 @@ test "a sliding stone raises dust and a locking one sparks, and both clear" {
   expect playback.effects.map(effect => effect.kind is :sparks(_)) == [false, false, true]
   _ = playback.advance(effect_seconds + 0.01)
   expect playback.effects.is_empty()
+}
+
+test "whenever steps and jumps come, the picture comes to rest on the room being played" (
+  seed: Int,
+) {
+  var rng = random.new(seed)
+  start = chambers[rng.below(chambers.size)].start
+  var room = copy start, playback = Playback(start)
+  for _ in 0..40 {
+    heading = Heading.all[rng.below(4)]
+    if rng.below(10) == 0 {
+      room = start
+      playback.jump_to(room)
+    } else {
+      playback.add(step.play(room, heading))
+      room = step.outcome(room, heading) else room
+    }
+
+    _ = playback.advance([0.0, 0.001, 0.016, 0.5][rng.below(4)])
+  }
+
+  _ = run(edit playback, 60)
+  _ = run(edit playback, 60)
+  expect playback.is_done() and playback.room == room
+  expect playback.explorer_place() == center_of(room.explorer)
+  for index, stone in room.stones {
+    expect playback.stone_place(index) == center_of(stone.tile)
+    expect playback.looks_locked(index) == (stone.tile == stone.socket)
+  }
 }
