@@ -59,7 +59,6 @@ pub fn Run.take_step(edit self, heading: Heading) -> List<Room> {
   if @attempt.room.is_door_open() { return [] }
   moments = step.play(@attempt.room, heading)
   room = moments.last() else return []
-  prove step.outcome(was.room, heading) == room
   spec way = Way { steps: was.way.steps + [heading] }
   @hint = @hint?.after(heading)
   remember(edit @history, @attempt)
@@ -102,7 +101,6 @@ pub fn Run.rewind(edit self) {
 
   while solver.solve(@attempt.room) is none {
     invariant has_gone_back(old self, self) and @chamber == old @chamber
-    invariant if not is_lost(old @attempt.room) { identical(self, old self) }
 
     if not @can_undo() {
       @restart()
@@ -118,11 +116,7 @@ fn Run.undo_through_slide(edit self) {
   claim has_gone_back(old self, self)
 
   stones = copy @attempt.room.stones
-  while @can_undo() and @attempt.room.stones == stones {
-    invariant has_gone_back(old self, self) and @chamber == old @chamber
-
-    @undo()
-  }
+  while @can_undo() and @attempt.room.stones == stones { @undo() }
 }
 
 // Returns false if the door is already open.

@@ -20,7 +20,6 @@ pub fn solve(start: Room) -> List<Heading>? {
   var seen = Set.of([positions(start)])
   var index = 0
   while index < visits.size {
-    invariant 0 <= index <= visits.size
     invariant is_tree(start, visits), are_seen(visits, seen)
     invariant is_in_order(visits, index), are_explored(visits, index)
 
@@ -35,7 +34,6 @@ pub fn solve(start: Room) -> List<Heading>? {
     }
 
     for at, heading in Heading.all {
-      invariant index < visits.size, not visits[index].room.is_solved()
       invariant is_tree(start, visits), are_seen(visits, seen)
       invariant is_in_order(visits, index), are_explored(visits, index)
       invariant every tried in Heading.all[..at] { has_followed(visits, visits[index], tried) }

@@ -13,10 +13,7 @@ proof fn first_step_splits(start: Room, steps: [Heading]) {
   claim reached(start, steps)
     == if step.outcome(start, steps[0]) is some(next) { reached(next, steps[1..]) } else { none }
 
-  if steps.size > 1 {
-    first_step_splits(start, steps[..steps.size - 1])
-    prove steps[1..][..steps.size - 2] == steps[..steps.size - 1][1..]
-  }
+  if steps.size > 1 { first_step_splits(start, steps[..steps.size - 1]) }
 }
 
 // No step leads out of a dead end, and the rest of a shortest way is a shortest way.
@@ -35,8 +32,5 @@ proof fn step_keeps_ways(room: Room, heading: Heading) {
   next = step.outcome(room, heading) else return
   prove every rest: Way {
     opens(next, rest.steps) == opens(room, Way { steps: [heading] + rest.steps }.steps)
-  } by {
-    first_step_splits(room, [heading] + rest.steps)
-    prove ([heading] + rest.steps)[1..] == rest.steps
   }
 }

@@ -45,7 +45,6 @@ proof fn step_stays_on_routes(start: Room, routes: [Route], from: Route, heading
   }
 
   room = step.outcome(from.finish(), heading) else return
-  prove reached(start, from.steps + [heading]) == room
   prove every to in routes {
     if to.finish().explorer == room.explorer { to.finish() == room }
   } by {
@@ -64,7 +63,5 @@ proof fn one_tile_is_one_room(start: Room, from: Route, heading: Heading, to: Ro
     to.finish() == room
   }
 
-  prove reached(start, to.steps) == to.finish() and reached(start, from.steps) == from.finish()
   prove to.finish().is_at_rest()
-  prove is_walked(from.finish(), to.finish())
 }

@@ -62,12 +62,6 @@ spec fn are_explored(visits: [Visit], count: Int) -> Bool {
 proof fn places_tell_rooms_apart(start: Room, a: Room, b: Room) {
   require is_rearranged(start, a), is_rearranged(start, b), places(a) == places(b)
   claim a == b
-
-  prove every at in 0..a.stones.size {
-    places(a)[at] == places(b)[at] and a.stones[at] == b.stones[at]
-  }
-
-  prove places(a)[a.stones.size] == places(b)[a.stones.size]
 }
 
 // A way that's shorter than the next visit's ends in a room that's been explored. When there's no
