@@ -1,3 +1,4 @@
+import ./model { World, world_of }
 import ./temple { chambers }
 
 fn steps_toward(chamber: Int, east: Int, north: Int) -> List<Heading>? {
@@ -32,5 +33,44 @@ test "a route to any tile of any chamber moves no stone before its last step" {
 
       expect room == route.end()
     }
+  }
+}
+
+// The fewest steps to each tile, by walks that end as soon as a stone moves or the door opens.
+fn distances(start: World) -> Map<(Int, Int), Int> {
+  var found = Map<(Int, Int), Int>(), newest: List<World> = [start], steps = 0
+  found[start.explorer] = 0
+  while not newest.is_empty() {
+    steps += 1
+    for world in replace(edit newest, []) {
+      for heading in Heading.all {
+        next = world.moments(heading).last() else continue
+        if found.has(next.explorer) { continue }
+        found[next.explorer] = steps
+        if next.blocks == start.blocks and not next.is_won() { newest.push(next) }
+      }
+    }
+  }
+
+  found
+}
+
+test "a route gets as near to its target as any could, in the fewest steps" (
+  wandering: List<Heading>,
+) {
+  set_time_limit(120s)
+  var room = copy chambers[each(5, 7, 12, 15)].start
+  for heading in wandering {
+    if step.outcome(room, heading) is some(next) and not next.is_door_open() { room = next }
+  }
+
+  fewest = distances(world_of(room))
+  for target in room.floor.tiles().filter(tile => room.is_free(tile)) {
+    best = fewest
+      .map((at, steps) => ((at.0 - target.east).abs() + (at.1 - target.north).abs(), steps))
+      .min()
+    route = toward(room, target)
+    end = route?.end().explorer else room.explorer
+    expect (end.steps_to(target), route?.steps.size else 0) == best
   }
 }
