@@ -34,42 +34,80 @@ The brief left these open, so they were decided here:
 - A chamber ends when its door opens. There's no walk to the door, since that would tip the floor.
 - Par is the fewest steps possible, and earns three stars. Half as many again earns two. Hints and
   undo cost nothing, and every chamber is open from the start.
-- The seven small floors say at once when they can no longer be solved. The others say so when
-  nothing can move any more, or when you ask for a hint.
+- The eight small floors, which are the first seven and Tight Fit, say at once when they can no
+  longer be solved. The others say so when nothing can move any more, or when you ask for a hint.
+- Undo takes back up to 1,000 steps or restarts. A rewind goes to the latest of those from which the
+  door can be opened, or else to the start.
+- A day's floor goes by the date on your own device, and a date's floor never changes.
 
 ## What's proved
 
-These hold for every room and every step, in any call that doesn't panic.
+These hold for every room and every step, in any call that ends without a panic.
+
+**The floor**
 
 - Each sum is exactly the total of weight times distance, with the explorer and the locked stones.
+  The explorer weighs 5, the leaf and the moon 1, the sun and the eye 2, and the peak 3.
+- A step goes one tile that way, and is taken just when that tile is on the floor and has no post or
+  stone. Nothing leaves the floor, enters a post or shares a tile.
 - A stone moves only when the sum that way is past the threshold, and only one tile at a time. Of
-  two slopes that stones are free to take, they never take the gentler.
+  two slopes that stones are free to take, they never take the gentler, and east or west wins a tie.
 - When stones slide, each one that stays behind is locked or blocked. Sliding always ends, and not
   while a loose stone is still free to follow a sum that's past the threshold.
 - No stone is lost, and one that's on its symbol stays there.
-- Nothing leaves the floor, enters a post or shares a tile.
 - The door counts as open exactly when every stone is on its symbol and both sums are within ±2.
-- Adding a run to the records keeps the lower count of steps, and makes no record worse. Three
-  stars go to just the runs that are no longer than par.
 
-The claims share a few short definitions with the code: the weights, the compass, and what makes a
-tile free. Those are only tested, and so is the rule for a tie.
+**Pars, hints and dead ends**
+
+- The solver's way opens the door, and no way is shorter. It finds none only if there is none.
+- A day's floor can be solved in its par and in no fewer steps, and that par is from 14 to 30.
+- A hint begins a shortest way and gives its true length, or rightly says that there's no way. That
+  stays true of the room being played through every step, undo, restart and change of chamber.
+- A warning of a dead end is never false, and the small floors never miss one.
+- A route, for a click or a hint, ends just where its steps lead, and moves no stone before the last.
+
+**Your run and your records**
+
+- The step count is always the length of a series of steps that leads from the chamber's start to
+  the room being played. A step adds one, unless it's blocked or the door is open.
+- Undo brings back the room and the count from before the last step or restart. A restart goes to
+  the start. A rewind goes there, or to where some undos would lead and the door can be opened.
+- A run is sent to be saved when it opens the door, and never while the door is shut. Adding it
+  keeps the lower count for its chamber, and leaves every other record exactly as it was.
+- Three stars go to just the runs that are no longer than par, and two to the rest of those that
+  are at most half as long again.
+- The animation takes a step's moments in order, and once it's done, it's on the last. Each function
+  in game.stet that changes the run leaves it heading for the room that's being played.
+
+What's proved of game.stet and progress.stet relies on Stet's model of a page, which is
+experimental. No claim says what a view shows or the canvas draws.
 
 ## What's only tested
 
-- Every chamber can be solved, and the solver finds no way that's shorter than its par. Following
-  the hints reaches the door in par. The solver itself isn't proved.
-- A day's floor is solved before it's offered. That one is always found is tested for 122 dates.
-- The route that a click takes, and the warning of a dead end.
-- All of the page: keys, mouse and touch, undo, saving, two tabs at once, a phone's layout, and the
-  figures in the ledger. Tests read pixels back for a stone, its carving, the pale tiles, an arrow,
-  the rim, the forecast and the door, all in the first chamber.
+The tests of the rules compare them with a plain model of the game, which shares none of their code.
+
+- The sixteen chambers' pars are written by hand. The proved solver and the model's own search both
+  find just that par for each, and following the hints reaches the door in it. "Nobody could take
+  fewer" rests on these tests in the temple, and on the proof for a day's floor.
+- That the searches end. A day's floor is found for 402 dates, and the floors of the 400 days from
+  8 January 2027 are pinned.
+- That a larger floor does warn when nothing can move, that a rewind goes no further back than it
+  must, and that a click's route is the shortest that gets nearest.
+- That the animation does finish. That it's heading for the room being played is also checked after
+  each event in tests, which would cover a function that's added to game.stet later.
+- All of the page: keys, mouse and touch, the browser's storage, two tabs at once, time zones, a
+  phone's layout, and the figures in the ledger. A saved record is believed when it's read back.
+- The picture. Tests read a pixel back from every tile and lamp at the start of all sixteen
+  chambers, and partway through two, for the stones, carvings, posts, explorer and pale tiles. They
+  read the forecast in two chambers, and an arrow, the rim and the door in the first alone. They
+  tell symbols by their colors and not their shapes, and find pixels with the page's own lens.
 
 The sounds are run by the tests, but nobody has listened to them.
 
 ## Where things are
 
 - site/src/rules has the game, with no vars or views. Start with room.stet and step.stet.
+  run.stet has undo and hints, way.stet the words that claims use, and proofs/ the lemmas.
 - site/src/scene draws it. playback.stet turns a step into motion, and lens.stet does perspective.
 - site/src has the state, in game.stet, and the views, from app.stet down.
 
