@@ -80,7 +80,8 @@ These hold for every room and every step, in any call that ends without a panic.
   in game.stet that changes the run leaves it heading for the room that's being played.
 
 What's proved of game.stet and progress.stet relies on Stet's model of a page, which is
-experimental. No claim says what a view shows or the canvas draws.
+experimental. No claim says which function a key or a button calls, when a hint or a warning is put
+on the screen, or what the canvas draws.
 
 ## What's only tested
 
