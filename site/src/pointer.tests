@@ -51,6 +51,22 @@ test "a walk stops when a stone slides, even if it was a double click" {
   expect scene(tab).starts_with("You are at 1 north. Moon is at 2 west 2 north")
 }
 
+test "a double click at a person's pace stops there too, and a later click walks on" {
+  set_time_limit(120s)
+  tab = settled_game()
+  tab.set_frame_rate(10)
+  wait(1s)
+  point_at_tile(tab, 0.0, 2.0)
+  click(tab)
+  wait(300ms)
+  click(tab)
+  expect steps_taken(tab) == "1"
+
+  wait(500ms)
+  click(tab)
+  expect steps_taken(tab) == "2"
+}
+
 test "a right click, or a click on a stone or off the floor, does nothing" {
   tab = settled_game()
   point_at_tile(tab, 1.0, 0.0)
