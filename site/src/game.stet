@@ -26,12 +26,13 @@ pub live attempt = @run.attempt
 // The room that's on the screen, which trails the attempt's while things are moving.
 pub live shown = @playback.room
 live is_still = @playback.is_done()
+live have_stones_stopped = @playback.have_stones_stopped()
 pub live is_won = @is_still and @shown.is_door_open()
 pub live can_undo = @run.can_undo()
 
 live is_lost = hint.should_warn(@attempt.room)
 
-pub live advice: Hint? = if @is_lost and @shown.stones == @attempt.room.stones {
+pub live advice: Hint? = if @is_lost and @have_stones_stopped {
   :dead_end
 } else {
   @run.hint
@@ -93,7 +94,7 @@ pub fn aim_at(tile: Tile?) { @aim = tile }
 
 // This waits for stones to stop, so that a double click can't walk on through the first's slide.
 pub fn walk_toward(tile: Tile) {
-  if @shown.stones != @attempt.room.stones { return }
+  if not @have_stones_stopped { return }
   chosen = route.toward(@attempt.room, tile) else return
   for heading in chosen.steps { take_step(heading) }
 }

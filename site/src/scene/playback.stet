@@ -72,6 +72,9 @@ pub fn Playback.is_done(self) -> Bool {
   @progress >= 1.0 and @waiting.is_empty()
 }
 
+// Whether each stone is drawn where it will stay. The explorer may still be walking.
+pub fn Playback.have_stones_stopped(self) -> Bool { @room.stones == @destination().stones }
+
 // By now the floor has stopped swinging, the dust has cleared and the door has opened.
 pub fn Playback.is_asleep(self) -> Bool { @is_done() and @age - @stirred > 2.0 }
 

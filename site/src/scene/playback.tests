@@ -92,3 +92,34 @@ test "whenever steps and jumps come, the picture comes to rest on the room being
     expect playback.looks_locked(index) == (stone.tile == stone.socket)
   }
 }
+
+fn drawn_stones(playback: Playback) -> List<Place> {
+  List.filled_by(playback.room.stones.size, index => playback.stone_place(index))
+}
+
+// Watches the rest of the animation, a frame at a time.
+fn is_a_stone_seen_to_move(playback: Playback) -> Bool {
+  var later = copy playback
+  while not later.is_done() {
+    _ = later.advance(0.005)
+    if drawn_stones(later) != drawn_stones(playback) { return true }
+  }
+
+  false
+}
+
+test "the stones count as stopped just when none will be seen to move again" (seed: Int) {
+  var rng = random.new(seed)
+  var room = copy chambers[rng.below(chambers.size)].start
+  var playback = Playback(room)
+  for _ in 0..30 {
+    if rng.below(2) == 0 {
+      heading = Heading.all[rng.below(4)]
+      playback.add(step.play(room, heading))
+      room = step.outcome(room, heading) else room
+    }
+
+    _ = playback.advance([0.0, 0.016, 0.1, 0.3][rng.below(4)])
+    expect playback.have_stones_stopped() == not is_a_stone_seen_to_move(playback)
+  }
+}
