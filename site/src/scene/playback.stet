@@ -73,7 +73,12 @@ pub fn Playback.is_done(self) -> Bool {
 }
 
 // Whether each stone is drawn where it will stay. The explorer may still be walking.
-pub fn Playback.have_stones_stopped(self) -> Bool { @room.stones == @destination().stones }
+pub fn Playback.have_stones_stopped(self) -> Bool {
+  claim if result { @room.stones == @destination().stones }
+
+  has_arrived = @progress >= 1.0 or @before.stones == @room.stones
+  has_arrived and @waiting.all(moment => moment.stones == @room.stones)
+}
 
 // By now the floor has stopped swinging, the dust has cleared and the door has opened.
 pub fn Playback.is_asleep(self) -> Bool { @is_done() and @age - @stirred > 2.0 }
