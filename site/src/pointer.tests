@@ -42,6 +42,19 @@ test "pointing at a tile shows where the stone would stop, and a click walks the
   expect steps_taken(tab) == "3"
 }
 
+test "a mouse that comes to rest while the camera rises is shown the tile that it ends up over" {
+  tab = open_game()
+  wait(1s)
+  point_at_tile(tab, -1.0, -1.0)
+  wait(3s)
+
+  // The forecast's ring is much brighter than any tile.
+  expect color_at(tab, Tilt { east: -0.012 }, Place { east: -1.17, north: -1.17 }).b > 180
+  click(tab)
+  wait(3s)
+  expect scene(tab).starts_with("You are at 1 west 1 south. Moon is at 2 west 1 north")
+}
+
 test "a walk stops when a stone slides, even if it was a double click" {
   tab = settled_game()
   point_at_tile(tab, 0.0, 2.0)
