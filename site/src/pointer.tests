@@ -1,6 +1,6 @@
 import test_tabs { BrowserTab, css, wait }
-import ./player { color_at, open_game, pixel_of, scene, steps_taken }
-import ./scene/lens { Place, Tilt }
+import ./player { color_at, open_game, pixel_of, scene, steps_taken, walk }
+import ./scene/lens { Pixel, Place, Tilt }
 
 with test_tabs
 
@@ -42,17 +42,63 @@ test "pointing at a tile shows where the stone would stop, and a click walks the
   expect steps_taken(tab) == "3"
 }
 
+// Whether the forecast's ring, which is much brighter than any tile, is on this one.
+fn shows_ring(tab: BrowserTab, east: F64, north: F64) -> Bool {
+  color_at(tab, Tilt { east: -0.012 }, Place { east: east - 0.17, north: north - 0.17 }).b > 180
+}
+
 test "a mouse that comes to rest while the camera rises is shown the tile that it ends up over" {
   tab = open_game()
   wait(1s)
   point_at_tile(tab, -1.0, -1.0)
   wait(3s)
-
-  // The forecast's ring is much brighter than any tile.
-  expect color_at(tab, Tilt { east: -0.012 }, Place { east: -1.17, north: -1.17 }).b > 180
+  expect shows_ring(tab, -1.0, -1.0)
   click(tab)
   wait(3s)
   expect scene(tab).starts_with("You are at 1 west 1 south. Moon is at 2 west 1 north")
+}
+
+type Shift = camera | undo | restart | window
+
+// Leaves the mouse at this pixel while the floor moves under it, to the first chamber's start.
+fn rest_through(tab: BrowserTab, shift: Shift, pixel: Pixel) {
+  tab.reload()
+  match shift {
+    :camera => wait(1s)
+    :undo => walk(tab, "n")
+    :restart => walk(tab, "ess")
+    :window => {
+      tab.resize(1100, 760)
+      wait(3s)
+    }
+  }
+
+  tab.point_at(css("#floor"), pixel.x, pixel.y)
+  match shift {
+    :camera => {}
+    :undo => tab.press("z")
+    :restart => tab.press("r")
+    :window => tab.resize(900, 540)
+  }
+
+  wait(3s)
+}
+
+test "however the floor moves under a resting mouse, a click goes where the forecast shows" {
+  set_time_limit(120s)
+  shift = each(Shift.camera, :undo, :restart, :window)
+  tab = open_game()
+
+  // These are just either side of the line between two tiles.
+  for (east, north) in [(-1.0, -1.42), (-1.0, -1.58), (1.0, -1.42), (1.0, -1.58)] {
+    rest_through(tab, shift, pixel_of(tab, Tilt {}, Place { east, north }))
+    ringed = [1, 2].filter(south => shows_ring(tab, east, -F64(south)))
+    expect ringed.size == 1
+    click(tab)
+    wait(2s)
+    side = if east < 0.0 { "west" } else { "east" }
+    expect scene(tab).starts_with("You are at 1 {side} {ringed[0]} south.")
+  }
 }
 
 test "a walk stops when a stone slides, even if it was a double click" {
