@@ -5,6 +5,7 @@ import ./rules/hint { Hint }
 import ./rules/route { Route }
 import ./rules/run { Run }
 import ./rules/temple { Chamber, chambers }
+import ./scene/lens { Lens, Pixel }
 import ./scene/playback { Playback }
 import ./sound
 
@@ -17,8 +18,16 @@ tested claim is_in_step(@run, @playback)
 
 fn is_in_step(run: Run, playback: Playback) -> Bool { playback.destination() == run.attempt.room }
 
-// The tile that the mouse is over.
-var aim: Tile? = none
+// The lens that the canvas was last painted through.
+var lens: Lens? = none
+
+// Where the mouse is pointing. This isn't a tile, since the floor can move under a resting mouse.
+var aim: Pixel? = none
+live aimed_tile: Tile? = if @aim is some(aim) { tile_at(aim) } else { none }
+
+fn tile_at(pixel: Pixel) -> Tile? {
+  (try @lens).on(@shown.floor, @playback.tilt).tile_at(@shown.floor, pixel)
+}
 
 pub live chamber = @run.chamber
 pub live attempt = @run.attempt
@@ -41,7 +50,7 @@ pub live advice: Hint? = if @is_lost and @have_stones_stopped {
 // The route to draw on the floor, which is what a click would do, or else the hint's.
 pub live forecast: Route? = if @is_still { aimed_route() else hinted_route() } else { none }
 
-fn aimed_route() -> Route? { route.toward(@attempt.room, try @aim) }
+fn aimed_route() -> Route? { route.toward(@attempt.room, try @aimed_tile) }
 
 fn hinted_route() -> Route? {
   :go(steps, _) = try @run.hint else return none
@@ -90,11 +99,14 @@ fn play_step(heading: Heading) -> Bool {
   @attempt.room.is_door_open()
 }
 
-pub fn aim_at(tile: Tile?) { @aim = tile }
+pub fn look_through(lens: Lens) { @lens = lens }
+
+pub fn aim_at(pixel: Pixel?) { @aim = pixel }
 
 // This waits for stones to stop, so that a double click can't walk on through the first's slide.
-pub fn walk_toward(tile: Tile) {
+pub fn walk_toward(pixel: Pixel) {
   if not @have_stones_stopped { return }
+  tile = tile_at(pixel) else return
   chosen = route.toward(@attempt.room, tile) else return
   for heading in chosen.steps { take_step(heading) }
 }

@@ -1,8 +1,8 @@
 // Playing with a mouse or a finger. A tap walks to a tile, and a swipe takes one step.
 import extra/gestures
 import ./game
-import ./rules/grid { Heading, Tile }
-import ./scene/lens { Lens, Pixel }
+import ./rules/grid { Heading }
+import ./scene/lens { Pixel }
 
 // A drag has to cover this many pixels to count as a swipe.
 const shortest_swipe = 24.0
@@ -18,21 +18,21 @@ pub fn press(event: PointerEvent) {
   @dragged = if @pointers.count() == 1 { Pixel { x: 0.0, y: 0.0 } } else { none }
 }
 
-pub fn move(event: PointerEvent, lens: Lens) {
+pub fn move(event: PointerEvent) {
   if @pointers.move(event) is some(motion) {
     @dragged = @dragged.map(so_far => Pixel { x: so_far.x + motion.dx, y: so_far.y + motion.dy })
   }
 
-  if not event.touch { game.aim_at(tile_under(event, lens)) }
+  if not event.touch { game.aim_at(position_of(event)) }
 }
 
-pub fn lift(event: PointerEvent, lens: Lens) {
+pub fn lift(event: PointerEvent) {
   @pointers.lift(event)
   drag = @dragged.take() else return
   if max(drag.x.abs(), drag.y.abs()) >= shortest_swipe {
     game.take_step(heading_of(drag))
-  } else if tile_under(event, lens) is some(tile) {
-    game.walk_toward(tile)
+  } else {
+    game.walk_toward(position_of(event))
   }
 }
 
@@ -41,10 +41,7 @@ pub fn cancel(event: PointerEvent) {
   @dragged = none
 }
 
-fn tile_under(event: PointerEvent, lens: Lens) -> Tile? {
-  floor = game.shown.floor
-  lens.on(floor, game.playback.tilt).tile_at(floor, Pixel { x: event.x, y: event.y })
-}
+fn position_of(event: PointerEvent) -> Pixel { Pixel { x: event.x, y: event.y } }
 
 fn heading_of(drag: Pixel) -> Heading {
   if drag.x.abs() > drag.y.abs() {

@@ -19,8 +19,8 @@ pub view Stage() {
     aria-label={words.describe(game.shown)}
     class.aiming={game.forecast is not none}
     on.pointerdown={pointer.press(event)}
-    on.pointermove={pointer.move(event, lens_for(event.width, event.height))}
-    on.pointerup={pointer.lift(event, lens_for(event.width, event.height))}
+    on.pointermove={pointer.move(event)}
+    on.pointerup={pointer.lift(event)}
     on.pointercancel={pointer.cancel(event)}
     on.pointerleave={game.aim_at(none)}
     on.mount={await paint_room(element)}
@@ -29,16 +29,16 @@ pub view Stage() {
 
 fn is_motion_reduced() -> Bool { Window.matches_media("(prefers-reduced-motion: reduce)") }
 
-fn lens_for(width: F64, height: F64) -> Lens {
+fn lens_for(canvas: HTMLCanvasElement) -> Lens {
   pitch = if is_motion_reduced() { playing_pitch } else { pitch_after(game.playback.age) }
-  Lens { width, height, pitch }
+  Lens { width: F64(canvas.client_width), height: F64(canvas.client_height), pitch }
 }
 
 fn paint_hall(canvas: HTMLCanvasElement) {
   pen = canvas.get_context("2d") else return
   var painted: Lens? = none
   loop {
-    lens = lens_for(F64(canvas.client_width), F64(canvas.client_height))
+    lens = lens_for(canvas)
     if painted != lens { hall.draw(wipe(canvas, pen, lens)) }
     painted = lens
     _ = await Window.next_frame()
@@ -50,7 +50,8 @@ fn paint_room(canvas: HTMLCanvasElement) {
   pen = canvas.get_context("2d") else return
   var painted: (Lens, Route?, F64)? = none
   loop {
-    lens = lens_for(F64(canvas.client_width), F64(canvas.client_height))
+    lens = lens_for(canvas)
+    game.look_through(lens)
     seconds = if is_motion_reduced() {
       0.0
     } else {
