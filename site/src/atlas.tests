@@ -38,6 +38,21 @@ test "the arrow keys don't walk behind the atlas, and closing it leaves the game
   expect steps_taken(tab) == "2"
 }
 
+test "choosing the chamber that's being played is a restart, which can be undone" {
+  set_time_limit(120s)
+  tab = open_game()
+  label = each("2. Two Slopes", "Today's floor")
+  choose(tab, label)
+  walk(tab, "sew")
+  (steps, room) = (steps_taken(tab), scene(tab))
+  expect steps != "0"
+
+  choose(tab, label)
+  expect steps_taken(tab) == "0"
+  tab.press("z")
+  expect (steps_taken(tab), scene(tab)) == (steps, room)
+}
+
 test "choosing a chamber in the middle of a slide shows only the new one" {
   tab = open_game()
   press_arrows(tab, "eeww")
