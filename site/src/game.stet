@@ -41,11 +41,7 @@ pub live can_undo = @run.can_undo()
 
 live is_lost = hint.should_warn(@attempt.room)
 
-pub live advice: Hint? = if @is_lost and @have_stones_stopped {
-  :dead_end
-} else {
-  @run.hint
-}
+pub live advice: Hint? = if @is_lost and @have_stones_stopped { :dead_end } else { @run.hint }
 
 // The route to draw on the floor, which is what a click would do, or else the hint's.
 pub live forecast: Route? = if @is_still { aimed_route() else hinted_route() } else { none }
@@ -73,6 +69,9 @@ pub fn enter(chamber: Chamber) {
 fn begin(chamber: Chamber) {
   claim is_in_step(@run, @playback)
   claim @run.chamber == chamber and @run.attempt.steps == 0 and @run.hint is none
+
+  // Only leaving a chamber can cost the player their run.
+  claim if chamber == (old @run).chamber { @run.has_kept(old @run) }
 
   @run = Run(chamber)
   @playback = Playback(chamber.start)

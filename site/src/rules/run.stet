@@ -135,6 +135,11 @@ fn remember(edit history: List<Attempt>, attempt: Attempt) {
   history.push(attempt)
 }
 
+// The earlier run is still being played, or one undo brings it back.
+pub spec fn Run.has_kept(self, earlier: Run) -> Bool {
+  identical(self, earlier) or remembers(earlier, self)
+}
+
 // The attempt is now the latest thing to undo, and only the oldest of 1,000 has been forgotten.
 spec fn remembers(before: Run, after: Run) -> Bool {
   kept = if before.history.size < 1000 { before.history[..] } else { before.history[1..] }
