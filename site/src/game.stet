@@ -68,12 +68,13 @@ pub fn enter(chamber: Chamber) {
 // save.
 fn begin(chamber: Chamber) {
   claim is_in_step(@run, @playback)
-  claim @run.chamber == chamber and @run.attempt.steps == 0 and @run.hint is none
+  claim @run.chamber == chamber and @run.attempt.steps == 0
+  claim if chamber != (old @run).chamber { @run.hint is none }
 
   // Only leaving a chamber can cost the player their run.
   claim if chamber == (old @run).chamber { @run.has_kept(old @run) }
 
-  @run = Run(chamber)
+  if chamber == @run.chamber { @run.restart() } else { @run = Run(chamber) }
   @playback = Playback(chamber.start)
   @aim = none
 }

@@ -1,5 +1,5 @@
 // A visit to one chamber: the steps that have been taken, those that can be taken back, and any
-// hint. Entering a chamber makes a new Run, so nothing is left over from the last.
+// hint. Entering another chamber makes a new Run, so nothing is left over from the last.
 import ./grid { Heading }
 import ./hint { Hint }
 import ./room { Room }
