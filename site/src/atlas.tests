@@ -1,4 +1,4 @@
-import test_tabs { css, role }
+import test_tabs { css, role, wait }
 import time { Date }
 import ./rules/daily
 import ./rules/solver
@@ -145,6 +145,23 @@ test "everyone with the same date gets the same floor, and that date is their ow
   expect tab.texts(css(".brief h2")) == ["The Floor of {date}"]
   expect tab.texts(css(".score dd")) == ["0", par]
   expect scene(tab).starts_with("You are at the pivot. {stones}")
+}
+
+test "an atlas that's left open past midnight offers the new day's floor" {
+  set_time_limit(120s)
+
+  // It's half past eleven at night in the Marquesas.
+  tab = open_game(time_zone: "Pacific/Marquesas")
+  tab.store(:local, "records", `{"best":{"The Floor of 2027-02-28":20}}`)
+  tab.click("Chambers")
+  expect tab.texts(css(".daily small")) == ["You've opened it in 20 steps."]
+
+  tab.hide()
+  wait(31m)
+  tab.show()
+  expect tab.texts(css(".daily small")) == ["A new chamber each day, and the same for everyone."]
+  tab.click(css(".daily"))
+  expect tab.texts(css(".brief h2")) == ["The Floor of 2027-03-01"]
 }
 
 test "a miniature has its stone and its carving in place, with north at the top" {
