@@ -1,5 +1,6 @@
 // A puzzle in which the explorer's weight tips a temple floor, and slides its stones into place.
 import icons { Icon }
+import locale
 import widgets/tooltips
 import ./atlas { Atlas }
 import ./commands
@@ -10,6 +11,7 @@ import ./ledger { Ledger }
 import ./notice { Notice }
 import ./progress
 import ./rules/balance { door_mark }
+import ./rules/daily
 import ./rules/room { Room }
 import ./rules/temple { chambers }
 import ./sound
@@ -19,6 +21,9 @@ import ./words
 
 // The records change only by the proved methods that these call.
 claim never uses Storage.set except [progress.note_entry, progress.note_finish, sound.toggle]
+
+// A page can stay open for days, so a day's floor goes by the date at the moment that it's chosen.
+claim before daily.chamber_on(date) { locale.local_date returned some(date) }
 
 view Page() {
   <main class="temple dark" on.keydown={commands.press(event)}>
