@@ -13,9 +13,22 @@ import ./victory { Stars }
 pub view Atlas(on.close) {
   var today = locale.local_date(Clock.now())
 
+  // The atlas may be left open past midnight.
+  task follow_the_date {
+    loop {
+      await sleep(1s)
+      @today = locale.local_date(Clock.now())
+    }
+  }
+
   fn choose(chamber: Chamber) {
     game.enter(chamber)
     on.close()
+  }
+
+  fn choose_daily() {
+    date = locale.local_date(Clock.now()) else return
+    choose(daily.chamber_on(date))
   }
 
   <dialog.Dialog class="atlas" aria-label="Chambers" on.close={on.close()}>
@@ -26,7 +39,7 @@ pub view Atlas(on.close) {
         <Icon name={icons.x}/>
       </button>
     </header>
-    if @today is some(today) { <Daily today={today} on.choose={choose(value)}/> }
+    if @today is some(today) { <Daily today={today} on.choose={choose_daily()}/> }
     <div class="doors">
       for index, chamber in chambers key index {
         <Door label="{index + 1}. {chamber.name}" chamber={chamber} on.choose={choose(chamber)}/>
@@ -35,8 +48,8 @@ pub view Atlas(on.close) {
   </dialog.Dialog>
 }
 
-view Daily(today: Date, on.choose: Chamber) {
-  <button class="plain door daily" on.click={on.choose(daily.chamber_on(today))}>
+view Daily(today: Date, on.choose) {
+  <button class="plain door daily" on.click={on.choose()}>
     <Icon name={icons.calendar_days}/>
     <span>
       <b>"Today's floor"</b>
