@@ -60,7 +60,8 @@ These hold for every room and every step, in any call that ends without a panic.
 **Pars, hints and dead ends**
 
 - The solver's way opens the door, and no way is shorter. It finds none only if there is none.
-- A day's floor can be solved in its par and in no fewer steps, and that par is from 14 to 30.
+- A day's floor can be solved in its par and in no fewer steps, and that par is from 14 to 30. It's
+  built for the date that your device gives as you choose it.
 - A hint begins a shortest way and gives its true length, or rightly says that there's no way. That
   stays true of the room being played through every step, undo, restart and change of chamber.
 - A warning of a dead end is never false, and the small floors never miss one.
@@ -72,16 +73,18 @@ These hold for every room and every step, in any call that ends without a panic.
   the room being played. A step adds one, unless it's blocked or the door is open.
 - Undo brings back the room and the count from before the last step or restart. A restart goes to
   the start. A rewind goes there, or to where some undos would lead and the door can be opened.
+- If you choose the chamber that you're already in, one undo brings your run back.
 - A run is sent to be saved when it opens the door, and never while the door is shut. Adding it
-  keeps the lower count for its chamber, and leaves every other record exactly as it was.
+  keeps the lower count for its chamber, and leaves every other record exactly as it was. That it's
+  really added and stored, and that nothing else erases your records, is only tested.
 - Three stars go to just the runs that are no longer than par, and two to the rest of those that
   are at most half as long again.
-- The animation takes a step's moments in order, and once it's done, it's on the last. Each function
-  in game.stet that changes the run leaves it heading for the room that's being played.
+- The animation takes a step's moments in order, and once it's done, it's on the last. A step, undo,
+  restart, rewind, hint or change of chamber leaves it heading for the room that's being played.
 
-What's proved of game.stet and progress.stet relies on Stet's model of a page, which is
-experimental. No claim says which function a key or a button calls, when a hint or a warning is put
-on the screen, or what the canvas draws.
+What's proved of app.stet, game.stet and progress.stet relies on Stet's model of a page, which is
+experimental. The proofs stop short of the controls and the screen. That a key or a click asks for
+the right thing, and that the page shows the right hint, warning, stars and picture, is only tested.
 
 ## What's only tested
 
@@ -96,8 +99,10 @@ The tests of the rules compare them with a plain model of the game, which shares
   must, and that a click's route is the shortest that gets nearest.
 - That the animation does finish. That it's heading for the room being played is also checked after
   each event in tests, which would cover a function that's added to game.stet later.
-- All of the page: keys, mouse and touch, the browser's storage, two tabs at once, time zones, a
-  phone's layout, and the figures in the ledger. A saved record is believed when it's read back.
+- That a click waits for the stones to stop, and goes where the forecast shows even if the floor has
+  moved under the mouse.
+- All of the page: keys, mouse and touch, the browser's storage, two tabs at once, time zones,
+  midnight, a phone's layout, and the figures in the ledger.
 - The picture. Tests read a pixel back from every tile and lamp at the start of all sixteen
   chambers, and partway through two, for the stones, carvings, posts, explorer and pale tiles. They
   read the forecast in two chambers, and an arrow, the rim and the door in the first alone. They

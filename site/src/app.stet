@@ -19,7 +19,7 @@ import ./stage { Stage }
 import ./victory { Victory }
 import ./words
 
-// The records change only by the proved methods that these call.
+// Nothing else writes to the browser's storage. What these write there is only tested.
 claim never uses Storage.set except [progress.note_entry, progress.note_finish, sound.toggle]
 
 // A page can stay open for days, so a day's floor goes by the date at the moment that it's chosen.
