@@ -7,7 +7,7 @@ floor to open the door. There are sixteen chambers, and a new one for each day.
 Walk with the arrow keys or W, A, S and D, click or tap a tile, or swipe. Pointing at a tile shows
 where the stones would stop. Z undoes, R restarts, H gives a hint, C lists the chambers, M turns the
 sound off and ? explains the rest. Your best runs are kept in the browser. A run that's under way
-isn't, so a reload begins the chamber again.
+isn't, so a reload begins the last of the sixteen chambers that you entered.
 
 It's written in Stet, whose pages are experimental. It has only been tried in Chromium.
 
@@ -15,6 +15,20 @@ It's written in Stet, whose pages are experimental. It has only been tried in Ch
     stet prove          # proves the claims
     stet test           # runs the tests, which need Node 22.15 or later, and Chromium
     stet release        # writes the site to site/dist
+
+## Questions for the owner
+
+1. **Should a run that's under way be kept?** A reload, a phone that drops the tab, or choosing
+   another chamber loses it without warning. It could be saved as a list of steps for each chamber.
+2. **Should a click on a stone or a post do nothing?** A click goes to the tile that's under it, so
+   one on a tall stone's top walks toward the tile behind, and may tip the floor. Ignoring it would
+   hide up to half of that tile, which is already small on a phone.
+3. **Should saved records be checked?** They're believed, so a best of 1 that's written by hand stays
+   for good. One entry that can't be read hides them all without a word, though the old text is kept
+   under `records.unread`. The page could drop just the bad entries, and say so.
+4. **May a crash cost a record?** A browser that's killed can lose its last minute of saves, and two
+   tabs that save within milliseconds can lose one. Stet's `storage.records` would mend both, but
+   players' records would have to be moved there.
 
 ## The rules
 
@@ -37,7 +51,8 @@ The brief left these open, so they were decided here:
 - The eight small floors, which are the first seven and Tight Fit, say at once when they can no
   longer be solved. The others say so when nothing can move any more, or when you ask for a hint.
 - Undo takes back up to 1,000 steps or restarts. A rewind goes to the latest of those from which the
-  door can be opened, or else to the start.
+  door can be opened, or else to the start. Choosing the chamber that you're in is a restart.
+- A click or a tap does nothing while stones are still to slide. Keys and swipes never wait.
 - A day's floor goes by the date on your own device, and a date's floor never changes.
 
 ## What's proved
