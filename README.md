@@ -23,7 +23,7 @@ It's written in Stet, whose pages are experimental. It has only been tried in Ch
 2. **Should a click on a stone or a post do nothing?** A click goes to the tile that's under it, so
    one on a tall stone's top walks toward the tile behind, and may tip the floor. Ignoring it would
    hide up to half of that tile, which is already small on a phone.
-3. **Should saved records be checked?** They're believed, so a best of 1 that's written by hand stays
+3. **Should saved records be checked?** They're believed, so a best of 1 that's typed in stays
    for good. One entry that can't be read hides them all without a word, though the old text is kept
    under `records.unread`. The page could drop just the bad entries, and say so.
 4. **May a crash cost a record?** A browser that's killed can lose its last minute of saves, and two
