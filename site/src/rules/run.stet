@@ -1,26 +1,32 @@
 // A visit to one chamber: the steps that have been taken, those that can be taken back, and any
-// hint. Entering another chamber makes a new Run, so nothing is left over from the last.
+// hint. Coming back to a chamber makes a new Run, by taking the same steps again.
 import ./grid { Heading }
 import ./hint { Hint }
 import ./room { Room }
 import ./solver
 import ./step
 import ./temple { Chamber }
-import ./way { Way, is_lost, reached }
+import ./way { Way, is_lost, is_under_way, reached }
 
 // Past this many, the oldest step can no longer be taken back.
 const most_undos = 1000
 
-// `way` has the steps that were really taken.
-pub data Attempt { room: Room, steps: Int, way: ProofOnly<Way> }
+// `way` has the steps that were really taken. In the run's log, they're the ones just before `end`.
+pub data Attempt { room: Room, steps: Int, end: Int, way: ProofOnly<Way> }
 
 // The count is of steps that lead from the start to this very room.
 pub spec fn Attempt.is_from(self, start: Room) -> Bool {
-  @steps == @way.steps.size and reached(start, @way.steps) == @room
+  @steps == @way.steps.size
+    and reached(start, @way.steps) == @room
+    and (@steps == 0 or is_under_way(start, @way.steps[..@steps - 1]))
 }
 
-fn Attempt.new(start: Room) -> Attempt {
-  Attempt { room: start, steps: 0, way: proof_only(Way { steps: [] }) }
+spec fn Attempt.is_in(self, log: [Heading]) -> Bool {
+  0 <= @steps <= @end <= log.size and log[@end - @steps..@end] == @way.steps
+}
+
+fn Attempt.new(start: Room, end: Int) -> Attempt {
+  Attempt { room: start, steps: 0, end, way: proof_only(Way { steps: [] }) }
 }
 
 pub type Run {
@@ -28,10 +34,18 @@ pub type Run {
   pub readonly attempt: Attempt,
   // What Undo brings back, with the latest last.
   history: List<Attempt>,
+  // Every step that hasn't been taken back, even from before a restart. The attempts share it, so
+  // that a long run isn't copied a thousand times.
+  log: List<Heading>,
   pub readonly hint: Hint?,
 }
   claim @attempt.is_from(@chamber.start)
   claim every earlier in @history { earlier.is_from(@chamber.start) }
+  claim @attempt.is_in(@log) and @attempt.end == @log.size
+  claim every earlier in @history { earlier.is_in(@log) }
+  claim every later in 0..@history.size {
+    every earlier in 0..later { @history[earlier].end <= @history[later].end }
+  }
   claim if @hint is some(it) { it.is_true_of(@attempt.room) }
   claim every method { @chamber == old @chamber }
 
@@ -39,7 +53,42 @@ pub fn Run.new(take chamber: Chamber) -> Run {
   claim result.chamber == chamber and result.attempt.steps == 0
   claim result.history.is_empty() and result.hint is none
 
-  Run { attempt: Attempt(chamber.start), chamber, history: [], hint: none }
+  Run { attempt: Attempt(chamber.start, 0), chamber, history: [], log: [], hint: none }
+}
+
+// The run that these steps make. It's none if one of them is blocked, or opens the door.
+pub fn Run.replay(chamber: Chamber, steps: [Heading]) -> Run? {
+  claim (result is not none) == is_under_way(chamber.start, steps)
+  claim if result is some(run) {
+    run.chamber == chamber and run.has_only_taken(steps) and run.hint is none
+  }
+
+  var run = Run(chamber)
+  if run.attempt.room.is_door_open() { return none }
+  for at, heading in steps {
+    invariant run.chamber == chamber and run.has_only_taken(steps[..at]) and run.hint is none
+    invariant is_under_way(chamber.start, steps[..at])
+
+    if run.take_step(heading).is_empty() or run.attempt.room.is_door_open() { return none }
+  }
+
+  run
+}
+
+// These are its steps, and Undo takes them back one at a time, up to 1,000 of them.
+pub spec fn Run.has_only_taken(self, steps: [Heading]) -> Bool {
+  @attempt.way.steps == steps
+    and @history.size == min(steps.size, 1000)
+    and every index, earlier in @history {
+      earlier.way.steps == steps[..steps.size - @history.size + index]
+    }
+}
+
+// The steps from the chamber's start to the room that's being played.
+pub fn Run.way(self) -> [Heading] {
+  claim result == @attempt.way.steps
+
+  @log[@log.size - @attempt.steps..]
 }
 
 pub fn Run.can_undo(self) -> Bool { not @history.is_empty() }
@@ -62,7 +111,8 @@ pub fn Run.take_step(edit self, heading: Heading) -> List<Room> {
   spec way = Way { steps: was.way.steps + [heading] }
   @hint = @hint?.after(heading)
   remember(edit @history, @attempt)
-  @attempt = Attempt { room, steps: @attempt.steps + 1, way: proof_only(way) }
+  @log.push(heading)
+  @attempt = Attempt { room, steps: @attempt.steps + 1, end: @log.size, way: proof_only(way) }
   moments
 }
 
@@ -76,6 +126,7 @@ pub fn Run.undo(edit self) -> ignorable Bool {
   }
 
   @attempt = @history.pop() else return false
+  @log.truncate(@attempt.end)
   @hint = none
   true
 }
@@ -88,7 +139,7 @@ pub fn Run.restart(edit self) -> ignorable Bool {
 
   if @attempt.steps == 0 { return false }
   remember(edit @history, @attempt)
-  @attempt = Attempt(@chamber.start)
+  @attempt = Attempt(@chamber.start, @log.size)
   @hint = none
   true
 }

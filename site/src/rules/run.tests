@@ -42,6 +42,9 @@ test "steps, undos, restarts and rewinds agree with a plain list of what happene
 
     expect (world_of(run.attempt.room), run.attempt.steps) == trail[trail.size - 1]
     expect run.can_undo() == (trail.size > 1)
+    again = Run.replay(chamber, run.way())
+    expect again.map(it => (world_of(it.attempt.room), it.attempt.steps))
+      == if trail[trail.size - 1].0.is_won() { none } else { trail.last() }
     if run.hint is some(given) {
       to_door = if given is :go(_, count) { some(count) } else { none }
       expect to_door == trail[trail.size - 1].0.fewest_steps()
@@ -65,4 +68,17 @@ test "a rewind goes to the start if the step that lost the chamber has been forg
   expect run.attempt.steps == 3 + paces and solver.solve(run.attempt.room) is none
   run.rewind()
   expect run.attempt.steps == rewound and solver.solve(run.attempt.room) is not none
+}
+
+test "a replayed run can be taken back a step at a time, for a thousand steps" {
+  var run = Run.replay(chambers[0], pacing(1002)) else panic("it wasn't replayed")
+  for count in reverse 2..1002 { expect run.undo() and run.way() == pacing(count) }
+  expect not run.can_undo()
+}
+
+test "steps aren't replayed if one is blocked, or opens the door even in passing" {
+  expect Run.replay(chambers[0], [:east, :east, :west]) is not none
+  expect Run.replay(chambers[0], [:east, :east, :east, :west]) is none
+  expect Run.replay(chambers[0], [:east, :east, :west, :west]) is none
+  expect Run.replay(chambers[0], [:east, :east, :west, :west, :south]) is none
 }

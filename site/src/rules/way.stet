@@ -17,6 +17,13 @@ pub spec fn opens(start: Room, steps: [Heading]) -> Bool {
   reached(start, steps) is some(room) and room.is_solved()
 }
 
+// None of these steps is blocked, and the door has been shut all along.
+pub spec fn is_under_way(start: Room, steps: [Heading]) -> Bool {
+  every count in 0..=steps.size {
+    reached(start, steps[..count]) is some(room) and not room.is_solved()
+  }
+}
+
 // A series of steps of any length, even one that wouldn't fit in a List.
 pub spec data Way { steps: List<Heading> }
 
