@@ -1,4 +1,5 @@
 // The floor's tiles, and the four ways to move across them.
+import json { Json }
 
 // The pivot is under the tile at (0, 0), so a tile's coordinates are its distances from the pivot.
 pub data Tile { east: Int, north: Int }
@@ -11,6 +12,8 @@ pub table Heading | eastward: Int | northward: Int {
   south           | 0             | -1
   west            | -1            | 0
 }
+
+pub Heading is Json
 
 pub fn Tile.next(self, heading: Heading) -> Tile {
   claim (result.east - @east, result.north - @north) == match heading {

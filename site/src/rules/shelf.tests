@@ -1,0 +1,50 @@
+import ./temple { chambers }
+
+fn shelf_of(walks: [List<Heading>]) -> Shelf {
+  var shelf = Shelf()
+  for index, steps in walks {
+    var run = Run(chambers[index])
+    for heading in steps { _ = run.take_step(heading) }
+    shelf.put(run)
+  }
+
+  shelf
+}
+
+fn counts(shelf: Shelf) -> List<Int> { chambers[..3].map(it => shelf.resume(it).attempt.steps) }
+
+test "each run is saved on a line of its own, unless it's over or hasn't begun" {
+  text = write(shelf_of([[:east, :east, :west, :west], [:south, :north], [], [:west]]))
+  expect text.lines() == [
+    `{"chamber":"Two Slopes","steps":["south","north"]}`,
+    `{"chamber":"Sun and Moon","steps":["west"]}`,
+  ]
+  expect counts(read(text)) == [0, 2, 0]
+}
+
+test "any runs read back as they were written" (walks: List<List<Heading>>) {
+  shelf = shelf_of(walks[..min(walks.size, chambers.size)])
+  expect read(write(shelf)) == shelf
+}
+
+test "whatever becomes of one run's line, the others come back" (cut: u8, junk: Text) {
+  lines = write(shelf_of([[:east], [:south, :south, :north], [:east, :west]])).lines()
+  damaged = lines[1].first_bytes(cut % lines[1].size) + junk
+  found = counts(read([lines[0], damaged[..], lines[2]].join("\n")))
+  expect found[0] == 1 and found[2] == 2
+  if junk.is_empty() { expect found[1] == 0 }
+}
+
+test "a run that can't be read, has a blocked step or opens the door is dropped" {
+  steps = each(
+    `7`,
+    `["east","up"]`,
+    `["east","east","east"]`,
+    `["east","east","west","west"]`,
+    `["east","east","west","west","south"]`,
+  )
+
+  good = `{"chamber":"Two Slopes","steps":["south"]}`
+  shelf = read(`{"chamber":"The First Step","steps":` + steps + "}\n" + good)
+  expect counts(shelf) == [0, 1, 0] and not shelf.resume(chambers[0]).can_undo()
+}
