@@ -20,7 +20,12 @@ import ./victory { Victory }
 import ./words
 
 // Nothing else writes to the browser's storage. What these write there is only tested.
-claim never uses Storage.set except [progress.note_entry, progress.note_finish, sound.toggle]
+claim never uses Storage.set except [
+  progress.note_run,
+  progress.note_entry,
+  progress.note_finish,
+  sound.toggle,
+]
 
 // A page can stay open for days, so a day's floor goes by the date at the moment that it's chosen.
 claim before daily.chamber_on(date) { locale.local_date returned some(date) }

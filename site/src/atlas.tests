@@ -38,19 +38,27 @@ test "the arrow keys don't walk behind the atlas, and closing it leaves the game
   expect steps_taken(tab) == "2"
 }
 
-test "choosing the chamber that's being played is a restart, which can be undone" {
+test "choosing the chamber that's being played goes on with the run, and keeps its hint" {
   set_time_limit(120s)
   tab = open_game()
   label = each("2. Two Slopes", "Today's floor")
   choose(tab, label)
   walk(tab, "sew")
-  (steps, room) = (steps_taken(tab), scene(tab))
-  expect steps != "0"
+  tab.press("h")
+  (steps, room, hint) = (steps_taken(tab), scene(tab), tab.texts(css(".notice p")))
+  expect steps != "0" and hint.size == 1
 
   choose(tab, label)
-  expect steps_taken(tab) == "0"
+  expect (steps_taken(tab), scene(tab), tab.texts(css(".notice p"))) == (steps, room, hint)
+}
+
+test "choosing it once its door is open is a restart, which can be undone" {
+  tab = open_game()
+  walk(tab, "eeww")
+  choose(tab, "1. The First Step")
+  expect steps_taken(tab) == "0" and not tab.is_visible("The door opens")
   tab.press("z")
-  expect (steps_taken(tab), scene(tab)) == (steps, room)
+  expect steps_taken(tab) == "4" and tab.is_visible("The door opens")
 }
 
 test "choosing a chamber in the middle of a slide shows only the new one" {

@@ -4,12 +4,14 @@ import ./rules/grid { Heading, Tile }
 import ./rules/hint { Hint }
 import ./rules/route { Route }
 import ./rules/run { Run }
+import ./rules/shelf { Shelf }
+import ./rules/step
 import ./rules/temple { Chamber, chambers }
 import ./scene/lens { Lens, Pixel }
 import ./scene/playback { Playback }
 import ./sound
 
-var run = Run(progress.records.resume())
+var run = progress.shelf.resume(progress.records.resume())
 pub var playback = Playback(@run.attempt.room)
 
 // The picture always comes to rest on the room that's being played. The playback changes on every
@@ -58,45 +60,56 @@ pub live number = chambers.find_where(it => it.name == @chamber.name).map(index 
 pub live next_chamber: Chamber? = if @number is some(number) { chambers.get(number) } else { none }
 
 pub fn enter(chamber: Chamber) {
-  begin(chamber)
+  if begin(chamber, progress.shelf) { progress.note_run(@run) }
 
   // A day's floor isn't returned to after a reload, since its day may be over.
   if @number is not none { progress.note_entry(chamber.name) }
 }
 
-// This and play_step leave the saving to their callers, since a proof can't follow vars past a
-// save.
-fn begin(chamber: Chamber) {
-  claim is_in_step(@run, @playback)
-  claim @run.chamber == chamber and @run.attempt.steps == 0
-  claim if chamber != (old @run).chamber { @run.hint is none }
+// Returns whether it was a restart. This, play_step and play_back leave the saving to their
+// callers, since a proof can't follow vars past a save.
+fn begin(chamber: Chamber, shelf: Shelf) -> Bool {
+  claim if old is_in_step(@run, @playback) { is_in_step(@run, @playback) }
+  claim result == (chamber == (old @run).chamber and (old @run).attempt.room.is_solved())
+  claim if chamber != (old @run).chamber {
+    identical(@run, shelf.resume(chamber))
+  } else if result {
+    @run.attempt.steps == 0 and @run.has_kept(old @run)
+  } else {
+    identical(@run, old @run)
+  }
 
-  // Only leaving a chamber can cost the player their run.
-  claim if chamber == (old @run).chamber { @run.has_kept(old @run) }
-
-  if chamber == @run.chamber { @run.restart() } else { @run = Run(chamber) }
-  @playback = Playback(chamber.start)
+  is_here = chamber == @run.chamber
+  if is_here and not @run.attempt.room.is_door_open() { return false }
+  if is_here { @run.restart() } else { @run = shelf.resume(chamber) }
+  @playback = Playback(@run.attempt.room)
   @aim = none
+  is_here
 }
 
 pub fn take_step(heading: Heading) {
-  claim if @run.attempt.room.is_solved() and not (old @run).attempt.room.is_solved() {
-    progress.note_finish called
+  spec was = (old @run).attempt.room
+  claim if not was.is_solved() and step.outcome(was, heading) is some(room) {
+    progress.note_run called and (if room.is_solved() { progress.note_finish called })
   }
 
-  if play_step(heading) { progress.note_finish(@run) }
+  if not play_step(heading) { return }
+  if @run.attempt.room.is_door_open() { progress.note_finish(@run) }
+  progress.note_run(@run)
 }
 
-// Returns whether this step opened the door.
+// Returns whether the step was taken.
 fn play_step(heading: Heading) -> Bool {
+  spec was = (old @run).attempt.room
   claim if old is_in_step(@run, @playback) { is_in_step(@run, @playback) }
-  claim result == (@run.attempt.room.is_solved() and not (old @run).attempt.room.is_solved())
+  claim result == (not was.is_solved() and step.outcome(was, heading) is not none)
+  claim if result { @run.attempt.room == step.outcome(was, heading) }
 
   moments = @run.take_step(heading)
   if moments.is_empty() { return false }
   @playback.add(moments)
   @aim = none
-  @attempt.room.is_door_open()
+  true
 }
 
 pub fn look_through(lens: Lens) { @lens = lens }
@@ -111,26 +124,32 @@ pub fn walk_toward(pixel: Pixel) {
   for heading in chosen.steps { take_step(heading) }
 }
 
-pub fn undo() {
-  claim if old is_in_step(@run, @playback) { is_in_step(@run, @playback) }
+type Retreat = undo | restart | rewind
 
-  if @run.undo() { show_attempt() }
+pub fn undo() { retreat(:undo) }
+
+pub fn restart() { retreat(:restart) }
+
+pub fn rewind() { retreat(:rewind) }
+
+fn retreat(how: Retreat) {
+  if play_back(how) { progress.note_run(@run) }
 }
 
-pub fn restart() {
-  claim if old is_in_step(@run, @playback) { is_in_step(@run, @playback) }
+// Returns false if there was nothing to go back to.
+fn play_back(how: Retreat) -> Bool {
+  claim if result or old is_in_step(@run, @playback) { is_in_step(@run, @playback) }
+  claim if not result { how != :rewind and identical(@run, old @run) }
 
-  if @run.restart() { show_attempt() }
+  match how {
+    :undo => if not @run.undo() { return false }
+    :restart => if not @run.restart() { return false }
+    :rewind => @run.rewind()
+  }
+
+  @playback.jump_to(@attempt.room)
+  true
 }
-
-pub fn rewind() {
-  claim is_in_step(@run, @playback)
-
-  @run.rewind()
-  show_attempt()
-}
-
-fn show_attempt() { @playback.jump_to(@attempt.room) }
 
 pub fn ask_for_hint() {
   claim if old is_in_step(@run, @playback) { is_in_step(@run, @playback) }

@@ -62,6 +62,7 @@ type Shift = camera | undo | restart | window
 
 // Leaves the mouse at this pixel while the floor moves under it, to the first chamber's start.
 fn rest_through(tab: BrowserTab, shift: Shift, pixel: Pixel) {
+  tab.press("r")
   tab.reload()
   match shift {
     :camera => wait(1s)

@@ -1,5 +1,5 @@
-import test_tabs { css }
-import ./player { choose, open_game, press_arrows, scene, steps_taken }
+import test_tabs { css, role }
+import ./player { choose, open_game, press_arrows, scene, steps_taken, walk }
 
 with test_tabs
 
@@ -28,4 +28,74 @@ test "a look at another chamber leaves the run as it was" {
   choose(tab, "1. The First Step")
   expect steps_taken(tab) == "2"
   expect scene(tab) == "You are at 2 east. Moon is locked at 1 east 1 north."
+}
+
+test "Next chamber goes on with the run that was left there" {
+  tab = open_game()
+  choose(tab, "2. Two Slopes")
+  press_arrows(tab, "ssn")
+  choose(tab, "1. The First Step")
+  walk(tab, "eeww")
+  tab.click("Next chamber")
+  expect tab.is_visible("Two Slopes") and steps_taken(tab) == "3"
+}
+
+test "a dead end is warned of again, and the rewind is kept too" {
+  tab = open_game()
+  press_arrows(tab, "n")
+  tab.reload()
+  expect steps_taken(tab) == "1" and tab.is_visible("The door can't be opened from here.")
+  tab.click("Rewind to where it can")
+  expect steps_taken(tab) == "0" and scene(tab).starts_with("You are at the pivot.")
+  tab.reload()
+  expect steps_taken(tab) == "0"
+}
+
+test "a hint isn't kept" {
+  tab = open_game()
+  press_arrows(tab, "e")
+  tab.press("h")
+  expect tab.count(css(".notice p")) == 1
+  tab.reload()
+  expect steps_taken(tab) == "1" and tab.count(css(".notice p")) == 0
+}
+
+test "an open door ends the run, unless its last step is taken back" {
+  tab = open_game()
+  press_arrows(tab, "eeww")
+  is_undone = each(false, true)
+  if is_undone { tab.press("z") }
+  tab.reload()
+  expect tab.texts(css(".score dd")) == [if is_undone { "3" } else { "0" }, "4", "4"]
+}
+
+test "a saved run that opens the door earns no record, and costs no other chamber its run" {
+  tab = open_game()
+  won = `{"chamber":"The First Step","steps":["east","east","west","west"]}`
+  tab.store(:local, "runs", won + "\n" + `{"chamber":"Two Slopes","steps":["south"]}`)
+  tab.reload()
+  expect tab.texts(css(".score dd")) == ["0", "4"] and tab.is_disabled("Undo")
+  press_arrows(tab, "e")
+  choose(tab, "2. Two Slopes")
+  expect steps_taken(tab) == "1"
+}
+
+test "if saving fails the page says so, and the runs last until they can be saved" {
+  tab = open_game()
+  tab.set_storage_full(true)
+  press_arrows(tab, "ee")
+  failure: List<Text> = ["Your changes couldn't be saved on this device. Dismiss"]
+  expect steps_taken(tab) == "2" and tab.texts(role(:alert)) == failure
+  choose(tab, "2. Two Slopes")
+  press_arrows(tab, "s")
+  expect tab.texts(role(:alert)) == failure
+  choose(tab, "1. The First Step")
+  expect steps_taken(tab) == "2"
+
+  tab.set_storage_full(false)
+  press_arrows(tab, "w")
+  tab.reload()
+  expect steps_taken(tab) == "3"
+  choose(tab, "2. Two Slopes")
+  expect steps_taken(tab) == "1"
 }

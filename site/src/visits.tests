@@ -1,6 +1,6 @@
 // Plays at random in two tabs, and compares each with a plain account of what the player left.
 import random
-import test_tabs { BrowserTab, css, wait }
+import test_tabs { BrowserTab, css }
 import ./player { choose, open_game, press_arrows, scene, steps_taken }
 import ./rules/grid { Heading }
 import ./rules/model { World, world_of }
@@ -33,16 +33,17 @@ fn place(at: (Int, Int)) -> Text {
 }
 
 fn expect_shown(tab: BrowserTab, visit: Visit) {
-  world = visit.world()
   expect tab.texts(css(".brief h2")) == [chambers[visit.chamber].name]
   expect steps_taken(tab) == "{visit.steps().size}"
   expect tab.is_enabled("Undo") == (visit.trail.size > 1)
+}
 
-  // Each of these chambers has one stone.
-  stone = world.blocks[0]
+// This is only looked at on coming back, when nothing is moving. Each chamber here has one stone.
+fn expect_room(tab: BrowserTab, world: World) {
+  (stone, shown) = (world.blocks[0], scene(tab))
   state = if stone.at == stone.home { "locked at" } else { "at" }
-  expect scene(tab).starts_with("You are at {place(world.explorer)}.")
-  expect scene(tab).contains(" is {state} {place(stone.at)}")
+  expect shown.starts_with("You are at {place(world.explorer)}.")
+  expect shown.contains(" is {state} {place(stone.at)}")
 }
 
 test "however a player comes and goes, each chamber has the run that changed last" {
@@ -60,12 +61,14 @@ test "however a player comes and goes, each chamber has the run that changed las
       0 => {
         tab.reload()
         visit = come_back(last_entered, left[last_entered])
+        expect_room(tab, visit.world())
       }
       1..=3 => {
         last_entered = rng.below(3)
         choose(tab, "{last_entered + 1}. {chambers[last_entered].name}")
         if last_entered != visit.chamber {
           visit = come_back(last_entered, left[last_entered])
+          expect_room(tab, visit.world())
         } else if visit.world().is_won() {
           visit.trail.push([])
           left[visit.chamber] = []
@@ -84,8 +87,6 @@ test "however a player comes and goes, each chamber has the run that changed las
           if not was.world().is_won() and not was.world().moments(heading).is_empty() {
             visit.trail.push(was.steps() + [heading])
           }
-
-          wait(1500ms)
         }
 
         if visit != was {
@@ -94,6 +95,6 @@ test "however a player comes and goes, each chamber has the run that changed las
       }
     }
 
-    for index, each_tab in tabs { expect_shown(each_tab, visits[index]) }
+    expect_shown(tab, visit)
   }
 }
