@@ -194,6 +194,7 @@ dialog > header p { margin: 0; color: var(--brass) }
 .door[aria-current="true"] { border-color: var(--brass) }
 .door > span { display: grid; gap: 0.2rem; line-height: 1.2 }
 .door small { color: var(--muted-foreground) }
+.door .under-way { font-size: 0.8rem; color: var(--jade) }
 
 .door .miniature { flex: none; width: 4.2rem; height: 4.2rem; border-radius: 0.3rem; background: #3b3026 }
 .miniature rect { fill: currentColor }

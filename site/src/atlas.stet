@@ -13,11 +13,27 @@ import ./victory { Stars }
 pub view Atlas(on.close) {
   var today = locale.local_date(Clock.now())
 
+  // A day's floor takes a moment to build, so it's only built here if there's a run to check.
+  var todays_floor: Chamber? = none
+  live has_daily_run = @today is some(today) and progress.shelf.has(daily.name_on(today))
+
   // The atlas may be left open past midnight.
   task follow_the_date {
     loop {
       await sleep(1s)
       @today = locale.local_date(Clock.now())
+    }
+  }
+
+  task build_todays_floor {
+    restart on @today, @has_daily_run
+
+    @todays_floor = none
+    date = locale.local_date(Clock.now()) else return
+    if daily.name_on(date) == game.chamber.name {
+      @todays_floor = game.chamber
+    } else if @has_daily_run {
+      @todays_floor = daily.chamber_on(date)
     }
   }
 
@@ -39,7 +55,9 @@ pub view Atlas(on.close) {
         <Icon name={icons.x}/>
       </button>
     </header>
-    if @today is some(today) { <Daily today={today} on.choose={choose_daily()}/> }
+    if @today is some(today) {
+      <Daily today={today} floor={@todays_floor} on.choose={choose_daily()}/>
+    }
     <div class="doors">
       for index, chamber in chambers key index {
         <Door label="{index + 1}. {chamber.name}" chamber={chamber} on.choose={choose(chamber)}/>
@@ -48,7 +66,7 @@ pub view Atlas(on.close) {
   </dialog.Dialog>
 }
 
-view Daily(today: Date, on.choose) {
+view Daily(today: Date, floor: Chamber?, on.choose) {
   <button class="plain door daily" on.click={on.choose()}>
     <Icon name={icons.calendar_days}/>
     <span>
@@ -60,6 +78,7 @@ view Daily(today: Date, on.choose) {
           "A new chamber each day, and the same for everyone."
         }
       </small>
+      if floor is some(chamber) { <RunMark chamber={chamber}/> }
     </span>
   </button>
 }
@@ -84,8 +103,17 @@ view Door(label: Str, chamber: Chamber, on.choose) {
           "Par {chamber.par}"
         }
       </small>
+      <RunMark chamber={chamber}/>
     </span>
   </button>
+}
+
+view RunMark(chamber: Chamber) {
+  live steps = game.steps_under_way(chamber)
+
+  if @steps > 0 {
+    <span class="under-way">"{@steps.with_noun("step", "steps")} under way"</span>
+  }
 }
 
 view Miniature(room: Room) {

@@ -59,6 +59,12 @@ fn hinted_route() -> Route? {
 pub live number = chambers.find_where(it => it.name == @chamber.name).map(index => index + 1)
 pub live next_chamber: Chamber? = if @number is some(number) { chambers.get(number) } else { none }
 
+// The steps of the run that choosing this chamber would go on with, or 0 if it would begin afresh.
+pub fn steps_under_way(chamber: Chamber) -> Int {
+  if chamber != @chamber { return progress.shelf.resume(chamber).attempt.steps }
+  if @attempt.room.is_door_open() { 0 } else { @attempt.steps }
+}
+
 pub fn enter(chamber: Chamber) {
   if begin(chamber, progress.shelf) { progress.note_run(@run) }
 

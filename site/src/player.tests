@@ -42,6 +42,14 @@ pub fn choose(tab: BrowserTab, label: Str) {
   tab.click(css(".door b", text: label))
 }
 
+// Each chamber that the atlas marks, with its mark. It leaves the atlas closed.
+pub fn marked_runs(tab: BrowserTab) -> List<Text> {
+  tab.press("c")
+  (labels, marks) = (tab.texts(css(".door:has(.under-way) b")), tab.texts(css(".under-way")))
+  tab.press("escape")
+  List.filled_by(marks.size, at => "{labels[at]}: {marks[at]}")
+}
+
 pub fn steps_taken(tab: BrowserTab) -> Text { tab.texts(css(".score dd"))[0] }
 
 // Where a place on the first chamber's floor is on the canvas.

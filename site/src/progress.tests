@@ -1,5 +1,5 @@
 import test_tabs { css, role }
-import ./player { choose, open_game, press_arrows, scene, steps_taken, walk }
+import ./player { choose, marked_runs, open_game, press_arrows, scene, steps_taken, walk }
 
 with test_tabs
 
@@ -21,13 +21,67 @@ test "a reload brings back the run, and Undo takes it back a step at a time" {
   expect steps_taken(tab) == "0" and scene(tab) == start and tab.is_disabled("Undo")
 }
 
-test "a look at another chamber leaves the run as it was" {
+test "a look at another chamber leaves the run as it was, and the atlas marks both" {
+  set_time_limit(120s)
   tab = open_game()
   press_arrows(tab, "ee")
   choose(tab, "2. Two Slopes")
-  choose(tab, "1. The First Step")
-  expect steps_taken(tab) == "2"
-  expect scene(tab) == "You are at 2 east. Moon is locked at 1 east 1 north."
+  press_arrows(tab, "ssn")
+  expect marked_runs(tab)
+    == ["1. The First Step: 2 steps under way", "2. Two Slopes: 3 steps under way"]
+  for _ in 0..2 {
+    choose(tab, "1. The First Step")
+    expect steps_taken(tab) == "2"
+    expect scene(tab) == "You are at 2 east. Moon is locked at 1 east 1 north."
+  }
+
+  walk(tab, "ww")
+  expect tab.is_visible("4 steps. Nobody could take fewer.")
+    and tab.is_visible(role(:img, "3 of 3 stars"))
+  expect marked_runs(tab) == ["2. Two Slopes: 3 steps under way"]
+  tab.reload()
+  expect tab.texts(css(".score dd")) == ["0", "4", "4"]
+  expect scene(tab).starts_with("You are at the pivot. Moon is at 2 west 1 north")
+  choose(tab, "2. Two Slopes")
+  expect steps_taken(tab) == "3"
+  expect scene(tab).starts_with("You are at 1 south. Moon is at 2 east 2 south,")
+}
+
+test "a restart leaves no run" {
+  tab = open_game()
+  press_arrows(tab, "e")
+  expect marked_runs(tab) == ["1. The First Step: 1 step under way"]
+  tab.press("r")
+  tab.reload()
+  expect steps_taken(tab) == "0" and marked_runs(tab).is_empty()
+}
+
+test "two tabs in one chamber each go on with their own run, and the later change is kept" {
+  set_time_limit(120s)
+  (first, second) = (open_game(), open_game())
+  press_arrows(first, "ee")
+  press_arrows(second, "s")
+  expect marked_runs(first) == ["1. The First Step: 2 steps under way"]
+
+  // The rim blocks this step, so it isn't a change, and nor is leaving.
+  press_arrows(first, "e")
+  choose(first, "2. Two Slopes")
+  expect marked_runs(first) == ["1. The First Step: 1 step under way"]
+  choose(first, "1. The First Step")
+  expect scene(first).starts_with("You are at 1 south.")
+}
+
+test "today's floor keeps its run too" {
+  set_time_limit(120s)
+  tab = open_game()
+  choose(tab, "Today's floor")
+  press_arrows(tab, "s")
+  expect marked_runs(tab) == ["Today's floor: 1 step under way"]
+  choose(tab, "2. Two Slopes")
+  tab.reload()
+  expect marked_runs(tab) == ["Today's floor: 1 step under way"]
+  choose(tab, "Today's floor")
+  expect steps_taken(tab) == "1" and scene(tab).starts_with("You are at 1 south.")
 }
 
 test "Next chamber goes on with the run that was left there" {
@@ -75,6 +129,8 @@ test "a saved run that opens the door earns no record, and costs no other chambe
   tab.store(:local, "runs", won + "\n" + `{"chamber":"Two Slopes","steps":["south"]}`)
   tab.reload()
   expect tab.texts(css(".score dd")) == ["0", "4"] and tab.is_disabled("Undo")
+  choose(tab, "3. Counterweight")
+  expect marked_runs(tab) == ["2. Two Slopes: 1 step under way"]
   press_arrows(tab, "e")
   choose(tab, "2. Two Slopes")
   expect steps_taken(tab) == "1"

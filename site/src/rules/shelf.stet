@@ -11,6 +11,8 @@ pub Shelf is Json
 
 pub fn Shelf.new() -> Shelf { Shelf {} }
 
+pub fn Shelf.has(self, name: Str) -> Bool { @ways.has(name) }
+
 // A run that's over, or hasn't begun, leaves nothing there.
 pub fn Shelf.put(edit self, run: Run) {
   spec name = run.chamber.name
