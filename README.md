@@ -6,8 +6,8 @@ floor to open the door. There are sixteen chambers, and a new one for each day.
 
 Walk with the arrow keys or W, A, S and D, click or tap a tile, or swipe. Pointing at a tile shows
 where the stones would stop. Z undoes, R restarts, H gives a hint, C lists the chambers, M turns the
-sound off and ? explains the rest. Your best runs are kept in the browser. A run that's under way
-isn't, so a reload begins the last of the sixteen chambers that you entered.
+sound off and ? explains the rest. Your best runs are kept in the browser, and so is the run that
+you have under way in each chamber.
 
 It's written in Stet, whose pages are experimental. It has only been tried in Chromium.
 
@@ -15,20 +15,6 @@ It's written in Stet, whose pages are experimental. It has only been tried in Ch
     stet prove          # proves the claims
     stet test           # runs the tests, which need Node 22.15 or later, and Chromium
     stet release        # writes the site to site/dist
-
-## Questions for the owner
-
-1. **Should a run that's under way be kept?** A reload, a phone that drops the tab, or choosing
-   another chamber loses it without warning. It could be saved as a list of steps for each chamber.
-2. **Should a click on a stone or a post do nothing?** A click goes to the tile that's under it, so
-   one on a tall stone's top walks toward the tile behind, and may tip the floor. Ignoring it would
-   hide up to half of that tile, which is already small on a phone.
-3. **Should saved records be checked?** They're believed, so a best of 1 that's typed in stays
-   for good. One entry that can't be read hides them all without a word, though the old text is kept
-   under `records.unread`. The page could drop just the bad entries, and say so.
-4. **May a crash cost a record?** A browser that's killed can lose its last minute of saves, and two
-   tabs that save within milliseconds can lose one. Stet's `storage.records` would mend both, but
-   players' records would have to be moved there.
 
 ## The rules
 
@@ -51,9 +37,31 @@ The brief left these open, so they were decided here:
 - The eight small floors, which are the first seven and Tight Fit, say at once when they can no
   longer be solved. The others say so when nothing can move any more, or when you ask for a hint.
 - Undo takes back up to 1,000 steps or restarts. A rewind goes to the latest of those from which the
-  door can be opened, or else to the start. Choosing the chamber that you're in is a restart.
+  door can be opened, or else to the start.
 - A click or a tap does nothing while stones are still to slide. Keys and swipes never wait.
 - A day's floor goes by the date on your own device, and a date's floor never changes.
+
+## What's saved
+
+- Each chamber, and today's floor, keeps one run under way, which the list marks with its steps.
+  Coming back shows it at rest, with any warning that the floor gives by itself, and no hint. Undo
+  then takes back its steps, but not a restart from before you left.
+- A run whose door is open, or that's at 0 steps, isn't kept. Choosing the chamber that you're in
+  goes on with your run, or is a restart if its door is open.
+- A reload returns to the day's floor if that tab was on it and it's still that date, and otherwise
+  to the last of the sixteen that you entered. A new tab goes by the last tab to enter a chamber.
+  An earlier day's run is dropped as the page opens.
+- Two tabs each go on with their own run, and for each chamber the one that changed last is kept.
+  A step, an undo, a restart or a rewind is a change. Entering, leaving or a blocked step isn't.
+- A saved run that can't be read, has a blocked step or opens the door is dropped without a word,
+  and earns no record.
+- If saving fails, the page says so and play goes on. Your runs then last as long as the page does.
+
+## Limits
+
+- A click on a stone or a post means the tile that's under the pointer. So one on a tall stone's
+  top walks toward the tile behind it, and may tip the floor.
+- A browser that's killed, or two tabs that save at the same instant, may lose the last saves.
 
 ## What's proved
 

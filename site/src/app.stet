@@ -21,6 +21,7 @@ import ./words
 
 // Nothing else writes to the browser's storage. What these write there is only tested.
 claim never uses Storage.set except [
+  progress.note_arrival,
   progress.note_run,
   progress.note_entry,
   progress.note_finish,

@@ -132,7 +132,7 @@ test "today's floor can be finished, and is recorded apart from the temple's sta
   expect tab.is_visible("You've opened it in {way.size} steps.") and tab.is_visible("0 of 48 stars")
 
   tab.reload()
-  expect tab.is_visible("Two Slopes")
+  expect tab.is_visible(name) and steps_taken(tab) == "0"
 }
 
 // A test begins at 09:00 UTC on 1 March 2027, which is still February in Honolulu.

@@ -11,7 +11,7 @@ import ./scene/lens { Lens, Pixel }
 import ./scene/playback { Playback }
 import ./sound
 
-var run = progress.shelf.resume(progress.records.resume())
+var run = progress.shelf.resume(progress.first_chamber())
 pub var playback = Playback(@run.attempt.room)
 
 // The picture always comes to rest on the room that's being played. The playback changes on every
@@ -67,9 +67,7 @@ pub fn steps_under_way(chamber: Chamber) -> Int {
 
 pub fn enter(chamber: Chamber) {
   if begin(chamber, progress.shelf) { progress.note_run(@run) }
-
-  // A day's floor isn't returned to after a reload, since its day may be over.
-  if @number is not none { progress.note_entry(chamber.name) }
+  progress.note_entry(chamber.name)
 }
 
 // Returns whether it was a restart. This, play_step and play_back leave the saving to their
@@ -162,6 +160,8 @@ pub fn ask_for_hint() {
 
   if @run.ask_for_hint() { @aim = none }
 }
+
+task arrive { progress.note_arrival(@run.chamber.name) }
 
 task animate {
   var last_frame = await Window.next_frame()

@@ -15,6 +15,9 @@ const most_par = 30
 
 pub fn name_on(date: Date) -> Text { "The Floor of {date}" }
 
+// It's none for a name that isn't a day's floor's.
+pub fn date_of(name: Str) -> Date? { Date.parse(try name.strip_prefix("The Floor of ")) }
+
 // Chance proposes rooms until the solver finds one that's worth playing.
 pub fn chamber_on(date: Date) -> Chamber {
   claim is_fewest(result.start, result.par) and 14 <= result.par <= 30

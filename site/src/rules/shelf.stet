@@ -1,5 +1,7 @@
 // The runs that are under way. Only their steps are kept, so what comes back is always a real run.
 import json { Json }
+import time { Date }
+import ./daily
 import ./grid { Heading }
 import ./run { Run }
 import ./temple { Chamber }
@@ -48,6 +50,22 @@ pub fn Shelf.resume(self, chamber: Chamber) -> Run {
 
   steps = @ways.get(chamber.name) else return Run(chamber)
   Run.replay(chamber, steps) else Run(chamber)
+}
+
+pub fn Shelf.has_days_before(self, today: Date) -> Bool {
+  @ways.any((name, _) => is_day_before(name, today))
+}
+
+pub fn Shelf.drop_days_before(edit self, today: Date) {
+  claim every name: Text {
+    @ways.get(name) == if is_day_before(name, today) { none } else { (old @ways).get(name) }
+  }
+
+  @ways.retain((name, _) => not is_day_before(name, today))
+}
+
+fn is_day_before(name: Str, today: Date) -> Bool {
+  daily.date_of(name) is some(day) and day < today
 }
 
 // Each run is saved as a line of JSON by itself, so that no damage to one can spoil another.

@@ -48,3 +48,13 @@ test "a run that can't be read, has a blocked step or opens the door is dropped"
   shelf = read(`{"chamber":"The First Step","steps":` + steps + "}\n" + good)
   expect counts(shelf) == [0, 1, 0] and not shelf.resume(chambers[0]).can_undo()
 }
+
+test "only the runs of earlier days are dropped" {
+  days = ["The Floor of 2026-12-31", "The Floor of 2027-01-08", "The Floor of 2027-01-09"]
+  var shelf = Shelf()
+  for chamber in chambers { shelf.ways[chamber.name] = [Heading.south] }
+  for name in days { shelf.ways[name] = [Heading.south] }
+  shelf.drop_days_before(Date.of(2027, 1, 8) else panic("it isn't a date"))
+  expect days.map(name => shelf.has(name)) == [false, true, true]
+  expect chambers.all(chamber => shelf.has(chamber.name))
+}
