@@ -1,6 +1,8 @@
 // What the page makes of the records that it finds in the browser.
+import random
 import test_tabs { BrowserTab, css }
 import ./player { open_game, press_arrows }
+import ./rules/temple { chambers }
 
 with test_tabs
 
@@ -36,4 +38,30 @@ test "a best that's under par is dropped, so that a real one can take its place"
   expect stars(tab) == "2 of 48 stars"
   press_arrows(tab, "eeww")
   expect tab.texts(css(".score dd")) == ["4", "4", "4"] and stars(tab) == "5 of 48 stars"
+}
+
+const not_whole = [`"x"`, `"40"`, "40.5", "null", "true", "[40]", `{"steps":40}`]
+
+test "whatever is saved for the other chambers, each shows its own best if that's a good one" {
+  set_time_limit(120s)
+  var rng = random.new(each(0..8))
+  var entries = List<Text>(), shown = List<Text>(), has_bad = false
+  for chamber in chambers {
+    best = chamber.par + [-100, -1, 0, 0, 1, 5000][rng.below(6)]
+    is_whole = rng.below(4) > 0
+    value = if is_whole { "{best}" } else { not_whole[rng.below(not_whole.size)] }
+    entries.push("\"{chamber.name}\":{value}")
+    is_good = is_whole and best >= chamber.par
+    shown.push(if is_good { "Best {best}, par {chamber.par}" } else { "Par {chamber.par}" })
+    has_bad = has_bad or not is_good
+  }
+
+  rng.shuffle(edit entries)
+  tab = open_with(`{"last_entered":"Two Slopes","best":{` + entries.join(",") + "}}")
+  for is_first in [true, false] {
+    expect tab.texts(css(".brief h2")) == ["Two Slopes"]
+    tab.press("c")
+    expect tab.texts(css(".doors small")) == shown and is_told(tab) == (is_first and has_bad)
+    tab.reload()
+  }
 }
