@@ -55,6 +55,9 @@ The brief left these open, so they were decided here:
   A step, an undo, a restart or a rewind is a change. Entering, leaving or a blocked step isn't.
 - A saved run that can't be read, has a blocked step or opens the door is dropped without a word,
   and earns no record.
+- A saved best is dropped if it isn't a whole number or is under its chamber's par, which is taken
+  as 14 for a day's floor. So is one too large for 64 bits. Any other is believed. The page says
+  once that some records couldn't be used, and keeps the old text under `records.unread`.
 - If saving fails, the page says so and play goes on. Your runs then last as long as the page does.
 
 ## Limits
@@ -140,6 +143,6 @@ The sounds are run by the tests, but nobody has listened to them.
 - site/src/scene draws it. playback.stet turns a step into motion, and lens.stet does perspective.
 - site/src has the state, in game.stet, and the views, from app.stet down.
 
-The page uses Stet's look, icons, dialog, tooltips, shortcuts, data_table and gestures. It leaves
-out toasts, because a hint has to stay beside the floor for as long as it's being followed, and
-extra/undo, because a claim can't say what its history holds.
+The page uses Stet's look, icons, dialog, toasts, tooltips, shortcuts, data_table and gestures. A
+hint isn't a toast, because it has to stay beside the floor for as long as it's being followed. It
+leaves out extra/undo, because a claim can't say what its history holds.

@@ -1,6 +1,7 @@
 // A puzzle in which the explorer's weight tips a temple floor, and slides its stones into place.
 import icons { Icon }
 import locale
+import widgets/toasts
 import widgets/tooltips
 import ./atlas { Atlas }
 import ./commands
@@ -44,6 +45,7 @@ view Page() {
     <Balance room={game.shown}/>
     if commands.sheet == :atlas { <Atlas on.close={commands.close()}/> }
     if commands.sheet == :help { <Help on.close={commands.close()}/> }
+    <toasts.ToastList/>
     <tooltips.Tooltips/>
   </main>
 }

@@ -1,18 +1,22 @@
 // Keeps the player's records and runs in the browser.
+import json
 import locale
 import storage
+import widgets/toasts
 import ./rules/daily
-import ./rules/records { Records }
+import ./rules/records { Records, is_sound }
 import ./rules/run { Run }
-import ./rules/shelf { Shelf, read, write }
+import ./rules/shelf { Shelf }
 import ./rules/temple { Chamber, chambers }
 
-live slot = storage.slot("records", Records())
-live runs_slot = storage.slot("runs", Shelf(), from_text: read, to_text: write)
+live slot = storage.slot("records", Records(), from_text: Records.from_text)
+live runs_slot = storage.slot("runs", Shelf(), from_text: Shelf.from_text, to_text: Shelf.to_text)
 
 // The name of the chamber that this tab is in. A new tab goes by the last that any tab entered.
 live tab_place = storage.slot("place", "", area: :session, shows_notice: false)
 live last_place = storage.slot("place", "")
+
+var has_told = false
 
 pub live records = @slot.value
 pub live shelf = @runs_slot.value
@@ -30,6 +34,7 @@ pub fn first_chamber() -> Chamber {
 // The page has just opened in this chamber.
 pub fn note_arrival(name: Str) {
   @tab_place.set(name)
+  drop_bad_records()
   today = locale.local_date(Clock.now()) else return
   if @shelf.has_days_before(today) { @runs_slot.change(it => it.drop_days_before(today)) }
 }
@@ -37,11 +42,27 @@ pub fn note_arrival(name: Str) {
 pub fn note_entry(name: Str) {
   @tab_place.set(name)
   @last_place.set(name)
-  if chambers.any(it => it.name == name) { @slot.change(it => it.enter(name)) }
+  if not chambers.any(it => it.name == name) { return }
+  drop_bad_records()
+  @slot.change(it => it.enter(name))
 }
 
 pub fn note_finish(run: Run) {
   proved require run.attempt.room.is_solved()
 
+  drop_bad_records()
   @slot.change(it => it.add(run))
+}
+
+// This comes before any save of the records, which would drop the bad ones without a word. It writes
+// past the slot, which sees nothing to save since it never held them.
+fn drop_bad_records() {
+  text = Storage.get(:local, "records") else return
+  if is_sound(text) { return }
+  if not @has_told { toasts.show("Some saved records couldn't be used.", kind: :warning, duration: 0s) }
+  @has_told = true
+
+  // If these fail, the bad records are still ignored, and the next visit tries again.
+  _ = Storage.set(:local, "records.unread", text)
+  _ = Storage.set(:local, "records", json.encode(Records.from_text(text) else Records()))
 }

@@ -65,3 +65,35 @@ test "whatever is saved for the other chambers, each shows its own best if that'
     tab.reload()
   }
 }
+
+test "the page says so once when no records can be read, and keeps their text" {
+  tab = open_with("not what was saved")
+  expect stars(tab) == "0 of 48 stars" and is_told(tab)
+  expect tab.stored(:local, "records.unread") == "not what was saved"
+  tab.reload()
+  expect not is_told(tab)
+}
+
+test "it says nothing to a new player, or to one whose records are good" {
+  expect not is_told(open_game())
+  tab = open_with(`{"best":{"The First Step":4,"The Floor of 2027-01-08":19},"last_entered":""}`)
+  expect stars(tab) == "3 of 48 stars" and not is_told(tab)
+}
+
+test "a record that goes bad while the page is open is told of by the save that drops it" {
+  tab = open_game()
+  tab.store(:local, "records", `{"best":{"Two Slopes":8,"Counterweight":1}}`)
+  press_arrows(tab, "eeww")
+  expect stars(tab) == "6 of 48 stars" and is_told(tab)
+  tab.reload()
+  expect stars(tab) == "6 of 48 stars" and not is_told(tab)
+}
+
+test "it's said just once even if the good records can't be saved" {
+  tab = open_game()
+  tab.store(:local, "records", `{"best":{"Two Slopes":8,"Counterweight":1}}`)
+  tab.set_storage_full(true)
+  tab.reload()
+  press_arrows(tab, "eeww")
+  expect stars(tab) == "6 of 48 stars" and tab.count(css(".toast")) == 1
+}

@@ -10,7 +10,7 @@ import ./stone { Stone, Symbol }
 import ./temple { Chamber }
 import ./way { is_fewest }
 
-const least_par = 14
+pub const least_par = 14
 const most_par = 30
 
 pub fn name_on(date: Date) -> Text { "The Floor of {date}" }

@@ -1,5 +1,6 @@
 // What's remembered between visits.
 import json { Json }
+import ./daily
 import ./run { Run }
 import ./score
 import ./temple { Chamber, chambers }
@@ -44,4 +45,80 @@ pub fn Records.total_stars(self) -> Int { chambers.sum(chamber => @stars(chamber
 
 pub fn Records.resume(self) -> Chamber {
   chambers.first_where(chamber => chamber.name == @last_entered) else chambers[0]
+}
+
+// The good records in a saved text. It's none if the text isn't a JSON object.
+pub fn Records.from_text(text: Str) -> Records? {
+  // Sound text is read by its type, so that stet goes on checking that old records can be read.
+  if is_sound(text) and json.try_decode<Records>(text) is some(records) { return records }
+
+  saved = try parse(text)
+  Records { best: good_bests(saved.entries), last_entered: saved.last_entered }
+}
+
+// Whether `from_text` leaves nothing out.
+pub fn is_sound(text: Str) -> Bool {
+  parse(text) is some(saved) and saved.are_bests_listed and saved.entries.all(it => it.is_good())
+}
+
+// Records as they were found, before they're believed.
+data Saved { entries: List<Entry>, are_bests_listed: Bool, last_entered: Text }
+
+// `steps` is none if it isn't a whole number.
+data Entry { name: Text, steps: Int? }
+
+// Each best is read by itself, so that no value of one can spoil another.
+fn parse(text: Str) -> Saved? {
+  lenient = json.Options { allow_duplicates: true, keep_deeper_raw: true }
+  doc = json.parse_with(text, lenient) catch _ { return none }
+  if doc.root().as_object() is none { return none }
+
+  var entries = List<Entry>()
+  if doc.at("best").as_object() is some(members) {
+    for member in members {
+      entries.push(Entry { name: member.name, steps: whole(member.value) })
+    }
+  }
+
+  Saved {
+    entries,
+    are_bests_listed: doc.at("best").value() is :object(_) | :missing | :null,
+    last_entered: doc.at("last_entered").as_text() else "",
+  }
+}
+
+// This takes 8.0 and 8e0 too.
+fn whole(value: json.Node) -> Int? {
+  value.decimal(0, Int.max_value(), 0) catch _ { return none }
+}
+
+fn Entry.is_good(self) -> Bool { @steps is some(steps) and steps >= least_best(@name) }
+
+// Building a day's floor just to learn its par would be slow, so the least of any day's will do.
+fn least_best(name: Str) -> Int {
+  if chambers.first_where(it => it.name == name) is some(chamber) { return chamber.par }
+  if daily.date_of(name) is none { 0 } else { daily.least_par }
+}
+
+fn good_bests(entries: [Entry]) -> Map<Text, Int> {
+  // No entry, however bad, costs the player a good one.
+  claim every entry in entries {
+    if entry.is_good() and entry.steps is some(steps) {
+      result.get(entry.name) is some(best) and best <= steps
+    }
+  }
+
+  // Nothing is believed that wasn't saved, or that nobody could have done.
+  claim every name, best in result {
+    best >= least_best(name) and any entry in entries { entry.name == name and entry.steps == best }
+  }
+
+  var bests = Map<Text, Int>()
+  for entry in entries {
+    if entry.is_good() and entry.steps is some(steps) {
+      bests[entry.name] = min(steps, bests.get(entry.name) else steps)
+    }
+  }
+
+  bests
 }

@@ -72,12 +72,12 @@ fn is_day_before(name: Str, today: Date) -> Bool {
 data Line { chamber: Text, steps: List<Heading> }
 Line is Json { is_saved = true }
 
-pub fn write(shelf: Shelf) -> Text {
-  shelf.ways.map((chamber, steps) => json.encode(Line { chamber, steps })).join("\n")
+pub fn Shelf.to_text(self) -> Text {
+  @ways.map((chamber, steps) => json.encode(Line { chamber, steps })).join("\n")
 }
 
 // A line that can't be read is dropped.
-pub fn read(text: Str) -> Shelf {
+pub fn Shelf.from_text(text: Str) -> Shelf {
   lines = text.lines().filter_map(line => json.try_decode<Line>(line))
   Shelf { ways: Map.of(lines, line => (line.chamber, line.steps)) }
 }

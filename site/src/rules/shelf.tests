@@ -14,23 +14,23 @@ fn shelf_of(walks: [List<Heading>]) -> Shelf {
 fn counts(shelf: Shelf) -> List<Int> { chambers[..3].map(it => shelf.resume(it).attempt.steps) }
 
 test "each run is saved on a line of its own, unless it's over or hasn't begun" {
-  text = write(shelf_of([[:east, :east, :west, :west], [:south, :north], [], [:west]]))
+  text = shelf_of([[:east, :east, :west, :west], [:south, :north], [], [:west]]).to_text()
   expect text.lines() == [
     `{"chamber":"Two Slopes","steps":["south","north"]}`,
     `{"chamber":"Sun and Moon","steps":["west"]}`,
   ]
-  expect counts(read(text)) == [0, 2, 0]
+  expect counts(Shelf.from_text(text)) == [0, 2, 0]
 }
 
 test "any runs read back as they were written" (walks: List<List<Heading>>) {
   shelf = shelf_of(walks[..min(walks.size, chambers.size)])
-  expect read(write(shelf)) == shelf
+  expect Shelf.from_text(shelf.to_text()) == shelf
 }
 
 test "whatever becomes of one run's line, the others come back" (cut: u8, junk: Text) {
-  lines = write(shelf_of([[:east], [:south, :south, :north], [:east, :west]])).lines()
+  lines = shelf_of([[:east], [:south, :south, :north], [:east, :west]]).to_text().lines()
   damaged = lines[1].first_bytes(cut % lines[1].size) + junk
-  found = counts(read([lines[0], damaged[..], lines[2]].join("\n")))
+  found = counts(Shelf.from_text([lines[0], damaged[..], lines[2]].join("\n")))
   expect found[0] == 1 and found[2] == 2
   if junk.is_empty() { expect found[1] == 0 }
 }
@@ -45,7 +45,7 @@ test "a run that can't be read, has a blocked step or opens the door is dropped"
   )
 
   good = `{"chamber":"Two Slopes","steps":["south"]}`
-  shelf = read(`{"chamber":"The First Step","steps":` + steps + "}\n" + good)
+  shelf = Shelf.from_text(`{"chamber":"The First Step","steps":` + steps + "}\n" + good)
   expect counts(shelf) == [0, 1, 0] and not shelf.resume(chambers[0]).can_undo()
 }
 
