@@ -39,6 +39,9 @@ The brief left these open, so they were decided here:
 - Undo takes back up to 1,000 steps or restarts. A rewind goes to the latest of those from which the
   door can be opened, or else to the start.
 - A click or a tap does nothing while stones are still to slide. Keys and swipes never wait.
+- Hints and warnings have a strip of their own under the floor. At 360 by 640 or larger, no notice
+  covers a tile or a stone, or moves the floor. The card for an open door isn't counted as a notice,
+  since that chamber is over, and it does cover some of the floor.
 - A day's floor goes by the date on your own device, and a date's floor never changes.
 
 ## What's saved

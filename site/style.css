@@ -10,6 +10,7 @@
   --brass: #f0be58;
   --ember: #ff8a4c;
   --jade: #5fd0b4;
+  --notice-height: 4rem;
 }
 
 /* The frame: the stage fills the window, beside a column of everything else. */
@@ -34,10 +35,19 @@
   top: 0;
   height: 100dvh;
   overflow: hidden;
+  container-type: inline-size;
   background: var(--night);
 }
 
-.stage canvas { position: absolute; inset: 0; width: 100%; height: 100%; touch-action: none }
+.stage canvas {
+  position: absolute;
+  inset: 0;
+  width: 100%;
+  height: calc(100% - var(--notice-height));
+  touch-action: none;
+}
+
+.stage .hall { mask-image: linear-gradient(to top, transparent, #000 12%) }
 .stage .aiming { cursor: pointer }
 
 .masthead {
@@ -115,26 +125,27 @@
 .eye { color: #b284e2 }
 .peak { color: #e46252 }
 
-/* The line at the foot of the stage. */
+/* The strip under the canvas. It's there even when it's empty, so a notice never moves the floor. */
 
 .notice {
   position: absolute;
-  inset: auto 0 0.75rem;
+  inset: auto 0 0;
   display: flex;
   flex-wrap: wrap;
   align-items: center;
+  align-content: safe center;
   justify-content: center;
-  gap: 0.4rem 0.75rem;
-  width: fit-content;
-  max-width: calc(100% - 1rem);
-  margin: auto;
+  gap: 0.25rem 0.75rem;
+  height: var(--notice-height);
+  padding-inline: 0.5rem;
+  overflow-y: auto;
+  font-size: clamp(0.75rem, 3.7cqw, 0.95rem);
+  line-height: 1.25;
   text-align: center;
-  pointer-events: none;
 }
 
-.notice:has(p) { padding: 0.5rem 1rem; border: 1px solid #f0be5866; border-radius: 0.75rem; background: #171412ee }
+.notice:has(p) { border-top: 1px solid #f0be5866; background: var(--panel) }
 .notice p { margin: 0 }
-.notice button { pointer-events: auto }
 
 /* The card that appears when the door opens. */
 
@@ -210,7 +221,12 @@ dialog > header p { margin: 0; color: var(--brass) }
   .masthead, .brief, .tools, .balance { padding-inline: 1rem }
   .brief { padding-block: 0.5rem }
   .brief h2 { font-size: 1.3rem }
-  .stage { position: relative; height: min(116vw, max(60svh, 20rem)) }
+
+  /* The canvas gives way on a short screen, so that the buttons stay in sight. */
+  .stage {
+    position: relative;
+    height: calc(min(116vw, max(min(60svh, 100svh - 20rem), 16rem)) + var(--notice-height));
+  }
 }
 
 @media (prefers-reduced-motion: reduce) {

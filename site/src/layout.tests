@@ -80,7 +80,6 @@ test "at any size, no notice of any kind covers the floor or moves it" {
 
   tab = open_game()
   tab.resize(width, height)
-  tab.hide()
   canvas = tab.bounding_box(css("#floor"))
   expect_notice(tab, "Walk with", canvas)
   tab.store(:local, "records", "not what was saved")

@@ -1,5 +1,4 @@
-// The line at the foot of the stage, which says how to begin, gives a hint or says that there's no
-// way on.
+// The strip under the floor, which says how to begin, gives a hint or says that there's no way on.
 import ./game
 import ./rules/hint { Hint }
 import ./words

@@ -54,12 +54,15 @@ pub fn note_finish(run: Run) {
   @slot.change(it => it.add(run))
 }
 
-// This comes before any save of the records, which would drop the bad ones without a word. It writes
-// past the slot, which sees nothing to save since it never held them.
+// This comes before any save of the records, which would drop the bad ones without a word. It
+// writes past the slot, which sees nothing to save since it never held them.
 fn drop_bad_records() {
   text = Storage.get(:local, "records") else return
   if is_sound(text) { return }
-  if not @has_told { toasts.show("Some saved records couldn't be used.", kind: :warning, duration: 0s) }
+  if not @has_told {
+    toasts.show("Some saved records couldn't be used.", kind: :warning, duration: 0s)
+  }
+
   @has_told = true
 
   // If these fail, the bad records are still ignored, and the next visit tries again.

@@ -12,7 +12,7 @@ import ./words
 const flickers_a_second = 15.0
 
 pub view Stage() {
-  <canvas aria-hidden="true" on.mount={await paint_hall(element)}></canvas>
+  <canvas class="hall" aria-hidden="true" on.mount={await paint_hall(element)}></canvas>
   <canvas
     id="floor"
     role="img"
