@@ -102,10 +102,19 @@ These hold for every room and every step, in any call that ends without a panic.
   the room being played. A step adds one, unless it's blocked or the door is open.
 - Undo brings back the room and the count from before the last step or restart. A restart goes to
   the start. A rewind goes there, or to where some undos would lead and the door can be opened.
-- If you choose the chamber that you're already in, one undo brings your run back.
+- Choosing the chamber that you're in leaves your run as it is. If its door is open, it's a restart
+  that one undo takes back.
+- A run that's put on the shelf of runs under way comes back with the same steps and the same room,
+  and no other chamber's is touched. Undo then takes back its last 1,000 steps one at a time. A run
+  that's over or at 0 steps leaves nothing, and one with a blocked step or an open door never
+  comes back. Entering another chamber gives just what the shelf has for it, with no hint.
+- Each step that's taken calls for a save. That undos, restarts and rewinds do too, that nothing
+  else does, and that the shelf is written to the browser and read back, is only tested.
 - A run is sent to be saved when it opens the door, and never while the door is shut. Adding it
   keeps the lower count for its chamber, and leaves every other record exactly as it was. That it's
   really added and stored, and that nothing else erases your records, is only tested.
+- When damaged records are sorted, each good best is kept, or a lower one for the same chamber, and
+  nothing but good ones. Reading the text, and judging which bests are good, is only tested.
 - Three stars go to just the runs that are no longer than par, and two to the rest of those that
   are at most half as long again.
 - The animation takes a step's moments in order, and once it's done, it's on the last. A step, undo,
@@ -130,6 +139,9 @@ The tests of the rules compare them with a plain model of the game, which shares
   each event in tests, which would cover a function that's added to game.stet later.
 - That a click waits for the stones to stop, and goes where the forecast shows even if the floor has
   moved under the mouse.
+- That two tabs which play, reload and change chambers at random show what a plain model says. Which
+  chamber a reload returns to, which runs count as an earlier day's, and the list's marks.
+- That no notice covers or moves the floor. Five kinds are tried in eight windows, from 360 by 640.
 - All of the page: keys, mouse and touch, the browser's storage, two tabs at once, time zones,
   midnight, a phone's layout, and the figures in the ledger.
 - The picture. Tests read a pixel back from every tile and lamp at the start of all sixteen
@@ -142,9 +154,10 @@ The sounds are run by the tests, but nobody has listened to them.
 ## Where things are
 
 - site/src/rules has the game, with no vars or views. Start with room.stet and step.stet.
-  run.stet has undo and hints, way.stet the words that claims use, and proofs/ the lemmas.
+  run.stet has undo and hints, shelf.stet the runs under way, records.stet the bests, way.stet the
+  words that claims use, and proofs/ the lemmas.
 - site/src/scene draws it. playback.stet turns a step into motion, and lens.stet does perspective.
-- site/src has the state, in game.stet, and the views, from app.stet down.
+- site/src has the state in game.stet, the saving in progress.stet, and the views from app.stet down.
 
 The page uses Stet's look, icons, dialog, toasts, tooltips, shortcuts, data_table and gestures. A
 hint isn't a toast, because it has to stay beside the floor for as long as it's being followed. It
