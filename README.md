@@ -157,7 +157,7 @@ The sounds are run by the tests, but nobody has listened to them.
   run.stet has undo and hints, shelf.stet the runs under way, records.stet the bests, way.stet the
   words that claims use, and proofs/ the lemmas.
 - site/src/scene draws it. playback.stet turns a step into motion, and lens.stet does perspective.
-- site/src has the state in game.stet, the saving in progress.stet, and the views from app.stet down.
+- site/src has the state in game.stet, the saving in progress.stet, and the views from app.stet on.
 
 The page uses Stet's look, icons, dialog, toasts, tooltips, shortcuts, data_table and gestures. A
 hint isn't a toast, because it has to stay beside the floor for as long as it's being followed. It
