@@ -2,7 +2,8 @@
 
 A puzzle on a 2D canvas. You stand on a temple floor that rests on one point, and your own weight
 tips it. Slide each carved stone onto its symbol in as few steps as you can, and then level the
-floor to open the door. There are sixteen chambers, and a new one for each day.
+floor to open the door. There are sixteen chambers, a new one for each day, and a workshop in which
+to build your own and send them to friends.
 
 Walk with the arrow keys or W, A, S and D, click or tap a tile, or swipe. Pointing at a tile shows
 where the stones would stop. Z undoes, R restarts, H gives a hint, C lists the chambers, M turns the
@@ -42,7 +43,45 @@ The brief left these open, so they were decided here:
 - Hints and warnings have a strip of their own under the floor. At 360 by 640 or larger, no notice
   covers a tile or a stone, or moves the floor. The card for an open door isn't counted as a notice,
   since that chamber is over, and it does cover some of the floor.
+- No message covers a button.
 - A day's floor goes by the date on your own device, and a date's floor never changes.
+
+## Building a chamber
+
+These must always hold:
+
+- Any chamber that you can play, however it reached you, can be opened in its par and in no fewer.
+- A link gives your friend exactly the chamber that you built, and goes on doing so for good.
+- A best or a run belongs to one chamber. No name, edit, link or deletion, in any tab, gives it to
+  another or costs you another's.
+
+The list of chambers leads to the workshop. A draft starts as an empty floor, or as a copy of the
+start of the chamber that you're in. It's 5, 7 or 9 wide, with a threshold from 2 to 20. It has the
+explorer's start, any posts, and at most one stone and one carving of each kind. A tile holds one of
+those things, and a floor can't be narrowed while any lies outside. The verdict is the first of:
+
+1. Unfinished, if there's no stone, or a stone or a carving lacks its partner.
+2. Already tipping, if a sum is past the threshold at the start.
+3. Too intricate, if play can reach more than 50,000 positions at rest, counting the start.
+4. Impossible. It names each stone that can never lock, and shows the tiles that it can rest on or
+   slide over. Or else it says that they can't all lock, or that the floor then can't be levelled.
+5. Ready, with its par. Only then can it be saved under "My chambers", played and sent.
+
+Two built chambers are the same if their width, threshold and pieces are, so saving one again only
+renames it. None is the same as a temple chamber or a day's floor, or counts toward the 48 stars.
+Deleting one asks first, and takes its best and its run. Opening a link judges its chamber like a
+draft, and then saves it and enters it. One that you have already keeps your name for it.
+
+The ticket left these open, so they were decided here:
+
+- Play ends at an open door, so what lies beyond one isn't counted among the 50,000.
+- A name's 1 to 40 characters are Unicode code points, and can't all be spaces.
+- Putting something on a tile that's taken is refused. Placing the start, a stone or a carving
+  that's already down moves it. The start can't be removed.
+- Undo takes back up to 1,000 edits, including a new name, an empty floor or a copy.
+- Tabs share one draft. Undo's history ends at a reload, or when another tab changes the draft.
+- Deleting a chamber sends every tab that's in it to the last of the sixteen that you entered.
+- Anything after a `#` in the address is taken for a link, and is removed as soon as it's been read.
 
 ## What's saved
 
