@@ -115,6 +115,19 @@ pub fn World.fewest_steps(self) -> Int? {
   steps
 }
 
+// Every world at rest that play can reach from this one, which ends when the door opens.
+pub fn World.all_positions(self) -> Set<World> {
+  var reached = Set.of([self]), waiting: List<World> = [self]
+  while waiting.pop() is some(world) {
+    if world.is_won() { continue }
+    for heading in Heading.all {
+      if world.moments(heading).last() is some(next) and reached.add(next) { waiting.push(next) }
+    }
+  }
+
+  reached
+}
+
 // A room of any shape, which may be crowded or tipped, or have two carvings on one tile.
 pub fn random_room(seed: Int, most_radius: Radius, most_stones: Int) -> Room {
   var rng = random.new(seed)

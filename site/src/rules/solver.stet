@@ -61,7 +61,7 @@ pub fn solve(start: Room) -> List<Heading>? {
   none
 }
 
-fn positions(room: Room) -> List<Tile> {
+pub fn positions(room: Room) -> List<Tile> {
   claim result == places(room)
 
   room.stones.map(stone => stone.tile) + [room.explorer]
