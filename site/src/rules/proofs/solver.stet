@@ -1,7 +1,7 @@
 // Why the search finds a shortest way, and misses none.
 part of solver
 
-spec fn places(room: Room) -> [Tile] { room.stones.map(stone => stone.tile) + [room.explorer] }
+pub spec fn places(room: Room) -> [Tile] { room.stones.map(stone => stone.tile) + [room.explorer] }
 
 // Going back by `came_by` spells out each visit's way.
 spec fn are_linked(visits: [Visit]) -> Bool {
@@ -59,7 +59,7 @@ spec fn are_explored(visits: [Visit], count: Int) -> Bool {
   }
 }
 
-proof fn places_tell_rooms_apart(start: Room, a: Room, b: Room) {
+pub proof fn places_tell_rooms_apart(start: Room, a: Room, b: Room) {
   require is_rearranged(start, a), is_rearranged(start, b), places(a) == places(b)
   claim a == b
 }
