@@ -1,7 +1,9 @@
 // What a builder has put on a floor. Each tile has one cell, so it holds one thing, and two layouts
 // are equal whatever order their pieces were placed in.
+import json { Json }
 import ./floor { Floor }
 import ./grid { Tile, pivot }
+import ./link
 import ./room { Room }
 import ./stone { Stone, Symbol }
 
@@ -16,6 +18,14 @@ pub const cell_count = 81
 
 pub type Layout { pub readonly radius: Reach, pub threshold: Mark, pub readonly cells: List<Cell> }
   claim is_laid_out(@radius, @cells)
+
+pub Layout is Json
+
+pub Layout is StandIn {
+  fn stand_in(self) -> Text { link.code_of(self) }
+
+  fn from_stand_in(take code: Text) -> Layout? { link.layout_in(code) }
+}
 
 // Nothing is off the floor, the explorer is on it, and only posts come more than once.
 pub spec fn is_laid_out(radius: Int, cells: [Cell]) -> Bool {

@@ -1,5 +1,6 @@
 // What's remembered between visits.
 import json { Json }
+import ./built
 import ./daily
 import ./run { Run }
 import ./score
@@ -7,7 +8,7 @@ import ./temple { Chamber, chambers }
 
 // Both fields know a chamber by its name. `best` has the fewest steps that have opened each door.
 pub type Records { pub readonly best: Map<Text, Int> = Map(), last_entered: Text = "" }
-  claim every method except [add] { identical(@best, old @best) }
+  claim every method except [add, forget] { identical(@best, old @best) }
 
 pub Records is Json
 
@@ -29,6 +30,18 @@ pub fn Records.add(edit self, run: Run) {
 
   best = @best.get(run.chamber.name) else run.attempt.steps
   @best[run.chamber.name] = min(run.attempt.steps, best)
+}
+
+// Only a built chamber's best can be forgotten.
+pub fn Records.forget(edit self, name: Str) {
+  proved require built.named(name) is not none
+  claim every other: Text {
+    @best.get(other) == if other == name { none } else { (old @best).get(other) }
+  }
+
+  claim @last_entered == old @last_entered
+
+  @best.swap_remove(name)
 }
 
 pub fn Records.enter(edit self, name: Str) { @last_entered = name }
@@ -97,6 +110,7 @@ fn Entry.is_good(self) -> Bool { @steps is some(steps) and steps >= least_best(@
 // Building a day's floor just to learn its par would be slow, so the least of any day's will do.
 fn least_best(name: Str) -> Int {
   if chambers.first_where(it => it.name == name) is some(chamber) { return chamber.par }
+  if built.named(name) is some((_, par)) { return par }
   if daily.date_of(name) is none { 0 } else { daily.least_par }
 }
 

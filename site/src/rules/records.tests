@@ -1,9 +1,11 @@
+import ./layout { moon_floor }
+
 fn bests_in(text: Str) -> Text {
   Records.from_text(text).map(it => json.encode(it.best)) else "unreadable"
 }
 
 test "a best is dropped just when it isn't a whole number, or is under its par" {
-  (name, value, kept) = each(
+  (name, value, kept) = each<(Text, Text, Int?)>(
     ("Two Slopes", "8", some(8)),
     ("Two Slopes", "8.0", some(8)),
     ("Two Slopes", "1e1", some(10)),
@@ -15,6 +17,8 @@ test "a best is dropped just when it isn't a whole number, or is under its par" 
     ("Two Slopes", "1e999", none),
     ("The Floor of 2027-01-08", "14", some(14)),
     ("The Floor of 2027-01-08", "13", none),
+    (built.name_of(moon_floor(), 4), "4", some(4)),
+    (built.name_of(moon_floor(), 4), "3", none),
     ("A Chamber to Come", "1", some(1)),
   )
 

@@ -52,6 +52,14 @@ pub fn Shelf.resume(self, chamber: Chamber) -> Run {
   Run.replay(chamber, steps) else Run(chamber)
 }
 
+pub fn Shelf.forget(edit self, name: Str) {
+  claim every other: Text {
+    @ways.get(other) == if other == name { none } else { (old @ways).get(other) }
+  }
+
+  @ways.swap_remove(name)
+}
+
 pub fn Shelf.has_days_before(self, today: Date) -> Bool {
   @ways.any((name, _) => is_day_before(name, today))
 }

@@ -2,7 +2,7 @@
 import ./plan
 import ./room { Room }
 
-// `par` is the fewest steps that open the door.
+// `par` is the fewest steps that open the door. Its best and its run are saved under `name`.
 pub data Chamber { name: Text, advice: Text, par: Int, start: Room }
 
 pub const chambers: List<Chamber> = [

@@ -1,0 +1,84 @@
+// "My chambers": those that the player has built or been sent.
+import crc
+import json { Json }
+import ./built { Built }
+import ./layout { Layout }
+import ./link { Design, Title }
+import ./temple { Chamber }
+import ./way { is_fewest }
+
+// `par` is as it was saved. Judging a hundred chambers would be slow, so that waits for `open`.
+pub data Label { title: Title, par: Int }
+pub Label is Json
+
+pub type Library { pub readonly labels: Map<Layout, Label> = Map() }
+pub Library is Json
+
+pub fn Library.new() -> Library { Library {} }
+
+// The title of the chamber whose best and run are saved under this name, if it's here.
+pub fn Library.title_of(self, name: Str) -> Title? {
+  (layout, par) = try built.named(name)
+  label = try @labels.get(layout)
+  if label.par == par { label.title } else { none }
+}
+
+// Saving the same layout again only renames it.
+pub fn Library.save(edit self, chamber: Built, title: Title) {
+  claim @labels.get(chamber.layout) == Label { title, par: chamber.par }
+  claim keeps_others(old self, self, chamber.layout)
+
+  @labels[chamber.layout] = Label { title, par: chamber.par }
+}
+
+// A chamber that's here already keeps the player's own title.
+pub fn Library.receive(edit self, chamber: Built, title: Title) {
+  spec kept = if (old @labels).get(chamber.layout) is some(own) { own.title } else { title }
+  claim @labels.get(chamber.layout) == Label { title: kept, par: chamber.par }
+  claim keeps_others(old self, self, chamber.layout)
+
+  @save(chamber, copy @labels.get(chamber.layout)?.title else title)
+}
+
+pub fn Library.remove(edit self, layout: Layout) {
+  claim not @labels.has(layout) and keeps_others(old self, self, layout)
+
+  @labels.retain((other, _) => other != layout)
+}
+
+spec fn keeps_others(before: Library, after: Library, layout: Layout) -> Bool {
+  every other: Layout {
+    other == layout or after.labels.get(other) == before.labels.get(other)
+  }
+}
+
+// The chamber to play. It's none if it isn't here, or was saved with a par that isn't its own.
+pub fn Library.open(self, layout: Layout) -> Chamber? {
+  claim if result is some(chamber) {
+    chamber.start == layout.room() and is_fewest(chamber.start, chamber.par)
+  }
+
+  label = try @labels.get(layout)
+  chamber = try Built.of(layout)
+  if chamber.par == label.par { chamber.chamber() } else { none }
+}
+
+// Each chamber is saved as a line by itself, so that no damage to one can spoil another.
+pub fn Library.to_text(self) -> Text { @labels.map(line_of).join("\n") }
+
+// A line that can't be read, or whose checksum is wrong, is dropped.
+pub fn Library.from_text(text: Str) -> Library {
+  Library { labels: Map.of(text.lines().filter_map(read_line), entry => entry) }
+}
+
+fn line_of(layout: Layout, label: Label) -> Text {
+  entry = "{label.par} {link.write(Design { title: label.title, layout })}"
+  "{entry} {crc.crc32(0, entry)}"
+}
+
+fn read_line(line: Str) -> (Layout, Label)? {
+  [par, fragment, _] = line.split(' ').list() else return none
+  design = try link.read(fragment)
+  label = Label { title: design.title, par: try par.to_int() }
+  if line_of(design.layout, label) == line { (design.layout, label) } else { none }
+}

@@ -1,0 +1,61 @@
+import ./layout { moon_floor, tile }
+
+// The ticket's moon floor with a post at 1 east, whose par is 6.
+pub fn posted_floor() -> Layout {
+  var layout = moon_floor()
+  layout.place(tile(1, 0), :post)
+  layout
+}
+
+// What would be saved for this chamber, whether or not that's its par.
+pub fn saved_line(title: Title, layout: Layout, par: Int) -> Text {
+  line_of(layout, Label { title, par })
+}
+
+fn ready(layout: Layout) -> Built { Built.of(layout) else panic("it isn't ready") }
+
+fn listing(library: Library) -> List<Text> { library.labels.map((_, it) => "{it.title} {it.par}") }
+
+fn three_chambers() -> Library {
+  var library = Library(), low = moon_floor()
+  low.threshold = 2
+  library.save(ready(moon_floor()), "One")
+  library.save(ready(posted_floor()), "Two\nlines")
+  library.save(ready(low), "One")
+  library
+}
+
+test "saving the same layout renames it, and being sent it doesn't" {
+  var library = three_chambers()
+  library.save(ready(moon_floor()), "Mine")
+  library.receive(ready(posted_floor()), "Theirs")
+  expect listing(library) == ["Mine 4", "Two\nlines 6", "One 2"]
+  library.remove(moon_floor())
+  library.receive(ready(moon_floor()), "Theirs")
+  expect listing(library) == ["Two\nlines 6", "One 2", "Theirs 4"]
+  expect library.title_of(ready(moon_floor()).chamber().name) == "Theirs"
+  expect library.title_of("The First Step") is none
+}
+
+test "what has been saved goes on meaning the same" {
+  code = "2.5." + "o".repeat(29) + "Moom" + "o".repeat(7) + "Y" + "o".repeat(40)
+  expect Library.from_text("4 chamber=1.T25l.{code} 1417364231").title_of("Built 4 {code}") == "One"
+  expect ready(moon_floor()).chamber().name == "Built 4 {code}"
+}
+
+test "a change to any one byte of a chamber's line drops it, and no other" {
+  library = three_chambers()
+  expect Library.from_text(library.to_text()) == library
+  lines = library.to_text().lines()
+  for at, byte in lines[1].bytes {
+    damaged = "{lines[1][..at]}{if byte == 'x' { "o" } else if byte.is_digit() and byte != '7' { "7" } else { "x" }}{lines[1][at + 1..]}"
+    expect listing(Library.from_text("{lines[0]}\n{damaged}\n{lines[2]}")) == ["One 4", "One 2"]
+  }
+}
+
+test "a chamber that was saved with a false par can't be opened, until it's saved again" {
+  var library = Library.from_text(saved_line("Forged", moon_floor(), each(3, 5)))
+  expect library.labels.size == 1 and library.open(moon_floor()) is none
+  library.receive(ready(moon_floor()), "Theirs")
+  expect library.open(moon_floor())?.par == 4 and listing(library) == ["Forged 4"]
+}
