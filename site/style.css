@@ -21,6 +21,7 @@
     "stage masthead" auto
     "stage brief" auto
     "stage tools" auto
+    "stage messages" auto
     "stage balance" 1fr
     / minmax(0, 1fr) 23rem;
   min-height: 100dvh;
@@ -147,6 +148,27 @@
 .notice:has(p) { border-top: 1px solid #f0be5866; background: var(--panel) }
 .notice p { margin: 0 }
 
+/* Messages. They never float, so that none can cover a button. */
+
+.temple > .messages { grid-area: messages; padding-inline: 1.25rem }
+
+.message, .messages [role] {
+  display: flex;
+  align-items: center;
+  justify-content: space-between;
+  gap: 0.5rem;
+  margin: 0 0 0.5rem;
+  padding: 0.15rem 0.25rem 0.15rem 0.75rem;
+  border: 1px solid #f0be5866;
+  border-radius: 0.5rem;
+  background: #33240f;
+  color: var(--foreground);
+  font-size: 0.85rem;
+  line-height: 1.2;
+}
+
+.messages button { flex: none }
+
 /* The card that appears when the door opens. */
 
 .victory {
@@ -221,6 +243,20 @@ dialog > header p { margin: 0; color: var(--brass) }
   .masthead, .brief, .tools, .balance { padding-inline: 1rem }
   .brief { padding-block: 0.5rem }
   .brief h2 { font-size: 1.3rem }
+
+  /* There's no room to spare, so messages lie over the advice, where there are no buttons. */
+  .temple > .messages {
+    grid-area: brief;
+    display: grid;
+    align-content: safe end;
+    contain: size;
+    padding-inline: 0.5rem;
+    overflow-y: auto;
+  }
+
+  .temple > .messages:not(:has(button)) { pointer-events: none }
+  .temple > .messages > * { display: flow-root; background: var(--panel) }
+  .temple > .messages :is(.message, [role]) { margin-bottom: 0.2rem }
 
   /* The canvas gives way on a short screen, so that the buttons stay in sight. */
   .stage {

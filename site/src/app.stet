@@ -1,7 +1,6 @@
 // A puzzle in which the explorer's weight tips a temple floor, and slides its stones into place.
 import icons { Icon }
 import locale
-import widgets/toasts
 import widgets/tooltips
 import ./atlas { Atlas }
 import ./commands
@@ -9,6 +8,7 @@ import ./game
 import ./gauge { Gauge }
 import ./help { Help }
 import ./ledger { Ledger }
+import ./messages { Messages }
 import ./notice { Notice }
 import ./progress
 import ./rules/balance { door_mark }
@@ -42,10 +42,10 @@ view Page() {
       if game.is_won { <Victory/> }
     </div>
     <Tools/>
+    <Messages/>
     <Balance room={game.shown}/>
     if commands.sheet == :atlas { <Atlas on.close={commands.close()}/> }
     if commands.sheet == :help { <Help on.close={commands.close()}/> }
-    <toasts.ToastList/>
     <tooltips.Tooltips/>
   </main>
 }

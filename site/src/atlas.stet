@@ -4,6 +4,7 @@ import locale
 import time { Date }
 import widgets/dialog
 import ./game
+import ./messages { Messages }
 import ./progress
 import ./rules/daily
 import ./rules/room { Room }
@@ -55,6 +56,7 @@ pub view Atlas(on.close) {
         <Icon name={icons.x}/>
       </button>
     </header>
+    <Messages/>
     if @today is some(today) {
       <Daily today={today} floor={@todays_floor} on.choose={choose_daily()}/>
     }

@@ -3,6 +3,7 @@ import icons { Icon }
 import widgets/dialog
 import widgets/shortcuts
 import ./commands
+import ./messages { Messages }
 import ./rules/balance { door_mark, explorer_weight }
 
 pub view Help(on.close) {
@@ -13,6 +14,7 @@ pub view Help(on.close) {
         <Icon name={icons.x}/>
       </button>
     </header>
+    <Messages/>
     <div class="columns">
       <div class="wide">
         <Rules/>

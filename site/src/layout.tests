@@ -1,6 +1,6 @@
-// Whether the notices keep clear of the floor.
+// Whether the notices keep clear of the floor, and the messages of the buttons.
 import test_tabs { BoundingBox, BrowserTab, css }
-import ./player { choose, open_game, press_arrows, walk }
+import ./player { choose, open_game, press_arrows, steps_taken, walk }
 import ./rules/floor { Floor }
 import ./rules/temple { chambers }
 import ./scene/lens { Lens, Place, Tilt }
@@ -84,10 +84,10 @@ test "at any size, no notice of any kind covers the floor or moves it" {
   expect_notice(tab, "Walk with", canvas)
   tab.store(:local, "records", "not what was saved")
   tab.reload()
-  expect_clear(tab, css(".toast"), canvas)
+  expect_clear(tab, css(".message"), canvas)
   tab.set_storage_full(true)
   press_arrows(tab, "e")
-  expect_clear(tab, css("#notices [role=alert]"), canvas)
+  expect_clear(tab, css("[role=alert]"), canvas)
   tab.set_storage_full(false)
   tab.reload()
 
@@ -101,4 +101,60 @@ test "at any size, no notice of any kind covers the floor or moves it" {
   press_arrows(tab, "w")
   tab.press("h")
   expect_notice(tab, "The door can't be opened", outweighed)
+}
+
+// `scope` is the page or a dialog. A message's own button doesn't count.
+pub fn expect_buttons_clear(tab: BrowserTab, scope: Str) {
+  buttons = tab.bounding_boxes(css("{scope} :is(button, input, select):not(.messages *)"))
+  for message in tab.bounding_boxes(css("{scope} :is(.message, [role=alert])")) {
+    for button in buttons { expect not message.overlaps(button) }
+  }
+}
+
+pub fn is_in_window(box: BoundingBox, width: Int, height: Int) -> Bool {
+  box.x >= 0.0
+    and box.y >= 0.0
+    and box.x + box.width <= F64(width)
+    and box.y + box.height <= F64(height)
+}
+
+test "on a small phone, Undo, Restart and Hint can be seen and tapped while records are told of" {
+  set_time_limit(120s)
+  tab = open_game()
+  tab.resize(360, 640)
+  last_entered = each("The First Step", "The Swing", "The Sanctum")
+  tab.store(:local, "records", `{"best":{"Two Slopes":1},"last_entered":"` + last_entered + `"}`)
+  tab.reload()
+  press_arrows(tab, "ew")
+  for target in [css(".message"), css(".brief h2"), "Undo", "Restart", "Hint"] {
+    expect is_in_window(tab.bounding_box(target), 360, 640)
+  }
+
+  tab.tap("Undo")
+  expect steps_taken(tab) == "1"
+  tab.tap("Restart")
+  tab.tap("Hint")
+  expect steps_taken(tab) == "0" and tab.has_text(css(".notice p"), "Go ")
+  expect tab.is_visible("Some saved records couldn't be used.")
+  tab.tap("Dismiss")
+  expect tab.count(css(".message")) == 0
+}
+
+test "at any size, no message covers a button, on the page or in a dialog" {
+  set_time_limit(120s)
+  (width, height) = each((360, 640), (640, 360), (768, 1024), (1000, 640))
+  tab = open_game()
+  tab.resize(width, height)
+  tab.store(:local, "records", "not what was saved")
+  tab.reload()
+  tab.set_storage_full(true)
+  press_arrows(tab, "n")
+  expect tab.count(css(".message")) == 1 and tab.count(css("[role=alert]")) == 1
+  expect_buttons_clear(tab, "body")
+  for key in ["c", "?"] {
+    tab.press(key)
+    expect tab.count(css("#notices [role=alert]")) == 0
+    expect_buttons_clear(tab, "dialog")
+    tab.press("escape")
+  }
 }

@@ -2,7 +2,7 @@
 import json
 import locale
 import storage
-import widgets/toasts
+import ./messages
 import ./rules/daily
 import ./rules/records { Records, is_sound }
 import ./rules/run { Run }
@@ -59,10 +59,7 @@ pub fn note_finish(run: Run) {
 fn drop_bad_records() {
   text = Storage.get(:local, "records") else return
   if is_sound(text) { return }
-  if not @has_told {
-    toasts.show("Some saved records couldn't be used.", kind: :warning, duration: 0s)
-  }
-
+  if not @has_told { messages.show(:bad_records) }
   @has_told = true
 
   // If these fail, the bad records are still ignored, and the next visit tries again.

@@ -95,5 +95,5 @@ test "it's said just once even if the good records can't be saved" {
   tab.set_storage_full(true)
   tab.reload()
   press_arrows(tab, "eeww")
-  expect stars(tab) == "6 of 48 stars" and tab.count(css(".toast")) == 1
+  expect stars(tab) == "6 of 48 stars" and tab.count(css(".message")) == 1
 }
