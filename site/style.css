@@ -65,7 +65,7 @@
 
 .brief { grid-area: brief; display: grid; gap: 0.25rem; padding-bottom: 0 }
 .eyebrow { margin: 0; font-size: 0.72rem; letter-spacing: 0.12em; text-transform: uppercase; color: var(--brass) }
-.brief h2 { margin: 0; font: 600 1.6rem / 1.2 var(--font-heading) }
+.brief h2 { margin: 0; font: 600 1.6rem / 1.2 var(--font-heading); overflow-wrap: anywhere }
 .advice { margin: 0; color: var(--muted-foreground) }
 
 .tools { grid-area: tools; display: grid; gap: 0.5rem }

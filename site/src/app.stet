@@ -1,6 +1,7 @@
 // A puzzle in which the explorer's weight tips a temple floor, and slides its stones into place.
 import icons { Icon }
 import locale
+import router
 import widgets/tooltips
 import ./atlas { Atlas }
 import ./commands
@@ -15,6 +16,7 @@ import ./rules/balance { door_mark }
 import ./rules/daily
 import ./rules/room { Room }
 import ./rules/temple { chambers }
+import ./sharing
 import ./sound
 import ./stage { Stage }
 import ./victory { Victory }
@@ -26,11 +28,19 @@ claim never uses Storage.set except [
   progress.note_run,
   progress.note_entry,
   progress.note_finish,
+  progress.note_received,
+  progress.open_built,
   sound.toggle,
 ]
 
 // A page can stay open for days, so a day's floor goes by the date at the moment that it's chosen.
 claim before daily.chamber_on(date) { locale.local_date returned some(date) }
+
+task follow_links {
+  restart on router.fragment()
+
+  if not router.fragment().is_empty() { sharing.open_link() }
+}
 
 view Page() {
   <main class="temple dark" on.keydown={commands.press(event)}>
@@ -86,7 +96,8 @@ view Masthead() {
 view Brief() {
   <section class="brief">
     if game.number is some(number) { <p class="eyebrow">"Chamber {number} of {chambers.size}"</p> }
-    <h2>{game.chamber.name}</h2>
+    if game.is_built { <p class="eyebrow">"My chambers"</p> }
+    <h2>{game.title}</h2>
     <p class="advice">{game.chamber.advice}</p>
   </section>
 }

@@ -1,5 +1,6 @@
 // The game in progress. Every change to it goes through this file.
 import ./progress
+import ./rules/built
 import ./rules/grid { Heading, Tile }
 import ./rules/hint { Hint }
 import ./rules/route { Route }
@@ -33,6 +34,8 @@ fn tile_at(pixel: Pixel) -> Tile? {
 
 pub live chamber = @run.chamber
 pub live attempt = @run.attempt
+pub live is_built = built.named(@chamber.name) is not none
+pub live title: Text = progress.my_chambers.title_of(@chamber.name) else @chamber.name
 
 // The room that's on the screen, which trails the attempt's while things are moving.
 pub live shown = @playback.room

@@ -5,6 +5,8 @@ import notices { Notices }
 
 pub table Message | text: Str {
   bad_records     | "Some saved records couldn't be used."
+  bad_link        | "That link couldn't be used."
+  bad_chamber     | "A damaged chamber was dropped."
 }
 
 var shown = List<Message>()

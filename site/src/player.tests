@@ -4,12 +4,12 @@ import ./rules/temple { chambers }
 import ./scene/lens { Lens, Pixel, Place, Tilt }
 
 // Few frames and a small window keep the tests quick. The game doesn't depend on their rate.
-pub fn open_game(time_zone: Str = "UTC") -> BrowserTab {
-  tab = open_blank_tab()
+pub fn open_game(time_zone: Str = "UTC", address: Str = "/", browser: Str = "tab") -> BrowserTab {
+  tab = open_blank_tab(browser: browser)
   tab.set_time_zone(time_zone)
   tab.set_frame_rate(2)
   tab.resize(900, 540)
-  tab.visit("/")
+  tab.visit(address)
   tab
 }
 

@@ -1,9 +1,13 @@
-// Keeps the player's records and runs in the browser.
+// Keeps the player's records, runs and built chambers in the browser.
 import json
 import locale
 import storage
 import ./messages
+import ./rules/built { Built }
 import ./rules/daily
+import ./rules/layout { Layout }
+import ./rules/library { Library }
+import ./rules/link { Title }
 import ./rules/records { Records, is_sound }
 import ./rules/run { Run }
 import ./rules/shelf { Shelf }
@@ -11,28 +15,36 @@ import ./rules/temple { Chamber, chambers }
 
 live slot = storage.slot("records", Records(), from_text: Records.from_text)
 live runs_slot = storage.slot("runs", Shelf(), from_text: Shelf.from_text, to_text: Shelf.to_text)
+live library_slot =
+  storage.slot("chambers", Library(), from_text: Library.from_text, to_text: Library.to_text)
 
 // The name of the chamber that this tab is in. A new tab goes by the last that any tab entered.
 live tab_place = storage.slot("place", "", area: :session, shows_notice: false)
 live last_place = storage.slot("place", "")
+live place = @tab_place.found else @last_place.value
 
 var has_told = false
 
 pub live records = @slot.value
 pub live shelf = @runs_slot.value
+pub live my_chambers = @library_slot.value
 
 // Call this only when the run has changed, since another tab may have saved a later one.
 pub fn note_run(run: Run) { @runs_slot.change(it => it.put(run)) }
 
-// A day's floor is only returned to on its own date.
+// A day's floor is only returned to on its own date, and a built chamber once it's judged again.
 pub fn first_chamber() -> Chamber {
+  if built.named(@place) is some((layout, _)) {
+    return @my_chambers.open(layout) else @records.resume()
+  }
+
   today = locale.local_date(Clock.now()) else return @records.resume()
-  place = @tab_place.found else @last_place.value
-  if place == daily.name_on(today) { daily.chamber_on(today) } else { @records.resume() }
+  if @place == daily.name_on(today) { daily.chamber_on(today) } else { @records.resume() }
 }
 
 // The page has just opened in this chamber.
 pub fn note_arrival(name: Str) {
+  if name != @place and built.named(@place) is some((layout, _)) { _ = open_built(layout) }
   @tab_place.set(name)
   drop_bad_records()
   today = locale.local_date(Clock.now()) else return
@@ -52,6 +64,21 @@ pub fn note_finish(run: Run) {
 
   drop_bad_records()
   @slot.change(it => it.add(run))
+}
+
+pub fn note_received(chamber: Built, title: Title) {
+  @library_slot.change(it => it.receive(chamber, title))
+}
+
+// One of the player's chambers, ready to play. If it turns out to be damaged, it's dropped.
+pub fn open_built(layout: Layout) -> Chamber? {
+  chamber = @my_chambers.open(layout)
+  if chamber is none and @my_chambers.labels.has(layout) {
+    @library_slot.change(it => it.remove(layout))
+    messages.show(:bad_chamber)
+  }
+
+  chamber
 }
 
 // This comes before any save of the records, which would drop the bad ones without a word. It
