@@ -230,6 +230,14 @@ dialog > header p { margin: 0; color: var(--brass) }
 .door .under-way { font-size: 0.8rem; color: var(--jade) }
 
 .door .miniature { flex: none; width: 4.2rem; height: 4.2rem; border-radius: 0.3rem; background: #3b3026 }
+.my-chambers h3 { margin: 1.25rem 0 0.6rem; font: 600 1.2rem var(--font-heading) }
+.my-chambers ul { display: grid; grid-template-columns: repeat(auto-fill, minmax(16rem, 1fr)); align-items: start; gap: 0.6rem; margin: 0; padding: 0 }
+.my-chambers li { display: grid; gap: 0.4rem; margin: 0; padding-bottom: 0.5rem; border: 1px solid var(--line); border-radius: 0.6rem }
+.my-chambers li > :not(.door) { margin-inline: 0.6rem }
+.my-chambers .door { overflow-wrap: anywhere }
+.my-chambers .door:not([aria-current="true"]) { border-color: transparent }
+.my-chambers .address { display: grid; gap: 0.25rem }
+
 .miniature rect { fill: currentColor }
 .miniature .post { fill: #7d746e }
 .miniature .socket { fill: none; stroke: currentColor; stroke-width: 0.16 }

@@ -5,6 +5,7 @@ import time { Date }
 import widgets/dialog
 import ./game
 import ./messages { Messages }
+import ./my_chambers { MyChambers }
 import ./progress
 import ./rules/daily
 import ./rules/room { Room }
@@ -65,6 +66,7 @@ pub view Atlas(on.close) {
         <Door label="{index + 1}. {chamber.name}" chamber={chamber} on.choose={choose(chamber)}/>
       }
     </div>
+    <MyChambers on.choose={choose(value)}/>
   </dialog.Dialog>
 }
 
@@ -85,7 +87,7 @@ view Daily(today: Date, floor: Chamber?, on.choose) {
   </button>
 }
 
-view Door(label: Str, chamber: Chamber, on.choose) {
+pub view Door(label: Str, chamber: Chamber, on.choose) {
   live is_current = chamber.name == game.chamber.name
 
   <button

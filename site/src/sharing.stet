@@ -1,11 +1,14 @@
 // Links to built chambers. The chamber comes after the `#`, so no server needs to see it.
+import browser
 import router
 import ./commands
 import ./game
 import ./messages
 import ./progress
 import ./rules/built { Built }
-import ./rules/link
+import ./rules/link { Design }
+
+pub fn link_to(design: Design) -> Text { "{window.origin}/#{link.write(design)}" }
 
 // Anyone can alter a link, so its chamber is judged like a draft.
 pub fn open_link() {

@@ -5,6 +5,7 @@ import ./rules/layout { Layout, layout_of, moon_floor, tile }
 import ./rules/library { posted_floor, saved_line }
 import ./rules/link { titled }
 import ./rules/temple { chambers }
+import ./words
 
 with test_tabs
 
@@ -88,4 +89,67 @@ test "a reload judges the chamber again, and drops it if its saved par is false"
   tab.reload()
   expect heading(tab) == "The First Step" and tab.stored(:local, "chambers") == good
   expect tab.texts(css(".message")) == ["A damaged chamber was dropped."]
+}
+
+pub fn my_chambers(tab: BrowserTab) -> List<Text> {
+  tab.press("c")
+  shown = tab.texts(css(".my-chambers .door"))
+  tab.press("escape")
+  shown
+}
+
+// Gives the address of the link that the list shows, and leaves the list closed.
+pub fn copy_link(tab: BrowserTab, title: Str) -> Text {
+  tab.press("c")
+  tab.click("Copy link to {title}")
+  shown = tab.value("Link to {title}")
+  expect tab.copied() == shown and tab.is_visible("Copied.")
+  tab.press("escape")
+  "/#{shown.cut_text("/#").1 else panic("it has no chamber")}"
+}
+
+test "the list has each built chamber, with its own stars and run, and a link that a friend can use" {
+  set_time_limit(120s)
+  tab = open_game(address: address_of("The First Step", moon_floor()))
+  press_arrows(tab, "eweeww")
+  tab.visit(address_of(odd_name, posted_floor()))
+  press_arrows(tab, "s")
+  expect my_chambers(tab) == ["The First Step Best 6, par 4", "{odd_name} Par 6 1 step under way"]
+  tab.press("c")
+  expect tab.is_visible("0 of 48 stars") and tab.count(role(:img, "2 of 3 stars")) == 1
+  expect tab.texts(css("[aria-current=true] b")) == [odd_name]
+  tab.click(css(".my-chambers b", text: "The First Step"))
+  expect tab.texts(css(".score dd")) == ["0", "4", "6"]
+
+  friend = open_game(address: copy_link(tab, odd_name), browser: "friend")
+  expect my_chambers(friend) == ["{odd_name} Par 6"] and heading(friend) == odd_name
+  expect friend.attribute(css("#floor"), "aria-label") == words.describe(posted_floor().room())
+}
+
+test "if saving fails, the chamber can still be played and its link copied" {
+  tab = open_game()
+  tab.set_storage_full(true)
+  tab.visit(address_of("Moon", moon_floor()))
+  walk(tab, "eeww")
+  expect heading(tab) == "Moon" and tab.texts(css(".score dd")) == ["4", "4", "4"]
+  expect tab.has_text(role(:alert), "couldn't be saved") and saved_count(tab) == 0
+  expect copy_link(tab, "Moon") == address_of("Moon", moon_floor())
+}
+
+test "a damaged chamber is dropped by itself, and one with a false par is never played" {
+  var impossible = moon_floor()
+  impossible.threshold = 8
+  tab = open_game()
+  lines = [
+    saved_line("Cut", layout_of(chambers[1].start), 8).first_bytes(60),
+    saved_line("Good", posted_floor(), 6),
+    saved_line("Forged", each(moon_floor(), impossible), 5),
+    saved_line("Changed", layout_of(chambers[2].start), 8).replace("8 ", "9 "),
+  ]
+
+  tab.store(:local, "chambers", lines.join("\n"))
+  choose(tab, "Forged")
+  expect tab.texts(css("dialog .message")) == ["A damaged chamber was dropped."]
+  tab.press("escape")
+  expect heading(tab) == "The First Step" and my_chambers(tab) == ["Good Par 6"]
 }
