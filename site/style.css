@@ -234,7 +234,7 @@ dialog > header p { margin: 0; color: var(--brass) }
 .my-chambers ul { display: grid; grid-template-columns: repeat(auto-fill, minmax(16rem, 1fr)); align-items: start; gap: 0.6rem; margin: 0; padding: 0 }
 .my-chambers li { display: grid; gap: 0.4rem; margin: 0; padding-bottom: 0.5rem; border: 1px solid var(--line); border-radius: 0.6rem }
 .my-chambers li > :not(.door) { margin-inline: 0.6rem }
-.my-chambers .door { overflow-wrap: anywhere }
+.my-chambers .door, dialog.confirm { overflow-wrap: anywhere }
 .my-chambers .door:not([aria-current="true"]) { border-color: transparent }
 .my-chambers .address { display: grid; gap: 0.25rem }
 

@@ -2,6 +2,7 @@
 import icons { Icon }
 import locale
 import router
+import widgets/dialog
 import widgets/tooltips
 import ./atlas { Atlas }
 import ./commands
@@ -30,8 +31,11 @@ claim never uses Storage.set except [
   progress.note_finish,
   progress.note_received,
   progress.open_built,
+  progress.delete,
   sound.toggle,
 ]
+
+claim before progress.delete(_, _) { dialog.confirm returned true }
 
 // A page can stay open for days, so a day's floor goes by the date at the moment that it's chosen.
 claim before daily.chamber_on(date) { locale.local_date returned some(date) }
@@ -56,6 +60,7 @@ view Page() {
     <Balance room={game.shown}/>
     if commands.sheet == :atlas { <Atlas on.close={commands.close()}/> }
     if commands.sheet == :help { <Help on.close={commands.close()}/> }
+    <dialog.ConfirmDialog/>
     <tooltips.Tooltips/>
   </main>
 }

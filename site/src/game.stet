@@ -166,6 +166,13 @@ pub fn ask_for_hint() {
 
 task arrive { progress.note_arrival(@run.chamber.name) }
 
+// It may have been deleted in this tab, or in another.
+task leave_deleted_chamber {
+  run while progress.is_deleted(@chamber.name)
+
+  enter(progress.records.resume())
+}
+
 task animate {
   var last_frame = await Window.next_frame()
   loop {

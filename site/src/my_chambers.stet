@@ -1,6 +1,7 @@
 // The part of the atlas that lists the chambers that the player has built or been sent.
 import browser
 import icons { Icon }
+import widgets/dialog
 import ./atlas { Door }
 import ./progress
 import ./rules/built
@@ -39,11 +40,24 @@ view Card(layout: Layout, label: Label, on.choose) {
     @sent = (address, await Clipboard.write(address))
   }
 
+  action ask_to_delete() {
+    skip if running
+
+    (doomed, par) = (copy layout, label.par)
+    detail = "Your best in it and any run under way will go too."
+    if await dialog.confirm("Delete “{label.title}”?", detail: detail, accept: "Delete", is_destructive: true) {
+      progress.delete(doomed, par)
+    }
+  }
+
   <li>
     <Door label={label.title} chamber={built.unjudged(layout, label.par)} on.choose={on.choose()}/>
     <div class="buttons">
       <button class="small" aria-label="Copy link to {label.title}" on.click={copy_link()}>
         <Icon name={icons.link}/>"Copy link"
+      </button>
+      <button class="small" aria-label="Delete {label.title}" on.click={ask_to_delete()}>
+        <Icon name={icons.trash}/>"Delete"
       </button>
     </div>
     if @sent is some((address, is_copied)) {

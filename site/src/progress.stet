@@ -30,7 +30,24 @@ pub live shelf = @runs_slot.value
 pub live my_chambers = @library_slot.value
 
 // Call this only when the run has changed, since another tab may have saved a later one.
-pub fn note_run(run: Run) { @runs_slot.change(it => it.put(run)) }
+pub fn note_run(run: Run) {
+  if can_save(run) { @runs_slot.change(it => it.put(run)) }
+}
+
+// Whether this is a built chamber that the player no longer has.
+pub fn is_deleted(name: Str) -> Bool {
+  built.named(name) is not none and @my_chambers.title_of(name) is none
+}
+
+// A tab that was frozen may not have heard that its chamber, best and run have been deleted.
+fn can_save(run: Run) -> Bool {
+  if built.named(run.chamber.name) is none { return true }
+  @library_slot.read_again()
+  if not is_deleted(run.chamber.name) { return true }
+  @runs_slot.read_again()
+  @slot.read_again()
+  false
+}
 
 // A day's floor is only returned to on its own date, and a built chamber once it's judged again.
 pub fn first_chamber() -> Chamber {
@@ -62,6 +79,7 @@ pub fn note_entry(name: Str) {
 pub fn note_finish(run: Run) {
   proved require run.attempt.room.is_solved()
 
+  if not can_save(run) { return }
   drop_bad_records()
   @slot.change(it => it.add(run))
 }
@@ -79,6 +97,15 @@ pub fn open_built(layout: Layout) -> Chamber? {
   }
 
   chamber
+}
+
+// The chamber goes first, so that no other tab goes on saving a run for it.
+pub fn delete(layout: Layout, par: Int) {
+  name = built.name_of(layout, par)
+  @library_slot.change(it => it.remove(layout))
+  @runs_slot.change(it => it.forget(name))
+  drop_bad_records()
+  @slot.change(it => it.forget(name))
 }
 
 // This comes before any save of the records, which would drop the bad ones without a word. It

@@ -153,3 +153,55 @@ test "a damaged chamber is dropped by itself, and one with a false par is never 
   tab.press("escape")
   expect heading(tab) == "The First Step" and my_chambers(tab) == ["Good Par 6"]
 }
+
+// Leaves the list closed.
+pub fn delete(tab: BrowserTab, title: Str, answer: Str = "Delete") {
+  tab.press("c")
+  tab.click("Delete {title}")
+  tab.click(css(".confirm-buttons button", text: answer))
+  tab.click("Close")
+}
+
+test "deleting asks first, takes that best and run alone, and leaves for the last of the sixteen" {
+  set_time_limit(120s)
+  tab = open_game()
+  press_arrows(tab, "eeww")
+  choose(tab, "2. Two Slopes")
+  press_arrows(tab, "s")
+  for (title, layout, way) in [("Post", posted_floor(), "seewwn"), ("Moon", moon_floor(), "eeww")] {
+    tab.visit(address_of(title, layout))
+    press_arrows(tab, way)
+    tab.press("r")
+    press_arrows(tab, "s")
+  }
+
+  post: Text = "Post Best 6, par 6 1 step under way"
+  delete(tab, "Moon", answer: "Cancel")
+  expect my_chambers(tab) == [post, "Moon Best 4, par 4 1 step under way"]
+  delete(tab, "Moon")
+  expect heading(tab) == "Two Slopes" and steps_taken(tab) == "1"
+  tab.reload()
+  expect heading(tab) == "Two Slopes" and my_chambers(tab) == [post]
+
+  tab.visit(address_of("Moon", moon_floor()))
+  expect my_chambers(tab) == [post, "Moon Par 4"]
+  choose(tab, "1. The First Step")
+  expect tab.texts(css(".score dd")) == ["0", "4", "4"]
+}
+
+test "a tab whose chamber is deleted elsewhere leaves it, and saves nothing more for it" {
+  set_time_limit(120s)
+  tab = open_game(address: address_of("Moon", moon_floor()))
+  press_arrows(tab, "eew")
+  if each(true, false) {
+    delete(open_game(), "Moon")
+  } else {
+    // This tab was frozen, and so its last step comes before it hears.
+    for key in ["chambers", "runs"] { tab.store(:local, key, "", is_heard: false) }
+    press_arrows(tab, each("w", "s"))
+  }
+
+  expect heading(tab) == "The First Step" and steps_taken(tab) == "0"
+  tab.visit(address_of("Moon", moon_floor()))
+  expect my_chambers(tab) == ["Moon Par 4"]
+}
