@@ -28,7 +28,7 @@
   background: var(--panel);
 }
 
-.masthead, .brief, .tools, .balance { padding: 0.75rem 1.25rem }
+.masthead, .brief, .tools, .balance, .settings { padding: 0.75rem 1.25rem }
 
 .stage {
   grid-area: stage;
@@ -196,6 +196,25 @@
 .stars svg { width: 1em; height: 1em }
 .stars .earned { color: var(--brass); fill: currentColor }
 
+/* The workshop. */
+
+.workshop .brief { grid-template-columns: 1fr auto; align-items: baseline }
+.workshop .score { gap: 1rem }
+.workshop .score .past { color: var(--ember) }
+.workshop .buttons { gap: 0.35rem }
+.workshop .buttons button { flex: auto; padding-inline: 0.4rem; font-size: 0.8rem }
+
+.settings {
+  grid-area: balance;
+  display: grid;
+  grid-template-columns: minmax(0, 1fr);
+  align-content: start;
+  gap: 0.6rem;
+  border-top: 1px solid var(--line);
+}
+
+.settings > button { height: auto; min-height: 2.25rem; white-space: normal; overflow-wrap: anywhere }
+
 /* The dialogs. */
 
 dialog > header { display: flex; align-items: center; gap: 1rem; margin-bottom: 0.75rem }
@@ -221,8 +240,8 @@ dialog > header p { margin: 0; color: var(--brass) }
   text-align: start;
 }
 
-.daily { width: 100%; margin-bottom: 0.6rem }
-.daily > svg { width: 2rem; height: 2rem; margin: 0 1.1rem; color: var(--brass) }
+.daily, .build { width: 100%; margin-bottom: 0.6rem }
+:is(.daily, .build) > svg { width: 2rem; height: 2rem; margin: 0 1.1rem; color: var(--brass) }
 .door:hover { background: #fff1 }
 .door[aria-current="true"] { border-color: var(--brass) }
 .door > span { display: grid; gap: 0.2rem; line-height: 1.2 }
@@ -248,7 +267,7 @@ dialog > header p { margin: 0; color: var(--brass) }
 
 @media (max-width: 60rem) and (orientation: portrait), (max-width: 36rem) {
   .temple { grid-template: "masthead" auto "brief" auto "stage" auto "tools" auto "balance" 1fr / minmax(0, 1fr) }
-  .masthead, .brief, .tools, .balance { padding-inline: 1rem }
+  .masthead, .brief, .tools, .balance, .settings { padding-inline: 1rem }
   .brief { padding-block: 0.5rem }
   .brief h2 { font-size: 1.3rem }
 

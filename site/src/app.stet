@@ -6,6 +6,7 @@ import widgets/dialog
 import widgets/tooltips
 import ./atlas { Atlas }
 import ./commands
+import ./draft
 import ./game
 import ./gauge { Gauge }
 import ./help { Help }
@@ -22,6 +23,7 @@ import ./sound
 import ./stage { Stage }
 import ./victory { Victory }
 import ./words
+import ./workshop { Workshop }
 
 // Nothing else writes to the browser's storage. What these write there is only tested.
 claim never uses Storage.set except [
@@ -32,6 +34,9 @@ claim never uses Storage.set except [
   progress.note_received,
   progress.open_built,
   progress.delete,
+  draft.set_open,
+  draft.commit,
+  draft.take_back,
   sound.toggle,
 ]
 
@@ -47,22 +52,26 @@ task follow_links {
 }
 
 view Page() {
-  <main class="temple dark" on.keydown={commands.press(event)}>
+  <main class="temple dark" class.workshop={draft.is_open} on.keydown={commands.press(event)}>
     <Masthead/>
-    <Brief/>
-    <div class="stage">
-      <Stage/>
-      <Notice/>
-      if game.is_won { <Victory/> }
-    </div>
-    <Tools/>
+    if draft.is_open { <Workshop/> } else { <Game/> }
     <Messages/>
-    <Balance room={game.shown}/>
     if commands.sheet == :atlas { <Atlas on.close={commands.close()}/> }
     if commands.sheet == :help { <Help on.close={commands.close()}/> }
     <dialog.ConfirmDialog/>
     <tooltips.Tooltips/>
   </main>
+}
+
+view Game() {
+  <Brief/>
+  <div class="stage">
+    <Stage/>
+    <Notice/>
+    if game.is_won { <Victory/> }
+  </div>
+  <Tools/>
+  <Balance room={game.shown}/>
 }
 
 view Masthead() {

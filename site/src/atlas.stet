@@ -3,6 +3,7 @@ import icons { Icon }
 import locale
 import time { Date }
 import widgets/dialog
+import ./draft
 import ./game
 import ./messages { Messages }
 import ./my_chambers { MyChambers }
@@ -41,6 +42,7 @@ pub view Atlas(on.close) {
 
   fn choose(chamber: Chamber) {
     game.enter(chamber)
+    draft.set_open(false)
     on.close()
   }
 
@@ -61,6 +63,10 @@ pub view Atlas(on.close) {
     if @today is some(today) {
       <Daily today={today} floor={@todays_floor} on.choose={choose_daily()}/>
     }
+    <button class="plain door build" on.click={draft.set_open(true); on.close()}>
+      <Icon name={icons.hammer}/>
+      <span><b>"Workshop"</b><small>"Build a chamber, and send it to a friend."</small></span>
+    </button>
     <div class="doors">
       for index, chamber in chambers key index {
         <Door label="{index + 1}. {chamber.name}" chamber={chamber} on.choose={choose(chamber)}/>

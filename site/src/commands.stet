@@ -1,5 +1,6 @@
 // What the keys do, and which dialog is open.
 import widgets/shortcuts { Command }
+import ./draft
 import ./game
 import ./rules/grid { Heading }
 import ./sound
@@ -38,6 +39,7 @@ pub fn close() { @sheet = none }
 
 pub fn press(event: KeyEvent) {
   order = @listener.press(event, commands + spare_keys) else return
+  if draft.is_open and order is not :open(_) { return }
   match order {
     :walk(heading) => game.take_step(heading)
     :undo => game.undo()

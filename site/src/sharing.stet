@@ -2,6 +2,7 @@
 import browser
 import router
 import ./commands
+import ./draft
 import ./game
 import ./messages
 import ./progress
@@ -20,6 +21,7 @@ pub fn open_link() {
     messages.dismiss(:bad_link)
     progress.note_received(chamber, sent.title)
     game.enter(chamber.chamber())
+    draft.set_open(false)
     commands.close()
   } else {
     messages.show(:bad_link)

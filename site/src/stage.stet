@@ -69,7 +69,7 @@ fn paint_room(canvas: HTMLCanvasElement) {
 }
 
 // Clears the canvas, and gives it a pixel for each of the screen's so that lines are sharp.
-fn wipe(canvas: HTMLCanvasElement, pen: CanvasRenderingContext2D, lens: Lens) -> Brush {
+pub fn wipe(canvas: HTMLCanvasElement, pen: CanvasRenderingContext2D, lens: Lens) -> Brush {
   density = min(window.device_pixel_ratio, 2.0)
   width = (lens.width * density).to_int_clamped(1, 8192)
   height = (lens.height * density).to_int_clamped(1, 8192)

@@ -1,7 +1,9 @@
 // Says in words what the canvas shows.
 import ./rules/balance { door_mark }
 import ./rules/grid { Heading, Tile }
+import ./rules/layout { Cell, Layout }
 import ./rules/room { Room }
+import ./rules/stone { Symbol }
 
 fn position(tile: Tile) -> Text {
   var parts = List<Text>()
@@ -30,12 +32,38 @@ pub fn describe(room: Room) -> Text {
     )
   }
 
-  if not room.floor.posts.is_empty() {
-    text.add(" There are posts at {room.floor.posts.map(position).join(", ")}.")
+  text + posts_of(room)
+}
+
+fn posts_of(room: Room) -> Text {
+  if room.floor.posts.is_empty() { return "" }
+  " There are posts at {room.floor.posts.map(position).join(", ")}."
+}
+
+pub fn thing(cell: Cell) -> Text {
+  match cell {
+    :bare => "nothing"
+    :post => "a post"
+    :explorer => "the explorer"
+    :stone(symbol) => "the {symbol.name}"
+    :carving(symbol) => "the {symbol.name}'s carving"
+  }
+}
+
+// The same for a draft, whose stones and carvings may lack their partners.
+pub fn describe_draft(layout: Layout) -> Text {
+  (room, size) = (layout.room(), 2 * layout.radius + 1)
+  var text = "A floor of {size} by {size} tiles. You start at {position(room.explorer)}."
+  for cell in Symbol.all.flat_map(symbol => [Cell.stone(symbol), Cell.carving(symbol)]) {
+    if layout.find(cell) is some(tile) {
+      text.add(" {capital(thing(cell))} is at {position(tile)}.")
+    }
   }
 
-  text
+  text + posts_of(room)
 }
+
+fn capital(text: Str) -> Text { text.first_bytes(1).upper_ascii() + text[1..] }
 
 // A number with a true minus sign.
 pub fn signed(number: Int) -> Text {

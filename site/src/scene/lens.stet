@@ -30,6 +30,7 @@ pub data Lens {
   pitch: F64 = playing_pitch,
   unit: F64 = 1.0,
   tilt: Tilt = Tilt {},
+  shows_door: Bool = true,
 }
 
 // The same view, but of places that are measured in tiles and that tip with the floor.
@@ -65,8 +66,10 @@ fn Lens.in_chamber(self, place: Place) -> Place {
   (place + sway) * @unit
 }
 
-// Pixels to a unit of the chamber, at the pivot. It leaves room for the door and the spire.
-fn Lens.zoom(self) -> F64 { min(@width / 9.7, @height / 11.5) }
+// Pixels to a unit of the chamber, at the pivot. Room for the door is room for the spire too.
+fn Lens.zoom(self) -> F64 {
+  if @shows_door { min(@width / 9.7, @height / 11.5) } else { min(@width / 8.8, @height / 8.1) }
+}
 
 fn Lens.scale_in_chamber(self, place: Place) -> F64 {
   depth = camera_distance + place.north * @pitch.cos() - place.up * @pitch.sin()
@@ -80,7 +83,8 @@ pub fn Lens.pixel(self, place: Place) -> Pixel {
   point = @in_chamber(place)
   scale = @scale_in_chamber(point)
   rise = point.north * @pitch.sin() + point.up * @pitch.cos()
-  Pixel { x: @width / 2.0 + point.east * scale, y: @height / 2.0 + 0.55 * @zoom() - rise * scale }
+  middle = @height / 2.0 + (if @shows_door { 0.55 } else { -0.2 }) * @zoom()
+  Pixel { x: @width / 2.0 + point.east * scale, y: middle - rise * scale }
 }
 
 // Whether someone who goes from `a` to `b` on the screen has `point` to their left.

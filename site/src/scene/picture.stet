@@ -17,13 +17,14 @@ pub fn draw(chamber: Brush, playback: Playback, route: Route?, seconds: F64) {
   on_floor = Brush { ..chamber, lens: chamber.lens.on(playback.room.floor, playback.tilt) }
   door.draw(chamber, playback, seconds)
   slab.draw(on_floor, playback.room)
+  for stone in playback.room.stones { slab.draw_carving(on_floor, stone.symbol, stone.socket) }
   if route is some(planned) { forecast.draw_trails(on_floor, planned) }
   draw_figures(on_floor, playback, route)
   for effect in playback.effects { effect.draw(on_floor, playback.age) }
   door.draw_daylight(chamber, playback.opening)
 }
 
-fn draw_figures(brush: Brush, playback: Playback, route: Route?) {
+pub fn draw_figures(brush: Brush, playback: Playback, route: Route?) {
   room = playback.room
   var figures: List<(Place, Figure)> = [(playback.explorer_place(), :walker)]
   for tile in room.floor.posts { figures.push((center_of(tile), :post)) }

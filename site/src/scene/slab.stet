@@ -3,7 +3,7 @@ import browser
 import math { tau }
 import ../rules/grid { Heading, Tile, pivot }
 import ../rules/room { Room }
-import ../rules/stone { Stone }
+import ../rules/stone { Symbol }
 import ./brush { Brush }
 import ./color { brass, clay, color_of, daylight, ember, noise, outline_of, sandstone, shadow }
 import ./lens { Place, across, center_of, rim_width, toward }
@@ -18,7 +18,6 @@ pub fn draw(brush: Brush, room: Room) {
   for tile in room.floor.tiles() { draw_tile(brush, tile, slopes_from(room, tile)) }
   draw_threshold(brush, room)
   draw_pivot(brush)
-  for stone in room.stones { draw_carving(brush, stone) }
 
   slopes = slopes_from(room, room.explorer)
   for heading in Heading.all { draw_rim(brush, half, heading, slopes.has(heading)) }
@@ -80,15 +79,15 @@ fn draw_pivot(brush: Brush) {
   })
 }
 
-fn draw_carving(brush: Brush, stone: Stone) {
-  center = center_of(stone.socket)
-  color = color_of(stone.symbol)
+pub fn draw_carving(brush: Brush, symbol: Symbol, tile: Tile) {
+  center = center_of(tile)
+  color = color_of(symbol)
   brush.fill(center.square(0.4), shadow.css())
   brush.fill((center - Place { north: 0.04 }).rectangle(0.38, 0.35), shadow.mixed(color, 0.2).css())
   brush.outline(center.square(0.4), color.css(), 0.03)
   brush.lying(
     center,
-    () => brush.stroke_path(outline_of(stone.symbol), color.css(), 2.0, scale: 2.5),
+    () => brush.stroke_path(outline_of(symbol), color.css(), 2.0, scale: 2.5),
   )
 }
 
