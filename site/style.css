@@ -199,10 +199,21 @@
 /* The workshop. */
 
 .workshop .brief { grid-template-columns: 1fr auto; align-items: baseline }
+.workshop .advice { grid-column: 1 / -1; font-size: 0.85rem }
+.workshop canvas { outline-offset: -2px }
 .workshop .score { gap: 1rem }
 .workshop .score .past { color: var(--ember) }
 .workshop .buttons { gap: 0.35rem }
 .workshop .buttons button { flex: auto; padding-inline: 0.4rem; font-size: 0.8rem }
+
+.toolbox { display: grid; grid-template-columns: repeat(7, minmax(0, 1fr)); gap: 0.2rem }
+.toolbox button { flex-direction: column; gap: 0.1rem; height: auto; min-height: 2.6rem; padding: 0.2rem 0 }
+.toolbox button[aria-pressed="true"] { box-shadow: inset 0 0 0 2px var(--brass) }
+.toolbox :is(svg, .block) { width: 1.25rem; height: 1.25rem }
+.toolbox .block { border-radius: 0.2rem; background: currentColor }
+.toolbox .block svg { display: block; padding: 0.1rem; color: var(--night) }
+.toolbox small { font-size: 0.62rem; line-height: 1 }
+.toolbox .shortcut { zoom: 0.7 }
 
 .settings {
   grid-area: balance;
@@ -213,6 +224,7 @@
   border-top: 1px solid var(--line);
 }
 
+.settings .muted { margin: 0; font-size: 0.8rem }
 .settings > button { height: auto; min-height: 2.25rem; white-space: normal; overflow-wrap: anywhere }
 
 /* The dialogs. */

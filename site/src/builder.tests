@@ -1,5 +1,8 @@
 // Helpers that use the workshop as a person would.
 import test_tabs { BrowserTab, css }
+import ./rules/floor { Floor, Radius }
+import ./scene/lens { Pixel, Place, Tilt }
+import ./scene/sketch
 
 pub fn open_workshop(tab: BrowserTab) {
   tab.press("c")
@@ -12,3 +15,26 @@ pub fn drawn(tab: BrowserTab) -> Text {
 }
 
 pub fn sums(tab: BrowserTab) -> List<Text> { tab.texts(css(".brief .score dd")) }
+
+// Presses keys such as "left left m", one after another.
+pub fn press_keys(tab: BrowserTab, keys: Str) {
+  for key in keys.split(' ') { tab.press(key) }
+}
+
+// Where a place on a draft's floor is on the canvas.
+pub fn spot(tab: BrowserTab, place: Place, radius: Radius = 2) -> Pixel {
+  box = tab.bounding_box(css("#draft"))
+  floor = Floor { radius, threshold: 5, posts: [] }
+  sketch.lens_for(box.width, box.height).on(floor, Tilt {}).pixel(place)
+}
+
+pub fn point_at(tab: BrowserTab, east: F64, north: F64) {
+  pixel = spot(tab, Place { east, north })
+  tab.point_at(css("#draft"), pixel.x, pixel.y)
+}
+
+pub fn click_tile(tab: BrowserTab, east: F64, north: F64) {
+  point_at(tab, east, north)
+  tab.pointer_down()
+  tab.pointer_up()
+}

@@ -2,6 +2,7 @@
 import widgets/shortcuts { Command }
 import ./draft
 import ./game
+import ./hands
 import ./rules/grid { Heading }
 import ./sound
 
@@ -30,6 +31,9 @@ const spare_keys: List<Command<Order>> = [
   Command { id: Order.undo, label: "Undo", keys: "mod+z" },
 ]
 
+// The workshop has its own uses for the others.
+const workshop_keys: List<Command<Order>> = commands.filter(it => it.id is :open(_))
+
 var listener = shortcuts.Listener()
 pub var sheet: Sheet? = none
 
@@ -38,8 +42,8 @@ pub fn open(sheet: Sheet) { @sheet = sheet }
 pub fn close() { @sheet = none }
 
 pub fn press(event: KeyEvent) {
-  order = @listener.press(event, commands + spare_keys) else return
-  if draft.is_open and order is not :open(_) { return }
+  if draft.is_open { hands.press_key(event) }
+  order = @listener.press(event, if draft.is_open { workshop_keys } else { commands + spare_keys }) else return
   match order {
     :walk(heading) => game.take_step(heading)
     :undo => game.undo()

@@ -32,6 +32,8 @@ pub fn start_from(name: Str, room: Room) {
   commit(Draft { name, layout: copied })
 }
 
+pub fn set_layout(layout: Layout) { commit(Draft { name: @name, layout }) }
+
 fn commit(next: Draft) {
   if next == @slot.value { return }
   @history.record(@slot.value)

@@ -64,7 +64,7 @@ view Name(name: Str, room: Room) {
   </span>
 }
 
-view Glyph(symbol: Symbol) {
+pub view Glyph(symbol: Symbol) {
   <svg class="glyph {symbol.name}" viewBox="-12 -12 24 24" aria-hidden="true">
     <path d={outline_of(symbol)}/>
   </svg>

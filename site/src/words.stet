@@ -5,7 +5,7 @@ import ./rules/layout { Cell, Layout }
 import ./rules/room { Room }
 import ./rules/stone { Symbol }
 
-fn position(tile: Tile) -> Text {
+pub fn position(tile: Tile) -> Text {
   var parts = List<Text>()
   if tile.east != 0 {
     parts.push("{tile.east.abs()} {if tile.east > 0 { "east" } else { "west" }}")

@@ -19,6 +19,7 @@ pub const clay = rgb(166.0, 128.0, 96.0)
 pub const basalt = rgb(84.0, 80.0, 82.0)
 pub const brass = rgb(240.0, 190.0, 88.0)
 pub const ember = rgb(255.0, 122.0, 56.0)
+pub const jade = rgb(95.0, 208.0, 180.0)
 pub const daylight = rgb(255.0, 246.0, 214.0)
 
 pub table color_of(symbol: Symbol) -> Color {

@@ -1,0 +1,71 @@
+import test_tabs { BrowserTab, css }
+import ./builder { click_tile, drawn, open_workshop, point_at, press_keys }
+import ./player { open_game }
+
+with test_tabs
+
+fn open_bench() -> BrowserTab {
+  tab = open_game()
+  open_workshop(tab)
+  tab
+}
+
+fn pieces(tab: BrowserTab) -> Text {
+  drawn(tab).replace("A floor of 5 by 5 tiles. You start at ", "")
+}
+
+fn remark(tab: BrowserTab) -> Text { tab.texts(css(".advice"))[0] }
+
+test "the keys place, move and remove things, and undo each edit" {
+  set_time_limit(120s)
+  tab = open_bench()
+  press_keys(tab, "left left left o up s right shift+s")
+  placed = "the pivot. The sun is at 2 west 1 north. The sun's carving is at 1 west 1 north."
+  expect pieces(tab) == "{placed} There are posts at 2 west."
+
+  // A second sun is the first one, moved.
+  press_keys(tab, "up s down left down v down enter")
+  moved = placed.replace("2 west 1 north", "1 west 2 north")
+  expect pieces(tab) == "{moved} There are posts at 2 west 1 south."
+  press_keys(tab, "delete y")
+  expect pieces(tab) == moved.replace("the pivot", "2 west 1 south")
+  press_keys(tab, "z z z ctrl+z")
+  expect pieces(tab) == "{placed} There are posts at 2 west."
+}
+
+test "a tile holds one thing, the start stays, and a refusal is no edit" {
+  tab = open_bench()
+  tab.press("o")
+  expect remark(tab) == "That tile already holds the explorer."
+  tab.press("x")
+  expect remark(tab) == "The start can be moved, but not removed." and tab.is_disabled("Undo")
+  press_keys(tab, "right shift+e v left v")
+  expect remark(tab) == "That tile already holds the explorer."
+  press_keys(tab, "escape up v")
+  expect pieces(tab) == "the pivot. The eye's carving is at 1 east."
+}
+
+test "the mouse uses the chosen tool, and a drag moves a piece whatever the tool" {
+  set_time_limit(120s)
+  tab = open_bench()
+  tab.click("Post")
+  for east in [1.0, 2.0] { click_tile(tab, east, -2.0) }
+  point_at(tab, 1.0, -2.0)
+  tab.pointer_down()
+  point_at(tab, -2.0, 2.0)
+  tab.pointer_up()
+  expect pieces(tab) == "the pivot. There are posts at 2 west 2 north, 2 east 2 south."
+
+  tab.click("Remove")
+  click_tile(tab, 2.0, -2.0)
+  tab.click("Move")
+  click_tile(tab, 0.0, 0.0)
+  click_tile(tab, 0.0, 1.0)
+  expect pieces(tab) == "1 north. There are posts at 2 west 2 north."
+}
+
+test "what's held is let go when an undo changes the floor under it" {
+  tab = open_bench()
+  press_keys(tab, "right o v z")
+  expect remark(tab) == "Choose something to move, or a tool below."
+}
