@@ -206,6 +206,13 @@
 .workshop .buttons { gap: 0.35rem }
 .workshop .buttons button { flex: auto; padding-inline: 0.4rem; font-size: 0.8rem }
 
+.verdict b { color: var(--ember) }
+.verdict .ready { color: var(--jade) }
+
+.fields { display: flex; align-items: end; gap: 0.5rem }
+.fields :is(label, .field) { display: grid; gap: 0.15rem; margin: 0; font-size: 0.8rem; font-weight: 500 }
+.problem { margin: 0; font-size: 0.8rem; color: var(--ember) }
+
 .toolbox { display: grid; grid-template-columns: repeat(7, minmax(0, 1fr)); gap: 0.2rem }
 .toolbox button { flex-direction: column; gap: 0.1rem; height: auto; min-height: 2.6rem; padding: 0.2rem 0 }
 .toolbox button[aria-pressed="true"] { box-shadow: inset 0 0 0 2px var(--brass) }

@@ -1,5 +1,5 @@
 // Helpers that use the workshop as a person would.
-import test_tabs { BrowserTab, css }
+import test_tabs { BrowserTab, css, wait }
 import ./rules/floor { Floor, Radius }
 import ./scene/lens { Pixel, Place, Tilt }
 import ./scene/sketch
@@ -37,4 +37,16 @@ pub fn click_tile(tab: BrowserTab, east: F64, north: F64) {
   point_at(tab, east, north)
   tab.pointer_down()
   tab.pointer_up()
+}
+
+pub fn verdict(tab: BrowserTab) -> Text {
+  wait(50ms)
+  tab.texts(css(".verdict p"))[0]
+}
+
+// A tap, on the top of whatever is standing on the tile if `up` is its height.
+pub fn tap_tile(tab: BrowserTab, east: F64, north: F64, radius: Radius = 2, up: F64 = 0.0) {
+  pixel = spot(tab, Place { east, north, up }, radius: radius)
+  tab.finger_down(css("#draft"), pixel.x, pixel.y)
+  tab.finger_up()
 }

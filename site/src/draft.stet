@@ -1,9 +1,11 @@
 // The chamber that's being built. Every change to it goes through this file.
 import json { Json }
 import storage
+import worker
 import extra/undo
-import ./rules/layout { Layout }
+import ./rules/layout { Layout, Mark, Reach }
 import ./rules/room { Room }
+import ./rules/verdict { Verdict, judge }
 
 // The name is as it's been typed, so it may be too long or too short to save.
 data Draft { name: Text, layout: Layout }
@@ -23,6 +25,18 @@ pub live can_undo = @history.can_undo()
 live open_slot = storage.slot("workshop", false, area: :session, shows_notice: false)
 pub live is_open = @open_slot.value
 
+// A verdict is kept with its layout, so that it can never be shown for another.
+var judged: (Layout, Verdict)? = none
+pub live ruling: Verdict? = if @judged is some((about, it)) and about == @layout { it } else { none }
+
+task judge_the_draft {
+  run while @is_open
+  restart on @layout
+
+  about = copy @layout
+  @judged = (about, await worker.run(() => judge(about)) else judge(about))
+}
+
 pub fn set_open(is_open: Bool) { @open_slot.set(is_open) }
 
 pub fn start_empty() { commit(empty_draft()) }
@@ -33,6 +47,20 @@ pub fn start_from(name: Str, room: Room) {
 }
 
 pub fn set_layout(layout: Layout) { commit(Draft { name: @name, layout }) }
+
+pub fn set_threshold(threshold: Mark) {
+  var changed = copy @layout
+  changed.threshold = threshold
+  set_layout(changed)
+}
+
+// Returns false if something would be left outside.
+pub fn resize(radius: Reach) -> Bool {
+  var changed = copy @layout
+  if not changed.resize(radius) { return false }
+  set_layout(changed)
+  true
+}
 
 fn commit(next: Draft) {
   if next == @slot.value { return }

@@ -4,6 +4,7 @@ import ./rules/grid { Heading, Tile }
 import ./rules/layout { Cell, Layout }
 import ./rules/room { Room }
 import ./rules/stone { Symbol }
+import ./rules/verdict { Range, Verdict, most_positions }
 
 pub fn position(tile: Tile) -> Text {
   var parts = List<Text>()
@@ -61,6 +62,45 @@ pub fn describe_draft(layout: Layout) -> Text {
   }
 
   text + posts_of(room)
+}
+
+// A heading, and then the reason.
+pub fn ruling(verdict: Verdict) -> (Text, Text) {
+  match verdict {
+    :unfinished(has_stone, lone) => ("Unfinished.", what_is_missing(has_stone, lone))
+    :tipping(lean) => {
+      sums = "{signed(lean.east)} and {signed(lean.north)}"
+      ("Already tipping.", "The sums start at {sums}, and neither may be past the threshold.")
+    }
+    :intricate => ("Too intricate.", "Play can reach more than {most_positions.with_commas()} positions.")
+    :impossible(:stranded(ranges)) => {
+      stones = capital(listed(ranges.map(it => thing(:stone(it.symbol))), "and"))
+      ("Impossible.", "{stones} can never lock. Dots show where {if ranges.size == 1 { "it" } else { "each" }} can go.")
+    }
+    :impossible(:never_all_locked) => ("Impossible.", "Each stone can lock, but they can't all.")
+    :impossible(:never_level) => ("Impossible.", "Every stone can be locked, but the floor then can't be levelled.")
+    :ready(par) => ("Ready.", "Par is {par}.")
+  }
+}
+
+fn what_is_missing(has_stone: Bool, lone: [Cell]) -> Text {
+  stones = lone.filter(it => it is :stone(_)).map(thing)
+  carvings = lone.filter(it => it is :carving(_)).map(thing)
+  var parts = List<Text>()
+  if not stones.is_empty() { parts.push("There's no carving for {listed(stones, "or")}.") }
+  if not carvings.is_empty() { parts.push("There's no stone for {listed(carvings, "or")}.") }
+  if not has_stone and carvings.is_empty() { parts.push("There's no stone yet.") }
+  parts.join(" ")
+}
+
+// What a stone's dots show.
+pub fn range(of: Range) -> Text {
+  "{capital(thing(:stone(of.symbol)))} can only be at {of.tiles.map(position).join(", ")}."
+}
+
+fn listed(items: [Text], conjunction: Str) -> Text {
+  if items.size == 1 { return copy items[0] }
+  "{items[..items.size - 1].join(", ")} {conjunction} {items[items.size - 1]}"
 }
 
 fn capital(text: Str) -> Text { text.first_bytes(1).upper_ascii() + text[1..] }

@@ -6,10 +6,18 @@ import ./draft
 import ./game
 import ./hands { Tool }
 import ./ledger { Glyph, Ledger }
+import ./rules/layout { Reach }
+import ./rules/verdict { Range }
 import ./scene/lens { Lens }
 import ./scene/sketch { Sketch }
 import ./stage
 import ./words { signed }
+
+live ranges: List<Range> = if draft.ruling is some(:impossible(:stranded(found))) {
+  found
+} else {
+  []
+}
 
 pub view Workshop() {
   live room = draft.layout.room()
@@ -38,14 +46,18 @@ pub view Workshop() {
       on.mount={await paint(element)}
     ></canvas>
     if draft.layout.at(hands.cursor) is some(cell) {
-      <p class="sr-only" role="status">"At {words.position(hands.cursor)} is {words.thing(cell)}."</p>
+      <p class="sr-only" role="status">
+        "At {words.position(hands.cursor)} is {words.thing(cell)}."
+      </p>
     }
+    <Ruling/>
   </div>
   <section class="tools">
     <Palette/>
     <Buttons/>
   </section>
   <section class="settings">
+    <Settings/>
     <Ledger room={@room}/>
     <p class="muted">
       "Tap a tile to use a tool, or drag something to move it. The arrow keys choose a tile, and "
@@ -59,6 +71,56 @@ view Sum(label: Str, sum: Int) {
   <div><dt>{label}</dt><dd class.past={sum.abs() > draft.layout.threshold}>{signed(sum)}</dd></div>
 }
 
+view Ruling() {
+  <div class="notice verdict" role="status">
+    if draft.ruling is some(verdict) {
+      (heading, reason) = words.ruling(verdict)
+      <p><b class.ready={verdict is :ready(_)}>{heading}</b>" {reason}"</p>
+      for range in @ranges key range.symbol { <span class="sr-only">{words.range(range)}</span> }
+    } else {
+      <p class="muted">"Working it out…"</p>
+    }
+  </div>
+}
+
+const radii: List<Reach> = [2, 3, 4]
+
+view Settings() {
+  var is_refused = false
+
+  task forget_refusal {
+    restart on draft.layout
+
+    @is_refused = false
+  }
+
+  <div class="fields">
+    <div class="field">
+      "Width"
+      <div class="segmented" role="group" aria-label="Width">
+        for radius in radii {
+          <button
+            aria-label="{2 * radius + 1} wide"
+            aria-pressed={radius == draft.layout.radius}
+            on.click={@is_refused = not draft.resize(radius)}
+          >
+            "{2 * radius + 1}"
+          </button>
+        }
+      </div>
+    </div>
+    <label>
+      "Threshold"
+      <select value={draft.layout.threshold} on.change={draft.set_threshold(value)}>
+        for mark in 2..=20 { <option value="{mark}">"{mark}"</option> }
+      </select>
+    </label>
+  </div>
+  if @is_refused {
+    <p class="problem" role="alert">"It can't be narrowed while anything lies outside."</p>
+  }
+}
+
 view Palette() {
   <div class="toolbox" role="group" aria-label="Tools">
     for tool in hands.tools key tool.keys {
@@ -69,7 +131,9 @@ view Palette() {
         on.click={hands.choose(tool.id)}
       >
         <Emblem tool={tool.id}/>
-        <small>if tool.id is :place(:carving(_)) { "Carving" } else { {tool.label} }</small>
+        <small>
+          if tool.id is :place(:carving(_)) { "Carving" } else { {tool.label} }
+        </small>
         <shortcuts.KeyCaps keys={tool.keys}/>
       </button>
     }
@@ -105,7 +169,7 @@ fn paint(canvas: HTMLCanvasElement) {
   var painted: (Lens, Sketch)? = none
   loop {
     lens = sketch.lens_for(F64(canvas.client_width), F64(canvas.client_height))
-    scene = Sketch { layout: draft.layout, cursor: hands.cursor, held: hands.held }
+    scene = Sketch { layout: draft.layout, cursor: hands.cursor, held: hands.held, ranges: @ranges }
     if painted != (lens, scene) { scene.draw(stage.wipe(canvas, pen, lens)) }
     painted = (lens, scene)
     _ = await Window.next_frame()

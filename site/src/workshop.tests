@@ -1,6 +1,10 @@
-import test_tabs { css }
-import ./builder { drawn, open_workshop, sums }
+import test_tabs { BrowserTab, css, wait }
+import ./builder { drawn, open_workshop, press_keys, spot, sums, tap_tile, verdict }
 import ./player { choose, open_game, press_arrows, steps_taken }
+import ./rules/stone { Symbol }
+import ./scene/color { color_of }
+import ./scene/lens { Place }
+import ./scene/sketch
 
 with test_tabs
 
@@ -49,4 +53,111 @@ test "a saved draft that's damaged gives an empty floor" {
   tab.store(:local, "draft", `{"name":"Bad","layout":"2.5.MMY"}`)
   open_workshop(tab)
   expect drawn(tab) == empty_floor
+}
+
+fn tab_to(tab: BrowserTab, target: Str) {
+  for _ in 0..40 {
+    if tab.is_focused(target) { return }
+    tab.press("tab")
+  }
+
+  panic("the Tab key never gets there")
+}
+
+test "the moon floor can be built by keys alone, with a verdict after each edit" {
+  set_time_limit(120s)
+  tab = open_game()
+  press_keys(tab, "c shift+tab enter")
+  expect verdict(tab) == "Unfinished. There's no stone yet."
+  press_keys(tab, "left left up m")
+  expect verdict(tab) == "Unfinished. There's no carving for the moon."
+  press_keys(tab, "right right right shift+m")
+  expect verdict(tab) == "Ready. Par is 4."
+  press_keys(tab, "down y")
+  expect verdict(tab) == "Ready. Par is 3."
+  press_keys(tab, "left up y")
+  expect verdict(tab).starts_with("Already tipping. The sums start at −2 and 6,")
+  expect sums(tab) == ["−2", "6"] and drawn(tab).contains("The moon is at 2 west 1 north.")
+
+  press_keys(tab, "z z")
+  tab_to(tab, "Threshold")
+  press_keys(tab, "up up up")
+  expect verdict(tab) == "Ready. Par is 2."
+  tab.reload()
+  expect drawn(tab) == moon_drawn and tab.value("Threshold") == "2"
+  expect verdict(tab) == "Ready. Par is 2."
+}
+
+// The tiles of a floor 5 wide that have this stone's dot, as east and north.
+fn dotted(tab: BrowserTab, symbol: Symbol) -> List<(Int, Int)> {
+  wait(1s)
+  var tiles = List<(Int, Int)>()
+  for east in -2..=2 {
+    for north in -2..=2 {
+      pixel = spot(tab, Place { east: F64(east), north: F64(north) } + sketch.dot_offset(symbol))
+      (seen, own) = (tab.color_at(css("#draft"), pixel.x, pixel.y), color_of(symbol))
+      if (F64(seen.r), F64(seen.g), F64(seen.b)) == (own.red, own.green, own.blue) {
+        tiles.push((east, north))
+      }
+    }
+  }
+
+  tiles
+}
+
+test "an impossible draft says why, and shows where a stone that can't lock can go" {
+  set_time_limit(120s)
+  tab = open_game()
+  open_workshop(tab)
+  tab.click("Copy chamber")
+  tab.type("Threshold", "8")
+  expect verdict(tab) == "Impossible. The moon can never lock. Dots show where it can go."
+  expect dotted(tab, :moon) == [(-2, -2), (-2, -1), (-2, 0), (-2, 1), (-2, 2)]
+  expect tab.has_text(css(".verdict"), "The moon can only be at 2 west 2 north, 2 west 1 north,")
+
+  tab.type("Threshold", "5")
+  tab.focus(css("#draft"))
+  press_keys(tab, "left down shift+l")
+  expect verdict(tab) == "Unfinished. There's no stone for the leaf's carving."
+  press_keys(tab, "left down l")
+  expect verdict(tab) == "Impossible. Each stone can lock, but they can't all."
+  expect dotted(tab, :moon).all(it => it == (-2, 1))
+  tab.type("Threshold", "20")
+  expect verdict(tab).starts_with("Impossible. The leaf and the moon can never lock.")
+  expect dotted(tab, :leaf) == [(-2, -2)] and dotted(tab, :moon) == [(-2, 1)]
+
+  tab.click("Empty")
+  press_keys(tab, "right up o up up p right right shift+p")
+  expect verdict(tab)
+    == "Impossible. Every stone can be locked, but the floor then can't be levelled."
+}
+
+test "a copy of The Sanctum can't be narrowed, and never shows an earlier draft's verdict" {
+  set_time_limit(120s)
+  tab = open_game()
+  choose(tab, "16. The Sanctum")
+  open_workshop(tab)
+  tab.click("Copy chamber")
+  expect verdict(tab) == "Ready. Par is 36."
+  tab.click("7 wide")
+  expect tab.is_visible("It can't be narrowed while anything lies outside.")
+  expect drawn(tab).starts_with("A floor of 9 by 9")
+
+  press_keys(tab, "right right up up up x")
+  expect verdict(tab) == "Ready. Par is 36." and tab.count(css(".problem")) == 0
+  press_keys(tab, "left left down x")
+  expect tab.texts(css(".verdict p")) == ["Working it out…"]
+  expect verdict(tab) == "Too intricate. Play can reach more than 50,000 positions."
+  tab.press("z")
+  expect not tab.has_text(css(".verdict"), "Too intricate") and verdict(tab) == "Ready. Par is 36."
+
+  // This time it's undone before its verdict has come.
+  always(
+    () => not tab.has_text(css(".verdict"), "Too intricate"),
+    () => {
+      press_keys(tab, "x z")
+      wait(1s)
+    },
+  )
+  expect verdict(tab) == "Ready. Par is 36."
 }

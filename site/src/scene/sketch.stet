@@ -2,17 +2,18 @@
 import ../rules/grid { Tile }
 import ../rules/layout { Layout }
 import ../rules/stone { Symbol }
+import ../rules/verdict { Range }
 import ./brush { Brush }
-import ./color { Color, daylight, jade, shadow }
+import ./color { Color, color_of, daylight, jade, shadow }
 import ./door
 import ./hall
-import ./lens { Lens, Tilt, center_of }
+import ./lens { Lens, Place, Tilt, center_of }
 import ./picture
 import ./playback { Playback }
 import ./slab
 
 // `held` is where something has been picked up.
-pub data Sketch { layout: Layout, cursor: Tile, held: Tile? }
+pub data Sketch { layout: Layout, cursor: Tile, held: Tile?, ranges: List<Range> }
 
 // From this high up, the top of a stone or a post is over its own tile, so a tap on it means it. A
 // short canvas leaves out the door, to make the tiles large enough for a finger.
@@ -31,8 +32,28 @@ pub fn Sketch.draw(self, chamber: Brush) {
   }
 
   picture.draw_figures(on_floor, playback, none)
+  for range in @ranges { draw_range(on_floor, range) }
   draw_frame(on_floor, @cursor, daylight)
   if @held is some(tile) { draw_frame(on_floor, tile, jade) }
+}
+
+// Each symbol's dot has its own part of a tile, since several stones may be able to get there.
+pub table dot_offset(symbol: Symbol) -> Place {
+  :leaf => Place { east: -0.28, north: 0.28 }
+  :moon => Place { east: 0.28, north: 0.28 }
+  :sun  => Place {}
+  :eye  => Place { east: -0.28, north: -0.28 }
+  :peak => Place { east: 0.28, north: -0.28 }
+}
+
+fn draw_range(brush: Brush, range: Range) {
+  for tile in range.tiles {
+    brush.facing(center_of(tile) + dot_offset(range.symbol), () => {
+      brush.oval(0.0, 0.0, 19.0, 19.0, shadow.css())
+      brush.oval(0.0, 0.0, 14.0, 14.0, color_of(range.symbol).css())
+      brush.ring(14.0, daylight.css(), 3.0)
+    })
+  }
 }
 
 fn draw_frame(brush: Brush, tile: Tile, color: Color) {
