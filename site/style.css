@@ -211,6 +211,8 @@
 
 .fields { display: flex; align-items: end; gap: 0.5rem }
 .fields :is(label, .field) { display: grid; gap: 0.15rem; margin: 0; font-size: 0.8rem; font-weight: 500 }
+.fields .name { flex: 1; min-width: 0 }
+.fields input { min-width: 0 }
 .problem { margin: 0; font-size: 0.8rem; color: var(--ember) }
 
 .toolbox { display: grid; grid-template-columns: repeat(7, minmax(0, 1fr)); gap: 0.2rem }

@@ -31,6 +31,7 @@ claim never uses Storage.set except [
   progress.note_run,
   progress.note_entry,
   progress.note_finish,
+  progress.note_built,
   progress.note_received,
   progress.open_built,
   progress.delete,

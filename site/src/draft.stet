@@ -3,7 +3,11 @@ import json { Json }
 import storage
 import worker
 import extra/undo
+import ./game
+import ./progress
+import ./rules/built { Built }
 import ./rules/layout { Layout, Mark, Reach }
+import ./rules/link { Title }
 import ./rules/room { Room }
 import ./rules/verdict { Verdict, judge }
 
@@ -17,7 +21,11 @@ fn empty_draft() -> Draft { Draft { name: "My chamber", layout: Layout() } }
 live slot = storage.slot("draft", empty_draft(), on.outside_change: @history.clear())
 var history = undo.History<Draft>.new()
 
+// Whether the last edit was to the name, since typing one counts as a single edit.
+var is_naming = false
+
 pub live name = @slot.value.name
+pub live title = Title.of(@name)
 pub live layout = @slot.value.layout
 pub live can_undo = @history.can_undo()
 
@@ -62,13 +70,27 @@ pub fn resize(radius: Reach) -> Bool {
   true
 }
 
-fn commit(next: Draft) {
+pub fn set_name(name: Str) { commit(Draft { name, layout: @layout }, is_typed: true) }
+
+fn commit(next: Draft, is_typed: Bool = false) {
   if next == @slot.value { return }
-  @history.record(@slot.value)
+  if not (is_typed and @is_naming and @can_undo) { @history.record(@slot.value) }
+  @is_naming = is_typed
   @slot.set(next)
 }
 
 pub fn take_back() {
+  @is_naming = false
   var now = copy @slot.value
   if @history.undo(edit now) { @slot.set(now) }
+}
+
+pub live can_save = @title is not none and @ruling is some(:ready(_))
+
+pub fn save_and_play() {
+  chosen = copy @title else return
+  chamber = Built.of(@layout) else return
+  progress.note_built(chamber, chosen)
+  game.enter(chamber.chamber())
+  set_open(false)
 }

@@ -84,6 +84,8 @@ pub fn note_finish(run: Run) {
   @slot.change(it => it.add(run))
 }
 
+pub fn note_built(chamber: Built, title: Title) { @library_slot.change(it => it.save(chamber, title)) }
+
 pub fn note_received(chamber: Built, title: Title) {
   @library_slot.change(it => it.receive(chamber, title))
 }

@@ -95,6 +95,14 @@ view Settings() {
   }
 
   <div class="fields">
+    <label class="name">
+      "Name"
+      <input
+        value={draft.name}
+        aria-invalid={draft.title is none}
+        on.input={draft.set_name(value)}
+      />
+    </label>
     <div class="field">
       "Width"
       <div class="segmented" role="group" aria-label="Width">
@@ -116,6 +124,9 @@ view Settings() {
       </select>
     </label>
   </div>
+  if draft.title is none {
+    <p class="problem" role="alert">"A name needs 1 to 40 characters."</p>
+  }
   if @is_refused {
     <p class="problem" role="alert">"It can't be narrowed while anything lies outside."</p>
   }
@@ -160,6 +171,9 @@ view Buttons() {
       on.click={draft.start_from(game.title, game.chamber.start)}
     >
       "Copy chamber"
+    </button>
+    <button class="primary" disabled={not draft.can_save} on.click={draft.save_and_play()}>
+      "Save and play"
     </button>
   </div>
 }

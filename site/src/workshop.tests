@@ -5,6 +5,7 @@ import ./rules/stone { Symbol }
 import ./scene/color { color_of }
 import ./scene/lens { Place }
 import ./scene/sketch
+import ./sharing { copy_link, heading, my_chambers }
 
 with test_tabs
 
@@ -112,6 +113,7 @@ test "an impossible draft says why, and shows where a stone that can't lock can 
   tab.click("Copy chamber")
   tab.type("Threshold", "8")
   expect verdict(tab) == "Impossible. The moon can never lock. Dots show where it can go."
+  expect tab.is_disabled("Save and play")
   expect dotted(tab, :moon) == [(-2, -2), (-2, -1), (-2, 0), (-2, 1), (-2, 2)]
   expect tab.has_text(css(".verdict"), "The moon can only be at 2 west 2 north, 2 west 1 north,")
 
@@ -121,7 +123,7 @@ test "an impossible draft says why, and shows where a stone that can't lock can 
   expect verdict(tab) == "Unfinished. There's no stone for the leaf's carving."
   press_keys(tab, "left down l")
   expect verdict(tab) == "Impossible. Each stone can lock, but they can't all."
-  expect dotted(tab, :moon).all(it => it == (-2, 1))
+  expect dotted(tab, :moon).all(it => it == (-2, 1)) and tab.is_disabled("Save and play")
   tab.type("Threshold", "20")
   expect verdict(tab).starts_with("Impossible. The leaf and the moon can never lock.")
   expect dotted(tab, :leaf) == [(-2, -2)] and dotted(tab, :moon) == [(-2, 1)]
@@ -160,4 +162,90 @@ test "a copy of The Sanctum can't be narrowed, and never shows an earlier draft'
     },
   )
   expect verdict(tab) == "Ready. Par is 36."
+}
+
+fn save_as(tab: BrowserTab, name: Str) {
+  tab.type("Name", name)
+  expect verdict(tab).starts_with("Ready.")
+  tab.click("Save and play")
+}
+
+test "saving the same floor renames it, and saving a changed one adds a chamber" {
+  set_time_limit(120s)
+  tab = open_game()
+  open_workshop(tab)
+  tab.click("Copy chamber")
+  save_as(tab, "The First Step")
+  press_arrows(tab, "eweeww")
+  tab.press("c")
+  expect tab.texts(css(".doors small"))[0] == "Par 4" and tab.is_visible("0 of 48 stars")
+  expect tab.attribute(css(".my-chambers .stars"), "aria-label") == "2 of 3 stars"
+  tab.press("escape")
+  expect my_chambers(tab) == ["The First Step Best 6, par 4"]
+
+  // This time it's built by hand, and the carving goes down first.
+  open_workshop(tab)
+  tab.click("Empty")
+  press_keys(tab, "right up shift+m left left left m")
+  save_as(tab, "Mine")
+  expect heading(tab) == "Mine" and my_chambers(tab) == ["Mine Best 6, par 4"]
+
+  open_workshop(tab)
+  press_keys(tab, "right right right down o")
+  save_as(tab, "Mine")
+  expect my_chambers(tab) == ["Mine Best 6, par 4", "Mine Par 6"]
+  tab.press("c")
+  tab.click(css(".my-chambers li:last-child [aria-label^=Delete]"))
+  tab.click(css(".confirm-buttons button", text: "Delete"))
+  tab.click("Close")
+  expect heading(tab) == "The First Step" and my_chambers(tab) == ["Mine Best 6, par 4"]
+}
+
+test "a name has 1 to 40 characters, and typing one is a single edit" {
+  set_time_limit(120s)
+  tab = open_game()
+  open_workshop(tab)
+  tab.click("Copy chamber")
+  for name in ["", "  ", "x".repeat(41)] {
+    tab.type("Name", name)
+    expect verdict(tab) == "Ready. Par is 4." and tab.is_disabled("Save and play")
+    expect tab.is_visible("A name needs 1 to 40 characters.") and drawn(tab) == moon_drawn
+  }
+
+  tab.click("Undo")
+  expect tab.value("Name") == "The First Step" and drawn(tab) == moon_drawn
+  save_as(tab, "🌙".repeat(40))
+  expect heading(tab) == "🌙".repeat(40)
+}
+
+test "a friend gets the chamber that was built, even if it couldn't be saved" {
+  set_time_limit(120s)
+  name = "<b>Zoë & 月</b> #1?"
+  tab = open_game()
+  tab.set_storage_full(each(false, true))
+  open_workshop(tab)
+  tab.click("Copy chamber")
+  press_keys(tab, "right o")
+  save_as(tab, name)
+  press_arrows(tab, "s")
+  expect heading(tab) == name and steps_taken(tab) == "1"
+
+  friend = open_game(address: copy_link(tab, name), browser: "friend")
+  expect heading(friend) == name and friend.texts(css(".score dd")) == ["0", "6"]
+  open_workshop(friend)
+  friend.click("Copy chamber")
+  expect drawn(friend) == "{moon_drawn} There are posts at 1 east." and friend.value("Name") == name
+}
+
+test "a copy of the day's floor is a chamber of its own" {
+  set_time_limit(120s)
+  tab = open_game()
+  choose(tab, "Today's floor")
+  press_arrows(tab, "s")
+  open_workshop(tab)
+  tab.click("Copy chamber")
+  save_as(tab, tab.value("Name"))
+  expect heading(tab) == "The Floor of 2027-03-01" and tab.texts(css(".score dd")) == ["0", "16"]
+  choose(tab, "Today's floor")
+  expect steps_taken(tab) == "1"
 }
