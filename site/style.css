@@ -276,6 +276,7 @@ dialog > header p { margin: 0; color: var(--brass) }
 .my-chambers li > :not(.door) { margin-inline: 0.6rem }
 .my-chambers .door, dialog.confirm { overflow-wrap: anywhere }
 .my-chambers .door:not([aria-current="true"]) { border-color: transparent }
+.my-chambers textarea { min-width: 0; scroll-margin-bottom: 3rem; resize: none; word-break: break-all }
 .my-chambers .address { display: grid; gap: 0.25rem }
 
 .miniature rect { fill: currentColor }
@@ -304,13 +305,22 @@ dialog > header p { margin: 0; color: var(--brass) }
 
   .temple > .messages:not(:has(button)) { pointer-events: none }
   .temple > .messages > * { display: flow-root; background: var(--panel) }
-  .temple > .messages :is(.message, [role]) { margin-bottom: 0.2rem }
+  .temple > .messages :is(.message, [role]) { margin-bottom: 0.1rem; padding-block: 0 }
 
   /* The canvas gives way on a short screen, so that the buttons stay in sight. */
   .stage {
     position: relative;
     height: calc(min(116vw, max(min(60svh, 100svh - 20rem), 16rem)) + var(--notice-height));
   }
+
+  .brief.long h2 { font-size: 1rem }
+  .brief.long + .stage { height: calc(min(116vw, max(min(60svh, 100svh - 22rem), 14rem)) + var(--notice-height)) }
+
+  .workshop .stage { height: calc(min(116vw, max(min(60svh, 100svh - 21.25rem), 16rem)) + var(--notice-height)) }
+  .workshop .brief { min-height: 4.75rem }
+  .workshop .tools { padding-block: 0.4rem }
+  .workshop .settings { padding-top: 0.3rem }
+  .toolbox .shortcut { display: none }
 }
 
 @media (prefers-reduced-motion: reduce) {

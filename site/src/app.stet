@@ -109,7 +109,7 @@ view Masthead() {
 }
 
 view Brief() {
-  <section class="brief">
+  <section class="brief" class.long={game.is_built and game.title.char_count() > 12}>
     if game.number is some(number) { <p class="eyebrow">"Chamber {number} of {chambers.size}"</p> }
     if game.is_built { <p class="eyebrow">"My chambers"</p> }
     <h2>{game.title}</h2>

@@ -1,9 +1,12 @@
 // Whether the notices keep clear of the floor, and the messages of the buttons.
 import test_tabs { BoundingBox, BrowserTab, css }
+import ./builder { drawn, open_workshop, spot, tap_tile, verdict }
 import ./player { choose, open_game, press_arrows, steps_taken, walk }
 import ./rules/floor { Floor }
+import ./rules/layout { moon_floor }
 import ./rules/temple { chambers }
 import ./scene/lens { Lens, Place, Tilt }
+import ./sharing { address_of }
 
 with test_tabs
 
@@ -157,4 +160,84 @@ test "at any size, no message covers a button, on the page or in a dialog" {
     expect_buttons_clear(tab, "dialog")
     tab.press("escape")
   }
+}
+
+fn open_phone() -> BrowserTab {
+  tab = open_game()
+  tab.resize(360, 640)
+  tab
+}
+
+fn expect_floor_and_verdict(tab: BrowserTab) {
+  (canvas, words) = (tab.bounding_box(css("#draft")), tab.bounding_box(css(".verdict p")))
+  expect is_in_window(canvas, 360, 640) and is_in_window(words, 360, 640)
+  expect not words.overlaps(canvas) and words.height <= tab.bounding_box(css(".verdict")).height
+  for corner in Place {}.square(4.5) {
+    pixel = spot(tab, corner, radius: 4)
+    expect 0.0 <= pixel.x <= canvas.width and 0.0 <= pixel.y <= canvas.height
+  }
+}
+
+test "on a small phone, a post is moved by touch with the whole floor and the verdict in sight" {
+  set_time_limit(120s)
+  tab = open_phone()
+  choose(tab, "16. The Sanctum")
+  tab.tap("Chambers")
+  tab.tap(css(".door b", text: "Workshop"))
+  tab.tap("Copy chamber")
+  sanctum = drawn(tab)
+  expect verdict(tab) == "Ready. Par is 36." and not tab.overflows_horizontally(css("html"))
+  expect_floor_and_verdict(tab)
+  for box in tab.bounding_boxes(css(".tools button")) { expect is_in_window(box, 360, 640) }
+
+  // The finger lands on the post's top.
+  tap_tile(tab, 4.0, 4.0, radius: 4, up: 0.58)
+  tap_tile(tab, 4.0, -4.0, radius: 4)
+  expect drawn(tab) == sanctum
+    .replace(" 4 east 4 north,", "")
+    .replace("2 east 4 south.", "2 east 4 south, 4 east 4 south.")
+  expect_floor_and_verdict(tab)
+  tab.tap("Undo")
+  expect drawn(tab) == sanctum and verdict(tab) == "Ready. Par is 36."
+  expect_floor_and_verdict(tab)
+
+  // This is about the longest verdict.
+  tab.tap("Remove")
+  for (east, north) in [(-3.0, -4.0), (1.0, 2.0), (4.0, 0.0), (-3.0, 3.0), (-4.0, -1.0)] {
+    tap_tile(tab, east, north, radius: 4)
+  }
+
+  expect verdict(tab)
+    == "Unfinished. There's no carving for the sun, the eye or the peak. "
+      + "There's no stone for the leaf's carving or the moon's carving."
+  expect_floor_and_verdict(tab)
+}
+
+test "a message covers none of the workshop's controls, and doesn't move its floor" {
+  set_time_limit(120s)
+  (width, height) = each((360, 640), (1000, 640))
+  tab = open_game()
+  tab.resize(width, height)
+  open_workshop(tab)
+  canvas = tab.bounding_box(css("#draft"))
+  tab.visit("/#nothing")
+  tab.set_storage_full(true)
+  tab.click("Copy chamber")
+  expect tab.count(css(".message")) == 1 and tab.count(css("[role=alert]")) == 1
+  expect_buttons_clear(tab, "body")
+  expect tab.bounding_box(css("#draft")) == canvas
+  expect not tab.bounding_box(css(".messages")).overlaps(canvas)
+}
+
+test "the longest name leaves a small phone's buttons in sight, and fits the list" {
+  set_time_limit(120s)
+  tab = open_phone()
+  title = each("W".repeat(12), "W".repeat(40), "🌙".repeat(40))
+  tab.visit(address_of(title, moon_floor()))
+  expect is_in_window(tab.bounding_box("Hint"), 360, 640)
+  expect not tab.overflows_horizontally(css("html"))
+  tab.tap("Chambers")
+  tab.tap("Copy link to {title}")
+  expect is_in_window(tab.bounding_box(css(".address")), 360, 640)
+  expect not tab.overflows_horizontally(css(".my-chambers, .my-chambers li"))
 }

@@ -62,19 +62,20 @@ view Card(layout: Layout, label: Label, on.choose) {
     </div>
     if @sent is some((address, is_copied)) {
       <div class="address">
-        <input
+        <textarea
           readonly
           aria-label="Link to {label.title}"
           value={address}
           on.mount={offer(element)}
-        />
+        ></textarea>
         <small role="status">if is_copied { "Copied." } else { "Copy this link by hand." }</small>
       </div>
     }
   </li>
 }
 
-fn offer(field: HTMLInputElement) {
+fn offer(field: HTMLTextAreaElement) {
   field.focus()
   field.select()
+  field.scroll_into_view(block: :nearest)
 }

@@ -19,14 +19,14 @@ pub fn draw(chamber: Brush, playback: Playback, route: Route?, seconds: F64) {
   slab.draw(on_floor, playback.room)
   for stone in playback.room.stones { slab.draw_carving(on_floor, stone.symbol, stone.socket) }
   if route is some(planned) { forecast.draw_trails(on_floor, planned) }
-  draw_figures(on_floor, playback, route)
+  draw_figures(on_floor, playback, route, playback.explorer_place())
   for effect in playback.effects { effect.draw(on_floor, playback.age) }
   door.draw_daylight(chamber, playback.opening)
 }
 
-pub fn draw_figures(brush: Brush, playback: Playback, route: Route?) {
+pub fn draw_figures(brush: Brush, playback: Playback, route: Route?, feet: Place) {
   room = playback.room
-  var figures: List<(Place, Figure)> = [(playback.explorer_place(), :walker)]
+  var figures: List<(Place, Figure)> = [(feet, :walker)]
   for tile in room.floor.posts { figures.push((center_of(tile), :post)) }
   for index in 0..room.stones.size { figures.push((playback.stone_place(index), :stone(index))) }
 

@@ -31,7 +31,9 @@ pub fn Sketch.draw(self, chamber: Brush) {
     if @layout.find(:carving(symbol)) is some(tile) { slab.draw_carving(on_floor, symbol, tile) }
   }
 
-  picture.draw_figures(on_floor, playback, none)
+  // The explorer is drawn upright, and so has to stand forward to be over the same tile.
+  feet = playback.explorer_place() + Place { north: -0.38 }
+  picture.draw_figures(on_floor, playback, none, feet)
   for range in @ranges { draw_range(on_floor, range) }
   draw_frame(on_floor, @cursor, daylight)
   if @held is some(tile) { draw_frame(on_floor, tile, jade) }
