@@ -45,7 +45,12 @@ view Card(layout: Layout, label: Label, on.choose) {
 
     (doomed, par) = (copy layout, label.par)
     detail = "Your best in it and any run under way will go too."
-    if await dialog.confirm("Delete “{label.title}”?", detail: detail, accept: "Delete", is_destructive: true) {
+    if await dialog.confirm(
+      "Delete “{label.title}”?",
+      detail: detail,
+      accept: "Delete",
+      is_destructive: true,
+    ) {
       progress.delete(doomed, par)
     }
   }
@@ -68,7 +73,9 @@ view Card(layout: Layout, label: Label, on.choose) {
           value={address}
           on.mount={offer(element)}
         ></textarea>
-        <small role="status">if is_copied { "Copied." } else { "Copy this link by hand." }</small>
+        <small role="status">
+          if is_copied { "Copied." } else { "Copy this link by hand." }
+        </small>
       </div>
     }
   </li>
