@@ -165,9 +165,9 @@ view Emblem(tool: Tool) {
 view Buttons() {
   <div class="buttons">
     <button disabled={not draft.can_undo} on.click={draft.take_back()}>"Undo"</button>
-    <button data-tip="Start from an empty floor" on.click={draft.start_empty()}>"Empty"</button>
+    <button title="Start from an empty floor" on.click={draft.start_empty()}>"Empty"</button>
     <button
-      data-tip="Start from a copy of {game.title}"
+      title="Start from a copy of {game.title}"
       on.click={draft.start_from(game.title, game.chamber.start)}
     >
       "Copy chamber"

@@ -249,3 +249,11 @@ test "a copy of the day's floor is a chamber of its own" {
   choose(tab, "Today's floor")
   expect steps_taken(tab) == "1"
 }
+
+test "clicking, typing and reloading at random never breaks the workshop" {
+  set_time_limit(120s)
+  tab = open_game()
+  open_workshop(tab)
+  tab.click("Copy chamber")
+  tab.run_random_steps(60)
+}
