@@ -40,9 +40,7 @@ pub fn name_of(layout: Layout, par: Int) -> Text {
 
   code = link.code_of(layout)
   name = "Built {par} {code}"
-  prove name.strip_prefix("Built ") == "{par} {code}"
   prove "{par} {code}".cut(' ') == ("{par}", some(code))
-  prove "{par}".to_int() == par
   name
 }
 

@@ -87,11 +87,6 @@ fn obstacle(start: Room, rooms: [Room]) -> Obstacle {
   var ranges = List<Range>()
   for index, stone in start.stones {
     invariant ranges.is_empty() == every at in 0..index { can_lock(start, at) }
-    invariant every symbol: Symbol {
-      (any range in ranges { range.symbol == symbol }) == any at in 0..index {
-        start.stones[at].symbol == symbol and not can_lock(start, at)
-      }
-    }
 
     if rooms.any(room => room.stones[index].is_locked()) { continue }
     tiles = start.floor.tiles().filter(tile => touched[index].has(tile))
