@@ -35,15 +35,17 @@ The brief left these open, so they were decided here:
 - A chamber ends when its door opens. There's no walk to the door, since that would tip the floor.
 - Par is the fewest steps possible, and earns three stars. Half as many again earns two. Hints and
   undo cost nothing, and every chamber is open from the start.
-- The eight small floors, which are the first seven and Tight Fit, say at once when they can no
-  longer be solved. The others say so when nothing can move any more, or when you ask for a hint.
+- The small floors, which are the first seven, Tight Fit and any built one that's 5 wide, say at
+  once when they can no longer be solved. The others say so when nothing can move any more, or when
+  you ask for a hint.
 - Undo takes back up to 1,000 steps or restarts. A rewind goes to the latest of those from which the
   door can be opened, or else to the start.
 - A click or a tap does nothing while stones are still to slide. Keys and swipes never wait.
 - Hints and warnings have a strip of their own under the floor. At 360 by 640 or larger, no notice
   covers a tile or a stone, or moves the floor. The card for an open door isn't counted as a notice,
   since that chamber is over, and it does cover some of the floor.
-- No message covers a button.
+- No message covers a button. Messages go under the buttons, or on a narrow screen over the advice,
+  and stay until they're dismissed. On a small phone a second one hides the chamber's name too.
 - A day's floor goes by the date on your own device, and a date's floor never changes.
 
 ## Building a chamber
@@ -72,6 +74,10 @@ renames it. None is the same as a temple chamber or a day's floor, or counts tow
 Deleting one asks first, and takes its best and its run. Opening a link judges its chamber like a
 draft, and then saves it and enters it. One that you have already keeps your name for it.
 
+Choose a tool and click or tap a tile, or drag something to move it. The arrow keys choose a tile,
+and Enter uses the tool there. So does a tool's own key: V moves, X removes, O is a post, Y is the
+start, and L, M, S, E and P are the stones, or with Shift their carvings. Z undoes.
+
 The ticket left these open, so they were decided here:
 
 - Play ends at an open door, so what lies beyond one isn't counted among the 50,000.
@@ -80,6 +86,7 @@ The ticket left these open, so they were decided here:
   that's already down moves it. The start can't be removed.
 - Undo takes back up to 1,000 edits, including a new name, an empty floor or a copy.
 - Tabs share one draft. Undo's history ends at a reload, or when another tab changes the draft.
+- A reload returns to the workshop if that tab was in it.
 - Deleting a chamber sends every tab that's in it to the last of the sixteen that you entered.
 - Anything after a `#` in the address is taken for a link, and is removed as soon as it's been read.
 
@@ -90,9 +97,9 @@ The ticket left these open, so they were decided here:
   then takes back its steps, but not a restart from before you left.
 - A run whose door is open, or that's at 0 steps, isn't kept. Choosing the chamber that you're in
   goes on with your run, or is a restart if its door is open.
-- A reload returns to the day's floor if that tab was on it and it's still that date, and otherwise
-  to the last of the sixteen that you entered. A new tab goes by the last tab to enter a chamber.
-  An earlier day's run is dropped as the page opens.
+- A reload returns to the built chamber that the tab was in, or to the day's floor if it was on that
+  and it's still that date, and otherwise to the last of the sixteen that you entered. A new tab
+  goes by the last tab to enter a chamber. An earlier day's run is dropped as the page opens.
 - Two tabs each go on with their own run, and for each chamber the one that changed last is kept.
   A step, an undo, a restart or a rewind is a change. Entering, leaving or a blocked step isn't.
 - A saved run that can't be read, has a blocked step or opens the door is dropped without a word,
@@ -100,12 +107,18 @@ The ticket left these open, so they were decided here:
 - A saved best is dropped if it isn't a whole number or is under its chamber's par, which is taken
   as 14 for a day's floor. So is one too large for 64 bits. Any other is believed. The page says
   once that some records couldn't be used, and keeps the old text under `records.unread`.
-- If saving fails, the page says so and play goes on. Your runs then last as long as the page does.
+- A built chamber whose saved line is damaged is dropped without a word, and no other is. The list
+  believes a saved par, but a chamber is judged again whenever it's entered. If it isn't ready with
+  that par, it's dropped and the page says so. A damaged draft gives an empty floor.
+- If saving fails, the page says so and play goes on. Your runs, your draft and any new chambers
+  then last as long as the page does.
 
 ## Limits
 
 - A click on a stone or a post means the tile that's under the pointer. So one on a tall stone's
   top walks toward the tile behind it, and may tip the floor.
+- A draft is judged in a worker. Saving a chamber, entering one or opening a link judges it on the
+  page's own thread, which for 40,000 positions stops the page for about half a second.
 - A browser that's killed, or two tabs that save at the same instant, may lose the last saves.
 
 ## What's proved
@@ -134,6 +147,26 @@ These hold for every room and every step, in any call that ends without a panic.
   stays true of the room being played through every step, undo, restart and change of chamber.
 - A warning of a dead end is never false, and the small floors never miss one.
 - A route, for a click or a hint, ends just where its steps lead, and moves no stone before the last.
+
+**Built chambers**
+
+- A draft has one start, at most one stone and one carving of each kind, and nothing off its floor.
+  Placing, moving and removing touch no other tile, and narrowing is refused just when something
+  lies outside.
+- A draft is called unfinished, tipping, too intricate, impossible or ready just when it is, in that
+  order. Its par is the fewest steps that open its door. If it's impossible, the stones that are
+  named are just those that can never lock, and either of the other two reasons is true if it's
+  given. Which pieces lack partners, and the tiles that are shown, are only tested.
+- A chamber that's been judged ready, or is opened from "My chambers", can be solved in its par and
+  in no fewer steps. That the page enters a built chamber in no other way is only tested.
+- Reading what follows a link's `#` gives back exactly the name, width, threshold and pieces that
+  were written there. That the browser carries it, and that old links keep their meaning, is only
+  tested. So is turning those pieces into the room that's judged and played, and copying a chamber.
+- The name that a built chamber's best and run are saved under is made from its layout and par
+  alone. No other layout, temple chamber or day's floor has it.
+- Saving, receiving or removing a chamber changes no other, and one that's received keeps your name
+  for it. Forgetting a best or a run touches no other. A chamber is only deleted after you've said
+  yes. That a deletion forgets the right ones, and what other tabs do then, is only tested.
 
 **Your run and your records**
 
@@ -181,6 +214,11 @@ The tests of the rules compare them with a plain model of the game, which shares
 - That two tabs which play, reload and change chambers at random show what a plain model says. Which
   chamber a reload returns to, which runs count as an earlier day's, and the list's marks.
 - That no notice covers or moves the floor. Five kinds are tried in eight windows, from 360 by 640.
+  That no message covers a button is tried in four windows, and in two for the workshop.
+- The workshop's controls, its undo, its picture, and that it never shows an earlier verdict. The
+  verdicts on 800 random drafts, with their tiles, are compared with the model's.
+- That two tabs which receive, rename, play and delete built chambers at random keep each one's best
+  and run its own, and that damage to one saved chamber drops no other.
 - All of the page: keys, mouse and touch, the browser's storage, two tabs at once, time zones,
   midnight, a phone's layout, and the figures in the ledger.
 - The picture. Tests read a pixel back from every tile and lamp at the start of all sixteen
@@ -194,10 +232,13 @@ The sounds are run by the tests, but nobody has listened to them.
 
 - site/src/rules has the game, with no vars or views. Start with room.stet and step.stet.
   run.stet has undo and hints, shelf.stet the runs under way, records.stet the bests, way.stet the
-  words that claims use, and proofs/ the lemmas.
+  words that claims use, and proofs/ the lemmas. For built chambers, read layout.stet, verdict.stet,
+  link.stet, built.stet and library.stet in that order.
 - site/src/scene draws it. playback.stet turns a step into motion, and lens.stet does perspective.
 - site/src has the state in game.stet, the saving in progress.stet, and the views from app.stet on.
+  The workshop's state is in draft.stet and hands.stet, and sharing.stet opens links.
 
-The page uses Stet's look, icons, dialog, toasts, tooltips, shortcuts, data_table and gestures. A
-hint isn't a toast, because it has to stay beside the floor for as long as it's being followed. It
-leaves out extra/undo, because a claim can't say what its history holds.
+The page uses Stet's look, icons, dialog, tooltips, shortcuts, data_table and gestures. It leaves
+out toasts, because they float above the page and its dialogs, and so would cover buttons. A draft
+uses extra/undo, but a run doesn't, because a claim can't say what its history holds. The workshop
+leaves out gestures, since it only needs the tiles where a press begins and ends.
