@@ -146,7 +146,8 @@ These hold for every room and every step, in any call that ends without a panic.
 - A hint begins a shortest way and gives its true length, or rightly says that there's no way. That
   stays true of the room being played through every step, undo, restart and change of chamber.
 - A warning of a dead end is never false, and the small floors never miss one.
-- A route, for a click or a hint, ends just where its steps lead, and moves no stone before the last.
+- A route, for a click or a hint, ends just where its steps lead, and moves no stone before the
+  last.
 
 **Built chambers**
 

@@ -63,7 +63,13 @@ pub view Atlas(on.close) {
     if @today is some(today) {
       <Daily today={today} floor={@todays_floor} on.choose={choose_daily()}/>
     }
-    <button class="plain door build" on.click={draft.set_open(true); on.close()}>
+    <button
+      class="plain door build"
+      on.click={
+        draft.set_open(true)
+        on.close()
+      }
+    >
       <Icon name={icons.hammer}/>
       <span><b>"Workshop"</b><small>"Build a chamber, and send it to a friend."</small></span>
     </button>

@@ -43,7 +43,8 @@ pub fn close() { @sheet = none }
 
 pub fn press(event: KeyEvent) {
   if draft.is_open { hands.press_key(event) }
-  order = @listener.press(event, if draft.is_open { workshop_keys } else { commands + spare_keys }) else return
+  order = @listener.press(event, if draft.is_open { workshop_keys } else { commands + spare_keys })
+    else return
   match order {
     :walk(heading) => game.take_step(heading)
     :undo => game.undo()

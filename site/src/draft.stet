@@ -35,7 +35,12 @@ pub live is_open = @open_slot.value
 
 // A verdict is kept with its layout, so that it can never be shown for another.
 var judged: (Layout, Verdict)? = none
-pub live ruling: Verdict? = if @judged is some((about, it)) and about == @layout { it } else { none }
+
+pub live ruling: Verdict? = if @judged is some((about, it)) and about == @layout {
+  it
+} else {
+  none
+}
 
 task judge_the_draft {
   run while @is_open

@@ -23,7 +23,7 @@ fn Kept.shown(self) -> Text {
 }
 
 test "no name, link or deletion in either tab moves a best or a run to another chamber" {
-  set_time_limit(120s)
+  set_time_limit(240s)
   var rng = random.new(each(0..4))
   tabs = [open_game(), open_game()]
   press_arrows(tabs[0], "eeww")

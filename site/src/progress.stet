@@ -15,6 +15,7 @@ import ./rules/temple { Chamber, chambers }
 
 live slot = storage.slot("records", Records(), from_text: Records.from_text)
 live runs_slot = storage.slot("runs", Shelf(), from_text: Shelf.from_text, to_text: Shelf.to_text)
+
 live library_slot =
   storage.slot("chambers", Library(), from_text: Library.from_text, to_text: Library.to_text)
 
@@ -84,7 +85,9 @@ pub fn note_finish(run: Run) {
   @slot.change(it => it.add(run))
 }
 
-pub fn note_built(chamber: Built, title: Title) { @library_slot.change(it => it.save(chamber, title)) }
+pub fn note_built(chamber: Built, title: Title) {
+  @library_slot.change(it => it.save(chamber, title))
+}
 
 pub fn note_received(chamber: Built, title: Title) {
   @library_slot.change(it => it.receive(chamber, title))

@@ -72,13 +72,18 @@ pub fn ruling(verdict: Verdict) -> (Text, Text) {
       sums = "{signed(lean.east)} and {signed(lean.north)}"
       ("Already tipping.", "The sums start at {sums}, and neither may be past the threshold.")
     }
-    :intricate => ("Too intricate.", "Play can reach more than {most_positions.with_commas()} positions.")
+    :intricate =>
+      ("Too intricate.", "Play can reach more than {most_positions.with_commas()} positions.")
     :impossible(:stranded(ranges)) => {
       stones = capital(listed(ranges.map(it => thing(:stone(it.symbol))), "and"))
-      ("Impossible.", "{stones} can never lock. Dots show where {if ranges.size == 1 { "it" } else { "each" }} can go.")
+      (
+        "Impossible.",
+        "{stones} can never lock. Dots show where {if ranges.size == 1 { "it" } else { "each" }} can go.",
+      )
     }
     :impossible(:never_all_locked) => ("Impossible.", "Each stone can lock, but they can't all.")
-    :impossible(:never_level) => ("Impossible.", "Every stone can be locked, but the floor then can't be levelled.")
+    :impossible(:never_level) =>
+      ("Impossible.", "Every stone can be locked, but the floor then can't be levelled.")
     :ready(par) => ("Ready.", "Par is {par}.")
   }
 }

@@ -85,10 +85,7 @@ pub fn draw_carving(brush: Brush, symbol: Symbol, tile: Tile) {
   brush.fill(center.square(0.4), shadow.css())
   brush.fill((center - Place { north: 0.04 }).rectangle(0.38, 0.35), shadow.mixed(color, 0.2).css())
   brush.outline(center.square(0.4), color.css(), 0.03)
-  brush.lying(
-    center,
-    () => brush.stroke_path(outline_of(symbol), color.css(), 2.0, scale: 2.5),
-  )
+  brush.lying(center, () => brush.stroke_path(outline_of(symbol), color.css(), 2.0, scale: 2.5))
 }
 
 // Each side of the rim has its compass letter, and lights up while the floor is tipped that way.
