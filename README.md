@@ -67,7 +67,7 @@ those things, and a floor can't be narrowed while any lies outside. The verdict 
 3. Too intricate, if play can reach more than 50,000 positions at rest, counting the start.
 4. Impossible. It names each stone that can never lock, and shows the tiles that it can rest on or
    slide over. Or else it says that they can't all lock, or that the floor then can't be levelled.
-5. Ready, with its par. Only then can it be saved under "My chambers", played and sent.
+5. Ready, with its par. Only then can it be tried, or saved under "My chambers", played and sent.
 
 Two built chambers are the same if their width, threshold and pieces are, so saving one again only
 renames it. None is the same as a temple chamber or a day's floor, or counts toward the 48 stars.
@@ -89,6 +89,31 @@ The ticket left these open, so they were decided here:
 - A reload returns to the workshop if that tab was in it.
 - Deleting a chamber sends every tab that's in it to the last of the sixteen that you entered.
 - Anything after a `#` in the address is taken for a link, and is removed as soon as it's been read.
+
+## Trying a draft
+
+These must always hold:
+
+- A trial plays just like the chamber that you'd get by saving that draft.
+- A trial never changes the draft, or adds anything to "My chambers".
+
+"Try it", or T, plays a ready draft from its start, whatever its name. "Back to the workshop", or B,
+ends the trial, and Undo still takes back your edits. A reload returns to the workshop too. Choosing
+a chamber or opening a good link ends the trial and goes there. A trial isn't entering a chamber, so
+"Back to …", "Copy chamber" and the list still mean the one that you were in, whose run is as it was.
+
+If you've opened the door in a trial, saving the draft credits you with the shortest such run.
+
+The ticket left these open, so they were decided here:
+
+- A trial's run belongs to the width, threshold and pieces that were tried. Saving those credits it,
+  under any name and whatever you've edited or tried in between. Saving any others doesn't.
+- Until then only that tab knows of it, and a reload forgets it. Opening a link doesn't credit it.
+- A run is credited once, so it doesn't come back if you delete the chamber and save it again.
+- Trying a draft that's already under "My chambers" leaves that chamber's run and best alone, and
+  doesn't show them. Saving it again keeps the lower of its best and the trial's.
+- A trial goes on with the floor that it began with, even if another tab edits the draft or a
+  chamber is deleted. Choosing the workshop in the list ends it.
 
 ## What's saved
 
