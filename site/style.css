@@ -204,7 +204,7 @@
 .workshop .score { gap: 1rem }
 .workshop .score .past { color: var(--ember) }
 .workshop .buttons { gap: 0.35rem }
-.workshop .buttons button { flex: auto; padding-inline: 0.4rem; font-size: 0.8rem }
+.workshop .buttons button { flex: auto; height: 2.4rem; padding: 0 0.4rem; font-size: 0.8rem; line-height: 1.1; white-space: normal }
 
 .verdict b { color: var(--ember) }
 .verdict .ready { color: var(--jade) }

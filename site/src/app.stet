@@ -65,7 +65,7 @@ view Page() {
 }
 
 view Game() {
-  <Brief/>
+  if game.is_trial { <TrialBrief/> } else { <Brief/> }
   <div class="stage">
     <Stage/>
     <Notice/>
@@ -117,15 +117,29 @@ view Brief() {
   </section>
 }
 
+// This leaves out the draft's name, which may be empty or of any length.
+view TrialBrief() {
+  <section class="brief">
+    <p class="eyebrow">"Workshop"</p>
+    <h2>"Trial of your draft"</h2>
+    <p class="advice">"A trial saves nothing."</p>
+  </section>
+}
+
 view Tools() {
   <section class="tools">
     <dl class="score">
       <div><dt>"Steps"</dt><dd>{game.attempt.steps}</dd></div>
       <div><dt>"Par"</dt><dd>{game.chamber.par}</dd></div>
-      if progress.records.best.get(game.chamber.name) is some(best) {
+      if not game.is_trial and progress.records.best.get(game.chamber.name) is some(best) {
         <div><dt>"Your best"</dt><dd>{best}</dd></div>
       }
     </dl>
+    if game.is_trial {
+      <button class="back" data-tip="End the trial" data-tip-keys="B" on.click={game.end_trial()}>
+        "Back to the workshop"
+      </button>
+    }
     <div class="buttons">
       <button
         disabled={not game.can_undo}

@@ -7,7 +7,7 @@ import ./rules/grid { Heading }
 import ./sound
 
 pub type Sheet = atlas | help
-pub type Order = walk(Heading) | undo | restart | hint | mute | open(Sheet)
+pub type Order = walk(Heading) | undo | restart | hint | mute | open(Sheet) | try_draft | end_trial
 
 pub const commands: List<Command<Order>> = [
   Command { id: Order.walk(:north), label: "Step north", keys: "up" },
@@ -33,6 +33,15 @@ const spare_keys: List<Command<Order>> = [
 
 // The workshop has its own uses for the others.
 const workshop_keys: List<Command<Order>> = commands.filter(it => it.id is :open(_))
+  + [Command { id: Order.try_draft, label: "Try it", keys: "t" }]
+
+const trial_keys: List<Command<Order>> = commands + spare_keys
+  + [Command { id: Order.end_trial, label: "Back to the workshop", keys: "b" }]
+
+fn keys_in_use() -> List<Command<Order>> {
+  if draft.is_open { return workshop_keys }
+  if game.is_trial { trial_keys } else { commands + spare_keys }
+}
 
 var listener = shortcuts.Listener()
 pub var sheet: Sheet? = none
@@ -43,8 +52,7 @@ pub fn close() { @sheet = none }
 
 pub fn press(event: KeyEvent) {
   if draft.is_open { hands.press_key(event) }
-  order = @listener.press(event, if draft.is_open { workshop_keys } else { commands + spare_keys })
-    else return
+  order = @listener.press(event, keys_in_use()) else return
   match order {
     :walk(heading) => game.take_step(heading)
     :undo => game.undo()
@@ -52,5 +60,7 @@ pub fn press(event: KeyEvent) {
     :hint => game.ask_for_hint()
     :mute => sound.toggle()
     :open(sheet) => open(sheet)
+    :try_draft => draft.try_out()
+    :end_trial => game.end_trial()
   }
 }

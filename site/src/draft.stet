@@ -29,9 +29,9 @@ pub live title = Title.of(@name)
 pub live layout = @slot.value.layout
 pub live can_undo = @history.can_undo()
 
-// Whether this tab is in the workshop.
+// Whether this tab is in the workshop. A trial only hides it, so a reload comes back to it.
 live open_slot = storage.slot("workshop", false, area: :session, shows_notice: false)
-pub live is_open = @open_slot.value
+pub live is_open = @open_slot.value and not game.is_trial
 
 // A verdict is kept with its layout, so that it can never be shown for another.
 var judged: (Layout, Verdict)? = none
@@ -50,7 +50,10 @@ task judge_the_draft {
   @judged = (about, await worker.run(() => judge(about)) else judge(about))
 }
 
-pub fn set_open(is_open: Bool) { @open_slot.set(is_open) }
+pub fn set_open(is_open: Bool) {
+  game.end_trial()
+  @open_slot.set(is_open)
+}
 
 pub fn start_empty() { commit(empty_draft()) }
 
@@ -90,7 +93,12 @@ pub fn take_back() {
   if @history.undo(edit now) { @slot.set(now) }
 }
 
-pub live can_save = @title is not none and @ruling is some(:ready(_))
+pub live is_ready = @ruling is some(:ready(_))
+pub live can_save = @title is not none and @is_ready
+
+pub fn try_out() {
+  if @is_ready and Built.of(@layout) is some(chamber) { game.begin_trial(chamber) }
+}
 
 pub fn save_and_play() {
   chosen = copy @title else return

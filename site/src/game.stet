@@ -1,6 +1,6 @@
 // The game in progress. Every change to it goes through this file.
 import ./progress
-import ./rules/built
+import ./rules/built { Built }
 import ./rules/grid { Heading, Tile }
 import ./rules/hint { Hint }
 import ./rules/route { Route }
@@ -14,6 +14,10 @@ import ./sound
 
 var run = progress.shelf.resume(progress.first_chamber())
 pub var playback = Playback(@run.attempt.room)
+
+// While a draft is tried, `run` is the trial's, and that of the player's own chamber waits here.
+var set_aside: Run? = none
+pub live is_trial = @set_aside is not none
 
 // The picture always comes to rest on the room that's being played. The playback changes on every
 // frame, so it's kept apart from the run, and each function that changes the run claims this too.
@@ -69,8 +73,24 @@ pub fn steps_under_way(chamber: Chamber) -> Int {
 }
 
 pub fn enter(chamber: Chamber) {
+  end_trial()
   if begin(chamber, progress.shelf) { progress.note_run(@run) }
   progress.note_entry(chamber.name)
+}
+
+pub fn begin_trial(draft: Built) {
+  if not @is_trial { @set_aside = @run }
+  show(Run(draft.chamber()))
+}
+
+pub fn end_trial() {
+  if @set_aside.take() is some(run) { show(run) }
+}
+
+fn show(take run: Run) {
+  @playback = Playback(run.attempt.room)
+  @run = run
+  @aim = none
 }
 
 // Returns whether it was a restart. This, play_step and play_back leave the saving to their
@@ -96,11 +116,13 @@ fn begin(chamber: Chamber, shelf: Shelf) -> Bool {
 
 pub fn take_step(heading: Heading) {
   spec was = (old @run).attempt.room
-  claim if not was.is_solved() and step.outcome(was, heading) is some(room) {
+  claim if old @set_aside is none
+      and not was.is_solved()
+      and step.outcome(was, heading) is some(room) {
     progress.note_run called and (if room.is_solved() { progress.note_finish called })
   }
 
-  if not play_step(heading) { return }
+  if not play_step(heading) or @is_trial { return }
   if @run.attempt.room.is_door_open() { progress.note_finish(@run) }
   progress.note_run(@run)
 }
@@ -140,7 +162,7 @@ pub fn restart() { retreat(:restart) }
 pub fn rewind() { retreat(:rewind) }
 
 fn retreat(how: Retreat) {
-  if play_back(how) { progress.note_run(@run) }
+  if play_back(how) and not @is_trial { progress.note_run(@run) }
 }
 
 // Returns false if there was nothing to go back to.
@@ -168,7 +190,7 @@ task arrive { progress.note_arrival(@run.chamber.name) }
 
 // It may have been deleted in this tab, or in another.
 task leave_deleted_chamber {
-  run while progress.is_deleted(@chamber.name)
+  run while not @is_trial and progress.is_deleted(@chamber.name)
 
   enter(progress.records.resume())
 }

@@ -61,7 +61,7 @@ pub view Workshop() {
     <Ledger room={@room}/>
     <p class="muted">
       "Tap a tile to use a tool, or drag something to move it. The arrow keys choose a tile, and "
-      "Enter or a tool's own key uses the tool there. Z undoes."
+      "Enter or a tool's own key uses the tool there. Z undoes, and T tries the draft."
     </p>
     <button on.click={draft.set_open(false)}>"Back to {game.title}"</button>
   </section>
@@ -171,6 +171,9 @@ view Buttons() {
       on.click={draft.start_from(game.title, game.chamber.start)}
     >
       "Copy chamber"
+    </button>
+    <button title="Play it without saving" disabled={not draft.is_ready} on.click={draft.try_out()}>
+      "Try it"
     </button>
     <button class="primary" disabled={not draft.can_save} on.click={draft.save_and_play()}>
       "Save and play"

@@ -11,7 +11,7 @@ with test_tabs
 
 const empty_floor = "A floor of 5 by 5 tiles. You start at the pivot."
 
-const moon_drawn =
+pub const moon_drawn =
   empty_floor + " The moon is at 2 west 1 north. The moon's carving is at 1 east 1 north."
 
 test "a draft starts empty or as a copy of the chamber's start, and survives a reload or a game" {
@@ -56,7 +56,7 @@ test "a saved draft that's damaged gives an empty floor" {
   expect drawn(tab) == empty_floor
 }
 
-fn tab_to(tab: BrowserTab, target: Str) {
+pub fn tab_to(tab: BrowserTab, target: Str) {
   for _ in 0..40 {
     if tab.is_focused(target) { return }
     tab.press("tab")

@@ -1,0 +1,159 @@
+// Playing a draft without saving it.
+import test_tabs { BrowserTab, css, role }
+import ./builder { drawn, open_workshop, press_keys, verdict }
+import ./player { choose, open_game, press_arrows, scene, steps_taken, walk }
+import ./sharing { heading, my_chambers }
+import ./workshop { moon_drawn, tab_to }
+
+with test_tabs
+
+pub const trial_heading = "Trial of your draft"
+
+// The cursor is left on the pivot.
+pub fn open_moon_draft() -> BrowserTab {
+  tab = open_game()
+  open_workshop(tab)
+  tab.click("Copy chamber")
+  tab
+}
+
+pub fn try_draft(tab: BrowserTab) {
+  expect verdict(tab).starts_with("Ready.")
+  tab.click("Try it")
+  expect heading(tab) == trial_heading
+}
+
+pub fn go_back(tab: BrowserTab) {
+  tab.click(css(".tools button", text: "Back to the workshop"))
+}
+
+// The steps, the par and any best.
+pub fn score(tab: BrowserTab) -> List<Text> { tab.texts(css(".score dd")) }
+
+test "by keys alone, a draft is tried and won, and is then as it was, with its edits to undo" {
+  set_time_limit(120s)
+  tab = open_game()
+  press_keys(tab, "c shift+tab enter left left up m right right right shift+m")
+  expect verdict(tab) == "Ready. Par is 4."
+  if each(true, false) {
+    tab.press("t")
+  } else {
+    tab_to(tab, "Try it")
+    tab.press("enter")
+  }
+
+  expect heading(tab) == trial_heading and score(tab) == ["0", "4"]
+  walk(tab, "eeww")
+  expect tab.is_visible(role(:img, "3 of 3 stars"))
+  expect tab.is_focused(css(".victory button", text: "Back to the workshop"))
+  tab.press("enter")
+  expect drawn(tab) == moon_drawn and verdict(tab) == "Ready. Par is 4."
+  expect my_chambers(tab).is_empty()
+  tab.press("c")
+  expect tab.is_visible("0 of 48 stars")
+  press_keys(tab, "escape z")
+  expect drawn(tab) == moon_drawn.replace(" The moon's carving is at 1 east 1 north.", "")
+}
+
+fn expect_no_trial(tab: BrowserTab, reason: Str) {
+  expect verdict(tab).starts_with(reason) and tab.is_disabled("Try it")
+  tab.focus(css("#draft"))
+  tab.press("t")
+  expect heading(tab) == "Workshop"
+}
+
+test "a draft can be tried just when it's ready, whatever its name" {
+  set_time_limit(120s)
+  tab = open_game()
+  open_workshop(tab)
+  expect_no_trial(tab, "Unfinished.")
+  tab.click("Copy chamber")
+  tab.type("Threshold", "8")
+  expect_no_trial(tab, "Impossible.")
+  press_keys(tab, "z up y")
+  expect_no_trial(tab, "Already tipping.")
+
+  // The verdict on this edit hasn't come yet.
+  tab.press("z")
+  expect tab.is_disabled("Try it")
+  for name in ["", "x".repeat(41)] {
+    tab.type("Name", name)
+    tab.press("t")
+    expect heading(tab) == "Workshop"
+    tab.type("Name", name)
+    expect tab.is_disabled("Save and play")
+    try_draft(tab)
+    go_back(tab)
+    expect tab.value("Name") == name
+  }
+}
+
+test "a trial has hints, warnings, undo and restart, and each begins afresh" {
+  set_time_limit(120s)
+  tab = open_moon_draft()
+  try_draft(tab)
+  tab.click("Hint")
+  expect tab.texts(css(".notice p")) == ["Go 2 east. The door is 4 steps away."]
+  walk(tab, "n")
+  expect tab.is_visible("The door can't be opened from here.")
+  tab.click("Undo")
+  press_arrows(tab, "ee")
+  tab.click("Restart")
+  press_arrows(tab, "e")
+  expect steps_taken(tab) == "1"
+  go_back(tab)
+  try_draft(tab)
+  expect scene(tab).starts_with("You are at the pivot.") and steps_taken(tab) == "0"
+  expect tab.is_disabled("Undo")
+}
+
+test "a reload ends a trial in the workshop, and the chamber from before has its run" {
+  set_time_limit(120s)
+  tab = open_game()
+  choose(tab, "16. The Sanctum")
+  press_arrows(tab, "en")
+  open_workshop(tab)
+  tab.click("Copy chamber")
+  sanctum = drawn(tab)
+  try_draft(tab)
+  expect score(tab) == ["0", "36"]
+  press_arrows(tab, "e")
+  tab.reload()
+  expect drawn(tab) == sanctum
+  tab.click("Back to The Sanctum")
+  expect steps_taken(tab) == "2"
+}
+
+test "the chamber from before a trial is the one to copy, and keeps its hint and what it can undo" {
+  set_time_limit(120s)
+  tab = open_moon_draft()
+  choose(tab, "2. Two Slopes")
+  press_keys(tab, "down down r down h")
+  open_workshop(tab)
+  try_draft(tab)
+  press_keys(tab, "right right b")
+  tab.click("Copy chamber")
+  expect tab.value("Name") == "Two Slopes" and verdict(tab) == "Ready. Par is 8."
+  tab.click("Back to Two Slopes")
+  expect scene(tab).starts_with("You are at 1 south.") and tab.has_text(css(".notice p"), "Go ")
+  press_keys(tab, "z z")
+  expect steps_taken(tab) == "2"
+}
+
+fn all_saved(tab: BrowserTab) -> List<Text?> {
+  ["draft", "chambers", "records", "runs", "place"].map(key => tab.stored(:local, key))
+    + ["place", "workshop"].map(key => tab.stored(:session, key))
+}
+
+test "no key of the game's or the workshop's saves anything in a trial, or edits the draft" {
+  set_time_limit(120s)
+  tab = open_moon_draft()
+  press_keys(tab, "down down o left")
+  (before, saved) = (drawn(tab), all_saved(tab))
+  try_draft(tab)
+  press_keys(tab, "s z ctrl+z o x y l e p shift+l v enter delete up h r t d d a a")
+  walk(tab, "")
+  expect tab.is_visible("4 steps. Nobody could take fewer.") and all_saved(tab) == saved
+  tab.press("b")
+  expect drawn(tab) == before and all_saved(tab) == saved
+}
