@@ -33,8 +33,8 @@ pub view Atlas(on.close) {
 
     @todays_floor = none
     date = locale.local_date(Clock.now()) else return
-    if daily.name_on(date) == game.chamber.name {
-      @todays_floor = game.chamber
+    if daily.name_on(date) == game.entered.name {
+      @todays_floor = game.entered
     } else if @has_daily_run {
       @todays_floor = daily.chamber_on(date)
     }
@@ -100,7 +100,7 @@ view Daily(today: Date, floor: Chamber?, on.choose) {
 }
 
 pub view Door(label: Str, chamber: Chamber, on.choose) {
-  live is_current = chamber.name == game.chamber.name
+  live is_current = chamber.name == game.entered.name
 
   <button
     class="plain door"

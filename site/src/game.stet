@@ -36,6 +36,9 @@ fn tile_at(pixel: Pixel) -> Tile? {
   (try @lens).on(@shown.floor, @playback.tilt).tile_at(@shown.floor, pixel)
 }
 
+// The chamber that the player is in, which during a trial isn't the one that's being played.
+pub live entered = (@set_aside else @run).chamber
+
 pub live chamber = @run.chamber
 pub live attempt = @run.attempt
 pub live is_built = built.named(@chamber.name) is not none
@@ -68,8 +71,9 @@ pub live next_chamber: Chamber? = if @number is some(number) { chambers.get(numb
 
 // The steps of the run that choosing this chamber would go on with, or 0 if it would begin afresh.
 pub fn steps_under_way(chamber: Chamber) -> Int {
-  if chamber != @chamber { return progress.shelf.resume(chamber).attempt.steps }
-  if @attempt.room.is_door_open() { 0 } else { @attempt.steps }
+  if chamber != @entered { return progress.shelf.resume(chamber).attempt.steps }
+  own = (@set_aside else @run).attempt
+  if own.room.is_door_open() { 0 } else { own.steps }
 }
 
 pub fn enter(chamber: Chamber) {
@@ -188,11 +192,17 @@ pub fn ask_for_hint() {
 
 task arrive { progress.note_arrival(@run.chamber.name) }
 
-// It may have been deleted in this tab, or in another.
+// It may have been deleted in this tab, or in another. Any trial goes on.
 task leave_deleted_chamber {
-  run while not @is_trial and progress.is_deleted(@chamber.name)
+  run while progress.is_deleted(@entered.name)
 
-  enter(progress.records.resume())
+  refuge = progress.records.resume()
+  if @is_trial {
+    @set_aside = progress.shelf.resume(refuge)
+    progress.note_entry(refuge.name)
+  } else {
+    enter(refuge)
+  }
 }
 
 task animate {

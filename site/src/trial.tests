@@ -1,8 +1,10 @@
 // Playing a draft without saving it.
 import test_tabs { BrowserTab, css, role }
 import ./builder { drawn, open_workshop, press_keys, verdict }
-import ./player { choose, open_game, press_arrows, scene, steps_taken, walk }
-import ./sharing { heading, my_chambers }
+import ./player { choose, marked_runs, open_game, press_arrows, scene, steps_taken, walk }
+import ./rules/layout { moon_floor }
+import ./rules/library { posted_floor }
+import ./sharing { address_of, delete, heading, my_chambers }
 import ./workshop { moon_drawn, tab_to }
 
 with test_tabs
@@ -156,4 +158,87 @@ test "no key of the game's or the workshop's saves anything in a trial, or edits
   expect tab.is_visible("4 steps. Nobody could take fewer.") and all_saved(tab) == saved
   tab.press("b")
   expect drawn(tab) == before and all_saved(tab) == saved
+}
+
+test "during a trial the list marks the chamber from before, and choosing anything there ends it" {
+  set_time_limit(120s)
+  (label, title, steps) = each(
+    ("1. The First Step", "The First Step", "1"),
+    ("2. Two Slopes", "Two Slopes", "0"),
+    ("Today's floor", "The Floor of 2027-03-01", "0"),
+  )
+
+  tab = open_game()
+  press_arrows(tab, "s")
+  open_workshop(tab)
+  tab.click("Copy chamber")
+  try_draft(tab)
+  press_arrows(tab, "ee")
+  expect marked_runs(tab) == ["1. The First Step: 1 step under way"]
+  tab.press("c")
+  expect tab.texts(css("[aria-current=true] b")) == ["1. The First Step"]
+  tab.click(css(".door b", text: "Workshop"))
+  expect drawn(tab) == moon_drawn
+
+  try_draft(tab)
+  choose(tab, label)
+  expect heading(tab) == title and steps_taken(tab) == steps
+  press_arrows(tab, "s")
+  after = steps_taken(tab)
+  tab.reload()
+  expect heading(tab) == title and steps_taken(tab) == after and after != steps
+}
+
+test "a good link ends a trial, even if it's to the same floor, and a bad one doesn't" {
+  set_time_limit(120s)
+  tab = open_moon_draft()
+  try_draft(tab)
+  press_arrows(tab, "e")
+  tab.visit("/#nothing")
+  expect tab.is_visible("That link couldn't be used.")
+  expect heading(tab) == trial_heading and steps_taken(tab) == "1"
+  tab.visit(address_of("Sent", each(moon_floor(), posted_floor())))
+  expect heading(tab) == "Sent" and steps_taken(tab) == "0"
+  tab.reload()
+  expect heading(tab) == "Sent"
+}
+
+test "trying a chamber that's already saved leaves its run and its best alone" {
+  set_time_limit(120s)
+  tab = open_game(address: address_of("Moon", moon_floor()))
+  press_arrows(tab, "eweeww")
+  press_keys(tab, "r down")
+  open_workshop(tab)
+  tab.click("Copy chamber")
+  try_draft(tab)
+  expect score(tab) == ["0", "4"]
+  press_arrows(tab, "eeww")
+  expect my_chambers(tab) == ["Moon Best 6, par 4 1 step under way"]
+  choose(tab, "Moon")
+  expect heading(tab) == "Moon" and score(tab) == ["1", "4", "6"]
+  expect my_chambers(open_game()) == ["Moon Best 6, par 4 1 step under way"]
+}
+
+test "a trial goes on when the chamber from before is deleted, which takes that chamber's run" {
+  set_time_limit(120s)
+  tab = open_game()
+  choose(tab, "2. Two Slopes")
+  press_arrows(tab, "s")
+  tab.visit(address_of("Moon", moon_floor()))
+  press_arrows(tab, "ee")
+  open_workshop(tab)
+  tab.click("Copy chamber")
+  try_draft(tab)
+  press_arrows(tab, "e")
+  delete(if each(true, false) { tab } else { open_game() }, "Moon")
+  press_arrows(tab, "ew")
+  expect heading(tab) == trial_heading and steps_taken(tab) == "3"
+  if each(true, false) {
+    go_back(tab)
+    tab.click("Back to Two Slopes")
+    expect steps_taken(tab) == "1" and my_chambers(tab).is_empty()
+  } else {
+    tab.visit(address_of("Moon", moon_floor()))
+    expect my_chambers(tab) == ["Moon Par 4"]
+  }
 }
