@@ -122,7 +122,7 @@ view TrialBrief() {
   <section class="brief">
     <p class="eyebrow">"Workshop"</p>
     <h2>"Trial of your draft"</h2>
-    <p class="advice">"A trial saves nothing."</p>
+    <p class="advice">"Open the door, and it counts when you save."</p>
   </section>
 }
 

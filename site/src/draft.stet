@@ -104,6 +104,7 @@ pub fn save_and_play() {
   chosen = copy @title else return
   chamber = Built.of(@layout) else return
   progress.note_built(chamber, chosen)
+  game.credit_trials(chamber)
   game.enter(chamber.chamber())
   set_open(false)
 }

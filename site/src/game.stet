@@ -8,6 +8,7 @@ import ./rules/run { Run }
 import ./rules/shelf { Shelf }
 import ./rules/step
 import ./rules/temple { Chamber, chambers }
+import ./rules/wins { Wins }
 import ./scene/lens { Lens, Pixel }
 import ./scene/playback { Playback }
 import ./sound
@@ -18,6 +19,7 @@ pub var playback = Playback(@run.attempt.room)
 // While a draft is tried, `run` is the trial's, and that of the player's own chamber waits here.
 var set_aside: Run? = none
 pub live is_trial = @set_aside is not none
+var wins = Wins()
 
 // The picture always comes to rest on the room that's being played. The playback changes on every
 // frame, so it's kept apart from the run, and each function that changes the run claims this too.
@@ -91,6 +93,11 @@ pub fn end_trial() {
   if @set_aside.take() is some(run) { show(run) }
 }
 
+// This draft has just been saved, so any trial that opened its door now counts.
+pub fn credit_trials(saved: Built) {
+  if @wins.collect(saved.chamber().name) is some(run) { progress.note_finish(run) }
+}
+
 fn show(take run: Run) {
   @playback = Playback(run.attempt.room)
   @run = run
@@ -126,9 +133,13 @@ pub fn take_step(heading: Heading) {
     progress.note_run called and (if room.is_solved() { progress.note_finish called })
   }
 
-  if not play_step(heading) or @is_trial { return }
-  if @run.attempt.room.is_door_open() { progress.note_finish(@run) }
-  progress.note_run(@run)
+  if not play_step(heading) { return }
+  if @is_trial {
+    if @run.attempt.room.is_door_open() { @wins.add(@run) }
+  } else {
+    if @run.attempt.room.is_door_open() { progress.note_finish(@run) }
+    progress.note_run(@run)
+  }
 }
 
 // Returns whether the step was taken.

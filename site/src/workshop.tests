@@ -164,7 +164,7 @@ test "a copy of The Sanctum can't be narrowed, and never shows an earlier draft'
   expect verdict(tab) == "Ready. Par is 36."
 }
 
-fn save_as(tab: BrowserTab, name: Str) {
+pub fn save_as(tab: BrowserTab, name: Str) {
   tab.type("Name", name)
   expect verdict(tab).starts_with("Ready.")
   tab.click("Save and play")

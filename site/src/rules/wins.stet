@@ -1,0 +1,33 @@
+// The trials that have opened their doors, and are waiting for their drafts to be saved.
+import ./run { Run }
+
+// It has the shortest run for each chamber's name, which for a draft is made from its layout.
+pub type Wins { pub readonly runs: Map<Text, Run> = Map() }
+  // So nobody is credited with a door that they didn't open, or with another chamber's.
+  claim every name, run in @runs { run.chamber.name == name and run.attempt.room.is_solved() }
+
+pub fn Wins.new() -> Wins { Wins {} }
+
+pub fn Wins.steps(self, name: Str) -> Int? { @runs.get(name)?.attempt.steps }
+
+pub fn Wins.add(edit self, run: Run) {
+  spec name = run.chamber.name
+  spec steps = run.attempt.steps
+  proved require run.attempt.room.is_solved()
+  claim @steps(name) == min(steps, (old self).steps(name) else steps)
+  claim every other: Text { other == name or @steps(other) == (old self).steps(other) }
+
+  if @steps(run.chamber.name) is some(best) and best <= run.attempt.steps { return }
+  @runs[run.chamber.name] = run
+}
+
+// A run is only given out once, so that it can't bring back the best of a deleted chamber.
+pub fn Wins.collect(edit self, name: Str) -> Run? {
+  claim result?.attempt.steps == (old self).steps(name)
+  claim if result is some(run) { run.chamber.name == name and run.attempt.room.is_solved() }
+  claim every other: Text {
+    @steps(other) == if other == name { none } else { (old self).steps(other) }
+  }
+
+  @runs.swap_remove(name)
+}
