@@ -72,6 +72,12 @@
 .buttons { display: flex; gap: 0.5rem }
 .buttons button { flex: 1 }
 
+/* A trial's way back shares a line with the score, so that a phone has no more to show. */
+.tools:has(.back) { grid-template-columns: 1fr auto; align-items: center }
+.tools:has(.back) .score { gap: 0.75rem }
+.tools:has(.back) .buttons { grid-column: 1 / -1 }
+.tools .back { padding-inline: 0.5rem; font-size: 0.8rem }
+
 .score { display: flex; gap: 1.75rem; margin: 0 }
 .score div { display: flex; align-items: baseline; gap: 0.5rem }
 .score dt { color: var(--muted-foreground) }
@@ -204,7 +210,8 @@
 .workshop .score { gap: 1rem }
 .workshop .score .past { color: var(--ember) }
 .workshop .buttons { gap: 0.35rem }
-.workshop .buttons button { flex: auto; height: 2.4rem; padding: 0 0.4rem; font-size: 0.8rem; line-height: 1.1; white-space: normal }
+.workshop .buttons button { height: 2.4rem; padding: 0 0.25rem; font-size: 0.8rem; line-height: 1.1; white-space: normal }
+.workshop .buttons .primary { flex-grow: 1.3 }
 
 .verdict b { color: var(--ember) }
 .verdict .ready { color: var(--jade) }

@@ -122,7 +122,7 @@ view TrialBrief() {
   <section class="brief">
     <p class="eyebrow">"Workshop"</p>
     <h2>"Trial of your draft"</h2>
-    <p class="advice">"Open the door, and it counts when you save."</p>
+    <p class="advice">"Nothing is saved yet. Open the door, and that run counts when you save."</p>
   </section>
 }
 
@@ -136,7 +136,7 @@ view Tools() {
       }
     </dl>
     if game.is_trial {
-      <button class="back" data-tip="End the trial" data-tip-keys="B" on.click={game.end_trial()}>
+      <button class="back" data-tip="End the trial" data-tip-keys="B" data-tip-side="top" on.click={game.end_trial()}>
         "Back to the workshop"
       </button>
     }

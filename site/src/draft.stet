@@ -97,7 +97,12 @@ pub live is_ready = @ruling is some(:ready(_))
 pub live can_save = @title is not none and @is_ready
 
 pub fn try_out() {
-  if @is_ready and Built.of(@layout) is some(chamber) { game.begin_trial(chamber) }
+  if not @is_ready { return }
+  chamber = Built.of(@layout) else return
+  game.begin_trial(chamber)
+
+  // On a phone, the page may have been scrolled down to the draft's settings.
+  Window.scroll("html", 0, 0)
 }
 
 pub fn save_and_play() {

@@ -6,7 +6,8 @@ import ./rules/floor { Floor }
 import ./rules/layout { moon_floor }
 import ./rules/temple { chambers }
 import ./scene/lens { Lens, Place, Tilt }
-import ./sharing { address_of }
+import ./sharing { address_of, heading }
+import ./trial { trial_heading }
 
 with test_tabs
 
@@ -240,4 +241,50 @@ test "the longest name leaves a small phone's buttons in sight, and fits the lis
   tab.tap("Copy link to {title}")
   expect is_in_window(tab.bounding_box(css(".address")), 360, 640)
   expect not tab.overflows_horizontally(css(".my-chambers, .my-chambers li"))
+}
+
+// The page is at its top, so nothing had to be scrolled to.
+fn expect_in_sight(tab: BrowserTab, targets: [Text]) {
+  expect tab.bounding_box(css(".masthead")).y == 0.0 and not tab.overflows_horizontally(css("html"))
+  for target in targets {
+    for box in tab.bounding_boxes(target) { expect is_in_window(box, 360, 640) }
+  }
+}
+
+test "on a small phone, a draft is tried, swiped and left by touch, with no scrolling" {
+  set_time_limit(120s)
+  tab = open_phone()
+  choose(tab, "16. The Sanctum")
+  open_workshop(tab)
+  tab.tap("Copy chamber")
+  sanctum = drawn(tab)
+  expect verdict(tab) == "Ready. Par is 36."
+  expect_floor_and_verdict(tab)
+  expect_in_sight(tab, ["Try it", "Save and play"])
+  tab.tap("Try it")
+  tab.finger_down(css("#floor"), 100.0, 150.0)
+  tab.finger_move(css("#floor"), 180.0, 150.0)
+  tab.finger_up()
+  expect heading(tab) == trial_heading and steps_taken(tab) == "1"
+  expect_in_sight(tab, [css("#floor"), "Back to the workshop", css(".tools button")])
+  tab.tap("Back to the workshop")
+  expect drawn(tab) == sanctum and verdict(tab) == "Ready. Par is 36."
+  expect_floor_and_verdict(tab)
+  expect_in_sight(tab, ["Try it", "Save and play"])
+}
+
+test "on a small phone, both ways back are in sight after a scroll, and no message covers them" {
+  set_time_limit(120s)
+  tab = open_phone()
+  open_workshop(tab)
+  tab.tap("Copy chamber")
+  tab.focus("Back to The First Step")
+  expect verdict(tab) == "Ready. Par is 4." and tab.bounding_box(css(".masthead")).y < 0.0
+  tab.press("t")
+  tab.visit("/#nothing")
+  walk(tab, "eeww")
+  expect tab.count(css(".message")) == 1 and tab.count("Back to the workshop") == 2
+  expect_in_sight(tab, [css(".brief h2"), css(".victory button, .tools button")])
+  expect_buttons_clear(tab, "body")
+  expect not tab.bounding_box(css(".message")).overlaps(tab.bounding_box(css(".brief h2")))
 }
