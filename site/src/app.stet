@@ -41,6 +41,13 @@ claim never uses Storage.set except [
   sound.toggle,
 ]
 
+// Only saving a draft or opening a link adds to "My chambers".
+claim never uses progress.note_built except [draft.save_and_play]
+claim never uses progress.note_received except [sharing.open_link]
+
+// A trial's run is only credited to a chamber that has just been saved.
+claim before game.credit_trials(saved) { progress.note_built(chamber: saved) returned _ }
+
 claim before progress.delete(_, _) { dialog.confirm returned true }
 
 // A page can stay open for days, so a day's floor goes by the date at the moment that it's chosen.
@@ -136,7 +143,13 @@ view Tools() {
       }
     </dl>
     if game.is_trial {
-      <button class="back" data-tip="End the trial" data-tip-keys="B" data-tip-side="top" on.click={game.end_trial()}>
+      <button
+        class="back"
+        data-tip="End the trial"
+        data-tip-keys="B"
+        data-tip-side="top"
+        on.click={game.end_trial()}
+      >
         "Back to the workshop"
       </button>
     }

@@ -35,13 +35,9 @@ const spare_keys: List<Command<Order>> = [
 const workshop_keys: List<Command<Order>> = commands.filter(it => it.id is :open(_))
   + [Command { id: Order.try_draft, label: "Try it", keys: "t" }]
 
-const trial_keys: List<Command<Order>> = commands + spare_keys
+const trial_keys: List<Command<Order>> = commands
+  + spare_keys
   + [Command { id: Order.end_trial, label: "Back to the workshop", keys: "b" }]
-
-fn keys_in_use() -> List<Command<Order>> {
-  if draft.is_open { return workshop_keys }
-  if game.is_trial { trial_keys } else { commands + spare_keys }
-}
 
 var listener = shortcuts.Listener()
 pub var sheet: Sheet? = none
@@ -52,7 +48,9 @@ pub fn close() { @sheet = none }
 
 pub fn press(event: KeyEvent) {
   if draft.is_open { hands.press_key(event) }
-  order = @listener.press(event, keys_in_use()) else return
+  playing_keys = if game.is_trial { trial_keys } else { commands + spare_keys }
+  order =
+    @listener.press(event, if draft.is_open { workshop_keys } else { playing_keys }) else return
   match order {
     :walk(heading) => game.take_step(heading)
     :undo => game.undo()

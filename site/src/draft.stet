@@ -97,6 +97,9 @@ pub live is_ready = @ruling is some(:ready(_))
 pub live can_save = @title is not none and @is_ready
 
 pub fn try_out() {
+  claim before game.begin_trial(chamber) { chamber.layout == old @layout }
+  claim never uses Storage.set
+
   if not @is_ready { return }
   chamber = Built.of(@layout) else return
   game.begin_trial(chamber)

@@ -85,16 +85,24 @@ pub fn enter(chamber: Chamber) {
 }
 
 pub fn begin_trial(draft: Built) {
+  claim identical(@run, Run(draft.chamber())) and is_in_step(@run, @playback)
+  claim identical(@set_aside, some(old @set_aside else old @run))
+
   if not @is_trial { @set_aside = @run }
   show(Run(draft.chamber()))
 }
 
 pub fn end_trial() {
+  claim @set_aside is none and identical(@run, old @set_aside else old @run)
+  claim if old is_in_step(@run, @playback) { is_in_step(@run, @playback) }
+
   if @set_aside.take() is some(run) { show(run) }
 }
 
 // This draft has just been saved, so any trial that opened its door now counts.
 pub fn credit_trials(saved: Built) {
+  claim if (old @wins).steps(saved.chamber().name) is not none { progress.note_finish called }
+
   if @wins.collect(saved.chamber().name) is some(run) { progress.note_finish(run) }
 }
 
@@ -133,13 +141,9 @@ pub fn take_step(heading: Heading) {
     progress.note_run called and (if room.is_solved() { progress.note_finish called })
   }
 
-  if not play_step(heading) { return }
-  if @is_trial {
-    if @run.attempt.room.is_door_open() { @wins.add(@run) }
-  } else {
-    if @run.attempt.room.is_door_open() { progress.note_finish(@run) }
-    progress.note_run(@run)
-  }
+  if not play_step(heading) or @set_aside is not none { return }
+  if @run.attempt.room.is_door_open() { progress.note_finish(@run) }
+  progress.note_run(@run)
 }
 
 // Returns whether the step was taken.
@@ -148,11 +152,18 @@ fn play_step(heading: Heading) -> Bool {
   claim if old is_in_step(@run, @playback) { is_in_step(@run, @playback) }
   claim result == (not was.is_solved() and step.outcome(was, heading) is not none)
   claim if result { @run.attempt.room == step.outcome(was, heading) }
+  claim identical(@set_aside, old @set_aside)
+  claim if result and @set_aside is not none and @run.attempt.room.is_solved() {
+    @wins.has_matched(@run)
+  } else {
+    identical(@wins, old @wins)
+  }
 
   moments = @run.take_step(heading)
   if moments.is_empty() { return false }
   @playback.add(moments)
   @aim = none
+  if @set_aside is not none and @run.attempt.room.is_door_open() { @wins.add(@run) }
   true
 }
 

@@ -24,7 +24,9 @@ pub view Victory() {
     <div class="row">
       <button on.click={game.restart()}>"Play again"</button>
       if game.is_trial {
-        <button class="primary" autofocus on.click={game.end_trial()}>"Back to the workshop"</button>
+        <button class="primary" autofocus on.click={game.end_trial()}>
+          "Back to the workshop"
+        </button>
       } else if game.next_chamber is some(next) {
         <button class="primary" autofocus on.click={game.enter(next)}>"Next chamber"</button>
       } else {

@@ -10,11 +10,17 @@ pub fn Wins.new() -> Wins { Wins {} }
 
 pub fn Wins.steps(self, name: Str) -> Int? { @runs.get(name)?.attempt.steps }
 
+// It has this run, or one of the same chamber that's no longer.
+pub spec fn Wins.has_matched(self, run: Run) -> Bool {
+  @steps(run.chamber.name) is some(best) and best <= run.attempt.steps
+}
+
 pub fn Wins.add(edit self, run: Run) {
   spec name = run.chamber.name
   spec steps = run.attempt.steps
   proved require run.attempt.room.is_solved()
   claim @steps(name) == min(steps, (old self).steps(name) else steps)
+  claim @has_matched(run)
   claim every other: Text { other == name or @steps(other) == (old self).steps(other) }
 
   if @steps(run.chamber.name) is some(best) and best <= run.attempt.steps { return }
