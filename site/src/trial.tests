@@ -1,11 +1,12 @@
 // Playing a draft without saving it.
-import test_tabs { BrowserTab, css, role }
+import random
+import test_tabs { BrowserTab, css, role, wait }
 import ./builder { drawn, open_workshop, press_keys, verdict }
 import ./player { choose, marked_runs, open_game, press_arrows, scene, steps_taken, walk }
 import ./rules/layout { moon_floor }
 import ./rules/library { posted_floor }
 import ./sharing { address_of, delete, heading, my_chambers }
-import ./workshop { moon_drawn, tab_to }
+import ./workshop { moon_drawn, save_as, tab_to }
 
 with test_tabs
 
@@ -241,4 +242,37 @@ test "a trial goes on when the chamber from before is deleted, which takes that 
     tab.visit(address_of("Moon", moon_floor()))
     expect my_chambers(tab) == ["Moon Par 4"]
   }
+}
+
+// What the page shows after each of some keys that are pressed at random.
+fn play_at_random(tab: BrowserTab, seed: Int) -> List<List<Text>> {
+  var rng = random.new(seed), seen = List<List<Text>>()
+  for _ in 0..16 {
+    tab.press(["w", "a", "s", "d", "w", "a", "s", "d", "z", "z", "r", "h"][rng.below(12)])
+    wait(2s)
+    seen.push([scene(tab)] + score(tab)[..2] + tab.texts(css(".notice p, .victory p, .reading p")))
+  }
+
+  seen
+}
+
+test "the same keys show the same things in a trial as in the chamber that its draft is saved as" {
+  set_time_limit(120s)
+  (seed, label) = each((1, "1. The First Step"), (2, "4. Sun and Moon"), (3, "13. Outweighed"))
+  tab = open_game()
+  choose(tab, label)
+  open_workshop(tab)
+  tab.click("Copy chamber")
+  try_draft(tab)
+  tried = play_at_random(tab, seed)
+  go_back(tab)
+  save_as(tab, "Saved")
+  expect play_at_random(tab, seed) == tried and tried.any(it => it != tried[0])
+}
+
+test "clicking, typing and reloading at random never breaks a trial" {
+  set_time_limit(120s)
+  tab = open_moon_draft()
+  try_draft(tab)
+  tab.run_random_steps(40)
 }
