@@ -86,7 +86,7 @@ The ticket left these open, so they were decided here:
   that's already down moves it. The start can't be removed.
 - Undo takes back up to 1,000 edits, including a new name, an empty floor or a copy.
 - Tabs share one draft. Undo's history ends at a reload, or when another tab changes the draft.
-- A reload returns to the workshop if that tab was in it.
+- A reload returns to the workshop if that tab was in it, or in a trial.
 - Deleting a chamber sends every tab that's in it to the last of the sixteen that you entered.
 - Anything after a `#` in the address is taken for a link, and is removed as soon as it's been read.
 
@@ -100,7 +100,8 @@ These must always hold:
 "Try it", or T, plays a ready draft from its start, whatever its name. "Back to the workshop", or B,
 ends the trial, and Undo still takes back your edits. A reload returns to the workshop too. Choosing
 a chamber or opening a good link ends the trial and goes there. A trial isn't entering a chamber, so
-"Back to …", "Copy chamber" and the list still mean the one that you were in, whose run is as it was.
+"Back to …", "Copy chamber" and the list still mean the one that you were in, whose run is as it
+was.
 
 If you've opened the door in a trial, saving the draft credits you with the shortest such run.
 
@@ -142,8 +143,8 @@ The ticket left these open, so they were decided here:
 
 - A click on a stone or a post means the tile that's under the pointer. So one on a tall stone's
   top walks toward the tile behind it, and may tip the floor.
-- A draft is judged in a worker. Saving a chamber, entering one or opening a link judges it on the
-  page's own thread, which for 40,000 positions stops the page for about half a second.
+- A draft is judged in a worker. Trying or saving it, entering a chamber or opening a link judges it
+  on the page's own thread, which for 40,000 positions stops the page for about half a second.
 - A browser that's killed, or two tabs that save at the same instant, may lose the last saves.
 
 ## What's proved
@@ -194,6 +195,21 @@ These hold for every room and every step, in any call that ends without a panic.
   for it. Forgetting a best or a run touches no other. A chamber is only deleted after you've said
   yes. That a deletion forgets the right ones, and what other tabs do then, is only tested.
 
+**Trials**
+
+- A trial begins at the start of the chamber that the draft's layout gives, with no steps, no hint
+  and nothing to undo, and beginning one saves nothing. What's proved below of steps, undo and
+  hints holds in it too. That saving the draft gives that same chamber is only tested.
+- Beginning a trial sets your run aside, and ending it brings back just what's set aside. A step
+  doesn't touch that. That nothing else does, unless its chamber is deleted, is only tested.
+- Only saving a draft or opening a link adds to "My chambers". That playing a trial saves nothing,
+  and never changes the draft, is only tested.
+- A step that opens a trial's door leaves that run, or one that's no longer, waiting under its
+  chamber's name. Every run that waits has opened that chamber's door. Adding one keeps the shorter,
+  and collecting one removes it, and neither touches another chamber's.
+- Runs are only collected for a chamber that has just been saved. That saving does collect its
+  run, and that the best then shows and is stored, is only tested.
+
 **Your run and your records**
 
 - The step count is always the length of a series of steps that leads from the chamber's start to
@@ -206,11 +222,12 @@ These hold for every room and every step, in any call that ends without a panic.
   and no other chamber's is touched. Undo then takes back its last 1,000 steps one at a time. A run
   that's over or at 0 steps leaves nothing, and one with a blocked step or an open door never
   comes back. Entering another chamber gives just what the shelf has for it, with no hint.
-- Each step that's taken calls for a save. That undos, restarts and rewinds do too, that nothing
-  else does, and that the shelf is written to the browser and read back, is only tested.
-- A run is sent to be saved when it opens the door, and never while the door is shut. Adding it
-  keeps the lower count for its chamber, and leaves every other record exactly as it was. That it's
-  really added and stored, and that nothing else erases your records, is only tested.
+- Each step that's taken outside a trial calls for a save. That undos, restarts and rewinds do too,
+  that nothing else does, and that the shelf is written to the browser and read back, is only
+  tested.
+- Outside a trial, a run is sent to be saved when it opens the door. None is while its door is shut.
+  Adding it keeps the lower count for its chamber, and leaves every other record exactly as it was.
+  That it's really added and stored, and that nothing else erases your records, is only tested.
 - When damaged records are sorted, each good best is kept, or a lower one for the same chamber, and
   nothing but good ones. Reading the text, and judging which bests are good, is only tested.
 - Three stars go to just the runs that are no longer than par, and two to the rest of those that
@@ -218,9 +235,10 @@ These hold for every room and every step, in any call that ends without a panic.
 - The animation takes a step's moments in order, and once it's done, it's on the last. A step, undo,
   restart, rewind, hint or change of chamber leaves it heading for the room that's being played.
 
-What's proved of app.stet, game.stet and progress.stet relies on Stet's model of a page, which is
-experimental. The proofs stop short of the controls and the screen. That a key or a click asks for
-the right thing, and that the page shows the right hint, warning, stars and picture, is only tested.
+What's proved of app.stet, game.stet, draft.stet and progress.stet relies on Stet's model of a page,
+which is experimental. The proofs stop short of the controls and the screen. That a key or a click
+asks for the right thing, and that the page shows the right hint, warning, stars and picture, is
+only tested.
 
 ## What's only tested
 
@@ -243,6 +261,8 @@ The tests of the rules compare them with a plain model of the game, which shares
   That no message covers a button is tried in four windows, and in two for the workshop.
 - The workshop's controls, its undo, its picture, and that it never shows an earlier verdict. The
   verdicts on 800 random drafts, with their tiles, are compared with the model's.
+- When a draft can be tried, and what a reload, the list, a link, a deletion or another tab does to
+  a trial. The same random keys are pressed in three trials and in the chambers saved from them.
 - That two tabs which receive, rename, play and delete built chambers at random keep each one's best
   and run its own, and that damage to one saved chamber drops no other.
 - All of the page: keys, mouse and touch, the browser's storage, two tabs at once, time zones,
@@ -259,10 +279,12 @@ The sounds are run by the tests, but nobody has listened to them.
 - site/src/rules has the game, with no vars or views. Start with room.stet and step.stet.
   run.stet has undo and hints, shelf.stet the runs under way, records.stet the bests, way.stet the
   words that claims use, and proofs/ the lemmas. For built chambers, read layout.stet, verdict.stet,
-  link.stet, built.stet and library.stet in that order.
+  link.stet, built.stet and library.stet in that order. wins.stet has the trials that wait for a
+  save.
 - site/src/scene draws it. playback.stet turns a step into motion, and lens.stet does perspective.
 - site/src has the state in game.stet, the saving in progress.stet, and the views from app.stet on.
-  The workshop's state is in draft.stet and hands.stet, and sharing.stet opens links.
+  The workshop's state is in draft.stet and hands.stet, and sharing.stet opens links. A trial is
+  played by game.stet, like any run.
 
 The page uses Stet's look, icons, dialog, tooltips, shortcuts, data_table and gestures. It leaves
 out toasts, because they float above the page and its dialogs, and so would cover buttons. A draft
