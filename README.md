@@ -149,7 +149,15 @@ The ticket left these open, so they were decided here:
 
 ## What's proved
 
-These hold for every room and every step, in any call that ends without a panic.
+These hold for every position and every step, unless the code panics. They stop short of three
+things, which are only tested:
+
+- The controls and the screen: that a key or a click leads to the right rule, and that the page
+  shows the right hint, warning, stars and picture.
+- Saving: what's written to the browser and read back, and what other tabs do with it. So nothing
+  below proves that a run, a best or a chamber is still there after a reload.
+- Turning a draft's or a link's pieces into the floor that's judged and played, and copying a
+  chamber into a draft.
 
 **The floor**
 
@@ -167,10 +175,10 @@ These hold for every room and every step, in any call that ends without a panic.
 **Pars, hints and dead ends**
 
 - The solver's way opens the door, and no way is shorter. It finds none only if there is none.
-- A day's floor can be solved in its par and in no fewer steps, and that par is from 14 to 30. It's
-  built for the date that your device gives as you choose it.
+- A day's floor can be solved in its par and in no fewer steps, and that par is from 14 to 30. That
+  you get the floor for your device's date as you choose it is only tested.
 - A hint begins a shortest way and gives its true length, or rightly says that there's no way. That
-  stays true of the room being played through every step, undo, restart and change of chamber.
+  stays true of the position being played through every step, undo, restart and change of chamber.
 - A warning of a dead end is never false, and the small floors never miss one.
 - A route, for a click or a hint, ends just where its steps lead, and moves no stone before the
   last.
@@ -178,8 +186,8 @@ These hold for every room and every step, in any call that ends without a panic.
 **Built chambers**
 
 - A draft has one start, at most one stone and one carving of each kind, and nothing off its floor.
-  Placing, moving and removing touch no other tile, and narrowing is refused just when something
-  lies outside.
+  Placing, moving or removing one thing disturbs no other, and narrowing is refused just when
+  something lies outside.
 - A draft is called unfinished, tipping, too intricate, impossible or ready just when it is, in that
   order. Its par is the fewest steps that open its door. If it's impossible, the stones that are
   named are just those that can never lock, and either of the other two reasons is true if it's
@@ -188,57 +196,55 @@ These hold for every room and every step, in any call that ends without a panic.
   in no fewer steps. That the page enters a built chamber in no other way is only tested.
 - Reading what follows a link's `#` gives back exactly the name, width, threshold and pieces that
   were written there. That the browser carries it, and that old links keep their meaning, is only
-  tested. So is turning those pieces into the room that's judged and played, and copying a chamber.
-- The name that a built chamber's best and run are saved under is made from its layout and par
-  alone. No other layout, temple chamber or day's floor has it.
+  tested.
+- A built chamber's best and run are filed under its width, threshold, pieces and par, and not under
+  your name for it. No different chamber, temple chamber or day's floor is filed in the same place.
 - Saving, receiving or removing a chamber changes no other, and one that's received keeps your name
-  for it. Forgetting a best or a run touches no other. A chamber is only deleted after you've said
-  yes. That a deletion forgets the right ones, and what other tabs do then, is only tested.
+  for it. Forgetting a best or a run touches no other. That a deletion forgets the right ones is
+  only tested.
+- "Delete" does nothing until you've said yes. But a damaged chamber is dropped without asking, and
+  it's only tested that a sound one never is.
 
 **Trials**
 
-- A trial begins at the start of the chamber that the draft's layout gives, with no steps, no hint
-  and nothing to undo, and beginning one saves nothing. What's proved below of steps, undo and
-  hints holds in it too. That saving the draft gives that same chamber is only tested.
-- Beginning a trial sets your run aside, and ending it brings back just what's set aside. A step
-  doesn't touch that. That nothing else does, unless its chamber is deleted, is only tested.
-- Only saving a draft or opening a link adds to "My chambers". That playing a trial saves nothing,
-  and never changes the draft, is only tested.
-- A step that opens a trial's door leaves that run, or one that's no longer, waiting under its
-  chamber's name. Every run that waits has opened that chamber's door. Adding one keeps the shorter,
-  and collecting one removes it, and neither touches another chamber's.
-- Runs are only collected for a chamber that has just been saved. That saving does collect its
-  run, and that the best then shows and is stored, is only tested.
+- A trial begins at the start of the draft's chamber, with no steps, no hint and nothing to undo.
+  What's proved of steps, undo and hints holds in it too. That saving the draft gives that same
+  chamber is only tested.
+- Beginning a trial saves nothing. That playing or ending one never changes the draft, adds to "My
+  chambers" or saves anything else is only tested.
+- Your own run is set aside when a trial begins, is untouched by the trial's steps, and comes back
+  when it ends. That nothing else disturbs it meanwhile is only tested.
+- When a trial opens its door, the shortest such run for that chamber is remembered, and no other
+  chamber's is touched. Each run that's remembered really did open its own chamber's door.
+- A remembered run can only be credited to its own chamber. That it waits until you save that draft,
+  and is then credited just once, is only tested.
 
 **Your run and your records**
 
 - The step count is always the length of a series of steps that leads from the chamber's start to
-  the room being played. A step adds one, unless it's blocked or the door is open.
-- Undo brings back the room and the count from before the last step or restart. A restart goes to
-  the start. A rewind goes there, or to where some undos would lead and the door can be opened.
+  the position being played. A step adds one, unless it's blocked or the door is open.
+- Undo brings back the position and the count from before the last step or restart. A restart goes
+  to the start. A rewind goes there, or back to an earlier position from which the door can open.
 - Choosing the chamber that you're in leaves your run as it is. If its door is open, it's a restart
   that one undo takes back.
-- A run that's put on the shelf of runs under way comes back with the same steps and the same room,
-  and no other chamber's is touched. Undo then takes back its last 1,000 steps one at a time. A run
-  that's over or at 0 steps leaves nothing, and one with a blocked step or an open door never
-  comes back. Entering another chamber gives just what the shelf has for it, with no hint.
-- Each step that's taken outside a trial calls for a save. That undos, restarts and rewinds do too,
-  that nothing else does, and that the shelf is written to the browser and read back, is only
-  tested.
-- Outside a trial, a run is sent to be saved when it opens the door. None is while its door is shut.
-  Adding it keeps the lower count for its chamber, and leaves every other record exactly as it was.
-  That it's really added and stored, and that nothing else erases your records, is only tested.
-- When damaged records are sorted, each good best is kept, or a lower one for the same chamber, and
-  nothing but good ones. Reading the text, and judging which bests are good, is only tested.
+- A run under way that's put away comes back with the same steps and the same position, and no other
+  chamber's is touched. Undo then takes back its last 1,000 steps one at a time. A run that's over
+  or at 0 steps isn't kept, and one with a blocked step or an open door never comes back. Entering
+  another chamber gives just the run that was kept for it, with no hint.
+- Outside a trial, each step asks for a save. That undos, restarts and rewinds do too, and that
+  nothing else does, is only tested.
+- Outside a trial, opening the door offers a run as a best, and no run with a shut door is ever
+  offered. Adding one keeps the lower count for its chamber, and leaves every other best as it was.
+  That it's really added, and that nothing else erases your bests, is only tested.
+- When some saved bests are bad, each good one is kept, or a lower one for the same chamber, and no
+  bad one is. Telling the good from the bad is only tested.
 - Three stars go to just the runs that are no longer than par, and two to the rest of those that
   are at most half as long again.
-- The animation takes a step's moments in order, and once it's done, it's on the last. A step, undo,
-  restart, rewind, hint or change of chamber leaves it heading for the room that's being played.
+- The animation shows a step and its slides in order, and once it's done, it's on the last. A step,
+  undo, restart, rewind, hint or change of chamber leaves it heading for the position being played.
 
 What's proved of app.stet, game.stet, draft.stet and progress.stet relies on Stet's model of a page,
-which is experimental. The proofs stop short of the controls and the screen. That a key or a click
-asks for the right thing, and that the page shows the right hint, warning, stars and picture, is
-only tested.
+which is experimental.
 
 ## What's only tested
 
