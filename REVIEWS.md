@@ -62,3 +62,63 @@ Each of these was seen. README.md allows or names all but the last.
 - **Holding Enter on the card's "Back to the workshop" edits the draft.** The key's first repeat uses
   the workshop's tool at its cursor. With Remove chosen and the cursor on the moon's carving, the
   carving was gone. Undo takes it back.
+
+## 2027-01-09, of d0ff6ef (issue 23)
+
+A second look at the same code, where the review above didn't go. The built site was played in
+Chromium, with a mouse, keys and an emulated touch screen. Two more bugs were seen. The two above
+weren't tried again, and no code has changed since. No real phone or killed browser was tried.
+
+These were tried, and were right:
+
+- Today's floor on 1,100 dates, of which the slowest opened in 0.2 s. It opens with the same date
+  and par in six locales, including ones with other calendars and digits.
+- A tab that was frozen, or away at another page, while a second tab edited the draft and won a
+  chamber. Nothing was lost. The workshop still gives a verdict when its worker can't be loaded.
+- Keys behind the list and the help, in the name and the threshold, with Ctrl or Alt, and after the
+  focused button is disabled. A name typed by an input method, or with half an emoji.
+- Nineteen odd links, such as with a query, trailing punctuation or a million characters. Deleting a
+  chamber whose link is showing. A quick double tap on "Delete" doesn't answer its question.
+- Phones held sideways, windows from 1 by 1 to 5120 by 2880, and a saved run of 20,000 steps.
+- About 4,200 random keys, clicks, taps, links and reloads. There was no panic, and each run under
+  way that was checked came back as it was left.
+
+### Bugs
+
+**1. In the workshop, Enter can wipe the draft instead of using the tool.**
+
+- Input: with nothing saved, open the workshop and click "Empty", or reach it by Tab and press
+  Enter. Then press Up, Left, Left, M, Right, Right, Right, Shift+M, Down, O and Down. The draft is
+  ready with par 6, the cursor is at 1 east 1 south, and the page says "Choose a free tile for a
+  post." Press Enter.
+- Right: a post goes on that tile, as it does if "Empty" wasn't pressed first. The workshop and
+  README.md both say that the arrow keys choose a tile, and that Enter uses the tool there.
+- Seen: the whole draft is emptied, and the verdict is "Unfinished. There's no stone yet." Undo
+  brings it back, but after a reload it's gone for good. If the last button pressed was "Copy
+  chamber", Enter replaces the draft with a fresh copy, and if it was "Undo", Enter takes back an
+  edit. After a tool's button or a width's, it does nothing: click "Post", press Up and Enter, and
+  there's no post. In each case the arrows and the tools' own keys go on working on the floor.
+
+**2. A double click on a chamber in the list walks the explorer, and can lose the chamber.**
+
+- Input: at 1280 by 720, with nothing saved, open the list. Double-click the middle of "1. The First
+  Step", with 0.15 s between the clicks.
+- Right: The First Step at 0 steps, since the player has only chosen it. README.md says that
+  choosing the chamber that you're in leaves your run as it is.
+- Seen: the explorer walks to 1 west 1 north, the moon slides north, and the page says "The door
+  can't be opened from here" at 2 steps. That run is saved, and is there after a reload. Undo takes
+  it back. The Swing opens at 2 steps in the same way, and The Doorstop at 1 with 0.25 s between
+  the clicks. All three happen at 1440 by 800 and 1920 by 950 too. By touch, a double tap lost The
+  First Step at 360 by 640, and added a step to a run under way in Two Slopes at 390 by 844.
+
+### For the owner to decide
+
+Each of these was seen. README.md allows the first.
+
+- **One step in an idle tab erases a long run.** Open The Sanctum in two tabs, take ten steps in
+  one, and close it. The other's list marks no run, and choosing The Sanctum there shows 0 steps.
+  One step then replaces the saved ten without a word, and nothing brings them back.
+- **M edits the draft where the page says that it's for the sound.** In the workshop, the help and
+  the sound button's tip still give M, but it moves the moon to the cursor and leaves the sound on.
+- **Letter keys go by the letter, and not by the key.** With a Russian layout's key events, the D
+  and Z keys did nothing.
