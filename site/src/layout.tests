@@ -1,7 +1,7 @@
 // Whether the notices keep clear of the floor, and the messages of the buttons.
 import test_tabs { BoundingBox, BrowserTab, css }
 import ./builder { drawn, open_workshop, spot, tap_tile, verdict }
-import ./player { choose, open_game, press_arrows, steps_taken, walk }
+import ./player { choose, open_device, open_game, press_arrows, steps_taken, walk }
 import ./rules/floor { Floor }
 import ./rules/layout { moon_floor }
 import ./rules/temple { chambers }
@@ -287,4 +287,12 @@ test "on a small phone, both ways back are in sight after a scroll, and no messa
   expect_in_sight(tab, [css(".brief h2"), css(".victory button, .tools button")])
   expect_buttons_clear(tab, "body")
   expect not tab.bounding_box(css(".message")).overlaps(tab.bounding_box(css(".brief h2")))
+}
+
+test "on a touch screen, Undo, Restart and Hint aren't cut off in The First Step" {
+  (width, height) = each((360, 640), (375, 667), (360, 740))
+  tab = open_device(width, height)
+  for target in ["Undo", "Restart", "Hint"] {
+    expect is_in_window(tab.bounding_box(target), width, height)
+  }
 }

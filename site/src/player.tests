@@ -13,6 +13,16 @@ pub fn open_game(time_zone: Str = "UTC", address: Str = "/", browser: Str = "tab
   tab
 }
 
+// A touch screen has larger buttons than a window of the same size.
+pub fn open_device(width: Int, height: Int, is_touch: Bool = true) -> BrowserTab {
+  tab = open_blank_tab()
+  if is_touch { tab.add_touch_screen() }
+  tab.set_frame_rate(2)
+  tab.resize(width, height)
+  tab.visit("/")
+  tab
+}
+
 // Presses an arrow key for each letter of a route such as "enw", without waiting between them.
 pub fn press_arrows(tab: BrowserTab, route: Str) {
   for letter in route.bytes {
