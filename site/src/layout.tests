@@ -12,7 +12,7 @@ import ./trial { trial_heading }
 with test_tabs
 
 // The part of the window that holds every tile, and the tallest stone on any of them.
-fn floor_box(tab: BrowserTab, floor: Floor, tilts: [Tilt]) -> BoundingBox {
+pub fn floor_box(tab: BrowserTab, floor: Floor, tilts: [Tilt]) -> BoundingBox {
   canvas = tab.bounding_box(css("#floor"))
   var left = canvas.width, right = 0.0, top = canvas.height, bottom = 0.0
   for tilt in tilts {
