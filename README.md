@@ -44,6 +44,9 @@ The brief left these open, so they were decided here:
 - Hints and warnings have a strip of their own under the floor. At 360 by 640 or larger, no notice
   covers a tile or a stone, or moves the floor. The card for an open door isn't counted as a notice,
   since that chamber is over, and it does cover some of the floor.
+- At 360 by 640 or larger, the whole floor is in the window together with Undo, Restart and Hint, or
+  with "Try it" and "Save and play". On a touch screen those are at least 44 pixels tall. The floor
+  shrinks to make room, a name is cut short after four lines, and a new floor scrolls into view.
 - No message covers a button. Messages go under the buttons, or on a narrow screen over the advice,
   and stay until they're dismissed. On a small phone a second one hides the chamber's name too.
 - A day's floor goes by the date on your own device, and a date's floor never changes.
@@ -265,6 +268,7 @@ The tests of the rules compare them with a plain model of the game, which shares
   chamber a reload returns to, which runs count as an earlier day's, and the list's marks.
 - That no notice covers or moves the floor. Five kinds are tried in eight windows, from 360 by 640.
   That no message covers a button is tried in four windows, and in two for the workshop.
+- That the floor and its buttons are in the window, on eight devices, six of them with touch.
 - The workshop's controls, its undo, its picture, and that it never shows an earlier verdict. The
   verdicts on 800 random drafts, with their tiles, are compared with the model's.
 - When a draft can be tried, and what a reload, the list, a link, a deletion or another tab does to

@@ -15,6 +15,8 @@
 
 /* The frame: the stage fills the window, beside a column of everything else. */
 
+body, .temple { background: var(--panel) }
+
 .temple {
   display: grid;
   grid-template:
@@ -25,7 +27,6 @@
     "stage balance" 1fr
     / minmax(0, 1fr) 23rem;
   min-height: 100dvh;
-  background: var(--panel);
 }
 
 .masthead, .brief, .tools, .balance, .settings { padding: 0.75rem 1.25rem }
@@ -66,6 +67,7 @@
 .brief { grid-area: brief; display: grid; gap: 0.25rem; padding-bottom: 0 }
 .eyebrow { margin: 0; font-size: 0.72rem; letter-spacing: 0.12em; text-transform: uppercase; color: var(--brass) }
 .brief h2 { margin: 0; font: 600 1.6rem / 1.2 var(--font-heading); overflow-wrap: anywhere }
+.brief h2 { display: -webkit-box; -webkit-box-orient: vertical; -webkit-line-clamp: 4; overflow: hidden }
 .advice { margin: 0; color: var(--muted-foreground) }
 
 .tools { grid-area: tools; display: grid; gap: 0.5rem }
@@ -295,7 +297,23 @@ dialog > header p { margin: 0; color: var(--brass) }
 /* A narrow window that's upright has one column, with the buttons just under the floor. */
 
 @media (max-width: 60rem) and (orientation: portrait), (max-width: 36rem) {
-  .temple { grid-template: "masthead" auto "brief" auto "stage" auto "tools" auto "balance" 1fr / minmax(0, 1fr) }
+  /* The stage gets the height that the rest of the first screen leaves, so the buttons stay in
+     sight whatever their size. The last row takes none of it, and runs on below the window. */
+  .temple {
+    grid-template:
+      "masthead" auto
+      "brief" auto
+      "stage" minmax(16rem, calc(min(116vw, 60svh) + var(--notice-height)))
+      "tools" auto
+      "balance" 0
+      / minmax(0, 1fr);
+    align-content: start;
+    height: 100svh;
+    min-height: 0;
+  }
+
+  .stage { position: relative; height: auto }
+  .balance, .settings { align-self: start }
   .masthead, .brief, .tools, .balance, .settings { padding-inline: 1rem }
   .brief { padding-block: 0.5rem }
   .brief h2 { font-size: 1.3rem }
@@ -314,16 +332,7 @@ dialog > header p { margin: 0; color: var(--brass) }
   .temple > .messages > * { display: flow-root; background: var(--panel) }
   .temple > .messages :is(.message, [role]) { margin-bottom: 0.1rem; padding-block: 0 }
 
-  /* The canvas gives way on a short screen, so that the buttons stay in sight. */
-  .stage {
-    position: relative;
-    height: calc(min(116vw, max(min(60svh, 100svh - 20rem), 16rem)) + var(--notice-height));
-  }
-
   .brief.long h2 { font-size: 1rem }
-  .brief.long + .stage { height: calc(min(116vw, max(min(60svh, 100svh - 22rem), 14rem)) + var(--notice-height)) }
-
-  .workshop .stage { height: calc(min(116vw, max(min(60svh, 100svh - 21.25rem), 16rem)) + var(--notice-height)) }
   .workshop .brief { min-height: 4.75rem }
   .workshop .tools { padding-block: 0.4rem }
   .workshop .settings { padding-top: 0.3rem }

@@ -59,6 +59,16 @@ task follow_links {
   if not router.fragment().is_empty() { sharing.open_link() }
 }
 
+// This changes whenever the player goes to another floor, or to the workshop.
+live whereabouts = (draft.is_open, game.is_trial, game.chamber.name)
+
+// On a phone, the page may have been scrolled down to the draft's settings or to the ledger.
+task show_the_floor {
+  restart on @whereabouts
+
+  Window.scroll("html", 0, 0)
+}
+
 view Page() {
   <main class="temple dark" class.workshop={draft.is_open} on.keydown={commands.press(event)}>
     <Masthead/>

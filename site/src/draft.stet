@@ -103,9 +103,6 @@ pub fn try_out() {
   if not @is_ready { return }
   chamber = Built.of(@layout) else return
   game.begin_trial(chamber)
-
-  // On a phone, the page may have been scrolled down to the draft's settings.
-  Window.scroll("html", 0, 0)
 }
 
 pub fn save_and_play() {
