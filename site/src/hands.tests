@@ -1,6 +1,7 @@
 import test_tabs { BrowserTab, css }
-import ./builder { click_tile, drawn, open_workshop, point_at, press_keys }
+import ./builder { click_tile, drawn, open_workshop, point_at, press_keys, verdict }
 import ./player { open_game }
+import ./workshop { tab_to }
 
 with test_tabs
 
@@ -68,4 +69,33 @@ test "what's held is let go when an undo changes the floor under it" {
   tab = open_bench()
   press_keys(tab, "right o v z")
   expect remark(tab) == "Choose something to move, or a tool below."
+}
+
+test "after a click on Empty, Enter uses the tool, until Empty is reached by Tab" {
+  set_time_limit(120s)
+  tab = open_bench()
+  tab.click("Empty")
+  press_keys(tab, "up left left m right right right shift+m down o down")
+  expect verdict(tab) == "Ready. Par is 6."
+  tab.press("enter")
+  expect pieces(tab).ends_with("There are posts at 1 east, 1 east 1 south.")
+  expect verdict(tab).starts_with("Impossible. The moon can never lock.")
+  tab.press("z")
+  expect verdict(tab) == "Ready. Par is 6."
+  tab_to(tab, "Empty")
+  tab.press("enter")
+  expect pieces(tab) == "the pivot."
+}
+
+test "after a click on Post or Undo, an arrow and Enter put down a post" {
+  set_time_limit(120s)
+  tab = open_bench()
+  press_keys(tab, "up left left m right right right shift+m")
+  tab.click("Post")
+  press_keys(tab, "down enter")
+  expect pieces(tab).ends_with("There are posts at 1 east.") and verdict(tab) == "Ready. Par is 6."
+  tab.click("Undo")
+  expect verdict(tab) == "Ready. Par is 4."
+  press_keys(tab, "down up enter")
+  expect pieces(tab).ends_with("There are posts at 1 east.") and verdict(tab) == "Ready. Par is 6."
 }
