@@ -1,3 +1,4 @@
+import random
 import test_tabs { BrowserTab, css }
 import ./builder { click_tile, drawn, open_workshop, point_at, press_keys, verdict }
 import ./player { open_game }
@@ -98,4 +99,25 @@ test "after a click on Post or Undo, an arrow and Enter put down a post" {
   expect verdict(tab) == "Ready. Par is 4."
   press_keys(tab, "down up enter")
   expect pieces(tab).ends_with("There are posts at 1 east.") and verdict(tab) == "Ready. Par is 6."
+}
+
+const floor_keys: List<Text> =
+  ["up", "right", "down", "left", "delete"] + tools.map(it => "{it.keys}")
+
+test "whichever button came before, a key on the floor and then Enter do as if none had the focus" {
+  set_time_limit(120s)
+  var rng = random.new(each(0..2))
+  buttons: List<Text> = ["Copy chamber", "Undo", "Empty", "7 wide", "5 wide", "Turn sound off"]
+  (tab, twin) = (open_bench(), open_game(browser: "twin"))
+  open_workshop(twin)
+  for button in buttons + rng.sample(tools.map(it => it.label), 4) {
+    (is_clicked, key) = (rng.below(2) == 0, floor_keys[rng.below(floor_keys.size)])
+    for it in [tab, twin] {
+      if is_clicked { it.click(button) } else { it.press_in(button, "enter") }
+    }
+
+    twin.focus(css("#draft"))
+    for it in [tab, twin] { press_keys(it, "{key} enter") }
+    expect tab.screen() == twin.screen()
+  }
 }
