@@ -79,7 +79,8 @@ draft, and then saves it and enters it. One that you have already keeps your nam
 
 Choose a tool and click or tap a tile, or drag something to move it. The arrow keys choose a tile,
 and Enter uses the tool there. So does a tool's own key: V moves, X removes, O is a post, Y is the
-start, and L, M, S, E and P are the stones, or with Shift their carvings. Z undoes.
+start, and L, M, S, E and P are the stones, or with Shift their carvings. Z undoes. An arrow or a
+tool's key gives the floor the focus, so Enter only presses a button that you've gone to since.
 
 The ticket left these open, so they were decided here:
 

@@ -108,6 +108,9 @@ fn refuse(cell: Cell) { @refusal = "That tile already holds {words.thing(cell)}.
 // A tool's key chooses it and uses it.
 pub fn press_key(event: KeyEvent) {
   order = @listener.press(event, orders) else return
+
+  // Otherwise Enter would go to whichever button was pressed last.
+  if order is :aim(_) | :use(_) { Window.focus("draft") }
   match order {
     :aim(heading) => if draft.layout.at(@cursor.next(heading)) is not none {
       @aim = @cursor.next(heading)
