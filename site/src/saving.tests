@@ -1,8 +1,12 @@
 // What's saved, and what the player is told, when the browser's storage is full for a while.
+import random
 import test_tabs { BrowserTab, role }
 import ./player { open_game, press_arrows }
-import ./rules/layout { Layout, Mark, moon_floor }
-import ./rules/library { posted_floor }
+import ./rules/built
+import ./rules/layout { Layout, Mark, moon_floor, tile }
+import ./rules/library { Library, posted_floor }
+import ./rules/records { Records }
+import ./rules/shelf { Shelf }
 import ./sharing { address_of, my_chambers }
 
 with test_tabs
@@ -49,4 +53,60 @@ test "once there's room, a tab saves again, and keeps what another tab saved mea
   expect not was_told(tab)
   tab.reload()
   expect my_chambers(tab) == ["Post Par 6", "Moon Par 4", "Low Best 2, par 2"]
+}
+
+// What a reload would find.
+data Stored { library: Library, records: Records, shelf: Shelf }
+
+fn stored(tab: BrowserTab) -> Stored {
+  Stored {
+    library: Library.from_text(tab.stored(:local, "chambers") else ""),
+    records: Records.from_text(tab.stored(:local, "records") else "") else Records(),
+    shelf: Shelf.from_text(tab.stored(:local, "runs") else ""),
+  }
+}
+
+fn Stored.has_best(self, name: Str, steps: Int) -> Bool {
+  @records.best.get(name) is some(best) and best <= steps
+}
+
+// The moon floor with a post along its south rim, which leaves its par at 4.
+fn numbered_floor(number: Int) -> Layout {
+  var layout = moon_floor()
+  layout.place(tile(number - 2, -2), :post)
+  layout
+}
+
+test "as storage fills and empties, two tabs save each chamber and best or say so, and lose none" {
+  set_time_limit(240s)
+  var rng = random.new(each(0..3))
+  tabs = [open_game(), open_game()]
+  names = List.filled_by(5, number => built.name_of(numbered_floor(number), 4))
+  for _ in 0..12 {
+    (tab, number, is_full) = (tabs[rng.below(2)], rng.below(5), rng.below(5) < 2)
+    (before, name) = (stored(tab), names[number])
+    for it in tabs { it.set_storage_full(is_full) }
+    tab.visit(address_of("Floor {rng.below(100)}", numbered_floor(number)))
+    is_kept = stored(tab).library.title_of(name) is not none
+    expect (was_told(tab) and is_full) or is_kept
+
+    // The last of these stops short of the door.
+    route = ["eeww", "eweeww", "eweweeww", "e"][rng.below(4)]
+    tab.press("r")
+    press_arrows(tab, route[..route.size - 1])
+    _ = was_told(tab)
+    press_arrows(tab, route[route.size - 1..])
+    (after, is_told) = (stored(tab), was_told(tab))
+    if route == "e" {
+      expect is_full or after.shelf.has(name)
+    } else {
+      expect (is_told and is_full) or (is_kept and after.has_best(name, route.size))
+    }
+
+    for layout, label in before.library.labels { expect after.library.labels.get(layout) == label }
+    for other, best in before.records.best { expect after.has_best(other, best) }
+    for other in names {
+      expect other == name or after.shelf.has(other) or not before.shelf.has(other)
+    }
+  }
 }
