@@ -141,7 +141,9 @@ The ticket left these open, so they were decided here:
   believes a saved par, but a chamber is judged again whenever it's entered. If it isn't ready with
   that par, it's dropped and the page says so. A damaged draft gives an empty floor.
 - If saving fails, the page says so and play goes on. Your runs, your draft and any new chambers
-  then last as long as the page does.
+  then last as long as the page does. The message goes once everything has been saved. If you
+  dismiss it, it comes back for each chamber or best that can't be saved, but not for each step or
+  edit.
 
 ## Limits
 

@@ -59,7 +59,7 @@ pub view Atlas(on.close) {
         <Icon name={icons.x}/>
       </button>
     </header>
-    <Messages/>
+    <Messages is_in_dialog/>
     if @today is some(today) {
       <Daily today={today} floor={@todays_floor} on.choose={choose_daily()}/>
     }

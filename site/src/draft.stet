@@ -18,7 +18,7 @@ Draft is Json
 fn empty_draft() -> Draft { Draft { name: "My chamber", layout: Layout() } }
 
 // Tabs share the draft, so an undo after another tab's edit would erase that edit.
-live slot = storage.slot("draft", empty_draft(), on.outside_change: @history.clear())
+live slot = storage.slot("draft", empty_draft(), shows_notice: false, on.outside_change: @history.clear())
 var history = undo.History<Draft>.new()
 
 // Whether the last edit was to the name, since typing one counts as a single edit.
@@ -28,6 +28,7 @@ pub live name = @slot.value.name
 pub live title = Title.of(@name)
 pub live layout = @slot.value.layout
 pub live can_undo = @history.can_undo()
+pub live is_unsaved = @slot.has_failed
 
 // Whether this tab is in the workshop. A trial only hides it, so a reload comes back to it.
 live open_slot = storage.slot("workshop", false, area: :session, shows_notice: false)

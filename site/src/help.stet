@@ -14,7 +14,7 @@ pub view Help(on.close) {
         <Icon name={icons.x}/>
       </button>
     </header>
-    <Messages/>
+    <Messages is_in_dialog/>
     <div class="columns">
       <div class="wide">
         <Rules/>

@@ -17,8 +17,22 @@ pub fn show(message: Message) {
 
 pub fn dismiss(message: Message) { @shown.retain(other => other != message) }
 
-// Stet's own notices, such as that saving has failed, come here too. A dialog needs its own.
-pub view Messages() {
+// Stet has a notice for a failed save, but it can't be brought back once it's been dismissed.
+var tells_of_failed_save = false
+
+pub fn show_failed_save() {
+  @tells_of_failed_save = true
+  scroll_to_failed_save()
+}
+
+pub fn scroll_to_failed_save() {
+  if @tells_of_failed_save { Window.scroll_into_view("failed-save") }
+}
+
+pub fn dismiss_failed_save() { @tells_of_failed_save = false }
+
+// Stet's own notices come here too. A dialog needs its own.
+pub view Messages(is_in_dialog: Bool = false) {
   <div class="messages">
     <div aria-live="polite">
       for message in @shown key message {
@@ -30,6 +44,14 @@ pub view Messages() {
         </div>
       }
     </div>
+    if @tells_of_failed_save {
+      <div id={if is_in_dialog { none } else { "failed-save" }}>
+        <div role="alert">
+          <span>"Your changes couldn't be saved on this device."</span>
+          <button on.click={dismiss_failed_save()}>"Dismiss"</button>
+        </div>
+      </div>
+    }
     <Notices/>
     <Notices status/>
   </div>

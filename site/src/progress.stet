@@ -13,15 +13,27 @@ import ./rules/run { Run }
 import ./rules/shelf { Shelf }
 import ./rules/temple { Chamber, chambers }
 
-live slot = storage.slot("records", Records(), from_text: Records.from_text)
-live runs_slot = storage.slot("runs", Shelf(), from_text: Shelf.from_text, to_text: Shelf.to_text)
+live slot = storage.slot("records", Records(), from_text: Records.from_text, shows_notice: false)
 
-live library_slot =
-  storage.slot("chambers", Library(), from_text: Library.from_text, to_text: Library.to_text)
+live runs_slot = storage.slot(
+  "runs",
+  Shelf(),
+  from_text: Shelf.from_text,
+  to_text: Shelf.to_text,
+  shows_notice: false,
+)
+
+live library_slot = storage.slot(
+  "chambers",
+  Library(),
+  from_text: Library.from_text,
+  to_text: Library.to_text,
+  shows_notice: false,
+)
 
 // The name of the chamber that this tab is in. A new tab goes by the last that any tab entered.
 live tab_place = storage.slot("place", "", area: :session, shows_notice: false)
-live last_place = storage.slot("place", "")
+live last_place = storage.slot("place", "", shows_notice: false)
 live place = @tab_place.found else @last_place.value
 
 var has_told = false
@@ -29,6 +41,9 @@ var has_told = false
 pub live records = @slot.value
 pub live shelf = @runs_slot.value
 pub live my_chambers = @library_slot.value
+
+pub live is_unsaved =
+  @slot.has_failed or @runs_slot.has_failed or @library_slot.has_failed or @last_place.has_failed
 
 // Call this only when the run has changed, since another tab may have saved a later one.
 pub fn note_run(run: Run) {
@@ -83,14 +98,20 @@ pub fn note_finish(run: Run) {
   if not can_save(run) { return }
   drop_bad_records()
   @slot.change(it => it.add(run))
+
+  // A built chamber's best is no use without the chamber.
+  is_built = built.named(run.chamber.name) is not none
+  if @slot.has_failed or (is_built and @library_slot.has_failed) { messages.show_failed_save() }
 }
 
 pub fn note_built(chamber: Built, title: Title) {
   @library_slot.change(it => it.save(chamber, title))
+  if @library_slot.has_failed { messages.show_failed_save() }
 }
 
 pub fn note_received(chamber: Built, title: Title) {
   @library_slot.change(it => it.receive(chamber, title))
+  if @library_slot.has_failed { messages.show_failed_save() }
 }
 
 // One of the player's chambers, ready to play. If it turns out to be damaged, it's dropped.

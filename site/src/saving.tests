@@ -1,13 +1,16 @@
 // What's saved, and what the player is told, when the browser's storage is full for a while.
 import random
 import test_tabs { BrowserTab, role }
-import ./player { open_game, press_arrows }
+import ./builder { open_workshop }
+import ./layout as layout_tests { is_in_window }
+import ./player { open_device, open_game, press_arrows }
 import ./rules/built
 import ./rules/layout { Layout, Mark, moon_floor, tile }
 import ./rules/library { Library, posted_floor }
 import ./rules/records { Records }
 import ./rules/shelf { Shelf }
 import ./sharing { address_of, my_chambers }
+import ./workshop { save_as }
 
 with test_tabs
 
@@ -38,6 +41,18 @@ test "each chamber and best that can't be saved is told of, though the last was 
   expect not was_told(tab)
   press_arrows(tab, "n")
   expect was_told(tab)
+}
+
+test "a draft that can't be saved is told of in sight, on a phone that's upright or sideways" {
+  set_time_limit(120s)
+  (width, height) = each((360, 640), (640, 280))
+  tab = open_device(width, height)
+  tab.set_storage_full(true)
+  open_workshop(tab)
+  tab.click("Copy chamber")
+  expect was_told(tab)
+  save_as(tab, "Mine")
+  expect is_in_window(tab.bounding_box(role(:alert)), width, height) and was_told(tab)
 }
 
 test "once there's room, a tab saves again, and keeps what another tab saved meanwhile" {

@@ -4,8 +4,9 @@ import random
 import storage
 import ./scene/playback { Cue }
 
-live muted = storage.slot("muted", false)
+live muted = storage.slot("muted", false, shows_notice: false)
 pub live is_muted = @muted.value
+pub live is_unsaved = @muted.has_failed
 
 // A browser allows sound only after a click or a key press, and every cue follows one.
 var audio: AudioContext? = none
