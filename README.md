@@ -144,6 +144,10 @@ The ticket left these open, so they were decided here:
   then last as long as the page does. The message goes once everything has been saved. If you
   dismiss it, it comes back for each chamber or best that can't be saved, but not for each step or
   edit.
+- Once there's room, the next step, chamber or best saves what failed too. If another tab has saved
+  meanwhile, all of its work is kept, with the lower of two bests, and a deletion that had failed is
+  given up. Until that save, the tab doesn't show what the others have done. Of two drafts, the one
+  that's edited last is kept.
 
 ## Limits
 
@@ -244,6 +248,10 @@ things, which are only tested:
   That it's really added, and that nothing else erases your bests, is only tested.
 - When some saved bests are bad, each good one is kept, or a lower one for the same chamber, and no
   bad one is. Telling the good from the bad is only tested.
+- When a tab catches up after a failed save, and another has saved meanwhile, no stored chamber,
+  best or run is dropped, no stored best gets worse, and no chamber that was deleted comes back. Each
+  new chamber of its own is still there. That it catches up before each save, and says so when a
+  chamber or a best still can't be saved, is only tested.
 - Three stars go to just the runs that are no longer than par, and two to the rest of those that
   are at most half as long again.
 - The animation shows a step and its slides in order, and once it's done, it's on the last. A step,
@@ -278,6 +286,8 @@ The tests of the rules compare them with a plain model of the game, which shares
   a trial. The same random keys are pressed in three trials and in the chambers saved from them.
 - That two tabs which receive, rename, play and delete built chambers at random keep each one's best
   and run its own, and that damage to one saved chamber drops no other.
+- That two tabs which receive and win chambers at random, while storage fills and empties, save each
+  one or say so, and lose nothing that was stored.
 - All of the page: keys, mouse and touch, the browser's storage, two tabs at once, time zones,
   midnight, a phone's layout, and the figures in the ledger.
 - The picture. Tests read a pixel back from every tile and lamp at the start of all sixteen
@@ -293,7 +303,7 @@ The sounds are run by the tests, but nobody has listened to them.
   run.stet has undo and hints, shelf.stet the runs under way, records.stet the bests, way.stet the
   words that claims use, and proofs/ the lemmas. For built chambers, read layout.stet, verdict.stet,
   link.stet, built.stet and library.stet in that order. wins.stet has the trials that wait for a
-  save.
+  save, and saves.stet the catching up after one fails.
 - site/src/scene draws it. playback.stet turns a step into motion, and lens.stet does perspective.
 - site/src has the state in game.stet, the saving in progress.stet, and the views from app.stet on.
   The workshop's state is in draft.stet and hands.stet, and sharing.stet opens links. A trial is

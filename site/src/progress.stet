@@ -10,6 +10,7 @@ import ./rules/library { Library }
 import ./rules/link { Title }
 import ./rules/records { Records, is_sound }
 import ./rules/run { Run }
+import ./rules/saves { Saves }
 import ./rules/shelf { Shelf }
 import ./rules/temple { Chamber, chambers }
 
@@ -42,12 +43,39 @@ pub live records = @slot.value
 pub live shelf = @runs_slot.value
 pub live my_chambers = @library_slot.value
 
-pub live is_unsaved =
-  @slot.has_failed or @runs_slot.has_failed or @library_slot.has_failed or @last_place.has_failed
+live is_behind = @slot.has_failed or @runs_slot.has_failed or @library_slot.has_failed
+pub live is_unsaved = @is_behind or @last_place.has_failed
+
+// What was stored when the last save ended, if it left anything unsaved.
+var base: Saves? = none
+
+// Every change to the records, the runs or the chambers goes through here. A slot whose save has
+// failed stops hearing other tabs, and once one has saved, only `set` gets it to save again.
+fn save(make_changes: fn()) {
+  if @base is some(base) {
+    if @slot.has_failed { drop_bad_records() }
+    own = Saves { library: @my_chambers, records: @records, shelf: @shelf }
+    merged = Saves.merged(base, own, stored())
+    if @library_slot.has_failed { @library_slot.set(merged.library) }
+    if @slot.has_failed { @slot.set(merged.records) }
+    if @runs_slot.has_failed { @runs_slot.set(merged.shelf) }
+  }
+
+  make_changes()
+  @base = if @is_behind { stored() } else { none }
+}
+
+fn stored() -> Saves {
+  Saves {
+    library: Library.from_text(Storage.get(:local, "chambers") else ""),
+    records: Records.from_text(Storage.get(:local, "records") else "") else Records(),
+    shelf: Shelf.from_text(Storage.get(:local, "runs") else ""),
+  }
+}
 
 // Call this only when the run has changed, since another tab may have saved a later one.
 pub fn note_run(run: Run) {
-  if can_save(run) { @runs_slot.change(it => it.put(run)) }
+  save(() => if can_save(run) { @runs_slot.change(it => it.put(run)) })
 }
 
 // Whether this is a built chamber that the player no longer has.
@@ -81,7 +109,9 @@ pub fn note_arrival(name: Str) {
   @tab_place.set(name)
   drop_bad_records()
   today = locale.local_date(Clock.now()) else return
-  if @shelf.has_days_before(today) { @runs_slot.change(it => it.drop_days_before(today)) }
+  if @shelf.has_days_before(today) {
+    save(() => @runs_slot.change(it => it.drop_days_before(today)))
+  }
 }
 
 pub fn note_entry(name: Str) {
@@ -89,15 +119,17 @@ pub fn note_entry(name: Str) {
   @last_place.set(name)
   if not chambers.any(it => it.name == name) { return }
   drop_bad_records()
-  @slot.change(it => it.enter(name))
+  save(() => @slot.change(it => it.enter(name)))
 }
 
 pub fn note_finish(run: Run) {
   proved require run.attempt.room.is_solved()
 
-  if not can_save(run) { return }
-  drop_bad_records()
-  @slot.change(it => it.add(run))
+  save(() => {
+    if not can_save(run) { return }
+    drop_bad_records()
+    @slot.change(it => it.add(run))
+  })
 
   // A built chamber's best is no use without the chamber.
   is_built = built.named(run.chamber.name) is not none
@@ -105,12 +137,12 @@ pub fn note_finish(run: Run) {
 }
 
 pub fn note_built(chamber: Built, title: Title) {
-  @library_slot.change(it => it.save(chamber, title))
+  save(() => @library_slot.change(it => it.save(chamber, title)))
   if @library_slot.has_failed { messages.show_failed_save() }
 }
 
 pub fn note_received(chamber: Built, title: Title) {
-  @library_slot.change(it => it.receive(chamber, title))
+  save(() => @library_slot.change(it => it.receive(chamber, title)))
   if @library_slot.has_failed { messages.show_failed_save() }
 }
 
@@ -118,7 +150,7 @@ pub fn note_received(chamber: Built, title: Title) {
 pub fn open_built(layout: Layout) -> Chamber? {
   chamber = @my_chambers.open(layout)
   if chamber is none and @my_chambers.labels.has(layout) {
-    @library_slot.change(it => it.remove(layout))
+    save(() => @library_slot.change(it => it.remove(layout)))
     messages.show(:bad_chamber)
   }
 
@@ -128,10 +160,12 @@ pub fn open_built(layout: Layout) -> Chamber? {
 // The chamber goes first, so that no other tab goes on saving a run for it.
 pub fn delete(layout: Layout, par: Int) {
   name = built.name_of(layout, par)
-  @library_slot.change(it => it.remove(layout))
-  @runs_slot.change(it => it.forget(name))
-  drop_bad_records()
-  @slot.change(it => it.forget(name))
+  save(() => {
+    @library_slot.change(it => it.remove(layout))
+    @runs_slot.change(it => it.forget(name))
+    drop_bad_records()
+    @slot.change(it => it.forget(name))
+  })
 }
 
 // This comes before any save of the records, which would drop the bad ones without a word. It

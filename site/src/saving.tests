@@ -6,10 +6,10 @@ import ./layout as layout_tests { is_in_window }
 import ./player { open_device, open_game, press_arrows }
 import ./rules/built
 import ./rules/layout { Layout, Mark, moon_floor, tile }
-import ./rules/library { Library, posted_floor }
+import ./rules/library { Library, posted_floor, saved_line }
 import ./rules/records { Records }
 import ./rules/shelf { Shelf }
-import ./sharing { address_of, my_chambers }
+import ./sharing { address_of, delete, heading, my_chambers }
 import ./workshop { save_as }
 
 with test_tabs
@@ -70,6 +70,38 @@ test "once there's room, a tab saves again, and keeps what another tab saved mea
   expect my_chambers(tab) == ["Post Par 6", "Moon Par 4", "Low Best 2, par 2"]
 }
 
+test "a chamber that couldn't be saved is saved with the best that's won once there's room" {
+  set_time_limit(120s)
+  tab = open_game()
+  tab.set_storage_full(true)
+  tab.visit(address_of("Moon", moon_floor()))
+  press_arrows(tab, "eew")
+  tab.set_storage_full(false)
+  tab.store(:local, "chambers", saved_line("Post", posted_floor(), 6), is_heard: each(true, false))
+  tab.store(:local, "records", `{"best":{"Two Slopes":8,"Counterweight":1}}`)
+  press_arrows(tab, "w")
+  expect tab.is_visible("Some saved records couldn't be used.")
+  tab.reload()
+  expect my_chambers(tab) == ["Post Par 6", "Moon Best 4, par 4"]
+  expect stored(tab).has_best("Two Slopes", 8)
+}
+
+test "a best that couldn't be saved doesn't outlive its chamber's deletion in another tab" {
+  set_time_limit(120s)
+  tab = open_game(address: address_of("Moon", moon_floor()))
+  tab.set_storage_full(true)
+  tab.visit(address_of("Post", posted_floor()))
+  tab.visit(address_of("Moon", moon_floor()))
+  press_arrows(tab, "eeww")
+  tab.set_storage_full(false)
+  delete(open_game(), "Moon")
+  tab.press("z")
+  expect heading(tab) == "The First Step" and tab.count(role(:alert)) == 0
+  tab.reload()
+  tab.visit(address_of("Moon", moon_floor()))
+  expect my_chambers(tab) == ["Post Par 6", "Moon Par 4"]
+}
+
 // What a reload would find.
 data Stored { library: Library, records: Records, shelf: Shelf }
 
@@ -97,6 +129,9 @@ test "as storage fills and empties, two tabs save each chamber and best or say s
   var rng = random.new(each(0..3))
   tabs = [open_game(), open_game()]
   names = List.filled_by(5, number => built.name_of(numbered_floor(number), 4))
+
+  // A run that ended while storage was full is rightly removed by a later save.
+  var ended = Set<Text>()
   for _ in 0..12 {
     (tab, number, is_full) = (tabs[rng.below(2)], rng.below(5), rng.below(5) < 2)
     (before, name) = (stored(tab), names[number])
@@ -120,8 +155,9 @@ test "as storage fills and empties, two tabs save each chamber and best or say s
 
     for layout, label in before.library.labels { expect after.library.labels.get(layout) == label }
     for other, best in before.records.best { expect after.has_best(other, best) }
-    for other in names {
-      expect other == name or after.shelf.has(other) or not before.shelf.has(other)
+    if is_full and route != "e" { ended.add(name) }
+    for other in names.filter(it => it != name and not ended.has(it)) {
+      expect after.shelf.has(other) or not before.shelf.has(other)
     }
   }
 }

@@ -4,6 +4,7 @@ import json { Json }
 import ./built { Built }
 import ./layout { Layout }
 import ./link { Design, Title }
+import ./saves { merged_map }
 import ./temple { Chamber }
 import ./way { is_fewest }
 
@@ -44,6 +45,10 @@ pub fn Library.remove(edit self, layout: Layout) {
   claim not @labels.has(layout) and keeps_others(old self, self, layout)
 
   @labels.retain((other, _) => other != layout)
+}
+
+pub fn Library.merged(base: Library, own: Library, newest: Library) -> Library {
+  Library { labels: merged_map(base.labels, own.labels, newest.labels) }
 }
 
 spec fn keeps_others(before: Library, after: Library, layout: Layout) -> Bool {

@@ -46,6 +46,26 @@ pub fn Records.forget(edit self, name: Str) {
 
 pub fn Records.enter(edit self, name: Str) { @last_entered = name }
 
+// Each best that `own` has earned since `base` is added to the newest, if it's lower.
+pub fn Records.merged(base: Records, own: Records, newest: Records) -> Records {
+  claim every name: Text {
+    result.best.get(name)
+      == if own.best.get(name) is some(steps) and base.best.get(name) != steps {
+        min(steps, newest.best.get(name) else steps)
+      } else {
+        newest.best.get(name)
+      }
+  }
+
+  var best = copy newest.best
+  for name, steps in own.best {
+    if base.best.get(name) != steps { best[name] = min(steps, newest.best.get(name) else steps) }
+  }
+
+  latest = if newest.last_entered == base.last_entered { own } else { newest }
+  Records { best, last_entered: latest.last_entered }
+}
+
 // A chamber that hasn't been finished has none.
 pub fn Records.stars(self, chamber: Chamber) -> Int {
   claim result

@@ -4,6 +4,7 @@ import time { Date }
 import ./daily
 import ./grid { Heading }
 import ./run { Run }
+import ./saves { merged_map }
 import ./temple { Chamber }
 import ./way { is_under_way }
 
@@ -58,6 +59,10 @@ pub fn Shelf.forget(edit self, name: Str) {
   }
 
   @ways.swap_remove(name)
+}
+
+pub fn Shelf.merged(base: Shelf, own: Shelf, newest: Shelf) -> Shelf {
+  Shelf { ways: merged_map(base.ways, own.ways, newest.ways) }
 }
 
 pub fn Shelf.has_days_before(self, today: Date) -> Bool {
