@@ -1,0 +1,105 @@
+// Presses that weren't meant for what they land on.
+import test_tabs { BrowserTab, css, wait }
+import ./builder { drawn, open_workshop, press_keys, spot, verdict }
+import ./player { marked_runs, open_device, pixel_of, steps_taken }
+import ./scene/lens { Pixel, Place, Tilt }
+import ./workshop { moon_drawn }
+
+with test_tabs
+
+// A tab, and whether it's pressed by a finger or a mouse.
+data Hand { tab: BrowserTab, is_touch: Bool }
+
+fn open_hand(is_touch: Bool) -> Hand {
+  tab = if is_touch { open_device(360, 640) } else { open_device(1280, 720, is_touch: false) }
+  wait(2s)
+  Hand { tab, is_touch }
+}
+
+// Clicks or taps whatever is at this point of the window.
+fn Hand.press(self, at: Pixel) {
+  frame = css(if @tab.count(css("dialog[open]")) == 0 { "body" } else { "dialog[open]" })
+  box = @tab.bounding_box(frame)
+  if @is_touch {
+    @tab.finger_down(frame, at.x - box.x, at.y - box.y)
+    @tab.finger_up()
+  } else {
+    @tab.point_at(frame, at.x - box.x, at.y - box.y)
+    @tab.pointer_down()
+    @tab.pointer_up()
+  }
+}
+
+fn Hand.press_twice(self, at: Pixel, gap: Duration) {
+  @press(at)
+  wait(gap)
+  @press(at)
+}
+
+// A point of the window, given by how far across the target it is and how far down.
+fn Hand.part_of(self, target: Str, across: F64 = 0.5, down: F64 = 0.5) -> Pixel {
+  box = @tab.bounding_box(target)
+  Pixel { x: box.x + across * box.width, y: box.y + down * box.height }
+}
+
+fn Hand.on_canvas(self, pixel: Pixel) -> Pixel {
+  corner = @part_of(css("#floor, #draft"), across: 0.0, down: 0.0)
+  Pixel { x: corner.x + pixel.x, y: corner.y + pixel.y }
+}
+
+fn door(label: Str) -> Text { css(".door", showing: label) }
+
+test "a double click or tap on a chamber in the list takes no step" {
+  set_time_limit(120s)
+  (is_touch, label, down) = each(
+    (false, "6. The Swing", 0.5),
+    (false, "1. The First Step", 0.9),
+    (true, "1. The First Step", 0.2),
+  )
+
+  hand = open_hand(is_touch)
+  for gap in [150ms, 500ms] {
+    hand.tab.press("c")
+    hand.press_twice(hand.part_of(door(label), down: down), gap)
+    expect steps_taken(hand.tab) == "0" and marked_runs(hand.tab).is_empty()
+    wait(1s)
+  }
+}
+
+test "after that, a key or a swipe walks at once, and so does a click a second later" {
+  set_time_limit(120s)
+  hand = open_hand(each(false, true))
+  tab = hand.tab
+  east = hand.on_canvas(pixel_of(tab, Tilt {}, Place { east: 1.0 }))
+  tab.press("c")
+  here = hand.part_of(door("1. The First Step"), down: 0.2)
+  hand.press_twice(here, 150ms)
+  tab.press("right")
+  expect steps_taken(tab) == "1"
+  tab.press("z")
+  top = tab.bounding_box(css("#floor")).y
+  tab.finger_down(css("#floor"), here.x, here.y - top)
+  tab.finger_move(css("#floor"), here.x + 60.0, here.y - top)
+  tab.finger_up()
+  expect steps_taken(tab) == "1"
+  tab.press("z")
+  wait(1s)
+  hand.press(east)
+  expect steps_taken(tab) == "1"
+}
+
+test "a double click on Workshop in the list doesn't edit the draft" {
+  set_time_limit(120s)
+  hand = open_hand(false)
+  tab = hand.tab
+  open_workshop(tab)
+  press_keys(tab, "up left left m right right right shift+m")
+  tab.click("Post")
+  free = hand.on_canvas(spot(tab, Place { north: 2.3 }))
+  tab.click("Back to The First Step")
+  tab.press("c")
+  box = tab.bounding_box(door("Workshop"))
+  expect box.y < free.y < box.y + box.height
+  hand.press_twice(free, 150ms)
+  expect drawn(tab) == moon_drawn and verdict(tab) == "Ready. Par is 4."
+}
