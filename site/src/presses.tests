@@ -1,7 +1,7 @@
 // Presses that weren't meant for what they land on.
 import test_tabs { BrowserTab, css, wait }
 import ./builder { drawn, open_workshop, press_keys, spot, verdict }
-import ./player { marked_runs, open_device, pixel_of, steps_taken }
+import ./player { marked_runs, open_device, pixel_of, steps_taken, walk }
 import ./scene/lens { Pixel, Place, Tilt }
 import ./workshop { moon_drawn }
 
@@ -102,4 +102,75 @@ test "a double click on Workshop in the list doesn't edit the draft" {
   expect box.y < free.y < box.y + box.height
   hand.press_twice(free, 150ms)
   expect drawn(tab) == moon_drawn and verdict(tab) == "Ready. Par is 4."
+}
+
+// Ways to press a thing twice when only once was meant.
+type Slip = double_click | double_tap | held_enter
+
+// What the page shows and has saved, and where the next key would go.
+fn state_of(tab: BrowserTab) -> List<Text?> {
+  tab.texts(css(".brief, .score, .notice, dialog h2, :focus")).map(it => some(it))
+    + ["draft", "runs", "chambers", "muted"].map(key => tab.stored(:local, key))
+}
+
+// The first press goes somewhere, and the second changes nothing.
+fn Hand.go_by(self, slip: Slip, target: Str) {
+  wait(1s)
+  @tab.focus(target)
+  (before, at) = (state_of(@tab), @part_of(target))
+  if slip == :held_enter { @tab.key_down("enter") } else { @press(at) }
+  wait(500ms)
+  arrived = state_of(@tab)
+  if slip == :held_enter {
+    @tab.key_repeat("enter")
+    @tab.key_up("enter")
+  } else {
+    @press(at)
+  }
+
+  expect arrived != before and state_of(@tab) == arrived
+  wait(1s)
+}
+
+test "every way to a floor or the workshop does the same when it's pressed twice as once" {
+  set_time_limit(240s)
+  slip = each(Slip.double_click, :double_tap, :held_enter)
+  hand = open_hand(slip == :double_tap)
+  tab = hand.tab
+  walk(tab, "eeww")
+  hand.go_by(slip, "Play again")
+  walk(tab, "eeww")
+  hand.go_by(slip, "Next chamber")
+
+  // A dialog gives the focus back to this button as it closes.
+  walk(tab, "ss")
+  for way in ["Close", door("Today's floor"), door("1. The First Step"), door("Workshop")] {
+    tab.focus(if tab.is_enabled("Undo") { "Undo" } else { "Hint" })
+    tab.press("c")
+    hand.go_by(slip, way)
+  }
+
+  // This leaves the cursor on a free tile, with the tool for a post.
+  tab.click("Copy chamber")
+  press_keys(tab, "down down o z")
+  hand.go_by(slip, "Try it")
+  hand.go_by(slip, css(".tools .back"))
+  hand.go_by(slip, "Try it")
+  walk(tab, "eeww")
+  hand.go_by(slip, css(".victory .primary"))
+  hand.go_by(slip, "Save and play")
+  open_workshop(tab)
+  hand.go_by(slip, "Back to The First Step")
+  tab.press("c")
+  hand.go_by(slip, css(".my-chambers .door"))
+}
+
+test "a double click outside a dialog closes it, and takes no step" {
+  hand = open_hand(false)
+  hand.tab.resize(1280, 1080)
+  wait(1s)
+  west = hand.on_canvas(pixel_of(hand.tab, Tilt {}, Place { east: -2.3, north: -2.0 }))
+  hand.tab.press("?")
+  hand.press_twice(west, 150ms)
+  expect hand.tab.count(css("dialog[open]")) == 0 and steps_taken(hand.tab) == "0"
 }
