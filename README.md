@@ -41,6 +41,9 @@ The brief left these open, so they were decided here:
 - Undo takes back up to 1,000 steps or restarts. A rewind goes to the latest of those from which the
   door can be opened, or else to the start.
 - A click or a tap does nothing while stones are still to slide. Keys and swipes never wait.
+- A double click or tap does just what a single one does if it takes you to a floor or the workshop,
+  or closes a dialog. The rule is that for 0.6 seconds after such a click, one that begins within 40
+  pixels of it is ignored, whatever it lands on. Holding Enter on such a button presses it once.
 - Hints and warnings have a strip of their own under the floor. At 360 by 640 or larger, no notice
   covers a tile or a stone, or moves the floor. The card for an open door isn't counted as a notice,
   since that chamber is over, and it does cover some of the floor.
@@ -273,6 +276,8 @@ The tests of the rules compare them with a plain model of the game, which shares
   must, and that a click's route is the shortest that gets nearest.
 - That the animation does finish. That it's heading for the room being played is also checked after
   each event in tests, which would cover a function that's added to game.stet later.
+- That each way to a floor or the workshop does the same for a double click, a double tap or a held
+  Enter as for one press.
 - That a click waits for the stones to stop, and goes where the forecast shows even if the floor has
   moved under the mouse.
 - That two tabs which play, reload and change chambers at random show what a plain model says. Which
@@ -307,7 +312,7 @@ The sounds are run by the tests, but nobody has listened to them.
 - site/src/scene draws it. playback.stet turns a step into motion, and lens.stet does perspective.
 - site/src has the state in game.stet, the saving in progress.stet, and the views from app.stet on.
   The workshop's state is in draft.stet and hands.stet, and sharing.stet opens links. A trial is
-  played by game.stet, like any run.
+  played by game.stet, like any run. presses.stet ignores the clicks that weren't meant.
 
 The page uses Stet's look, icons, dialog, tooltips, shortcuts, data_table and gestures. It leaves
 out toasts, because they float above the page and its dialogs, and so would cover buttons. A draft

@@ -13,6 +13,7 @@ import ./help { Help }
 import ./ledger { Ledger }
 import ./messages { Messages }
 import ./notice { Notice }
+import ./presses
 import ./progress
 import ./rules/balance { door_mark }
 import ./rules/daily
@@ -79,7 +80,12 @@ task show_the_floor {
 }
 
 view Page() {
-  <main class="temple dark" class.workshop={draft.is_open} on.keydown={commands.press(event)}>
+  <main
+    class="temple dark"
+    class.workshop={draft.is_open}
+    on.keydown={commands.press(event)}
+    on.mount={presses.listen()}
+  >
     <Masthead/>
     if draft.is_open { <Workshop/> } else { <Game/> }
     <Messages/>

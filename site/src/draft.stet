@@ -18,7 +18,9 @@ Draft is Json
 fn empty_draft() -> Draft { Draft { name: "My chamber", layout: Layout() } }
 
 // Tabs share the draft, so an undo after another tab's edit would erase that edit.
-live slot = storage.slot("draft", empty_draft(), shows_notice: false, on.outside_change: @history.clear())
+live slot =
+  storage.slot("draft", empty_draft(), shows_notice: false, on.outside_change: @history.clear())
+
 var history = undo.History<Draft>.new()
 
 // Whether the last edit was to the name, since typing one counts as a single edit.

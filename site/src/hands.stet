@@ -1,6 +1,7 @@
 // Editing the draft with a mouse, a finger or the keys.
 import widgets/shortcuts { Command }
 import ./draft
+import ./presses
 import ./rules/grid { Heading, Tile, pivot }
 import ./rules/layout { Cell, Layout }
 import ./rules/stone { Symbol }
@@ -135,7 +136,7 @@ pub fn point(event: PointerEvent) {
 }
 
 pub fn press(event: PointerEvent) {
-  if event.button != 0 { return }
+  if event.button != 0 or presses.is_stray { return }
   point(event)
   @pressed = tile_under(event).map(tile => (event.id, tile))
 }

@@ -1,6 +1,7 @@
 // Playing with a mouse or a finger. A tap walks to a tile, and a swipe takes one step.
 import extra/gestures
 import ./game
+import ./presses
 import ./rules/grid { Heading }
 import ./scene/lens { Pixel }
 
@@ -31,7 +32,7 @@ pub fn lift(event: PointerEvent) {
   drag = @dragged.take() else return
   if max(drag.x.abs(), drag.y.abs()) >= shortest_swipe {
     game.take_step(heading_of(drag))
-  } else {
+  } else if not presses.is_stray {
     game.walk_toward(position_of(event))
   }
 }

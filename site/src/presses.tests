@@ -118,7 +118,12 @@ fn Hand.go_by(self, slip: Slip, target: Str) {
   wait(1s)
   @tab.focus(target)
   (before, at) = (state_of(@tab), @part_of(target))
-  if slip == :held_enter { @tab.key_down("enter") } else { @press(at) }
+  match slip {
+    :double_click => @tab.click(target)
+    :double_tap => @tab.tap(target)
+    :held_enter => @tab.key_down("enter")
+  }
+
   wait(500ms)
   arrived = state_of(@tab)
   if slip == :held_enter {
