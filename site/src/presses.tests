@@ -3,6 +3,7 @@ import test_tabs { BrowserTab, css, wait }
 import ./builder { drawn, open_workshop, press_keys, spot, verdict }
 import ./player { marked_runs, open_device, pixel_of, steps_taken, walk }
 import ./scene/lens { Pixel, Place, Tilt }
+import ./trial { try_draft }
 import ./workshop { moon_drawn }
 
 with test_tabs
@@ -178,4 +179,31 @@ test "a double click outside a dialog closes it, and takes no step" {
   hand.tab.press("?")
   hand.press_twice(west, 150ms)
   expect hand.tab.count(css("dialog[open]")) == 0 and steps_taken(hand.tab) == "0"
+}
+
+fn swipe_east(tab: BrowserTab) {
+  tab.finger_down(css("#floor"), 100.0, 150.0)
+  tab.finger_move(css("#floor"), 180.0, 150.0)
+  tab.finger_up()
+}
+
+test "the floor still answers after a trial has ended under a finger" {
+  set_time_limit(120s)
+  hand = open_hand(true)
+  tab = hand.tab
+  open_workshop(tab)
+  tab.tap("Copy chamber")
+  try_draft(tab)
+  tab.finger_down(css("#floor"), 180.0, 150.0)
+  tab.press("b")
+  tab.finger_up()
+  expect drawn(tab) == moon_drawn
+  tab.tap("Back to The First Step")
+  expect steps_taken(tab) == "0"
+  wait(1s)
+  swipe_east(tab)
+  expect steps_taken(tab) == "1"
+  wait(2s)
+  hand.press(hand.on_canvas(pixel_of(tab, Tilt {}, Place { east: 2.0 })))
+  expect steps_taken(tab) == "2"
 }
