@@ -1,8 +1,10 @@
 // Presses that weren't meant for what they land on.
 import test_tabs { BrowserTab, css, wait }
 import ./builder { drawn, open_workshop, press_keys, spot, verdict }
-import ./player { marked_runs, open_device, pixel_of, steps_taken, walk }
+import ./player { choose, marked_runs, open_device, pixel_of, steps_taken, walk }
+import ./rules/library { posted_floor }
 import ./scene/lens { Pixel, Place, Tilt }
+import ./sharing { address_of }
 import ./trial { try_draft }
 import ./workshop { moon_drawn }
 
@@ -206,4 +208,47 @@ test "the floor still answers after a trial has ended under a finger" {
   wait(2s)
   hand.press(hand.on_canvas(pixel_of(tab, Tilt {}, Place { east: 2.0 })))
   expect steps_taken(tab) == "2"
+}
+
+// Ways to leave a floor or the draft without a finger.
+type Exit = list | other_chamber | link | workshop | trial | trial_and_back | end_of_trial
+
+test "however a floor is left under a finger, that touch does nothing, and the next one works" {
+  set_time_limit(240s)
+  is_swipe = each(false, true)
+  hand = open_hand(true)
+  tab = hand.tab
+  open_workshop(tab)
+  tab.tap("Copy chamber")
+  tab.tap("Post")
+  for exit in Exit.all {
+    open_workshop(tab)
+    if exit is :end_of_trial { try_draft(tab) }
+    if exit is :list | :other_chamber | :link | :workshop { choose(tab, "1. The First Step") }
+    wait(2s)
+
+    // This is a free tile, on any of the floors, and is under a chamber in the list.
+    tab.finger_down(css("#floor, #draft"), 180.0, 200.0)
+    match exit {
+      :list => tab.press("c")
+      :other_chamber => press_keys(tab, "c tab enter")
+      :link => tab.visit(address_of("Post", posted_floor()))
+      :workshop => press_keys(tab, "c shift+tab enter")
+      :trial => tab.press("t")
+      :trial_and_back => press_keys(tab, "t b")
+      :end_of_trial => tab.press("b")
+    }
+
+    wait(100ms)
+    arrived = state_of(tab)
+    if is_swipe and exit is not :list { tab.finger_move(css("#floor, #draft"), 110.0, 200.0) }
+    tab.finger_up()
+    expect state_of(tab) == arrived
+    tab.press("escape")
+    choose(tab, "1. The First Step")
+    wait(1s)
+    swipe_east(tab)
+    expect steps_taken(tab) == "1"
+    tab.press("z")
+  }
 }
