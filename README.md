@@ -44,6 +44,8 @@ The brief left these open, so they were decided here:
 - A double click or tap does just what a single one does if it takes you to a floor or the workshop,
   or closes a dialog. The rule is that for 0.6 seconds after such a click, one that begins within 40
   pixels of it is ignored, whatever it lands on. Holding Enter on such a button presses it once.
+- A touch or a click that's under way when you leave a floor or the draft, or open a dialog over it,
+  does nothing.
 - Hints and warnings have a strip of their own under the floor. At 360 by 640 or larger, no notice
   covers a tile or a stone, or moves the floor. The card for an open door isn't counted as a notice,
   since that chamber is over, and it does cover some of the floor.
@@ -277,7 +279,7 @@ The tests of the rules compare them with a plain model of the game, which shares
 - That the animation does finish. That it's heading for the room being played is also checked after
   each event in tests, which would cover a function that's added to game.stet later.
 - That each way to a floor or the workshop does the same for a double click, a double tap or a held
-  Enter as for one press.
+  Enter as for one press, and that a touch does nothing once its floor has been left.
 - That a click waits for the stones to stop, and goes where the forecast shows even if the floor has
   moved under the mouse.
 - That two tabs which play, reload and change chambers at random show what a plain model says. Which

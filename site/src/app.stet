@@ -9,10 +9,12 @@ import ./commands
 import ./draft
 import ./game
 import ./gauge { Gauge }
+import ./hands
 import ./help { Help }
 import ./ledger { Ledger }
 import ./messages { Messages }
 import ./notice { Notice }
+import ./pointer
 import ./presses
 import ./progress
 import ./rules/balance { door_mark }
@@ -77,6 +79,14 @@ task show_the_floor {
 
   Window.scroll("html", 0, 0)
   messages.scroll_to_failed_save()
+}
+
+task drop_touches {
+  restart on @whereabouts, commands.sheet
+
+  pointer.let_go()
+  hands.cancel()
+  presses.let_go()
 }
 
 view Page() {

@@ -28,7 +28,11 @@ pub fn move(event: PointerEvent) {
 }
 
 pub fn lift(event: PointerEvent) {
+  were_down = @pointers.count()
   @pointers.lift(event)
+
+  // This finger went down on a floor that has since been left.
+  if @pointers.count() == were_down { return }
   drag = @dragged.take() else return
   if max(drag.x.abs(), drag.y.abs()) >= shortest_swipe {
     game.take_step(heading_of(drag))
@@ -41,6 +45,9 @@ pub fn cancel(event: PointerEvent) {
   @pointers.cancel(event)
   @dragged = none
 }
+
+// A canvas that has gone never hears its fingers lift.
+pub fn let_go() { (@pointers, @dragged) = (gestures.Pointers.new(), none) }
 
 fn position_of(event: PointerEvent) -> Pixel { Pixel { x: event.x, y: event.y } }
 

@@ -17,14 +17,24 @@ var entered_part: Element? = none
 
 // Whether the latest press of a finger or the mouse mustn't count as a click.
 pub var is_stray = false
+var is_down = false
 
 pub fn listen() {
-  window.on_pointerdown(event => @is_stray = is_echo(event), capture: true)
+  window.on_pointerdown(event => press(event), capture: true)
+  window.on_pointerup(_ => @is_down = false, capture: true)
+  window.on_pointercancel(_ => @is_down = false, capture: true)
 
   // This would move the focus, or open a menu.
   window.on_mousedown(event => if @is_stray { swallow(event) }, capture: true)
   window.on_click(event => click(event), capture: true)
   window.on_keydown(event => if event.key == "Enter" { enter(event) }, capture: true)
+}
+
+fn press(event: MouseEvent) { (@is_down, @is_stray) = (true, is_echo(event)) }
+
+// A browser gives a tap to whatever is under the finger when it lifts, even if that's new.
+pub fn let_go() {
+  if @is_down { @is_stray = true }
 }
 
 fn is_echo(event: MouseEvent) -> Bool {
