@@ -17,6 +17,11 @@ It's written in Stet, whose pages are experimental. It has only been tried in Ch
     stet test           # runs the tests, which need Node 22.15 or later, and Chromium
     stet release        # writes the site to site/dist
 
+These must always hold:
+
+- Choosing where to go never takes a step or edits your draft.
+- A chamber or a best is saved, or you're told that it isn't.
+
 ## The rules
 
 1. The explorer weighs 5, and a stone 1, 2 or 3. Each weight is multiplied by its distance from the
@@ -158,6 +163,10 @@ The ticket left these open, so they were decided here:
 
 - A click on a stone or a post means the tile that's under the pointer. So one on a tall stone's
   top walks toward the tile behind it, and may tip the floor.
+- A reload forgets a won trial, and the Undo that takes back "Empty" or "Copy chamber".
+- A step in an idle tab replaces another tab's longer run in that chamber.
+- Letter keys go by the letter, and not by where the key is. In the workshop M is the moon, and not
+  the sound.
 - A draft is judged in a worker. Trying or saving it, entering a chamber or opening a link judges it
   on the page's own thread, which for 40,000 positions stops the page for about half a second.
 - A browser that's killed, or two tabs that save at the same instant, may lose the last saves.
@@ -319,4 +328,5 @@ The sounds are run by the tests, but nobody has listened to them.
 The page uses Stet's look, icons, dialog, tooltips, shortcuts, data_table and gestures. It leaves
 out toasts, because they float above the page and its dialogs, and so would cover buttons. A draft
 uses extra/undo, but a run doesn't, because a claim can't say what its history holds. The workshop
-leaves out gestures, since it only needs the tiles where a press begins and ends.
+leaves out gestures, since it only needs the tiles where a press begins and ends. So does
+presses.stet, since the two halves of a double click land on different elements.
