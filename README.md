@@ -154,10 +154,10 @@ The ticket left these open, so they were decided here:
   then last as long as the page does. The message goes once everything has been saved. If you
   dismiss it, it comes back for each chamber or best that can't be saved, but not for each step or
   edit.
-- Once there's room, the next step, chamber or best saves what failed too. If another tab has saved
-  meanwhile, all of its work is kept, with the lower of two bests, and a deletion that had failed is
-  given up. Until that save, the tab doesn't show what the others have done. Of two drafts, the one
-  that's edited last is kept.
+- Once there's room, the next step, chamber or best also saves the runs, chambers and bests that
+  failed. If another tab has saved meanwhile, its work is kept, with the lower of two bests, and a
+  deletion that had failed is given up. Until that save, the tab may not show what the others have
+  done. A draft is saved at its next edit, and of two drafts the one that's edited last is kept.
 
 ## Limits
 
@@ -263,9 +263,9 @@ things, which are only tested:
 - When some saved bests are bad, each good one is kept, or a lower one for the same chamber, and no
   bad one is. Telling the good from the bad is only tested.
 - When a tab catches up after a failed save, and another has saved meanwhile, no stored chamber,
-  best or run is dropped, no stored best gets worse, and no chamber that was deleted comes back. Each
-  new chamber of its own is still there. That it catches up before each save, and says so when a
-  chamber or a best still can't be saved, is only tested.
+  best or run is dropped, no stored best gets worse, and no chamber that the other deleted comes
+  back. Each new chamber of its own is still there. That it catches up before each save, and says so
+  when a chamber or a best still can't be saved, is only tested.
 - Three stars go to just the runs that are no longer than par, and two to the rest of those that
   are at most half as long again.
 - The animation shows a step and its slides in order, and once it's done, it's on the last. A step,

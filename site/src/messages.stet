@@ -31,7 +31,7 @@ pub fn scroll_to_failed_save() {
 
 pub fn dismiss_failed_save() { @tells_of_failed_save = false }
 
-// Stet's own notices come here too. A dialog needs its own.
+// Stet's own notices come here too. A dialog needs its own, which leaves the id to the page's.
 pub view Messages(is_in_dialog: Bool = false) {
   <div class="messages">
     <div aria-live="polite">
