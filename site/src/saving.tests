@@ -117,8 +117,10 @@ fn Stored.has_best(self, name: Str, steps: Int) -> Bool {
   @records.best.get(name) is some(best) and best <= steps
 }
 
+type Column = Int where 0 <= it < 5
+
 // The moon floor with a post along its south rim, which leaves its par at 4.
-fn numbered_floor(number: Int) -> Layout {
+fn numbered_floor(number: Column) -> Layout {
   var layout = moon_floor()
   layout.place(tile(number - 2, -2), :post)
   layout
