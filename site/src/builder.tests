@@ -21,6 +21,11 @@ pub fn press_keys(tab: BrowserTab, keys: Str) {
   for key in keys.split(' ') { tab.press(key) }
 }
 
+// It starts from an empty floor, and leaves the cursor on the carving.
+pub fn build_moon_floor(tab: BrowserTab) {
+  press_keys(tab, "left left up m right right right shift+m")
+}
+
 // Where a place on a draft's floor is on the canvas.
 pub fn spot(tab: BrowserTab, place: Place, radius: Radius = 2) -> Pixel {
   box = tab.bounding_box(css("#draft"))

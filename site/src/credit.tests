@@ -1,6 +1,6 @@
 // Saving a draft whose door has been opened in a trial.
 import test_tabs { BrowserTab, css }
-import ./builder { open_workshop, press_keys }
+import ./builder { build_moon_floor, open_workshop, press_keys, verdict }
 import ./player { open_game, press_arrows }
 import ./rules/layout { moon_floor }
 import ./sharing { address_of, delete, heading, my_chambers }
@@ -37,6 +37,18 @@ test "a trial that didn't open the door leaves no best and no run" {
   try_route(tab, "se")
   save_as(tab, "Post")
   expect score(tab) == ["0", "6"] and my_chambers(tab) == ["Post Par 6"]
+}
+
+test "a reload forgets a trial that opened the door" {
+  set_time_limit(120s)
+  tab = open_game()
+  open_workshop(tab)
+  build_moon_floor(tab)
+  try_route(tab, "eeww")
+  tab.reload()
+  expect verdict(tab) == "Ready. Par is 4."
+  tab.click("Save and play")
+  expect heading(tab) == "My chamber" and score(tab) == ["0", "4"]
 }
 
 test "a run is credited to the floor that was tried, whatever is edited or tried in between" {

@@ -1,6 +1,8 @@
 import random
 import test_tabs { BrowserTab, css }
-import ./builder { click_tile, drawn, open_workshop, point_at, press_keys, verdict }
+import ./builder {
+  build_moon_floor, click_tile, drawn, open_workshop, point_at, press_keys, verdict,
+}
 import ./player { open_game }
 import ./workshop { tab_to }
 
@@ -99,6 +101,17 @@ test "after a click on Post or Undo, an arrow and Enter put down a post" {
   expect verdict(tab) == "Ready. Par is 4."
   press_keys(tab, "down up enter")
   expect pieces(tab).ends_with("There are posts at 1 east.") and verdict(tab) == "Ready. Par is 6."
+}
+
+test "Space uses the tool, and Backspace removes a thing and chooses Remove" {
+  set_time_limit(120s)
+  tab = open_bench()
+  build_moon_floor(tab)
+  tab.click("Post")
+  press_keys(tab, "down space")
+  expect verdict(tab) == "Ready. Par is 6."
+  tab.press("backspace")
+  expect verdict(tab) == "Ready. Par is 4." and remark(tab) == "Choose something to remove."
 }
 
 const floor_keys: List<Text> =

@@ -1,7 +1,7 @@
 // Presses that weren't meant for what they land on.
 import test_tabs { BrowserTab, css, wait }
 import ./builder { drawn, open_workshop, press_keys, spot, verdict }
-import ./player { choose, marked_runs, open_device, pixel_of, steps_taken, walk }
+import ./player { choose, marked_runs, open_device, pixel_of, scene, steps_taken, walk }
 import ./rules/library { posted_floor }
 import ./scene/lens { Pixel, Place, Tilt }
 import ./sharing { address_of }
@@ -89,6 +89,20 @@ test "after that, a key or a swipe walks at once, and so does a click a second l
   wait(1s)
   hand.press(east)
   expect steps_taken(tab) == "1"
+}
+
+test "a quick second click that's more than 40 pixels from the first walks" {
+  hand = open_hand(false)
+  tab = hand.tab
+  east = hand.on_canvas(pixel_of(tab, Tilt {}, Place { east: 1.0 }))
+  tab.press("c")
+  label = hand.part_of(css(".door b", text: "1. The First Step"))
+  expect (east.x - label.x).hypot(east.y - label.y) > 40.0
+  hand.press(label)
+  wait(150ms)
+  hand.press(east)
+  wait(3s)
+  expect scene(tab).starts_with("You are at 1 east.") and steps_taken(tab) == "1"
 }
 
 test "a double click on Workshop in the list doesn't edit the draft" {

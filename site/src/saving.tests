@@ -1,7 +1,7 @@
 // What's saved, and what the player is told, when the browser's storage is full for a while.
 import random
 import test_tabs { BrowserTab, role }
-import ./builder { open_workshop }
+import ./builder { build_moon_floor, drawn, open_workshop, press_keys, verdict }
 import ./layout as layout_tests { is_in_window }
 import ./player { open_device, open_game, press_arrows }
 import ./rules/built
@@ -10,7 +10,7 @@ import ./rules/library { Library, posted_floor, saved_line }
 import ./rules/records { Records }
 import ./rules/shelf { Shelf }
 import ./sharing { address_of, delete, heading, my_chambers }
-import ./workshop { save_as }
+import ./workshop { moon_drawn, save_as }
 
 with test_tabs
 
@@ -41,6 +41,34 @@ test "each chamber and best that can't be saved is told of, though the last was 
   expect not was_told(tab)
   press_arrows(tab, "n")
   expect was_told(tab)
+}
+
+test "the sound goes off though that can't be saved, and the message goes once it can" {
+  tab = open_game()
+  tab.set_storage_full(true)
+  tab.press("m")
+  expect tab.is_visible("Turn sound on") and tab.has_text(role(:alert), "couldn't be saved")
+  tab.set_storage_full(false)
+  tab.press("m")
+  expect tab.count(role(:alert)) == 0
+  tab.press("m")
+  tab.reload()
+  expect tab.is_visible("Turn sound on")
+}
+
+test "an edit doesn't bring the message back, and the first one with room saves the draft" {
+  set_time_limit(120s)
+  tab = open_game()
+  open_workshop(tab)
+  tab.set_storage_full(true)
+  build_moon_floor(tab)
+  expect was_told(tab)
+  press_keys(tab, "down o")
+  expect verdict(tab) == "Ready. Par is 6." and not was_told(tab)
+  tab.set_storage_full(false)
+  tab.press("x")
+  tab.reload()
+  expect drawn(tab) == moon_drawn and verdict(tab) == "Ready. Par is 4."
 }
 
 test "a draft that can't be saved is told of in sight, on a phone that's upright or sideways" {
@@ -100,6 +128,29 @@ test "a best that couldn't be saved doesn't outlive its chamber's deletion in an
   tab.reload()
   tab.visit(address_of("Moon", moon_floor()))
   expect my_chambers(tab) == ["Post Par 6", "Moon Par 4"]
+}
+
+test "a deletion that failed is saved by the next step, unless another tab has saved since" {
+  set_time_limit(120s)
+  has_other_saved = each(false, true)
+  tab = open_game(address: address_of("Moon", moon_floor()))
+  press_arrows(tab, "eeww")
+  tab.set_storage_full(true)
+  delete(tab, "Moon")
+  expect tab.has_text(role(:alert), "couldn't be saved")
+  expect heading(tab) == "The First Step" and my_chambers(tab).is_empty()
+
+  tab.set_storage_full(false)
+  if has_other_saved { _ = open_game(address: address_of("Post", posted_floor())) }
+  press_arrows(tab, "e")
+  tab.reload()
+  if has_other_saved {
+    expect my_chambers(tab) == ["Moon Best 4, par 4", "Post Par 6"]
+  } else {
+    expect my_chambers(tab).is_empty()
+    tab.visit(address_of("Moon", moon_floor()))
+    expect my_chambers(tab) == ["Moon Par 4"]
+  }
 }
 
 // What a reload would find.

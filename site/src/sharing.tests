@@ -65,6 +65,14 @@ test "a link that's cut off, or isn't ready, is refused, and the page opens as u
   }
 }
 
+test "a good link takes away the message about a bad one" {
+  tab = open_game(address: "/#nothing")
+  expect tab.texts(css(".message")) == ["That link couldn't be used."]
+  tab.visit(address_of("Moon", moon_floor()))
+  expect tab.count(css(".message")) == 0
+  expect heading(tab) == "Moon" and tab.texts(css(".score dd")) == ["0", "4"]
+}
+
 test "a built chamber has hints, warnings and a best, and shares none with the temple's twin" {
   set_time_limit(120s)
   tab = open_game(address: address_of("The First Step", moon_floor()))

@@ -1,5 +1,7 @@
 import test_tabs { BrowserTab, css, wait }
-import ./builder { drawn, open_workshop, press_keys, spot, sums, tap_tile, verdict }
+import ./builder {
+  build_moon_floor, drawn, open_workshop, press_keys, spot, sums, tap_tile, verdict,
+}
 import ./player { choose, open_game, press_arrows, steps_taken }
 import ./rules/stone { Symbol }
 import ./scene/color { color_of }
@@ -87,6 +89,22 @@ test "the moon floor can be built by keys alone, with a verdict after each edit"
   tab.reload()
   expect drawn(tab) == moon_drawn and tab.value("Threshold") == "2"
   expect verdict(tab) == "Ready. Par is 2."
+}
+
+test "widening moves nothing, and Undo takes back a threshold and then a width" {
+  set_time_limit(120s)
+  tab = open_game()
+  open_workshop(tab)
+  build_moon_floor(tab)
+  tab.click("9 wide")
+  widened = moon_drawn.replace("5 by 5", "9 by 9")
+  expect drawn(tab) == widened and verdict(tab) == "Ready. Par is 4."
+  tab.type("Threshold", "8")
+  expect verdict(tab) == "Ready. Par is 6."
+  tab.click("Undo")
+  expect drawn(tab) == widened and verdict(tab) == "Ready. Par is 4."
+  tab.click("Undo")
+  expect drawn(tab) == moon_drawn and verdict(tab) == "Ready. Par is 4."
 }
 
 // The tiles of a floor 5 wide that have this stone's dot, as east and north.
