@@ -5,6 +5,7 @@ import router
 import widgets/dialog
 import widgets/tooltips
 import ./atlas { Atlas }
+import ./bookmark
 import ./commands
 import ./draft
 import ./game
@@ -30,9 +31,10 @@ import ./workshop { Workshop }
 
 // Nothing else writes to the browser's storage. What these write there is only tested.
 claim never uses Storage.set except [
-  progress.note_arrival,
+  bookmark.note_arrival,
+  bookmark.note_entry,
+  progress.tidy_up,
   progress.note_run,
-  progress.note_entry,
   progress.note_finish,
   progress.note_built,
   progress.note_received,
@@ -62,7 +64,7 @@ task follow_links {
   if not router.fragment().is_empty() { sharing.open_link() }
 }
 
-live is_unsaved = progress.is_unsaved or draft.is_unsaved or sound.is_unsaved
+live is_unsaved = progress.is_unsaved or bookmark.is_unsaved or draft.is_unsaved or sound.is_unsaved
 
 task tell_of_failed_saves {
   restart on @is_unsaved

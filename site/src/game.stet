@@ -1,4 +1,5 @@
 // The game in progress. Every change to it goes through this file.
+import ./bookmark
 import ./progress
 import ./rules/built { Built }
 import ./rules/grid { Heading, Tile }
@@ -13,7 +14,7 @@ import ./scene/lens { Lens, Pixel }
 import ./scene/playback { Playback }
 import ./sound
 
-var run = progress.shelf.resume(progress.first_chamber())
+var run = progress.shelf.resume(bookmark.first_chamber())
 pub var playback = Playback(@run.attempt.room)
 
 // While a draft is tried, `run` is the trial's, and that of the player's own chamber waits here.
@@ -81,7 +82,7 @@ pub fn steps_under_way(chamber: Chamber) -> Int {
 pub fn enter(chamber: Chamber) {
   end_trial()
   if begin(chamber, progress.shelf) { progress.note_run(@run) }
-  progress.note_entry(chamber.name)
+  bookmark.note_entry(chamber.name)
 }
 
 pub fn begin_trial(draft: Built) {
@@ -212,7 +213,10 @@ pub fn ask_for_hint() {
   if @run.ask_for_hint() { @aim = none }
 }
 
-task arrive { progress.note_arrival(@run.chamber.name) }
+task arrive {
+  bookmark.note_arrival(@run.chamber.name)
+  progress.tidy_up()
+}
 
 // It may have been deleted in this tab, or in another. Any trial goes on.
 task leave_deleted_chamber {
@@ -221,7 +225,7 @@ task leave_deleted_chamber {
   refuge = progress.records.resume()
   if @is_trial {
     @set_aside = progress.shelf.resume(refuge)
-    progress.note_entry(refuge.name)
+    bookmark.note_entry(refuge.name)
   } else {
     enter(refuge)
   }

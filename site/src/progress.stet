@@ -4,7 +4,6 @@ import locale
 import storage
 import ./messages
 import ./rules/built { Built }
-import ./rules/daily
 import ./rules/layout { Layout }
 import ./rules/library { Library }
 import ./rules/link { Title }
@@ -12,7 +11,7 @@ import ./rules/records { Records, is_sound }
 import ./rules/run { Run }
 import ./rules/saves { Saves }
 import ./rules/shelf { Shelf }
-import ./rules/temple { Chamber, chambers }
+import ./rules/temple { Chamber }
 
 live slot = storage.slot("records", Records(), from_text: Records.from_text, shows_notice: false)
 
@@ -32,19 +31,13 @@ live library_slot = storage.slot(
   shows_notice: false,
 )
 
-// The name of the chamber that this tab is in. A new tab goes by the last that any tab entered.
-live tab_place = storage.slot("place", "", area: :session, shows_notice: false)
-live last_place = storage.slot("place", "", shows_notice: false)
-live place = @tab_place.found else @last_place.value
-
 var has_told = false
 
 pub live records = @slot.value
 pub live shelf = @runs_slot.value
 pub live my_chambers = @library_slot.value
 
-live is_behind = @slot.has_failed or @runs_slot.has_failed or @library_slot.has_failed
-pub live is_unsaved = @is_behind or @last_place.has_failed
+pub live is_unsaved = @slot.has_failed or @runs_slot.has_failed or @library_slot.has_failed
 
 // What was stored when the last save ended, if it left anything unsaved.
 var base: Saves? = none
@@ -62,7 +55,7 @@ fn save(make_changes: fn()) {
   }
 
   make_changes()
-  @base = if @is_behind { stored() } else { none }
+  @base = if @is_unsaved { stored() } else { none }
 }
 
 fn stored() -> Saves {
@@ -93,20 +86,8 @@ fn can_save(run: Run) -> Bool {
   false
 }
 
-// A day's floor is only returned to on its own date, and a built chamber once it's judged again.
-pub fn first_chamber() -> Chamber {
-  if built.named(@place) is some((layout, _)) {
-    return @my_chambers.open(layout) else @records.resume()
-  }
-
-  today = locale.local_date(Clock.now()) else return @records.resume()
-  if @place == daily.name_on(today) { daily.chamber_on(today) } else { @records.resume() }
-}
-
-// The page has just opened in this chamber.
-pub fn note_arrival(name: Str) {
-  if name != @place and built.named(@place) is some((layout, _)) { _ = open_built(layout) }
-  @tab_place.set(name)
+// Drops the bad records and the runs of earlier days, as the page opens.
+pub fn tidy_up() {
   drop_bad_records()
   today = locale.local_date(Clock.now()) else return
   if @shelf.has_days_before(today) {
@@ -114,10 +95,8 @@ pub fn note_arrival(name: Str) {
   }
 }
 
-pub fn note_entry(name: Str) {
-  @tab_place.set(name)
-  @last_place.set(name)
-  if not chambers.any(it => it.name == name) { return }
+// The player has entered one of the sixteen.
+pub fn note_temple_entry(name: Str) {
   drop_bad_records()
   save(() => @slot.change(it => it.enter(name)))
 }

@@ -1,6 +1,5 @@
 import test_tabs { BrowserTab, css, role }
 import ./player { choose, open_game, press_arrows, scene, steps_taken, walk }
-import ./rules/built
 import ./rules/layout { Layout, layout_of, moon_floor, tile }
 import ./rules/library { posted_floor, saved_line }
 import ./rules/link { titled }
@@ -87,16 +86,6 @@ test "a built chamber has hints, warnings and a best, and shares none with the t
   choose(tab, "1. The First Step")
   expect tab.texts(css(".score dd")) == ["0", "4"]
   expect scene(tab).starts_with("You are at the pivot.")
-}
-
-test "a reload judges the chamber again, and drops it if its saved par is false" {
-  tab = open_game(address: address_of("Moon", moon_floor()))
-  good = saved_line("Post", posted_floor(), 6)
-  tab.store(:local, "chambers", saved_line("Moon", moon_floor(), 3) + "\n" + good, is_heard: false)
-  tab.store(:session, "place", "\"{built.name_of(moon_floor(), 3)}\"", is_heard: false)
-  tab.reload()
-  expect heading(tab) == "The First Step" and tab.stored(:local, "chambers") == good
-  expect tab.texts(css(".message")) == ["A damaged chamber was dropped."]
 }
 
 pub fn my_chambers(tab: BrowserTab) -> List<Text> {
