@@ -1,4 +1,8 @@
-// Keeps the player's records, runs and built chambers in the browser.
+// Keeps the player's built chambers, records and runs in the browser. Nothing is lost without a
+// word, because:
+// - Every change is made inside `save`, which first tries again whatever failed before.
+// - Every write of the records is made inside `write_records`, which first sets bad ones aside.
+// - A chamber or a best that still can't be saved is told of.
 import json
 import locale
 import storage
@@ -13,62 +17,131 @@ import ./rules/saves { Saves }
 import ./rules/shelf { Shelf }
 import ./rules/temple { Chamber }
 
-live slot = storage.slot("records", Records(), from_text: Records.from_text, shows_notice: false)
+// The three items of the browser's storage. Stet only checks that old saves can be read if a slot
+// is given a plain constant, so these can't be bundled with their readers.
+const library_item = "chambers"
+const records_item = "records"
+const shelf_item = "runs"
 
-live runs_slot = storage.slot(
-  "runs",
-  Shelf(),
-  from_text: Shelf.from_text,
-  to_text: Shelf.to_text,
-  shows_notice: false,
-)
-
+// A slot has this tab's value, which is ahead of its item's while `has_failed`.
 live library_slot = storage.slot(
-  "chambers",
+  library_item,
   Library(),
   from_text: Library.from_text,
   to_text: Library.to_text,
   shows_notice: false,
 )
 
-var has_told = false
+live records_slot =
+  storage.slot(records_item, Records(), from_text: Records.from_text, shows_notice: false)
 
-pub live records = @slot.value
-pub live shelf = @runs_slot.value
-pub live my_chambers = @library_slot.value
+live shelf_slot = storage.slot(
+  shelf_item,
+  Shelf(),
+  from_text: Shelf.from_text,
+  to_text: Shelf.to_text,
+  shows_notice: false,
+)
 
-pub live is_unsaved = @slot.has_failed or @runs_slot.has_failed or @library_slot.has_failed
-
-// What was stored when the last save ended, if it left anything unsaved.
-var base: Saves? = none
-
-// Every change to the records, the runs or the chambers goes through here. A slot whose save has
-// failed stops hearing other tabs, and once one has saved, only `set` gets it to save again.
-fn save(make_changes: fn()) {
-  if @base is some(base) {
-    if @slot.has_failed { drop_bad_records() }
-    own = Saves { library: @my_chambers, records: @records, shelf: @shelf }
-    merged = Saves.merged(base, own, stored())
-    if @library_slot.has_failed { @library_slot.set(merged.library) }
-    if @slot.has_failed { @slot.set(merged.records) }
-    if @runs_slot.has_failed { @runs_slot.set(merged.shelf) }
-  }
-
-  make_changes()
-  @base = if @is_unsaved { stored() } else { none }
-}
-
+// What a reload would find.
 fn stored() -> Saves {
   Saves {
-    library: Library.from_text(Storage.get(:local, "chambers") else ""),
-    records: Records.from_text(Storage.get(:local, "records") else "") else Records(),
-    shelf: Shelf.from_text(Storage.get(:local, "runs") else ""),
+    library: Library.from_text(text_of(library_item)),
+    records: Records.from_text(text_of(records_item)) else Records(),
+    shelf: Shelf.from_text(text_of(shelf_item)),
   }
+}
+
+fn text_of(item: Str) -> Text { Storage.get(:local, item) else "" }
+
+pub live my_chambers = @library_slot.value
+pub live records = @records_slot.value
+pub live shelf = @shelf_slot.value
+pub live is_unsaved = @library_slot.has_failed or @records_slot.has_failed or @shelf_slot.has_failed
+
+// What was stored when the last save ended, if it left anything unsaved.
+var stored_at_failure: Saves? = none
+
+var has_told_of_bad_records = false
+
+fn save(make_changes: fn()) {
+  if @stored_at_failure is some(earlier) { catch_up(earlier) }
+  make_changes()
+  @stored_at_failure = if @is_unsaved { stored() } else { none }
+}
+
+// Saves what failed, together with what other tabs have stored since. A slot whose save has failed
+// stops hearing other tabs, and once one has saved, only `set` gets it to save again.
+fn catch_up(earlier: Saves) {
+  own = Saves { library: @my_chambers, records: @records, shelf: @shelf }
+  merged = Saves.merged(earlier, own, stored())
+  if @library_slot.has_failed { @library_slot.set(merged.library) }
+  if @records_slot.has_failed { write_records(() => @records_slot.set(merged.records)) }
+  if @shelf_slot.has_failed { @shelf_slot.set(merged.shelf) }
+}
+
+// The slot never holds a bad record, so its write would drop any without a word.
+fn write_records(write: fn()) {
+  set_bad_records_aside()
+  write()
+}
+
+// This writes past the slot, which would see nothing to save.
+fn set_bad_records_aside() {
+  text = Storage.get(:local, records_item) else return
+  if is_sound(text) { return }
+  if not @has_told_of_bad_records { messages.show(:bad_records) }
+  @has_told_of_bad_records = true
+
+  // If these fail, the bad records are still ignored, and the next visit tries again.
+  _ = Storage.set(:local, "{records_item}.unread", text)
+  _ = Storage.set(:local, records_item, json.encode(Records.from_text(text) else Records()))
+}
+
+// Drops the bad records and the runs of earlier days, as the page opens.
+pub fn tidy_up() {
+  set_bad_records_aside()
+  today = locale.local_date(Clock.now()) else return
+  if @shelf.has_days_before(today) {
+    save(() => @shelf_slot.change(it => it.drop_days_before(today)))
+  }
+}
+
+// The player has entered one of the sixteen.
+pub fn note_temple_entry(name: Str) {
+  save(() => write_records(() => @records_slot.change(it => it.enter(name))))
 }
 
 // Call this only when the run has changed, since another tab may have saved a later one.
 pub fn note_run(run: Run) {
-  save(() => if can_save(run) { @runs_slot.change(it => it.put(run)) })
+  save_unless_deleted(run.chamber.name, () => @shelf_slot.change(it => it.put(run)))
+}
+
+pub fn note_finish(run: Run) {
+  proved require run.attempt.room.is_solved()
+
+  save_unless_deleted(
+    run.chamber.name,
+    () => write_records(() => @records_slot.change(it => it.add(run))),
+  )
+
+  // A built chamber's best is no use without the chamber.
+  is_built = built.named(run.chamber.name) is not none
+  if @records_slot.has_failed or (is_built and @library_slot.has_failed) {
+    messages.show_failed_save()
+  }
+}
+
+// A tab that was frozen may not have heard that its chamber, best and run have been deleted. So
+// this reads the chambers again, and if this one has gone, it reads the rest and changes nothing.
+fn save_unless_deleted(name: Str, make_changes: fn()) {
+  save(() => {
+    if built.named(name) is none { return make_changes() }
+    @library_slot.read_again()
+    if not is_deleted(name) { return make_changes() }
+    @shelf_slot.read_again()
+    @records_slot.read_again()
+  })
 }
 
 // Whether this is a built chamber that the player no longer has.
@@ -76,52 +149,12 @@ pub fn is_deleted(name: Str) -> Bool {
   built.named(name) is not none and @my_chambers.title_of(name) is none
 }
 
-// A tab that was frozen may not have heard that its chamber, best and run have been deleted.
-fn can_save(run: Run) -> Bool {
-  if built.named(run.chamber.name) is none { return true }
-  @library_slot.read_again()
-  if not is_deleted(run.chamber.name) { return true }
-  @runs_slot.read_again()
-  @slot.read_again()
-  false
-}
+pub fn note_built(chamber: Built, title: Title) { add_chamber(it => it.save(chamber, title)) }
 
-// Drops the bad records and the runs of earlier days, as the page opens.
-pub fn tidy_up() {
-  drop_bad_records()
-  today = locale.local_date(Clock.now()) else return
-  if @shelf.has_days_before(today) {
-    save(() => @runs_slot.change(it => it.drop_days_before(today)))
-  }
-}
+pub fn note_received(chamber: Built, title: Title) { add_chamber(it => it.receive(chamber, title)) }
 
-// The player has entered one of the sixteen.
-pub fn note_temple_entry(name: Str) {
-  drop_bad_records()
-  save(() => @slot.change(it => it.enter(name)))
-}
-
-pub fn note_finish(run: Run) {
-  proved require run.attempt.room.is_solved()
-
-  save(() => {
-    if not can_save(run) { return }
-    drop_bad_records()
-    @slot.change(it => it.add(run))
-  })
-
-  // A built chamber's best is no use without the chamber.
-  is_built = built.named(run.chamber.name) is not none
-  if @slot.has_failed or (is_built and @library_slot.has_failed) { messages.show_failed_save() }
-}
-
-pub fn note_built(chamber: Built, title: Title) {
-  save(() => @library_slot.change(it => it.save(chamber, title)))
-  if @library_slot.has_failed { messages.show_failed_save() }
-}
-
-pub fn note_received(chamber: Built, title: Title) {
-  save(() => @library_slot.change(it => it.receive(chamber, title)))
+fn add_chamber(add: pure fn(edit Library)) {
+  save(() => @library_slot.change(add))
   if @library_slot.has_failed { messages.show_failed_save() }
 }
 
@@ -141,21 +174,7 @@ pub fn delete(layout: Layout, par: Int) {
   name = built.name_of(layout, par)
   save(() => {
     @library_slot.change(it => it.remove(layout))
-    @runs_slot.change(it => it.forget(name))
-    drop_bad_records()
-    @slot.change(it => it.forget(name))
+    @shelf_slot.change(it => it.forget(name))
+    write_records(() => @records_slot.change(it => it.forget(name)))
   })
-}
-
-// This comes before any save of the records, which would drop the bad ones without a word. It
-// writes past the slot, which sees nothing to save since it never held them.
-fn drop_bad_records() {
-  text = Storage.get(:local, "records") else return
-  if is_sound(text) { return }
-  if not @has_told { messages.show(:bad_records) }
-  @has_told = true
-
-  // If these fail, the bad records are still ignored, and the next visit tries again.
-  _ = Storage.set(:local, "records.unread", text)
-  _ = Storage.set(:local, "records", json.encode(Records.from_text(text) else Records()))
 }
