@@ -8,6 +8,7 @@ import ./atlas { Atlas }
 import ./bookmark
 import ./commands
 import ./draft
+import ./failed_save
 import ./game
 import ./gauge { Gauge }
 import ./hands
@@ -64,14 +65,6 @@ task follow_links {
   if not router.fragment().is_empty() { sharing.open_link() }
 }
 
-live is_unsaved = progress.is_unsaved or bookmark.is_unsaved or draft.is_unsaved or sound.is_unsaved
-
-task tell_of_failed_saves {
-  restart on @is_unsaved
-
-  if @is_unsaved { messages.show_failed_save() } else { messages.dismiss_failed_save() }
-}
-
 // This changes whenever the player goes to another floor, or to the workshop.
 live whereabouts = (draft.is_open, game.is_trial, game.chamber.name)
 
@@ -80,7 +73,7 @@ task show_the_floor {
   restart on @whereabouts
 
   Window.scroll("html", 0, 0)
-  messages.scroll_to_failed_save()
+  messages.scroll_to_alert()
 }
 
 task drop_touches {

@@ -2,7 +2,7 @@
 // word, because:
 // - Every change is made inside `save`, which first tries again whatever failed before.
 // - Every write of the records is made inside `write_records`, which first sets bad ones aside.
-// - A chamber or a best that still can't be saved is told of.
+// - A chamber or a best that still can't be saved is counted, and failed_save.stet says so.
 import json
 import locale
 import storage
@@ -58,6 +58,9 @@ pub live my_chambers = @library_slot.value
 pub live records = @records_slot.value
 pub live shelf = @shelf_slot.value
 pub live is_unsaved = @library_slot.has_failed or @records_slot.has_failed or @shelf_slot.has_failed
+
+// How many times a chamber or a best couldn't be saved.
+pub var loss_count = 0
 
 // What was stored when the last save ended, if it left anything unsaved.
 var stored_at_failure: Saves? = none
@@ -127,9 +130,7 @@ pub fn note_finish(run: Run) {
 
   // A built chamber's best is no use without the chamber.
   is_built = built.named(run.chamber.name) is not none
-  if @records_slot.has_failed or (is_built and @library_slot.has_failed) {
-    messages.show_failed_save()
-  }
+  if @records_slot.has_failed or (is_built and @library_slot.has_failed) { @loss_count += 1 }
 }
 
 // A tab that was frozen may not have heard that its chamber, best and run have been deleted. So
@@ -155,7 +156,7 @@ pub fn note_received(chamber: Built, title: Title) { add_chamber(it => it.receiv
 
 fn add_chamber(add: pure fn(edit Library)) {
   save(() => @library_slot.change(add))
-  if @library_slot.has_failed { messages.show_failed_save() }
+  if @library_slot.has_failed { @loss_count += 1 }
 }
 
 // One of the player's chambers, ready to play. If it turns out to be damaged, it's dropped.
