@@ -11,12 +11,10 @@ import ./draft
 import ./failed_save
 import ./game
 import ./gauge { Gauge }
-import ./hands
 import ./help { Help }
 import ./ledger { Ledger }
 import ./messages { Messages }
 import ./notice { Notice }
-import ./pointer
 import ./presses
 import ./progress
 import ./rules/balance { door_mark }
@@ -26,6 +24,7 @@ import ./rules/temple { chambers }
 import ./sharing
 import ./sound
 import ./stage { Stage }
+import ./travel
 import ./victory { Victory }
 import ./words
 import ./workshop { Workshop }
@@ -41,7 +40,8 @@ claim never uses Storage.set except [
   progress.note_received,
   progress.open_built,
   progress.delete,
-  draft.set_open,
+  travel.go_to_workshop,
+  travel.leave_workshop,
   draft.commit,
   draft.take_back,
   sound.toggle,
@@ -65,34 +65,15 @@ task follow_links {
   if not router.fragment().is_empty() { sharing.open_link() }
 }
 
-// This changes whenever the player goes to another floor, or to the workshop.
-live whereabouts = (draft.is_open, game.is_trial, game.chamber.name)
-
-// On a phone, the page may have been scrolled down to the draft's settings or to the ledger.
-task show_the_floor {
-  restart on @whereabouts
-
-  Window.scroll("html", 0, 0)
-  messages.scroll_to_alert()
-}
-
-task drop_touches {
-  restart on @whereabouts, commands.sheet
-
-  pointer.let_go()
-  hands.cancel()
-  presses.let_go()
-}
-
 view Page() {
   <main
     class="temple dark"
-    class.workshop={draft.is_open}
+    class.workshop={travel.is_in_workshop}
     on.keydown={commands.press(event)}
     on.mount={presses.listen()}
   >
     <Masthead/>
-    if draft.is_open { <Workshop/> } else { <Game/> }
+    if travel.is_in_workshop { <Workshop/> } else { <Game/> }
     <Messages/>
     if commands.sheet == :atlas { <Atlas on.close={commands.close()}/> }
     if commands.sheet == :help { <Help on.close={commands.close()}/> }

@@ -3,7 +3,6 @@ import icons { Icon }
 import locale
 import time { Date }
 import widgets/dialog
-import ./draft
 import ./game
 import ./messages { Messages }
 import ./my_chambers { MyChambers }
@@ -11,6 +10,7 @@ import ./progress
 import ./rules/daily
 import ./rules/room { Room }
 import ./rules/temple { Chamber, chambers }
+import ./travel
 import ./victory { Stars }
 
 pub view Atlas(on.close) {
@@ -40,15 +40,9 @@ pub view Atlas(on.close) {
     }
   }
 
-  fn choose(chamber: Chamber) {
-    game.enter(chamber)
-    draft.set_open(false)
-    on.close()
-  }
-
   fn choose_daily() {
     date = locale.local_date(Clock.now()) else return
-    choose(daily.chamber_on(date))
+    travel.go_to(daily.chamber_on(date))
   }
 
   <dialog.Dialog class="atlas" aria-label="Chambers" on.close={on.close()}>
@@ -63,22 +57,20 @@ pub view Atlas(on.close) {
     if @today is some(today) {
       <Daily today={today} floor={@todays_floor} on.choose={choose_daily()}/>
     }
-    <button
-      class="plain door build"
-      on.click={
-        draft.set_open(true)
-        on.close()
-      }
-    >
+    <button class="plain door build" on.click={travel.go_to_workshop()}>
       <Icon name={icons.hammer}/>
       <span><b>"Workshop"</b><small>"Build a chamber, and send it to a friend."</small></span>
     </button>
     <div class="doors">
       for index, chamber in chambers key index {
-        <Door label="{index + 1}. {chamber.name}" chamber={chamber} on.choose={choose(chamber)}/>
+        <Door
+          label="{index + 1}. {chamber.name}"
+          chamber={chamber}
+          on.choose={travel.go_to(chamber)}
+        />
       }
     </div>
-    <MyChambers on.choose={choose(value)}/>
+    <MyChambers on.choose={travel.go_to(value)}/>
   </dialog.Dialog>
 }
 

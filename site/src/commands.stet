@@ -5,6 +5,7 @@ import ./game
 import ./hands
 import ./rules/grid { Heading }
 import ./sound
+import ./travel
 
 pub type Sheet = atlas | help
 pub type Order = walk(Heading) | undo | restart | hint | mute | open(Sheet) | try_draft | end_trial
@@ -47,10 +48,10 @@ pub fn open(sheet: Sheet) { @sheet = sheet }
 pub fn close() { @sheet = none }
 
 pub fn press(event: KeyEvent) {
-  if draft.is_open { hands.press_key(event) }
+  if travel.is_in_workshop { hands.press_key(event) }
   playing_keys = if game.is_trial { trial_keys } else { commands + spare_keys }
-  order =
-    @listener.press(event, if draft.is_open { workshop_keys } else { playing_keys }) else return
+  order = @listener.press(event, if travel.is_in_workshop { workshop_keys } else { playing_keys })
+    else return
   match order {
     :walk(heading) => game.take_step(heading)
     :undo => game.undo()

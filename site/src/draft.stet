@@ -10,6 +10,7 @@ import ./rules/layout { Layout, Mark, Reach }
 import ./rules/link { Title }
 import ./rules/room { Room }
 import ./rules/verdict { Verdict, judge }
+import ./travel
 
 // The name is as it's been typed, so it may be too long or too short to save.
 data Draft { name: Text, layout: Layout }
@@ -32,10 +33,6 @@ pub live layout = @slot.value.layout
 pub live can_undo = @history.can_undo()
 pub live is_unsaved = @slot.has_failed
 
-// Whether this tab is in the workshop. A trial only hides it, so a reload comes back to it.
-live open_slot = storage.slot("workshop", false, area: :session, shows_notice: false)
-pub live is_open = @open_slot.value and not game.is_trial
-
 // A verdict is kept with its layout, so that it can never be shown for another.
 var judged: (Layout, Verdict)? = none
 
@@ -46,16 +43,11 @@ pub live ruling: Verdict? = if @judged is some((about, it)) and about == @layout
 }
 
 task judge_the_draft {
-  run while @is_open
+  run while travel.is_in_workshop
   restart on @layout
 
   about = copy @layout
   @judged = (about, await worker.run(() => judge(about)) else judge(about))
-}
-
-pub fn set_open(is_open: Bool) {
-  game.end_trial()
-  @open_slot.set(is_open)
 }
 
 pub fn start_empty() { commit(empty_draft()) }
@@ -113,6 +105,5 @@ pub fn save_and_play() {
   chamber = Built.of(@layout) else return
   progress.note_built(chamber, chosen)
   game.credit_trials(chamber)
-  game.enter(chamber.chamber())
-  set_open(false)
+  travel.go_to(chamber.chamber())
 }

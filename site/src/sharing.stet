@@ -1,13 +1,11 @@
 // Links to built chambers. The chamber comes after the `#`, so no server needs to see it.
 import browser
 import router
-import ./commands
-import ./draft
-import ./game
 import ./messages
 import ./progress
 import ./rules/built { Built }
 import ./rules/link { Design }
+import ./travel
 
 pub fn link_to(design: Design) -> Text { "{window.origin}/#{link.write(design)}" }
 
@@ -20,9 +18,7 @@ pub fn open_link() {
   if design is some(sent) and Built.of(sent.layout) is some(chamber) {
     messages.dismiss(:bad_link)
     progress.note_received(chamber, sent.title)
-    game.enter(chamber.chamber())
-    draft.set_open(false)
-    commands.close()
+    travel.go_to(chamber.chamber())
   } else {
     messages.show(:bad_link)
   }

@@ -11,6 +11,7 @@ import ./rules/verdict { Range }
 import ./scene/lens { Lens }
 import ./scene/sketch { Sketch }
 import ./stage
+import ./travel
 import ./words { signed }
 
 live ranges: List<Range> = if draft.ruling is some(:impossible(:stranded(found))) {
@@ -63,7 +64,7 @@ pub view Workshop() {
       "Tap a tile to use a tool, or drag something to move it. The arrow keys choose a tile, and "
       "Enter or a tool's own key uses the tool there. Z undoes, and T tries the draft."
     </p>
-    <button on.click={draft.set_open(false)}>"Back to {game.title}"</button>
+    <button on.click={travel.leave_workshop()}>"Back to {game.title}"</button>
   </section>
 }
 

@@ -1,0 +1,47 @@
+// Going between the chambers and the workshop, and what the page does on getting somewhere.
+import storage
+import ./commands
+import ./game
+import ./hands
+import ./messages
+import ./pointer
+import ./presses
+import ./rules/temple { Chamber }
+
+// A trial only hides the workshop, so a reload comes back to it.
+live workshop_slot = storage.slot("workshop", false, area: :session, shows_notice: false)
+pub live is_in_workshop = @workshop_slot.value and not game.is_trial
+
+// It works from a trial, the workshop or a dialog, and leaves them all.
+pub fn go_to(chamber: Chamber) {
+  game.enter(chamber)
+  leave_workshop()
+  commands.close()
+}
+
+pub fn go_to_workshop() {
+  game.end_trial()
+  @workshop_slot.set(true)
+  commands.close()
+}
+
+pub fn leave_workshop() { @workshop_slot.set(false) }
+
+// This changes whenever the player goes to another floor, or to the workshop.
+live whereabouts = (@is_in_workshop, game.is_trial, game.chamber.name)
+
+// On a phone, the page may have been scrolled down to the draft's settings or to the ledger.
+task show_the_floor {
+  restart on @whereabouts
+
+  Window.scroll("html", 0, 0)
+  messages.scroll_to_alert()
+}
+
+task drop_touches {
+  restart on @whereabouts, commands.sheet
+
+  pointer.let_go()
+  hands.cancel()
+  presses.let_go()
+}
