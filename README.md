@@ -322,11 +322,11 @@ The sounds are run by the tests, but nobody has listened to them.
   save, and saves.stet the catching up after one fails.
 - site/src/scene draws it. playback.stet turns a step into motion, and lens.stet does perspective.
 - site/src has the state in game.stet, the saving in progress.stet, and the views from app.stet on.
-  The workshop's state is in draft.stet and hands.stet, and sharing.stet opens links. A trial is
-  played by game.stet, like any run. presses.stet ignores the clicks that weren't meant.
+  The workshop's state is in draft.stet and edit_input.stet, and sharing.stet opens links. A trial is
+  played by game.stet, like any run. stray_input.stet ignores the clicks that weren't meant.
 
 The page uses Stet's look, icons, dialog, tooltips, shortcuts, data_table and gestures. It leaves
 out toasts, because they float above the page and its dialogs, and so would cover buttons. A draft
 uses extra/undo, but a run doesn't, because a claim can't say what its history holds. The workshop
 leaves out gestures, since it only needs the tiles where a press begins and ends. So does
-presses.stet, since the two halves of a double click land on different elements.
+stray_input.stet, since the two halves of a double click land on different elements.

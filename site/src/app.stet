@@ -15,7 +15,6 @@ import ./help { Help }
 import ./ledger { Ledger }
 import ./messages { Messages }
 import ./notice { Notice }
-import ./presses
 import ./progress
 import ./rules/balance { door_mark }
 import ./rules/daily
@@ -24,6 +23,7 @@ import ./rules/temple { chambers }
 import ./sharing
 import ./sound
 import ./stage { Stage }
+import ./stray_input
 import ./travel
 import ./victory { Victory }
 import ./words
@@ -70,7 +70,7 @@ view Page() {
     class="temple dark"
     class.workshop={travel.is_in_workshop}
     on.keydown={commands.press(event)}
-    on.mount={presses.listen()}
+    on.mount={stray_input.listen()}
   >
     <Masthead/>
     if travel.is_in_workshop { <Workshop/> } else { <Game/> }

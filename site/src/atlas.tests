@@ -1,8 +1,8 @@
 import test_tabs { css, role, wait }
 import time { Date }
+import ./player { choose, open_game, press_arrows, scene, steps_taken, walk }
 import ./rules/daily
 import ./rules/solver
-import ./player { choose, open_game, press_arrows, scene, steps_taken, walk }
 
 with test_tabs
 

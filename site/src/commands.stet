@@ -1,8 +1,8 @@
 // What the keys do, and which dialog is open.
 import widgets/shortcuts { Command }
 import ./draft
+import ./edit_input
 import ./game
-import ./hands
 import ./rules/grid { Heading }
 import ./sound
 import ./travel
@@ -48,7 +48,7 @@ pub fn open(sheet: Sheet) { @sheet = sheet }
 pub fn close() { @sheet = none }
 
 pub fn press(event: KeyEvent) {
-  if travel.is_in_workshop { hands.press_key(event) }
+  if travel.is_in_workshop { edit_input.press_key(event) }
   playing_keys = if game.is_trial { trial_keys } else { commands + spare_keys }
   order = @listener.press(event, if travel.is_in_workshop { workshop_keys } else { playing_keys })
     else return

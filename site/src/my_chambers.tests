@@ -3,9 +3,9 @@ import random
 import test_tabs { BrowserTab, css }
 import ./builder { open_workshop, verdict }
 import ./player { choose, open_game, press_arrows, steps_taken }
+import ./rules/built { Built }
 import ./rules/layout { moon_floor, random_layout }
 import ./rules/library { posted_floor, saved_line }
-import ./rules/built { Built }
 import ./sharing { address_of, heading, my_chambers }
 
 with test_tabs

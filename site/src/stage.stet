@@ -1,7 +1,7 @@
 // The two canvases that the chamber is drawn on. The hall has its own, since it seldom changes.
 import browser
 import ./game
-import ./pointer
+import ./play_input
 import ./rules/route { Route }
 import ./scene/brush { Brush }
 import ./scene/hall
@@ -18,10 +18,10 @@ pub view Stage() {
     role="img"
     aria-label={words.describe(game.shown)}
     class.aiming={game.forecast is not none}
-    on.pointerdown={pointer.press(event)}
-    on.pointermove={pointer.move(event)}
-    on.pointerup={pointer.lift(event)}
-    on.pointercancel={pointer.cancel(event)}
+    on.pointerdown={play_input.press(event)}
+    on.pointermove={play_input.move(event)}
+    on.pointerup={play_input.lift(event)}
+    on.pointercancel={play_input.cancel(event)}
     on.pointerleave={game.aim_at(none)}
     on.mount={await paint_room(element)}
   ></canvas>

@@ -1,12 +1,12 @@
 // Going between the chambers and the workshop, and what the page does on getting somewhere.
 import storage
 import ./commands
+import ./edit_input
 import ./game
-import ./hands
 import ./messages
-import ./pointer
-import ./presses
+import ./play_input
 import ./rules/temple { Chamber }
+import ./stray_input
 
 // A trial only hides the workshop, so a reload comes back to it.
 live workshop_slot = storage.slot("workshop", false, area: :session, shows_notice: false)
@@ -38,10 +38,11 @@ task show_the_floor {
   messages.scroll_to_alert()
 }
 
-task drop_touches {
+// A touch or a click that's under way was meant for what has just been left or covered.
+task drop_presses {
   restart on @whereabouts, commands.sheet
 
-  pointer.let_go()
-  hands.cancel()
-  presses.let_go()
+  play_input.drop_press()
+  edit_input.drop_press()
+  stray_input.drop_press()
 }

@@ -3,8 +3,8 @@ import browser
 import icons { Icon }
 import widgets/shortcuts
 import ./draft
+import ./edit_input { Tool }
 import ./game
-import ./hands { Tool }
 import ./ledger { Glyph, Ledger }
 import ./rules/layout { Reach }
 import ./rules/verdict { Range }
@@ -29,7 +29,7 @@ pub view Workshop() {
       <Sum label="East" sum={@room.lean().east}/>
       <Sum label="North" sum={@room.lean().north}/>
     </dl>
-    <p class="advice" role="status">{hands.advice}</p>
+    <p class="advice" role="status">{edit_input.advice}</p>
   </section>
   <div class="stage">
     <canvas
@@ -38,17 +38,17 @@ pub view Workshop() {
       tabindex="0"
       autofocus
       aria-label={words.describe_draft(draft.layout)}
-      on.keydown.enter.prevent={hands.use_tool()}
-      on.keydown.space.prevent={hands.use_tool()}
-      on.pointerdown={hands.press(event)}
-      on.pointermove={hands.point(event)}
-      on.pointerup={hands.lift(event)}
-      on.pointercancel={hands.cancel()}
+      on.keydown.enter.prevent={edit_input.use_tool()}
+      on.keydown.space.prevent={edit_input.use_tool()}
+      on.pointerdown={edit_input.press(event)}
+      on.pointermove={edit_input.point(event)}
+      on.pointerup={edit_input.lift(event)}
+      on.pointercancel={edit_input.drop_press()}
       on.mount={await paint(element)}
     ></canvas>
-    if draft.layout.at(hands.cursor) is some(cell) {
+    if draft.layout.at(edit_input.cursor) is some(cell) {
       <p class="sr-only" role="status">
-        "At {words.position(hands.cursor)} is {words.thing(cell)}."
+        "At {words.position(edit_input.cursor)} is {words.thing(cell)}."
       </p>
     }
     <Ruling/>
@@ -135,12 +135,12 @@ view Settings() {
 
 view Palette() {
   <div class="toolbox" role="group" aria-label="Tools">
-    for tool in hands.tools key tool.keys {
+    for tool in edit_input.tools key tool.keys {
       <button
         aria-label={tool.label}
         title={tool.label}
-        aria-pressed={hands.tool == tool.id}
-        on.click={hands.choose(tool.id)}
+        aria-pressed={edit_input.tool == tool.id}
+        on.click={edit_input.choose(tool.id)}
       >
         <Emblem tool={tool.id}/>
         <small>
@@ -187,7 +187,13 @@ fn paint(canvas: HTMLCanvasElement) {
   var painted: (Lens, Sketch)? = none
   loop {
     lens = sketch.lens_for(F64(canvas.client_width), F64(canvas.client_height))
-    scene = Sketch { layout: draft.layout, cursor: hands.cursor, held: hands.held, ranges: @ranges }
+    scene = Sketch {
+      layout: draft.layout,
+      cursor: edit_input.cursor,
+      held: edit_input.held,
+      ranges: @ranges,
+    }
+
     if painted != (lens, scene) { scene.draw(stage.wipe(canvas, pen, lens)) }
     painted = (lens, scene)
     _ = await Window.next_frame()

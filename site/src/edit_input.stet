@@ -1,12 +1,12 @@
 // Editing the draft with a mouse, a finger or the keys.
 import widgets/shortcuts { Command }
 import ./draft
-import ./presses
 import ./rules/grid { Heading, Tile, pivot }
 import ./rules/layout { Cell, Layout }
 import ./rules/stone { Symbol }
 import ./scene/lens { Pixel, Tilt }
 import ./scene/sketch
+import ./stray_input
 import ./words
 
 pub type Tool = move | erase | place(Cell)
@@ -35,7 +35,7 @@ fn all_tools() -> List<Command<Tool>> {
 
 fn initial(symbol: Symbol) -> Text { symbol.name.first_bytes(1) }
 
-type Order = aim(Heading) | use(Tool) | undo | let_go
+type Order = aim(Heading) | use(Tool) | undo | deselect
 
 const orders: List<Command<Order>> = [
   Command { id: Order.aim(:north), label: "North", keys: "up" },
@@ -46,7 +46,7 @@ const orders: List<Command<Order>> = [
   Command { id: Order.use(:erase), label: "Remove", keys: "backspace" },
   Command { id: Order.undo, label: "Undo", keys: "z" },
   Command { id: Order.undo, label: "Undo", keys: "mod+z" },
-  Command { id: Order.let_go, label: "Let go", keys: "escape" },
+  Command { id: Order.deselect, label: "Deselect", keys: "escape" },
 ] + tools.map(it => Command { id: Order.use(it.id), label: it.label, keys: it.keys })
 
 var listener = shortcuts.Listener()
@@ -66,7 +66,7 @@ var pressed: (Int, Tile)? = none
 task follow_the_draft {
   restart on draft.layout
 
-  let_go()
+  deselect()
 }
 
 pub live advice: Text = @refusal else match @tool {
@@ -76,10 +76,11 @@ pub live advice: Text = @refusal else match @tool {
   :place(cell) => "Choose a free tile for {words.thing(cell)}."
 }
 
-fn let_go() { (@held, @refusal) = (none, none) }
+// Puts back what was picked up, and takes away any refusal.
+fn deselect() { (@held, @refusal) = (none, none) }
 
 pub fn choose(tool: Tool) {
-  if tool != @tool { let_go() }
+  if tool != @tool { deselect() }
   @tool = tool
 }
 
@@ -121,7 +122,7 @@ pub fn press_key(event: KeyEvent) {
       use_tool()
     }
     :undo => draft.take_back()
-    :let_go => let_go()
+    :deselect => deselect()
   }
 }
 
@@ -136,7 +137,7 @@ pub fn point(event: PointerEvent) {
 }
 
 pub fn press(event: PointerEvent) {
-  if event.button != 0 or presses.is_stray { return }
+  if event.button != 0 or stray_input.is_stray { return }
   point(event)
   @pressed = tile_under(event).map(tile => (event.id, tile))
 }
@@ -157,4 +158,4 @@ pub fn lift(event: PointerEvent) {
   }
 }
 
-pub fn cancel() { @pressed = none }
+pub fn drop_press() { @pressed = none }

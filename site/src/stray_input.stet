@@ -33,7 +33,7 @@ pub fn listen() {
 fn press(event: MouseEvent) { (@is_down, @is_stray) = (true, is_echo(event)) }
 
 // A browser gives a tap to whatever is under the finger when it lifts, even if that's new.
-pub fn let_go() {
+pub fn drop_press() {
   if @is_down { @is_stray = true }
 }
 

@@ -1,9 +1,9 @@
 // Playing with a mouse or a finger. A tap walks to a tile, and a swipe takes one step.
 import extra/gestures
 import ./game
-import ./presses
 import ./rules/grid { Heading }
 import ./scene/lens { Pixel }
+import ./stray_input
 
 // A drag has to cover this many pixels to count as a swipe.
 const shortest_swipe = 24.0
@@ -36,7 +36,7 @@ pub fn lift(event: PointerEvent) {
   drag = @dragged.take() else return
   if max(drag.x.abs(), drag.y.abs()) >= shortest_swipe {
     game.take_step(heading_of(drag))
-  } else if not presses.is_stray {
+  } else if not stray_input.is_stray {
     game.walk_toward(position_of(event))
   }
 }
@@ -47,7 +47,7 @@ pub fn cancel(event: PointerEvent) {
 }
 
 // A canvas that has gone never hears its fingers lift.
-pub fn let_go() { (@pointers, @dragged) = (gestures.Pointers.new(), none) }
+pub fn drop_press() { (@pointers, @dragged) = (gestures.Pointers.new(), none) }
 
 fn position_of(event: PointerEvent) -> Pixel { Pixel { x: event.x, y: event.y } }
 
