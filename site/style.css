@@ -290,7 +290,7 @@ dialog > header p { margin: 0; color: var(--brass) }
 
 .miniature rect { fill: currentColor }
 .miniature .post { fill: #7d746e }
-.miniature .socket { fill: none; stroke: currentColor; stroke-width: 0.16 }
+.miniature .carving { fill: none; stroke: currentColor; stroke-width: 0.16 }
 
 @keyframes rise { from { opacity: 0; translate: 0 1rem } }
 

@@ -139,7 +139,7 @@ view Miniature(room: Room) {
           width="0.9"
           height="0.9"
         />
-        <circle class="socket" cx={stone.socket.east} cy={-stone.socket.north} r="0.3"/>
+        <circle class="carving" cx={stone.carving.east} cy={-stone.carving.north} r="0.3"/>
       </g>
     }
   </svg>

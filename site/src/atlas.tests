@@ -176,7 +176,7 @@ test "a miniature has its stone and its carving in place, with north at the top"
   tab = open_game()
   tab.click("Chambers")
   stone = css(".doors > :nth-child(3) rect")
-  socket = css(".doors > :nth-child(3) .socket")
+  carving = css(".doors > :nth-child(3) .carving")
   expect tab.attribute(stone, "x") == "-1.45" and tab.attribute(stone, "y") == "-1.45"
-  expect tab.attribute(socket, "cx") == "2" and tab.attribute(socket, "cy") == "-2"
+  expect tab.attribute(carving, "cx") == "2" and tab.attribute(carving, "cy") == "-2"
 }

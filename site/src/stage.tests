@@ -69,14 +69,14 @@ fn read_stone(tab: BrowserTab, lens: Lens, stone: Stone) -> Text {
 fn expect_tile(tab: BrowserTab, lens: Lens, room: Room, tile: Tile) {
   center = center_of(tile)
   if room.stones.first_where(it => it.tile == tile) is some(stone) {
-    state = if stone.tile == stone.socket { "locked" } else { "loose" }
+    state = if stone.tile == stone.carving { "locked" } else { "loose" }
     expect (tile, read_stone(tab, lens, stone)) == (tile, "{state} {stone.symbol.name}")
   } else if room.floor.posts.has(tile) {
     expect (tile, hue_of(probe(tab, lens, center.raised(0.58)))) == (tile, "gray")
   } else if room.explorer == tile {
     hat = probe(tab, lens, center, up: 0.78)
     expect 125 < hat.r < 155 and hat.b < 65
-  } else if room.stones.first_where(it => it.socket == tile) is some(stone) {
+  } else if room.stones.first_where(it => it.carving == tile) is some(stone) {
     color = probe(tab, lens, center + Place { east: -0.3, north: 0.22 })
     expect (tile, carving_of(color)) == (tile, stone.symbol.name)
   } else {
@@ -113,7 +113,7 @@ fn expect_picture(tab: BrowserTab, room: Room) {
   lens = settled_lens(tab, room)
   for tile in room.floor.tiles() { expect_tile(tab, lens, room, tile) }
   expect lamps(tab, lens, room.stones.size)
-    == room.stones.map(it => if it.tile == it.socket { "{it.symbol.name}" } else { "unlit" })
+    == room.stones.map(it => if it.tile == it.carving { "{it.symbol.name}" } else { "unlit" })
 }
 
 test "every chamber is drawn with its stones, carvings, posts and pale tiles in place" {

@@ -28,7 +28,7 @@ pub fn describe(room: Room) -> Text {
       if stone.is_locked() {
         " {stone.symbol.label} is locked at {position(stone.tile)}."
       } else {
-        " {stone.symbol.label} is at {position(stone.tile)}, and belongs at {position(stone.socket)}."
+        " {stone.symbol.label} is at {position(stone.tile)}, and belongs at {position(stone.carving)}."
       }
     )
   }

@@ -6,7 +6,7 @@ import ./grid { Heading, Tile, pivot }
 import ./room { Room }
 import ./solver
 import ./step
-import ./stone { Stone, Symbol }
+import ./stone { Stone, Symbol, nowhere }
 import ./temple { Chamber }
 import ./way { is_fewest }
 
@@ -26,7 +26,7 @@ pub fn chamber_on(date: Date) -> Chamber {
   var rng = random.new(date.day_number())
   loop {
     start = propose(edit rng) else continue
-    if not are_sockets_spread(start.stones) { continue }
+    if not are_carvings_spread(start.stones) { continue }
     steps = solver.solve(start) else continue
     if least_par <= steps.size <= most_par {
       advice = "Everyone gets this same floor today. Tomorrow the temple will build another."
@@ -36,11 +36,11 @@ pub fn chamber_on(date: Date) -> Chamber {
 }
 
 // Stones that wander together end up in one corner, which makes a dull chamber.
-fn are_sockets_spread(stones: [Stone]) -> Bool {
-  stones.all(a => stones.all(b => a == b or a.socket.steps_to(b.socket) >= 3))
+fn are_carvings_spread(stones: [Stone]) -> Bool {
+  stones.all(a => stones.all(b => a == b or a.carving.steps_to(b.carving) >= 3))
 }
 
-// Sockets that are scattered at random are seldom in reach. So this wanders about first, and
+// Carvings that are scattered at random are seldom in reach. So this wanders about first, and
 // carves each symbol where its stone has got to.
 fn propose(edit rng: Rng) -> Room? {
   bare = try scatter(edit rng)
@@ -53,7 +53,7 @@ fn propose(edit rng: Rng) -> Room? {
     }
 
     var stones = copy room.stones
-    stones[index].socket = stones[index].tile
+    stones[index].carving = stones[index].tile
     if stones[index].tile == pivot or bare.stones.any(it => it.tile == stones[index].tile) {
       return none
     }
@@ -63,13 +63,14 @@ fn propose(edit rng: Rng) -> Room? {
 
   carved = List.filled_by(bare.stones.size, at => Stone {
     ..bare.stones[at],
-    socket: room.stones[at].socket,
+    carving: room.stones[at].carving,
   })
 
   Room.of(bare.floor, pivot, carved)
 }
 
-// Three pairs of posts that face each other across the pivot, and three stones with no sockets yet.
+// Three pairs of posts that face each other across the pivot, and three stones with no carvings
+// yet.
 fn scatter(edit rng: Rng) -> Room? {
   var floor = Floor { radius: 3, threshold: 5 + rng.below(3), posts: [] }
   for tile in rng.sample(floor.tiles().filter(it => it.north > 0), 3) {
@@ -78,7 +79,6 @@ fn scatter(edit rng: Rng) -> Room? {
 
   symbols = rng.sample(Symbol.all, 3).sorted_by(symbol => Int(symbol))
   tiles = rng.sample(floor.tiles(), 3)
-  nowhere = Tile { east: 9, north: 9 }
-  stones = List.filled_by(3, at => Stone { symbol: symbols[at], tile: tiles[at], socket: nowhere })
+  stones = List.filled_by(3, at => Stone { symbol: symbols[at], tile: tiles[at], carving: nowhere })
   Room.of(floor, pivot, stones)
 }

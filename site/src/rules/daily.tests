@@ -13,9 +13,9 @@ test "every day has a fair chamber, which can be solved in its par" {
     expect solver.solve(room)?.size == chamber.par and 14 <= chamber.par <= 30
     expect world_of(room).fewest_steps() == chamber.par
     expect room.lean().is_within(room.floor.threshold)
-    expect room.stones.all(stone => room.is_free(stone.socket))
+    expect room.stones.all(stone => room.is_free(stone.carving))
     for (a, b) in [(0, 1), (0, 2), (1, 2)] {
-      expect room.stones[a].socket.steps_to(room.stones[b].socket) >= 3
+      expect room.stones[a].carving.steps_to(room.stones[b].carving) >= 3
     }
   }
 }
@@ -35,7 +35,7 @@ fn mark_at(room: Room, tile: Tile) -> Text {
   for stone in room.stones {
     letter = stone.symbol.label.first_bytes(1)
     if stone.tile == tile { return letter }
-    if stone.socket == tile { return letter.lower_ascii() }
+    if stone.carving == tile { return letter.lower_ascii() }
   }
 
   if room.floor.posts.has(tile) { "#" } else if room.explorer == tile { "@" } else { "." }

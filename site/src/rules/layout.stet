@@ -5,7 +5,7 @@ import ./floor { Floor }
 import ./grid { Tile, pivot }
 import ./link
 import ./room { Room }
-import ./stone { Stone, Symbol }
+import ./stone { Stone, Symbol, nowhere }
 
 pub type Cell = bare | post | explorer | stone(Symbol) | carving(Symbol)
 
@@ -83,7 +83,7 @@ pub fn Layout.copy_of(room: Room) -> Layout? {
   var pieces: List<(Tile, Cell)> = [(room.explorer, :explorer)]
   for tile in room.floor.posts { pieces.push((tile, :post)) }
   for stone in room.stones {
-    pieces.extend([(stone.tile, :stone(stone.symbol)), (stone.socket, :carving(stone.symbol))])
+    pieces.extend([(stone.tile, :stone(stone.symbol)), (stone.carving, :carving(stone.symbol))])
   }
 
   for (tile, cell) in pieces {
@@ -157,9 +157,6 @@ pub fn Layout.resize(edit self, radius: Reach) -> Bool {
   true
 }
 
-// A stone that has no carving yet is given a socket here, which is off every floor.
-const nowhere = Tile { east: 9, north: 9 }
-
 // The room that play would start from. It leaves out a carving that has no stone.
 pub fn Layout.room(self) -> Room {
   var floor = Floor { radius: @radius, threshold: @threshold, posts: [] }
@@ -167,7 +164,7 @@ pub fn Layout.room(self) -> Room {
   stones = Symbol.all.filter_map(symbol => Stone {
     symbol,
     tile: try @find(:stone(symbol)),
-    socket: @find(:carving(symbol)) else nowhere,
+    carving: @find(:carving(symbol)) else nowhere,
   })
 
   explorer = @find(:explorer) else panic("a layout has an explorer")

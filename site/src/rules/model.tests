@@ -42,7 +42,7 @@ pub fn world_of(room: Room) -> World {
     blocks: room.stones.map(it => Block {
       weight: weight_of(it.symbol),
       at: pair(it.tile),
-      home: pair(it.socket),
+      home: pair(it.carving),
     }),
   }
 }
@@ -137,7 +137,7 @@ pub fn random_room(seed: Int, most_radius: Radius, most_stones: Int) -> Room {
   stones = List.filled_by(symbols.size, at => Stone {
     symbol: symbols[at],
     tile: tiles[at + 1],
-    socket: tiles[rng.below(tiles.size)],
+    carving: tiles[rng.below(tiles.size)],
   })
 
   floor.posts.extend(tiles[6..rng.between(6, tiles.size)])

@@ -21,8 +21,8 @@ pub fn read(threshold: Threshold, plan: Str) -> Room {
 fn find_stone(plan: Str, symbol: Symbol) -> Stone? {
   letter = symbol.label.first_bytes(1)
   tile = try tiles_marked(plan, letter).first()
-  socket = tiles_marked(plan, letter.lower_ascii()).first() else panic("a stone has no carving")
-  Stone { symbol, tile, socket }
+  carving = tiles_marked(plan, letter.lower_ascii()).first() else panic("a stone has no carving")
+  Stone { symbol, tile, carving }
 }
 
 fn tiles_marked(plan: Str, mark: Str) -> List<Tile> {

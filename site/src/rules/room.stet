@@ -99,7 +99,7 @@ pub fn Room.is_door_open(self) -> Bool {
 }
 
 pub spec fn Room.is_solved(self) -> Bool {
-  (every stone in @stones { stone.tile == stone.socket })
+  (every stone in @stones { stone.tile == stone.carving })
     and @east_sum().abs() <= 2
     and @north_sum().abs() <= 2
 }
@@ -118,7 +118,7 @@ pub fn Room.walk(edit self, heading: Heading) -> Bool {
 
 // Whether the stone is loose, and has nothing in its way.
 pub fn Room.can_slide(self, stone: Stone, heading: Heading) -> Bool {
-  claim result == (stone.tile != stone.socket and @is_free(stone.tile.next(heading)))
+  claim result == (stone.tile != stone.carving and @is_free(stone.tile.next(heading)))
 
   not stone.is_locked() and @is_free(stone.tile.next(heading))
 }

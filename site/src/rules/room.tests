@@ -32,16 +32,16 @@ test "the explorer can't walk off the floor, or into a stone or a post" {
 
 test "a room can't be made with two things on one tile" {
   floor = Floor { radius: 1, threshold: 5, posts: [Tile { east: 0, north: 1 }] }
-  moon = Stone { symbol: :moon, tile: Tile { east: 1, north: 0 }, socket: pivot }
+  moon = Stone { symbol: :moon, tile: Tile { east: 1, north: 0 }, carving: pivot }
   expect Room.of(floor, pivot, [moon]) is not none
   expect Room.of(floor, moon.tile, [moon]) is none
   expect Room.of(floor, floor.posts[0], [moon]) is none
   expect Room.of(floor, pivot, [moon, Stone { ..moon, symbol: :sun }]) is none
 }
 
-fn with_stone(symbol: Symbol, tile: Tile, socket: Tile) -> Room {
+fn with_stone(symbol: Symbol, tile: Tile, carving: Tile) -> Room {
   floor = Floor { radius: 2, threshold: 9, posts: [] }
-  Room.of(floor, pivot, [Stone { symbol, tile, socket }]) else panic("no space")
+  Room.of(floor, pivot, [Stone { symbol, tile, carving }]) else panic("no space")
 }
 
 test "the door needs every stone locked, and both sums within two of level" {

@@ -10,6 +10,6 @@ pub fn stars(steps: Int, par: Int) -> Int {
   if steps <= two_star_limit(par) { 2 } else { 1 }
 }
 
-pub fn two_star_limit(par: Int) -> Int { par + par / 2 }
+fn two_star_limit(par: Int) -> Int { par + par / 2 }
 
 expect [11, 12, 16, 17].map(steps => stars(steps, 11)) == [3, 2, 2, 1]

@@ -73,7 +73,7 @@ spec fn slides_to(before: Room, after: Room) -> Bool {
 spec fn keeps_stones(before: Room, after: Room) -> Bool {
   after.stones.size == before.stones.size and every index, stone in before.stones {
     after.stones[index].symbol == stone.symbol
-      and after.stones[index].socket == stone.socket
-      and (if stone.tile == stone.socket { after.stones[index].tile == stone.socket })
+      and after.stones[index].carving == stone.carving
+      and (if stone.tile == stone.carving { after.stones[index].tile == stone.carving })
   }
 }

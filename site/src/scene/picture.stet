@@ -17,7 +17,7 @@ pub fn draw(chamber: Brush, playback: Playback, route: Route?, seconds: F64) {
   on_floor = Brush { ..chamber, lens: chamber.lens.on(playback.room.floor, playback.tilt) }
   door.draw(chamber, playback, seconds)
   slab.draw(on_floor, playback.room)
-  for stone in playback.room.stones { slab.draw_carving(on_floor, stone.symbol, stone.socket) }
+  for stone in playback.room.stones { slab.draw_carving(on_floor, stone.symbol, stone.carving) }
   if route is some(planned) { forecast.draw_trails(on_floor, planned) }
   draw_figures(on_floor, playback, route, playback.explorer_place())
   for effect in playback.effects { effect.draw(on_floor, playback.age) }

@@ -89,7 +89,7 @@ test "whenever steps and jumps come, the picture comes to rest on the room being
   expect playback.explorer_place() == center_of(room.explorer)
   for index, stone in room.stones {
     expect playback.stone_place(index) == center_of(stone.tile)
-    expect playback.looks_locked(index) == (stone.tile == stone.socket)
+    expect playback.looks_locked(index) == (stone.tile == stone.carving)
   }
 }
 
