@@ -68,7 +68,7 @@ body, .temple { background: var(--panel) }
 .eyebrow { margin: 0; font-size: 0.72rem; letter-spacing: 0.12em; text-transform: uppercase; color: var(--brass) }
 .brief h2 { margin: 0; font: 600 1.6rem / 1.2 var(--font-heading); overflow-wrap: anywhere }
 .brief h2 { display: -webkit-box; -webkit-box-orient: vertical; -webkit-line-clamp: 4; overflow: hidden }
-.advice { margin: 0; color: var(--muted-foreground) }
+.advice, .remark { margin: 0; color: var(--muted-foreground) }
 
 .tools { grid-area: tools; display: grid; gap: 0.5rem }
 .buttons { display: flex; gap: 0.5rem }
@@ -207,7 +207,7 @@ body, .temple { background: var(--panel) }
 /* The workshop. */
 
 .workshop .brief { grid-template-columns: 1fr auto; align-items: baseline }
-.workshop .advice { grid-column: 1 / -1; font-size: 0.85rem }
+.workshop .remark { grid-column: 1 / -1; font-size: 0.85rem }
 .workshop canvas { outline-offset: -2px }
 .workshop .score { gap: 1rem }
 .workshop .score .past { color: var(--ember) }

@@ -6,7 +6,7 @@ import extra/undo
 import ./game
 import ./progress
 import ./rules/built { Built }
-import ./rules/layout { Layout, Mark, Reach }
+import ./rules/layout { Layout, LayoutThreshold, LayoutRadius }
 import ./rules/link { Title }
 import ./rules/room { Room }
 import ./rules/verdict { Verdict, judge }
@@ -59,14 +59,14 @@ pub fn start_from(name: Str, room: Room) {
 
 pub fn set_layout(layout: Layout) { commit(Draft { name: @name, layout }) }
 
-pub fn set_threshold(threshold: Mark) {
+pub fn set_threshold(threshold: LayoutThreshold) {
   var changed = copy @layout
   changed.threshold = threshold
   set_layout(changed)
 }
 
 // Returns false if something would be left outside.
-pub fn resize(radius: Reach) -> Bool {
+pub fn resize(radius: LayoutRadius) -> Bool {
   var changed = copy @layout
   if not changed.resize(radius) { return false }
   set_layout(changed)

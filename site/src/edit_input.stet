@@ -69,7 +69,8 @@ task follow_the_draft {
   deselect()
 }
 
-pub live advice: Text = @refusal else match @tool {
+// What the workshop says about the tool, or about an edit that was refused.
+pub live remark: Text = @refusal else match @tool {
   _ if @held is not none => "Choose a free tile to put it on."
   :move => "Choose something to move, or a tool below."
   :erase => "Choose something to remove."

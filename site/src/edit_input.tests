@@ -18,7 +18,7 @@ fn pieces(tab: BrowserTab) -> Text {
   drawn(tab).replace("A floor of 5 by 5 tiles. You start at ", "")
 }
 
-fn remark(tab: BrowserTab) -> Text { tab.texts(css(".advice"))[0] }
+fn remark_in(tab: BrowserTab) -> Text { tab.texts(css(".remark"))[0] }
 
 test "the keys place, move and remove things, and undo each edit" {
   set_time_limit(120s)
@@ -40,11 +40,11 @@ test "the keys place, move and remove things, and undo each edit" {
 test "a tile holds one thing, the start stays, and a refusal is no edit" {
   tab = open_bench()
   tab.press("o")
-  expect remark(tab) == "That tile already holds the explorer."
+  expect remark_in(tab) == "That tile already holds the explorer."
   tab.press("x")
-  expect remark(tab) == "The start can be moved, but not removed." and tab.is_disabled("Undo")
+  expect remark_in(tab) == "The start can be moved, but not removed." and tab.is_disabled("Undo")
   press_keys(tab, "right shift+e v left v")
-  expect remark(tab) == "That tile already holds the explorer."
+  expect remark_in(tab) == "That tile already holds the explorer."
   press_keys(tab, "escape up v")
   expect pieces(tab) == "the pivot. The eye's carving is at 1 east."
 }
@@ -71,7 +71,7 @@ test "the mouse uses the chosen tool, and a drag moves a piece whatever the tool
 test "what's held is let go when an undo changes the floor under it" {
   tab = open_bench()
   press_keys(tab, "right o v z")
-  expect remark(tab) == "Choose something to move, or a tool below."
+  expect remark_in(tab) == "Choose something to move, or a tool below."
 }
 
 test "after a click on Empty, Enter uses the tool, until Empty is reached by Tab" {
@@ -111,7 +111,7 @@ test "Space uses the tool, and Backspace removes a thing and chooses Remove" {
   press_keys(tab, "down space")
   expect verdict(tab) == "Ready. Par is 6."
   tab.press("backspace")
-  expect verdict(tab) == "Ready. Par is 4." and remark(tab) == "Choose something to remove."
+  expect verdict(tab) == "Ready. Par is 4." and remark_in(tab) == "Choose something to remove."
 }
 
 const floor_keys: List<Text> =

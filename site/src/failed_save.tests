@@ -5,7 +5,7 @@ import ./builder { build_moon_floor, drawn, open_workshop, press_keys, verdict }
 import ./layout as layout_tests { is_in_window }
 import ./player { open_device, open_game, press_arrows }
 import ./rules/built
-import ./rules/layout { Layout, Mark, moon_floor, tile }
+import ./rules/layout { Layout, LayoutThreshold, moon_floor, tile }
 import ./rules/library { Library, posted_floor, saved_line }
 import ./rules/records { Records }
 import ./rules/shelf { Shelf }
@@ -23,7 +23,7 @@ fn was_told(tab: BrowserTab) -> Bool {
   true
 }
 
-fn moon_floor_at(threshold: Mark) -> Layout {
+fn moon_floor_at(threshold: LayoutThreshold) -> Layout {
   var layout = moon_floor()
   layout.threshold = threshold
   layout

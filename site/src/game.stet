@@ -56,7 +56,7 @@ pub live can_undo = @run.can_undo()
 
 live is_lost = hint.should_warn(@attempt.room)
 
-pub live advice: Hint? = if @is_lost and @have_stones_stopped { :dead_end } else { @run.hint }
+pub live shown_hint: Hint? = if @is_lost and @have_stones_stopped { :dead_end } else { @run.hint }
 
 // The route to draw on the floor, which is what a click would do, or else the hint's.
 pub live forecast: Route? = if @is_still { aimed_route() else hinted_route() } else { none }

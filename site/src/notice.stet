@@ -5,15 +5,15 @@ import ./words
 
 pub view Notice() {
   <div class="notice" role="status">
-    if game.advice is some(hint) {
-      <Advice hint={hint}/>
+    if game.shown_hint is some(hint) {
+      <HintNotice hint={hint}/>
     } else if game.number == 1 and game.attempt.steps == 0 {
       <p>"Walk with the arrow keys, or click or tap a tile."</p>
     }
   </div>
 }
 
-view Advice(hint: Hint) {
+view HintNotice(hint: Hint) {
   match hint {
     :go(steps, to_door) => <p>
       "Go {words.directions(steps)}. The door is {to_door.with_noun("step", "steps")} away."

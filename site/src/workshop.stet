@@ -6,7 +6,7 @@ import ./draft
 import ./edit_input { Tool }
 import ./game
 import ./ledger { Glyph, Ledger }
-import ./rules/layout { Reach }
+import ./rules/layout { LayoutRadius }
 import ./rules/verdict { Range }
 import ./scene/lens { Lens }
 import ./scene/sketch { Sketch }
@@ -29,7 +29,7 @@ pub view Workshop() {
       <Sum label="East" sum={@room.lean().east}/>
       <Sum label="North" sum={@room.lean().north}/>
     </dl>
-    <p class="advice" role="status">{edit_input.advice}</p>
+    <p class="remark" role="status">{edit_input.remark}</p>
   </section>
   <div class="stage">
     <canvas
@@ -84,7 +84,7 @@ view Ruling() {
   </div>
 }
 
-const radii: List<Reach> = [2, 3, 4]
+const radii: List<LayoutRadius> = [2, 3, 4]
 
 view Settings() {
   var is_refused = false
@@ -121,7 +121,7 @@ view Settings() {
     <label>
       "Threshold"
       <select value={draft.layout.threshold} on.change={draft.set_threshold(value)}>
-        for mark in 2..=20 { <option value="{mark}">"{mark}"</option> }
+        for threshold in 2..=20 { <option value="{threshold}">"{threshold}"</option> }
       </select>
     </label>
   </div>

@@ -10,13 +10,17 @@ import ./stone { Stone, Symbol, nowhere }
 pub type Cell = bare | post | explorer | stone(Symbol) | carving(Symbol)
 
 // The radius of a floor that's 5, 7 or 9 wide.
-pub type Reach = Int where 2 <= it <= 4
-pub type Mark = Int where 2 <= it <= 20
+pub type LayoutRadius = Int where 2 <= it <= 4
+pub type LayoutThreshold = Int where 2 <= it <= 20
 
 // The cells are those of the widest floor, in rows from the north, each from the west.
 pub const cell_count = 81
 
-pub type Layout { pub readonly radius: Reach, pub threshold: Mark, pub readonly cells: List<Cell> }
+pub type Layout {
+  pub readonly radius: LayoutRadius,
+  pub threshold: LayoutThreshold,
+  pub readonly cells: List<Cell>,
+}
   claim is_laid_out(@radius, @cells)
 
 pub Layout is Json
@@ -59,7 +63,11 @@ pub fn Layout.new() -> Layout {
 }
 
 // It's none if these cells aren't a layout's.
-pub fn Layout.of(radius: Reach, threshold: Mark, take cells: List<Cell>) -> Layout? {
+pub fn Layout.of(
+  radius: LayoutRadius,
+  threshold: LayoutThreshold,
+  take cells: List<Cell>,
+) -> Layout? {
   claim (result is not none) == is_laid_out(radius, cells)
   claim if result is some(it) {
     it.radius == radius and it.threshold == threshold and it.cells == cells
@@ -77,8 +85,8 @@ pub fn Layout.of(radius: Reach, threshold: Mark, take cells: List<Cell>) -> Layo
 // It's none for a room that no builder could make, such as one with a stone on a carving.
 pub fn Layout.copy_of(room: Room) -> Layout? {
   var layout = Layout()
-  layout.threshold = try Mark.of(room.floor.threshold)
-  if not layout.resize(try Reach.of(room.floor.radius)) { return none }
+  layout.threshold = try LayoutThreshold.of(room.floor.threshold)
+  if not layout.resize(try LayoutRadius.of(room.floor.radius)) { return none }
 
   var pieces: List<(Tile, Cell)> = [(room.explorer, :explorer)]
   for tile in room.floor.posts { pieces.push((tile, :post)) }
@@ -148,7 +156,7 @@ pub fn Layout.move(edit self, from: Tile, to: Tile) -> ignorable Bool {
 }
 
 // Returns false if something would be left outside. Nothing moves.
-pub fn Layout.resize(edit self, radius: Reach) -> Bool {
+pub fn Layout.resize(edit self, radius: LayoutRadius) -> Bool {
   claim result == lies_within(radius, @cells)
   claim identical(self, Layout { ..old self, radius: if result { radius } else { old @radius } })
 

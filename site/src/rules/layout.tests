@@ -12,7 +12,7 @@ pub fn layout_of(room: Room) -> Layout { Layout.copy_of(room) else panic("it can
 pub fn moon_floor() -> Layout { layout_of(chambers[0].start) }
 
 // Up to `most_stones` stones with their carvings, and a few posts.
-pub fn random_layout(seed: Int, most_radius: Reach, most_stones: Int) -> Layout {
+pub fn random_layout(seed: Int, most_radius: LayoutRadius, most_stones: Int) -> Layout {
   var rng = random.new(seed), layout = Layout()
   _ = layout.resize(rng.between(2, most_radius))
   layout.threshold = rng.between(2, 9)

@@ -6,7 +6,7 @@
 // so a link that's cut off anywhere can't be read. Links that have been sent must work for good,
 // and bests are saved under these codes, so a new format needs a new number beside this one.
 import codec
-import ./layout { Cell, Layout, Mark, Reach }
+import ./layout { Cell, Layout, LayoutThreshold, LayoutRadius }
 import ./stone { Symbol }
 
 const prefix = "chamber=1."
@@ -60,7 +60,11 @@ pub fn layout_in(code: Str) -> Layout? {
   (threshold, some(letters)) = rest.cut('.') else return none
   if letters.bytes.any(letter => cell_of(letter) is none) { return none }
   cells = letters.bytes.map(letter => cell_of(letter) else :bare)
-  Layout.of(try Reach.of(try radius.to_int()), try Mark.of(try threshold.to_int()), cells)
+  Layout.of(
+    try LayoutRadius.of(try radius.to_int()),
+    try LayoutThreshold.of(try threshold.to_int()),
+    cells,
+  )
 }
 
 pub fn write(design: Design) -> Text {
