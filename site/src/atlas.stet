@@ -18,7 +18,7 @@ pub view Atlas(on.close) {
 
   // A day's floor takes a moment to build, so it's only built here if there's a run to check.
   var todays_floor: Chamber? = none
-  live has_daily_run = @today is some(today) and progress.shelf.has(daily.name_on(today))
+  live has_daily_run = @today is some(today) and progress.shelf.has(daily.key_on(today))
 
   // The atlas may be left open past midnight.
   task follow_the_date {
@@ -33,7 +33,7 @@ pub view Atlas(on.close) {
 
     @todays_floor = none
     date = locale.local_date(Clock.now()) else return
-    if daily.name_on(date) == game.entered.name {
+    if daily.key_on(date) == game.entered.key {
       @todays_floor = game.entered
     } else if @has_daily_run {
       @todays_floor = daily.chamber_on(date)
@@ -64,7 +64,7 @@ pub view Atlas(on.close) {
     <div class="doors">
       for index, chamber in chambers key index {
         <Door
-          label="{index + 1}. {chamber.name}"
+          label="{index + 1}. {chamber.key}"
           chamber={chamber}
           on.choose={travel.go_to(chamber)}
         />
@@ -80,7 +80,7 @@ view Daily(today: Date, floor: Chamber?, on.choose) {
     <span>
       <b>"Today's floor"</b>
       <small>
-        if progress.records.best.get(daily.name_on(today)) is some(best) {
+        if progress.records.best.get(daily.key_on(today)) is some(best) {
           "You've opened it in {best} steps."
         } else {
           "A new chamber each day, and the same for everyone."
@@ -92,7 +92,7 @@ view Daily(today: Date, floor: Chamber?, on.choose) {
 }
 
 pub view Door(label: Str, chamber: Chamber, on.choose) {
-  live is_current = chamber.name == game.entered.name
+  live is_current = chamber.key == game.entered.key
 
   <button
     class="plain door"
@@ -105,7 +105,7 @@ pub view Door(label: Str, chamber: Chamber, on.choose) {
       <b>{label}</b>
       <Stars count={progress.records.stars(chamber)}/>
       <small>
-        if progress.records.best.get(chamber.name) is some(best) {
+        if progress.records.best.get(chamber.key) is some(best) {
           "Best {best}, par {chamber.par}"
         } else {
           "Par {chamber.par}"

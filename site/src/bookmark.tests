@@ -46,7 +46,7 @@ test "a reload judges the chamber again, and drops it if its saved par is false"
   tab = open_game(address: address_of("Moon", moon_floor()))
   good = saved_line("Post", posted_floor(), 6)
   tab.store(:local, "chambers", saved_line("Moon", moon_floor(), 3) + "\n" + good, is_heard: false)
-  tab.store(:session, "place", "\"{built.name_of(moon_floor(), 3)}\"", is_heard: false)
+  tab.store(:session, "place", "\"{built.key_of(moon_floor(), 3)}\"", is_heard: false)
   tab.reload()
   expect heading(tab) == "The First Step" and tab.stored(:local, "chambers") == good
   expect tab.texts(css(".message")) == ["A damaged chamber was dropped."]

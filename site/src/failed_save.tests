@@ -164,8 +164,8 @@ fn stored(tab: BrowserTab) -> Stored {
   }
 }
 
-fn Stored.has_best(self, name: Str, steps: Int) -> Bool {
-  @records.best.get(name) is some(best) and best <= steps
+fn Stored.has_best(self, key: Str, steps: Int) -> Bool {
+  @records.best.get(key) is some(best) and best <= steps
 }
 
 type Column = Int where 0 <= it < 5
@@ -181,16 +181,16 @@ test "as storage fills and empties, two tabs save each chamber and best or say s
   set_time_limit(240s)
   var rng = random.new(each(0..3))
   tabs = [open_game(), open_game()]
-  names = List.filled_by(5, number => built.name_of(numbered_floor(number), 4))
+  keys = List.filled_by(5, number => built.key_of(numbered_floor(number), 4))
 
   // A run that ended while storage was full is rightly removed by a later save.
   var ended = Set<Text>()
   for _ in 0..12 {
     (tab, number, is_full) = (tabs[rng.below(2)], rng.below(5), rng.below(5) < 2)
-    (before, name) = (stored(tab), names[number])
+    (before, key) = (stored(tab), keys[number])
     for it in tabs { it.set_storage_full(is_full) }
     tab.visit(address_of("Floor {rng.below(100)}", numbered_floor(number)))
-    is_kept = stored(tab).library.title_of(name) is not none
+    is_kept = stored(tab).library.title_of(key) is not none
     expect (was_told(tab) and is_full) or is_kept
 
     // The last of these stops short of the door.
@@ -201,15 +201,15 @@ test "as storage fills and empties, two tabs save each chamber and best or say s
     press_arrows(tab, route[route.size - 1..])
     (after, is_told) = (stored(tab), was_told(tab))
     if route == "e" {
-      expect is_full or after.shelf.has(name)
+      expect is_full or after.shelf.has(key)
     } else {
-      expect (is_told and is_full) or (is_kept and after.has_best(name, route.size))
+      expect (is_told and is_full) or (is_kept and after.has_best(key, route.size))
     }
 
     for layout, label in before.library.labels { expect after.library.labels.get(layout) == label }
     for other, best in before.records.best { expect after.has_best(other, best) }
-    if is_full and route != "e" { ended.add(name) }
-    for other in names.filter(it => it != name and not ended.has(it)) {
+    if is_full and route != "e" { ended.add(key) }
+    for other in keys.filter(it => it != key and not ended.has(it)) {
       expect after.shelf.has(other) or not before.shelf.has(other)
     }
   }

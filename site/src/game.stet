@@ -44,8 +44,8 @@ pub live entered = (@set_aside else @run).chamber
 
 pub live chamber = @run.chamber
 pub live attempt = @run.attempt
-pub live is_built = built.named(@chamber.name) is not none
-pub live title: Text = progress.my_chambers.title_of(@chamber.name) else @chamber.name
+pub live is_built = built.from_key(@chamber.key) is not none
+pub live title: Text = progress.my_chambers.name_of(@chamber)
 
 // The room that's on the screen, which trails the attempt's while things are moving.
 pub live shown = @playback.room
@@ -69,7 +69,7 @@ fn hinted_route() -> Route? {
 }
 
 // A chamber's place in the temple, counting from 1.
-pub live number = chambers.find_where(it => it.name == @chamber.name).map(index => index + 1)
+pub live number = chambers.find_where(it => it.key == @chamber.key).map(index => index + 1)
 pub live next_chamber: Chamber? = if @number is some(number) { chambers.get(number) } else { none }
 
 // The steps of the run that choosing this chamber would go on with, or 0 if it would begin afresh.
@@ -82,7 +82,7 @@ pub fn steps_under_way(chamber: Chamber) -> Int {
 pub fn enter(chamber: Chamber) {
   end_trial()
   if begin(chamber, progress.shelf) { progress.note_run(@run) }
-  bookmark.note_entry(chamber.name)
+  bookmark.note_entry(chamber.key)
 }
 
 pub fn begin_trial(draft: Built) {
@@ -102,9 +102,9 @@ pub fn end_trial() {
 
 // This draft has just been saved, so any trial that opened its door now counts.
 pub fn credit_trials(saved: Built) {
-  claim if (old @wins).steps(saved.chamber().name) is not none { progress.note_finish called }
+  claim if (old @wins).steps(saved.chamber().key) is not none { progress.note_finish called }
 
-  if @wins.collect(saved.chamber().name) is some(run) { progress.note_finish(run) }
+  if @wins.collect(saved.chamber().key) is some(run) { progress.note_finish(run) }
 }
 
 fn show(take run: Run) {
@@ -214,18 +214,18 @@ pub fn ask_for_hint() {
 }
 
 task arrive {
-  bookmark.note_arrival(@run.chamber.name)
+  bookmark.note_arrival(@run.chamber.key)
   progress.tidy_up()
 }
 
 // It may have been deleted in this tab, or in another. Any trial goes on.
 task leave_deleted_chamber {
-  run while progress.is_deleted(@entered.name)
+  run while progress.is_deleted(@entered.key)
 
   refuge = progress.records.resume()
   if @is_trial {
     @set_aside = progress.shelf.resume(refuge)
-    bookmark.note_entry(refuge.name)
+    bookmark.note_entry(refuge.key)
   } else {
     enter(refuge)
   }

@@ -37,7 +37,7 @@ test "on a small phone, a hint or a warning leaves the floor clear, and where it
 
   tab = open_game()
   tab.resize(360, 640)
-  choose(tab, "{index + 1}. {chambers[index].name}")
+  choose(tab, "{index + 1}. {chambers[index].key}")
   before = floor_box(tab, chambers[index].start.floor, [Tilt {}])
   tab.press(key)
   walk(tab, "")

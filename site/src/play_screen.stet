@@ -53,7 +53,7 @@ view Tools() {
     <dl class="score">
       <div><dt>"Steps"</dt><dd>{game.attempt.steps}</dd></div>
       <div><dt>"Par"</dt><dd>{game.chamber.par}</dd></div>
-      if not game.is_trial and progress.records.best.get(game.chamber.name) is some(best) {
+      if not game.is_trial and progress.records.best.get(game.chamber.key) is some(best) {
         <div><dt>"Your best"</dt><dd>{best}</dd></div>
       }
     </dl>

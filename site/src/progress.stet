@@ -111,43 +111,43 @@ pub fn tidy_up() {
 }
 
 // The player has entered one of the sixteen.
-pub fn note_temple_entry(name: Str) {
-  save(() => write_records(() => @records_slot.change(it => it.enter(name))))
+pub fn note_temple_entry(key: Str) {
+  save(() => write_records(() => @records_slot.change(it => it.enter(key))))
 }
 
 // Call this only when the run has changed, since another tab may have saved a later one.
 pub fn note_run(run: Run) {
-  save_unless_deleted(run.chamber.name, () => @shelf_slot.change(it => it.put(run)))
+  save_unless_deleted(run.chamber.key, () => @shelf_slot.change(it => it.put(run)))
 }
 
 pub fn note_finish(run: Run) {
   proved require run.attempt.room.is_solved()
 
   save_unless_deleted(
-    run.chamber.name,
+    run.chamber.key,
     () => write_records(() => @records_slot.change(it => it.add(run))),
   )
 
   // A built chamber's best is no use without the chamber.
-  is_built = built.named(run.chamber.name) is not none
+  is_built = built.from_key(run.chamber.key) is not none
   if @records_slot.has_failed or (is_built and @library_slot.has_failed) { @loss_count += 1 }
 }
 
 // A tab that was frozen may not have heard that its chamber, best and run have been deleted. So
 // this reads the chambers again, and if this one has gone, it reads the rest and changes nothing.
-fn save_unless_deleted(name: Str, make_changes: fn()) {
+fn save_unless_deleted(key: Str, make_changes: fn()) {
   save(() => {
-    if built.named(name) is none { return make_changes() }
+    if built.from_key(key) is none { return make_changes() }
     @library_slot.read_again()
-    if not is_deleted(name) { return make_changes() }
+    if not is_deleted(key) { return make_changes() }
     @shelf_slot.read_again()
     @records_slot.read_again()
   })
 }
 
 // Whether this is a built chamber that the player no longer has.
-pub fn is_deleted(name: Str) -> Bool {
-  built.named(name) is not none and @my_chambers.title_of(name) is none
+pub fn is_deleted(key: Str) -> Bool {
+  built.from_key(key) is not none and @my_chambers.title_of(key) is none
 }
 
 pub fn note_built(chamber: Built, title: Title) { add_chamber(it => it.save(chamber, title)) }
@@ -172,10 +172,10 @@ pub fn open_built(layout: Layout) -> Chamber? {
 
 // The chamber goes first, so that no other tab goes on saving a run for it.
 pub fn delete(layout: Layout, par: Int) {
-  name = built.name_of(layout, par)
+  key = built.key_of(layout, par)
   save(() => {
     @library_slot.change(it => it.remove(layout))
-    @shelf_slot.change(it => it.forget(name))
-    write_records(() => @records_slot.change(it => it.forget(name)))
+    @shelf_slot.change(it => it.forget(key))
+    write_records(() => @records_slot.change(it => it.forget(key)))
   })
 }

@@ -50,7 +50,7 @@ test "whatever is saved for the other chambers, each shows its own best if that'
     best = chamber.par + [-100, -1, 0, 0, 1, 5000][rng.below(6)]
     is_whole = rng.below(4) > 0
     value = if is_whole { "{best}" } else { not_whole[rng.below(not_whole.size)] }
-    entries.push("\"{chamber.name}\":{value}")
+    entries.push("\"{chamber.key}\":{value}")
     is_good = is_whole and best >= chamber.par
     shown.push(if is_good { "Best {best}, par {chamber.par}" } else { "Par {chamber.par}" })
     has_bad = has_bad or not is_good

@@ -59,7 +59,7 @@ test "each of the sixteen is in sight on a phone" {
   device = devices[each(0..3)]
   tab = device.open()
   for index, chamber in chambers {
-    choose(tab, "{index + 1}. {chamber.name}")
+    choose(tab, "{index + 1}. {chamber.key}")
     device.expect_in_sight(tab)
   }
 }

@@ -18,7 +18,7 @@ fn open_chamber(index: Int) -> BrowserTab {
   tab = open_game()
   tab.set_reduced_motion(true)
   tab.resize(1100, 760)
-  choose(tab, "{index + 1}. {chambers[index].name}")
+  choose(tab, "{index + 1}. {chambers[index].key}")
   tab
 }
 

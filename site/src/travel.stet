@@ -28,7 +28,7 @@ pub fn go_to_workshop() {
 pub fn leave_workshop() { @workshop_slot.set(false) }
 
 // This changes whenever the player goes to another floor, or to the workshop.
-live whereabouts = (@is_in_workshop, game.is_trial, game.chamber.name)
+live whereabouts = (@is_in_workshop, game.is_trial, game.chamber.key)
 
 // On a phone, the page may have been scrolled down to the draft's settings or to the ledger.
 task show_the_floor {

@@ -33,7 +33,7 @@ fn place(at: (Int, Int)) -> Text {
 }
 
 fn expect_shown(tab: BrowserTab, visit: Visit) {
-  expect tab.texts(css(".brief h2")) == [chambers[visit.chamber].name]
+  expect tab.texts(css(".brief h2")) == [chambers[visit.chamber].key]
   expect steps_taken(tab) == "{visit.steps().size}"
   expect tab.is_enabled("Undo") == (visit.trail.size > 1)
 }
@@ -65,7 +65,7 @@ test "however a player comes and goes, each chamber has the run that changed las
       }
       1..=3 => {
         last_entered = rng.below(3)
-        choose(tab, "{last_entered + 1}. {chambers[last_entered].name}")
+        choose(tab, "{last_entered + 1}. {chambers[last_entered].key}")
         if last_entered != visit.chamber {
           visit = come_back(last_entered, left[last_entered])
           expect_room(tab, visit.world())

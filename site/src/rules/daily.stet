@@ -13,15 +13,15 @@ import ./way { is_fewest }
 pub const least_par = 14
 const most_par = 30
 
-pub fn name_on(date: Date) -> Text { "The Floor of {date}" }
+pub fn key_on(date: Date) -> Text { "The Floor of {date}" }
 
-// It's none for a name that isn't a day's floor's.
-pub fn date_of(name: Str) -> Date? { Date.parse(try name.strip_prefix("The Floor of ")) }
+// It's none for a key that isn't a day's floor's.
+pub fn date_of(key: Str) -> Date? { Date.parse(try key.strip_prefix("The Floor of ")) }
 
 // Chance proposes rooms until the solver finds one that's worth playing.
 pub fn chamber_on(date: Date) -> Chamber {
   claim is_fewest(result.start, result.par) and 14 <= result.par <= 30
-  claim result.name == name_on(date)
+  claim result.key == key_on(date)
 
   var rng = random.new(date.day_number())
   loop {
@@ -30,7 +30,7 @@ pub fn chamber_on(date: Date) -> Chamber {
     steps = solver.solve(start) else continue
     if least_par <= steps.size <= most_par {
       advice = "Everyone gets this same floor today. Tomorrow the temple will build another."
-      return Chamber { name: name_on(date), advice, par: steps.size, start }
+      return Chamber { key: key_on(date), advice, par: steps.size, start }
     }
   }
 }

@@ -42,7 +42,7 @@ fn mark_at(room: Room, tile: Tile) -> Text {
 }
 
 fn summary(chamber: Chamber) -> Text {
-  "{chamber.name}, par {chamber.par}, threshold {chamber.start.floor.threshold}\n"
+  "{chamber.key}, par {chamber.par}, threshold {chamber.start.floor.threshold}\n"
     + drawing(chamber.start)
 }
 

@@ -64,7 +64,7 @@ fn is_frozen(start: World) -> Bool {
 
 test "the small floors are the first seven and Tight Fit" {
   small = chambers.filter(chamber => chamber.start.floor.radius <= 2)
-  expect small == chambers[..7] + [chambers[10]] and small[7].name == "Tight Fit"
+  expect small == chambers[..7] + [chambers[10]] and small[7].key == "Tight Fit"
 }
 
 test "a small floor warns of every dead end, and a larger one just when nothing can move" {

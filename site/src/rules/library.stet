@@ -17,12 +17,15 @@ pub Library is Json
 
 pub fn Library.new() -> Library { Library {} }
 
-// The title of the chamber whose best and run are saved under this name, if it's here.
-pub fn Library.title_of(self, name: Str) -> Title? {
-  (layout, par) = try built.named(name)
+// The title of the chamber whose best and run are saved under this key, if it's here.
+pub fn Library.title_of(self, key: Str) -> Title? {
+  (layout, par) = try built.from_key(key)
   label = try @labels.get(layout)
   if label.par == par { label.title } else { none }
 }
+
+// The keys of the sixteen and of the days' floors are plain words, so they serve as names too.
+pub fn Library.name_of(self, chamber: Chamber) -> Text { @title_of(chamber.key) else chamber.key }
 
 // Saving the same layout again only renames it.
 pub fn Library.save(edit self, chamber: Built, title: Title) {

@@ -33,14 +33,14 @@ test "saving the same layout renames it, and being sent it doesn't" {
   library.remove(moon_floor())
   library.receive(ready(moon_floor()), "Theirs")
   expect listing(library) == ["Two\nlines 6", "One 2", "Theirs 4"]
-  expect library.title_of(ready(moon_floor()).chamber().name) == "Theirs"
+  expect library.title_of(ready(moon_floor()).chamber().key) == "Theirs"
   expect library.title_of("The First Step") is none
 }
 
 test "what has been saved goes on meaning the same" {
   code = "2.5." + "o".repeat(29) + "Moom" + "o".repeat(7) + "Y" + "o".repeat(40)
   expect Library.from_text("4 chamber=1.T25l.{code} 1417364231").title_of("Built 4 {code}") == "One"
-  expect ready(moon_floor()).chamber().name == "Built 4 {code}"
+  expect ready(moon_floor()).chamber().key == "Built 4 {code}"
 }
 
 test "a change to any one byte of a chamber's line drops it, and no other" {

@@ -6,7 +6,7 @@ import ./run { Run }
 import ./score
 import ./temple { Chamber, chambers }
 
-// Both fields know a chamber by its name. `best` has the fewest steps that have opened each door.
+// Both fields know a chamber by its key. `best` has the fewest steps that have opened each door.
 pub type Records { pub readonly best: Map<Text, Int> = Map(), last_entered: Text = "" }
   claim every method except [add, forget] { identical(@best, old @best) }
 
@@ -16,50 +16,50 @@ pub fn Records.new() -> Records { Records {} }
 
 // This takes the whole run, so that a record is always a count of steps that opened that door.
 pub fn Records.add(edit self, run: Run) {
-  spec name = run.chamber.name
+  spec key = run.chamber.key
   spec steps = run.attempt.steps
   proved require run.attempt.room.is_solved()
-  claim @best.get(name) == min(steps, (old @best).get(name) else steps)
+  claim @best.get(key) == min(steps, (old @best).get(key) else steps)
 
   // No run, however poor, costs the player a record that they already had.
   claim every other, record in old @best { @best.get(other) is some(now) and now <= record }
 
   // Nor does it improve or invent the record of any other chamber.
-  claim every other: Text { other == name or @best.get(other) == (old @best).get(other) }
+  claim every other: Text { other == key or @best.get(other) == (old @best).get(other) }
   claim @last_entered == old @last_entered
 
-  best = @best.get(run.chamber.name) else run.attempt.steps
-  @best[run.chamber.name] = min(run.attempt.steps, best)
+  best = @best.get(run.chamber.key) else run.attempt.steps
+  @best[run.chamber.key] = min(run.attempt.steps, best)
 }
 
 // Only a built chamber's best can be forgotten.
-pub fn Records.forget(edit self, name: Str) {
-  proved require built.named(name) is not none
+pub fn Records.forget(edit self, key: Str) {
+  proved require built.from_key(key) is not none
   claim every other: Text {
-    @best.get(other) == if other == name { none } else { (old @best).get(other) }
+    @best.get(other) == if other == key { none } else { (old @best).get(other) }
   }
 
   claim @last_entered == old @last_entered
 
-  @best.swap_remove(name)
+  @best.swap_remove(key)
 }
 
-pub fn Records.enter(edit self, name: Str) { @last_entered = name }
+pub fn Records.enter(edit self, key: Str) { @last_entered = key }
 
 // Each best that `own` has earned since `base` is added to the newest, if it's lower.
 pub fn Records.merged(base: Records, own: Records, newest: Records) -> Records {
-  claim every name: Text {
-    result.best.get(name)
-      == if own.best.get(name) is some(steps) and base.best.get(name) != steps {
-        min(steps, newest.best.get(name) else steps)
+  claim every key: Text {
+    result.best.get(key)
+      == if own.best.get(key) is some(steps) and base.best.get(key) != steps {
+        min(steps, newest.best.get(key) else steps)
       } else {
-        newest.best.get(name)
+        newest.best.get(key)
       }
   }
 
   var best = copy newest.best
-  for name, steps in own.best {
-    if base.best.get(name) != steps { best[name] = min(steps, newest.best.get(name) else steps) }
+  for key, steps in own.best {
+    if base.best.get(key) != steps { best[key] = min(steps, newest.best.get(key) else steps) }
   }
 
   latest = if newest.last_entered == base.last_entered { own } else { newest }
@@ -69,15 +69,15 @@ pub fn Records.merged(base: Records, own: Records, newest: Records) -> Records {
 // A chamber that hasn't been finished has none.
 pub fn Records.stars(self, chamber: Chamber) -> Int {
   claim result
-    == if @best.get(chamber.name) is some(steps) { score.stars(steps, chamber.par) } else { 0 }
+    == if @best.get(chamber.key) is some(steps) { score.stars(steps, chamber.par) } else { 0 }
 
-  @best.get(chamber.name).map(steps => score.stars(steps, chamber.par)) else 0
+  @best.get(chamber.key).map(steps => score.stars(steps, chamber.par)) else 0
 }
 
 pub fn Records.total_stars(self) -> Int { chambers.sum(chamber => @stars(chamber)) }
 
 pub fn Records.resume(self) -> Chamber {
-  chambers.first_where(chamber => chamber.name == @last_entered) else chambers[0]
+  chambers.first_where(chamber => chamber.key == @last_entered) else chambers[0]
 }
 
 // The good records in a saved text. It's none if the text isn't a JSON object.
@@ -98,7 +98,7 @@ pub fn is_sound(text: Str) -> Bool {
 data Saved { entries: List<Entry>, are_bests_listed: Bool, last_entered: Text }
 
 // `steps` is none if it isn't a whole number.
-data Entry { name: Text, steps: Int? }
+data Entry { key: Text, steps: Int? }
 
 // Each best is read by itself, so that no value of one can spoil another.
 fn parse(text: Str) -> Saved? {
@@ -109,7 +109,7 @@ fn parse(text: Str) -> Saved? {
   var entries = List<Entry>()
   if doc.at("best").as_object() is some(members) {
     for member in members {
-      entries.push(Entry { name: member.name, steps: whole(member.value) })
+      entries.push(Entry { key: member.name, steps: whole(member.value) })
     }
   }
 
@@ -125,32 +125,32 @@ fn whole(value: json.Node) -> Int? {
   value.decimal(0, Int.max_value(), 0) catch _ { return none }
 }
 
-fn Entry.is_good(self) -> Bool { @steps is some(steps) and steps >= least_best(@name) }
+fn Entry.is_good(self) -> Bool { @steps is some(steps) and steps >= least_best(@key) }
 
 // Building a day's floor just to learn its par would be slow, so the least of any day's will do.
-fn least_best(name: Str) -> Int {
-  if chambers.first_where(it => it.name == name) is some(chamber) { return chamber.par }
-  if built.named(name) is some((_, par)) { return par }
-  if daily.date_of(name) is none { 0 } else { daily.least_par }
+fn least_best(key: Str) -> Int {
+  if chambers.first_where(it => it.key == key) is some(chamber) { return chamber.par }
+  if built.from_key(key) is some((_, par)) { return par }
+  if daily.date_of(key) is none { 0 } else { daily.least_par }
 }
 
 fn good_bests(entries: [Entry]) -> Map<Text, Int> {
   // No entry, however bad, costs the player a good one.
   claim every entry in entries {
     if entry.is_good() and entry.steps is some(steps) {
-      result.get(entry.name) is some(best) and best <= steps
+      result.get(entry.key) is some(best) and best <= steps
     }
   }
 
   // Nothing is believed that wasn't saved, or that nobody could have done.
-  claim every name, best in result {
-    best >= least_best(name) and any entry in entries { entry.name == name and entry.steps == best }
+  claim every key, best in result {
+    best >= least_best(key) and any entry in entries { entry.key == key and entry.steps == best }
   }
 
   var bests = Map<Text, Int>()
   for entry in entries {
     if entry.is_good() and entry.steps is some(steps) {
-      bests[entry.name] = min(steps, bests.get(entry.name) else steps)
+      bests[entry.key] = min(steps, bests.get(entry.key) else steps)
     }
   }
 

@@ -5,7 +5,7 @@ fn bests_in(text: Str) -> Text {
 }
 
 test "a best is dropped just when it isn't a whole number, or is under its par" {
-  (name, value, kept) = each<(Text, Text, Int?)>(
+  (key, value, kept) = each<(Text, Text, Int?)>(
     ("Two Slopes", "8", some(8)),
     ("Two Slopes", "8.0", some(8)),
     ("Two Slopes", "1e1", some(10)),
@@ -17,14 +17,14 @@ test "a best is dropped just when it isn't a whole number, or is under its par" 
     ("Two Slopes", "1e999", none),
     ("The Floor of 2027-01-08", "14", some(14)),
     ("The Floor of 2027-01-08", "13", none),
-    (built.name_of(moon_floor(), 4), "4", some(4)),
-    (built.name_of(moon_floor(), 4), "3", none),
+    (built.key_of(moon_floor(), 4), "4", some(4)),
+    (built.key_of(moon_floor(), 4), "3", none),
     ("A Chamber to Come", "1", some(1)),
   )
 
-  text = `{"best":{"The First Step":4,` + "\"{name}\":{value}" + "}}"
+  text = `{"best":{"The First Step":4,` + "\"{key}\":{value}" + "}}"
   found = Records.from_text(text) else panic("it's unreadable")
-  expect found.best.get("The First Step") == 4 and found.best.get(name) == kept
+  expect found.best.get("The First Step") == 4 and found.best.get(key) == kept
   expect is_sound(text) == (kept is not none)
 }
 
@@ -49,7 +49,7 @@ test "records that the page has saved all still count" (over_par: List<u16>, las
   var saved = Records { last_entered }
   saved.best["The Floor of 2027-01-08"] = 19
   for index, chamber in chambers {
-    if over_par.get(index) is some(over) { saved.best[chamber.name] = chamber.par + Int(over) }
+    if over_par.get(index) is some(over) { saved.best[chamber.key] = chamber.par + Int(over) }
   }
 
   expect Records.from_text(json.encode(saved)) == saved and is_sound(json.encode(saved))

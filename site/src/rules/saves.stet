@@ -20,13 +20,13 @@ pub fn Saves.merged(base: Saves, take own: Saves, newest: Saves) -> Saves {
   }
 
   claim if newest != base {
-    every name, best in newest.records.best {
-      result.records.best.get(name) is some(kept) and kept <= best
+    every key, best in newest.records.best {
+      result.records.best.get(key) is some(kept) and kept <= best
     }
   }
 
   claim if newest != base {
-    every name: Text { result.shelf.has(name) or not newest.shelf.has(name) }
+    every key: Text { result.shelf.has(key) or not newest.shelf.has(key) }
   }
 
   // Nor does it bring back a chamber that another tab has deleted.
@@ -44,9 +44,9 @@ pub fn Saves.merged(base: Saves, take own: Saves, newest: Saves) -> Saves {
   if newest == base { return own }
   for layout, label in base.library.labels {
     if newest.library.labels.has(layout) { continue }
-    name = built.name_of(layout, label.par)
-    own.records.forget(name)
-    own.shelf.forget(name)
+    key = built.key_of(layout, label.par)
+    own.records.forget(key)
+    own.shelf.forget(key)
   }
 
   Saves {

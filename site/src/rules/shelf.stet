@@ -8,21 +8,21 @@ import ./saves { merged_map }
 import ./temple { Chamber }
 import ./way { is_under_way }
 
-// It knows a chamber by its name.
+// It knows a chamber by its key.
 pub type Shelf { ways: Map<Text, List<Heading>> = Map() }
 pub Shelf is Json
 
 pub fn Shelf.new() -> Shelf { Shelf {} }
 
-pub fn Shelf.has(self, name: Str) -> Bool { @ways.has(name) }
+pub fn Shelf.has(self, key: Str) -> Bool { @ways.has(key) }
 
 // A run that's over, or hasn't begun, leaves nothing there.
 pub fn Shelf.put(edit self, run: Run) {
-  spec name = run.chamber.name
+  spec key = run.chamber.key
   claim if run.attempt.room.is_solved() or run.attempt.steps == 0 {
-    not @ways.has(name)
+    not @ways.has(key)
   } else {
-    @ways.get(name) == run.attempt.way.steps
+    @ways.get(key) == run.attempt.way.steps
   }
 
   // The run that comes back is the one that was left, and no other chamber's is touched.
@@ -31,34 +31,34 @@ pub fn Shelf.put(edit self, run: Run) {
     back.room == run.attempt.room and back.way.steps == run.attempt.way.steps
   }
 
-  claim every other: Text { other == name or @ways.get(other) == (old @ways).get(other) }
+  claim every other: Text { other == key or @ways.get(other) == (old @ways).get(other) }
 
   if run.attempt.room.is_door_open() or run.attempt.steps == 0 {
-    @ways.swap_remove(run.chamber.name)
+    @ways.swap_remove(run.chamber.key)
   } else {
-    @ways[run.chamber.name] = run.way()
+    @ways[run.chamber.key] = run.way()
   }
 }
 
 // The chamber begins afresh if it has no run, or one that has a blocked step or opens the door.
 pub fn Shelf.resume(self, chamber: Chamber) -> Run {
   claim result.chamber == chamber and result.hint is none
-  claim if @ways.get(chamber.name) is some(steps) and is_under_way(chamber.start, steps) {
+  claim if @ways.get(chamber.key) is some(steps) and is_under_way(chamber.start, steps) {
     result.has_only_taken(steps)
   } else {
     result.has_only_taken([])
   }
 
-  steps = @ways.get(chamber.name) else return Run(chamber)
+  steps = @ways.get(chamber.key) else return Run(chamber)
   Run.replay(chamber, steps) else Run(chamber)
 }
 
-pub fn Shelf.forget(edit self, name: Str) {
+pub fn Shelf.forget(edit self, key: Str) {
   claim every other: Text {
-    @ways.get(other) == if other == name { none } else { (old @ways).get(other) }
+    @ways.get(other) == if other == key { none } else { (old @ways).get(other) }
   }
 
-  @ways.swap_remove(name)
+  @ways.swap_remove(key)
 }
 
 pub fn Shelf.merged(base: Shelf, own: Shelf, newest: Shelf) -> Shelf {
@@ -66,20 +66,18 @@ pub fn Shelf.merged(base: Shelf, own: Shelf, newest: Shelf) -> Shelf {
 }
 
 pub fn Shelf.has_days_before(self, today: Date) -> Bool {
-  @ways.any((name, _) => is_day_before(name, today))
+  @ways.any((key, _) => is_day_before(key, today))
 }
 
 pub fn Shelf.drop_days_before(edit self, today: Date) {
-  claim every name: Text {
-    @ways.get(name) == if is_day_before(name, today) { none } else { (old @ways).get(name) }
+  claim every key: Text {
+    @ways.get(key) == if is_day_before(key, today) { none } else { (old @ways).get(key) }
   }
 
-  @ways.retain((name, _) => not is_day_before(name, today))
+  @ways.retain((key, _) => not is_day_before(key, today))
 }
 
-fn is_day_before(name: Str, today: Date) -> Bool {
-  daily.date_of(name) is some(day) and day < today
-}
+fn is_day_before(key: Str, today: Date) -> Bool { daily.date_of(key) is some(day) and day < today }
 
 // Each run is saved as a line of JSON by itself, so that no damage to one can spoil another.
 data Line { chamber: Text, steps: List<Heading> }

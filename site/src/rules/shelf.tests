@@ -52,9 +52,9 @@ test "a run that can't be read, has a blocked step or opens the door is dropped"
 test "only the runs of earlier days are dropped" {
   days = ["The Floor of 2026-12-31", "The Floor of 2027-01-08", "The Floor of 2027-01-09"]
   var shelf = Shelf()
-  for chamber in chambers { shelf.ways[chamber.name] = [Heading.south] }
-  for name in days { shelf.ways[name] = [Heading.south] }
+  for chamber in chambers { shelf.ways[chamber.key] = [Heading.south] }
+  for key in days { shelf.ways[key] = [Heading.south] }
   shelf.drop_days_before(Date.of(2027, 1, 8) else panic("it isn't a date"))
-  expect days.map(name => shelf.has(name)) == [false, true, true]
-  expect chambers.all(chamber => shelf.has(chamber.name))
+  expect days.map(key => shelf.has(key)) == [false, true, true]
+  expect chambers.all(chamber => shelf.has(chamber.key))
 }

@@ -2,12 +2,13 @@
 import ./plan
 import ./room { Room }
 
-// `par` is the fewest steps that open the door. Its best and its run are saved under `name`.
-pub data Chamber { name: Text, advice: Text, par: Int, start: Room }
+// `par` is the fewest steps that open the door. Its best and its run are saved under `key`.
+// `Library.name_of` gives the name that a player sees.
+pub data Chamber { key: Text, advice: Text, par: Int, start: Room }
 
 pub const chambers: List<Chamber> = [
   Chamber {
-    name: "The First Step",
+    key: "The First Step",
     advice: "Walk east, over the orange line, to tip the floor. When the moon has locked, walk back to level it.",
     par: 4,
     start: plan.read(5, """
@@ -19,7 +20,7 @@ pub const chambers: List<Chamber> = [
       """),
   },
   Chamber {
-    name: "Two Slopes",
+    key: "Two Slopes",
     advice: "A stone adds to the sum as well. The farther it slides, the farther you must go to turn it.",
     par: 8,
     start: plan.read(5, """
@@ -31,7 +32,7 @@ pub const chambers: List<Chamber> = [
       """),
   },
   Chamber {
-    name: "Counterweight",
+    key: "Counterweight",
     advice: "A locked stone still weighs on the floor. To open the door, stand across the pivot from it.",
     par: 8,
     start: plan.read(4, """
@@ -43,7 +44,7 @@ pub const chambers: List<Chamber> = [
       """),
   },
   Chamber {
-    name: "Sun and Moon",
+    key: "Sun and Moon",
     advice: "Every loose stone slides at once, and passes over any symbol but its own.",
     par: 8,
     start: plan.read(5, """
@@ -55,7 +56,7 @@ pub const chambers: List<Chamber> = [
       """),
   },
   Chamber {
-    name: "The Doorstop",
+    key: "The Doorstop",
     advice: "A sliding stone stops when it meets you. Sometimes there's nothing else to stop it.",
     par: 11,
     start: plan.read(4, """
@@ -67,7 +68,7 @@ pub const chambers: List<Chamber> = [
       """),
   },
   Chamber {
-    name: "The Swing",
+    key: "The Swing",
     advice: "When both sums are past the mark, a stone that jams on one slope turns down the other.",
     par: 9,
     start: plan.read(5, """
@@ -79,7 +80,7 @@ pub const chambers: List<Chamber> = [
       """),
   },
   Chamber {
-    name: "Single File",
+    key: "Single File",
     advice: "Light stones are easy to turn. Keep them moving.",
     par: 12,
     start: plan.read(5, """
@@ -91,7 +92,7 @@ pub const chambers: List<Chamber> = [
       """),
   },
   Chamber {
-    name: "The Long Hall",
+    key: "The Long Hall",
     advice: "A wider floor gives you a longer lever. It gives the stones one too.",
     par: 14,
     start: plan.read(7, """
@@ -105,7 +106,7 @@ pub const chambers: List<Chamber> = [
       """),
   },
   Chamber {
-    name: "Dead Weight",
+    key: "Dead Weight",
     advice: "Once the peak is locked, it will lean on every move that you make.",
     par: 15,
     start: plan.read(6, """
@@ -119,7 +120,7 @@ pub const chambers: List<Chamber> = [
       """),
   },
   Chamber {
-    name: "The Watchers",
+    key: "The Watchers",
     advice: "Together, these two are nearly as heavy as you. Don't let them both reach the same rim.",
     par: 19,
     start: plan.read(6, """
@@ -133,7 +134,7 @@ pub const chambers: List<Chamber> = [
       """),
   },
   Chamber {
-    name: "Tight Fit",
+    key: "Tight Fit",
     advice: "Three stones share a small floor, and you're in their way. Make that count.",
     par: 20,
     start: plan.read(4, """
@@ -145,7 +146,7 @@ pub const chambers: List<Chamber> = [
       """),
   },
   Chamber {
-    name: "Three Winds",
+    key: "Three Winds",
     advice: "One step can set off a long run. Look before you take it.",
     par: 18,
     start: plan.read(6, """
@@ -159,7 +160,7 @@ pub const chambers: List<Chamber> = [
       """),
   },
   Chamber {
-    name: "Outweighed",
+    key: "Outweighed",
     advice: "The stones outweigh you now, so set them against each other.",
     par: 24,
     start: plan.read(5, """
@@ -173,7 +174,7 @@ pub const chambers: List<Chamber> = [
       """),
   },
   Chamber {
-    name: "Procession",
+    key: "Procession",
     advice: "Each stone that locks is one fewer to steer, and one more to balance.",
     par: 28,
     start: plan.read(6, """
@@ -187,7 +188,7 @@ pub const chambers: List<Chamber> = [
       """),
   },
   Chamber {
-    name: "Colonnade",
+    key: "Colonnade",
     advice: "The posts are all that keep these stones within reach.",
     par: 31,
     start: plan.read(8, """
@@ -203,7 +204,7 @@ pub const chambers: List<Chamber> = [
       """),
   },
   Chamber {
-    name: "The Sanctum",
+    key: "The Sanctum",
     advice: "All five stones wait here, and beyond them is the last door.",
     par: 36,
     start: plan.read(7, """

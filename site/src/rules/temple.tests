@@ -4,7 +4,7 @@ import ./step
 
 test "every chamber's door opens in its par, and in no fewer steps" {
   chamber = chambers[each(0..16)]
-  steps = solver.solve(chamber.start) else panic("{chamber.name} can't be solved")
+  steps = solver.solve(chamber.start) else panic("{chamber.key} can't be solved")
   expect steps.size == chamber.par
 
   var room = copy chamber.start
@@ -28,14 +28,14 @@ test "every chamber begins untipped, with all of its stones loose" {
   }
 }
 
-// Records are saved under these names.
-test "the sixteen chambers have different names" {
-  expect chambers.size == 16 and Set.of(chambers.map(chamber => chamber.name)).size == 16
+// Records are saved under these keys.
+test "the sixteen chambers have different keys" {
+  expect chambers.size == 16 and Set.of(chambers.map(chamber => chamber.key)).size == 16
 }
 
-// A record is kept under its chamber's name, and earns its stars against that chamber's par.
-test "the names and the pars are the ones that players' records were set under" {
-  expect chambers.map(chamber => "{chamber.name} {chamber.par}") == [
+// A record is kept under its chamber's key, and earns its stars against that chamber's par.
+test "the keys and the pars are the ones that players' records were set under" {
+  expect chambers.map(chamber => "{chamber.key} {chamber.par}") == [
     "The First Step 4",
     "Two Slopes 8",
     "Counterweight 8",

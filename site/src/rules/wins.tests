@@ -23,7 +23,7 @@ test "the shortest run is collected once, and only for its own chamber" (detours
   }
 
   shortest = detours.map(count => 4 + 2 * Int(count % 4)).min()
-  expect wins.collect(chambers[1].name) is none
-  expect wins.collect(chambers[0].name)?.attempt.steps == shortest
-  expect wins.collect(chambers[0].name) is none
+  expect wins.collect(chambers[1].key) is none
+  expect wins.collect(chambers[0].key)?.attempt.steps == shortest
+  expect wins.collect(chambers[0].key) is none
 }
