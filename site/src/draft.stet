@@ -7,7 +7,7 @@ import ./game
 import ./progress
 import ./rules/built { Built }
 import ./rules/layout { Layout, LayoutThreshold, LayoutRadius }
-import ./rules/link { Title }
+import ./rules/link { Name }
 import ./rules/room { Room }
 import ./rules/verdict { Verdict, judge }
 import ./travel
@@ -28,7 +28,7 @@ var history = undo.History<Draft>.new()
 var is_naming = false
 
 pub live name = @slot.value.name
-pub live title = Title.of(@name)
+pub live valid_name = Name.of(@name)
 pub live layout = @slot.value.layout
 pub live can_undo = @history.can_undo()
 pub live is_unsaved = @slot.has_failed
@@ -89,7 +89,7 @@ pub fn take_back() {
 }
 
 pub live is_ready = @ruling is some(:ready(_))
-pub live can_save = @title is not none and @is_ready
+pub live can_save = @valid_name is not none and @is_ready
 
 pub fn try_out() {
   claim before game.begin_trial(chamber) { chamber.layout == old @layout }
@@ -101,7 +101,7 @@ pub fn try_out() {
 }
 
 pub fn save_and_play() {
-  chosen = copy @title else return
+  chosen = copy @valid_name else return
   chamber = Built.of(@layout) else return
   progress.note_built(chamber, chosen)
   game.credit_trials(chamber)

@@ -190,7 +190,7 @@ test "as storage fills and empties, two tabs save each chamber and best or say s
     (before, key) = (stored(tab), keys[number])
     for it in tabs { it.set_storage_full(is_full) }
     tab.visit(address_of("Floor {rng.below(100)}", numbered_floor(number)))
-    is_kept = stored(tab).library.title_of(key) is not none
+    is_kept = stored(tab).library.label_at(key) is not none
     expect (was_told(tab) and is_full) or is_kept
 
     // The last of these stops short of the door.

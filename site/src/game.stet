@@ -45,7 +45,7 @@ pub live entered = (@set_aside else @run).chamber
 pub live chamber = @run.chamber
 pub live attempt = @run.attempt
 pub live is_built = built.from_key(@chamber.key) is not none
-pub live title: Text = progress.my_chambers.name_of(@chamber)
+pub live name: Text = progress.my_chambers.name_of(@chamber)
 
 // The room that's on the screen, which trails the attempt's while things are moving.
 pub live shown = @playback.room

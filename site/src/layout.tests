@@ -233,12 +233,12 @@ test "a message covers none of the workshop's controls, and doesn't move its flo
 test "the longest name leaves a small phone's buttons in sight, and fits the list" {
   set_time_limit(120s)
   tab = open_phone()
-  title = each("W".repeat(12), "W".repeat(40), "🌙".repeat(40))
-  tab.visit(address_of(title, moon_floor()))
+  name = each("W".repeat(12), "W".repeat(40), "🌙".repeat(40))
+  tab.visit(address_of(name, moon_floor()))
   expect is_in_window(tab.bounding_box("Hint"), 360, 640)
   expect not tab.overflows_horizontally(css("html"))
   tab.tap("Chambers")
-  tab.tap("Copy link to {title}")
+  tab.tap("Copy link to {name}")
   expect is_in_window(tab.bounding_box(css(".address")), 360, 640)
   expect not tab.overflows_horizontally(css(".my-chambers, .my-chambers li"))
 }

@@ -36,7 +36,7 @@ view Card(layout: Layout, label: Label, on.choose) {
   action copy_link() {
     restart if running
 
-    address = sharing.link_to(Design { title: label.title, layout })
+    address = sharing.link_to(Design { name: label.name, layout })
     @sent = (address, await Clipboard.write(address))
   }
 
@@ -46,7 +46,7 @@ view Card(layout: Layout, label: Label, on.choose) {
     (doomed, par) = (copy layout, label.par)
     detail = "Your best in it and any run under way will go too."
     if await dialog.confirm(
-      "Delete “{label.title}”?",
+      "Delete “{label.name}”?",
       detail: detail,
       accept: "Delete",
       is_destructive: true,
@@ -56,12 +56,12 @@ view Card(layout: Layout, label: Label, on.choose) {
   }
 
   <li>
-    <Door label={label.title} chamber={built.unjudged(layout, label.par)} on.choose={on.choose()}/>
+    <Door label={label.name} chamber={built.unjudged(layout, label.par)} on.choose={on.choose()}/>
     <div class="buttons">
-      <button class="small" aria-label="Copy link to {label.title}" on.click={copy_link()}>
+      <button class="small" aria-label="Copy link to {label.name}" on.click={copy_link()}>
         <Icon name={icons.link}/>"Copy link"
       </button>
-      <button class="small" aria-label="Delete {label.title}" on.click={ask_to_delete()}>
+      <button class="small" aria-label="Delete {label.name}" on.click={ask_to_delete()}>
         <Icon name={icons.trash}/>"Delete"
       </button>
     </div>
@@ -69,7 +69,7 @@ view Card(layout: Layout, label: Label, on.choose) {
       <div class="address">
         <textarea
           readonly
-          aria-label="Link to {label.title}"
+          aria-label="Link to {label.name}"
           value={address}
           on.mount={offer(element)}
         ></textarea>

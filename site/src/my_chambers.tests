@@ -11,7 +11,7 @@ import ./sharing { address_of, heading, my_chambers }
 with test_tabs
 
 // The moon floor, or the one with a post, as the list should show it.
-data Kept { which: Int, title: Text, best: Int? = none, steps: Int = 0 }
+data Kept { which: Int, name: Text, best: Int? = none, steps: Int = 0 }
 
 const pars = [4, 6]
 const shortest_ways = ["eeww", "seewwn"]
@@ -19,7 +19,7 @@ const shortest_ways = ["eeww", "seewwn"]
 fn Kept.shown(self) -> Text {
   par = pars[@which]
   score = if @best is some(best) { "Best {best}, par {par}" } else { "Par {par}" }
-  if @steps == 0 { "{@title} {score}" } else { "{@title} {score} 1 step under way" }
+  if @steps == 0 { "{@name} {score}" } else { "{@name} {score} 1 step under way" }
 }
 
 test "no name, link or deletion in either tab moves a best or a run to another chamber" {
@@ -34,12 +34,12 @@ test "no name, link or deletion in either tab moves a best or a run to another c
   for _ in 0..10 {
     (tab, other) = if rng.below(2) == 0 { (tabs[0], tabs[1]) } else { (tabs[1], tabs[0]) }
     which = rng.below(2)
-    title = ["The First Step", "Two Slopes", "Mine"][rng.below(3)]
+    name = ["The First Step", "Two Slopes", "Mine"][rng.below(3)]
     choose(tab, "2. Two Slopes")
-    tab.visit(address_of(title, if which == 0 { moon_floor() } else { posted_floor() }))
-    if not kept.any(it => it.which == which) { kept.push(Kept { which, title }) }
+    tab.visit(address_of(name, if which == 0 { moon_floor() } else { posted_floor() }))
+    if not kept.any(it => it.which == which) { kept.push(Kept { which, name }) }
     at = kept.find_where(it => it.which == which) else panic("it was just added")
-    expect heading(tab) == kept[at].title and steps_taken(tab) == "{kept[at].steps}"
+    expect heading(tab) == kept[at].name and steps_taken(tab) == "{kept[at].steps}"
     match rng.below(4) {
       0 => {
         tab.press("r")
@@ -54,10 +54,10 @@ test "no name, link or deletion in either tab moves a best or a run to another c
       2 => {
         open_workshop(tab)
         tab.click("Copy chamber")
-        tab.type("Name", title)
+        tab.type("Name", name)
         expect verdict(tab).starts_with("Ready.")
         tab.click("Save and play")
-        kept[at].title = title
+        kept[at].name = name
       }
       else => {
         other.press("c")

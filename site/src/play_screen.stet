@@ -28,13 +28,10 @@ pub view PlayScreen() {
 }
 
 view Brief() {
-  <section
-    class="brief"
-    class.long={game.is_built and game.title.char_count() > characters_in_line}
-  >
+  <section class="brief" class.long={game.is_built and game.name.char_count() > characters_in_line}>
     if game.number is some(number) { <p class="eyebrow">"Chamber {number} of {chambers.size}"</p> }
     if game.is_built { <p class="eyebrow">"My chambers"</p> }
-    <h2>{game.title}</h2>
+    <h2>{game.name}</h2>
     <p class="advice">{game.chamber.advice}</p>
   </section>
 }

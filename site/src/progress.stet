@@ -10,7 +10,7 @@ import ./messages
 import ./rules/built { Built }
 import ./rules/layout { Layout }
 import ./rules/library { Library }
-import ./rules/link { Title }
+import ./rules/link { Name }
 import ./rules/records { Records, is_sound }
 import ./rules/run { Run }
 import ./rules/saves { Saves }
@@ -147,12 +147,12 @@ fn save_unless_deleted(key: Str, make_changes: fn()) {
 
 // Whether this is a built chamber that the player no longer has.
 pub fn is_deleted(key: Str) -> Bool {
-  built.from_key(key) is not none and @my_chambers.title_of(key) is none
+  built.from_key(key) is not none and @my_chambers.label_at(key) is none
 }
 
-pub fn note_built(chamber: Built, title: Title) { add_chamber(it => it.save(chamber, title)) }
+pub fn note_built(chamber: Built, name: Name) { add_chamber(it => it.save(chamber, name)) }
 
-pub fn note_received(chamber: Built, title: Title) { add_chamber(it => it.receive(chamber, title)) }
+pub fn note_received(chamber: Built, name: Name) { add_chamber(it => it.receive(chamber, name)) }
 
 fn add_chamber(add: pure fn(edit Library)) {
   save(() => @library_slot.change(add))

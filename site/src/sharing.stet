@@ -17,7 +17,7 @@ pub fn open_link() {
   router.replace(router.with_current_query("/"))
   if design is some(sent) and Built.of(sent.layout) is some(chamber) {
     messages.dismiss(:bad_link)
-    progress.note_received(chamber, sent.title)
+    progress.note_received(chamber, sent.name)
     travel.go_to(chamber.chamber())
   } else {
     messages.show(:bad_link)

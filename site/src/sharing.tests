@@ -2,13 +2,13 @@ import test_tabs { BrowserTab, css, role }
 import ./player { choose, open_game, press_arrows, scene, steps_taken, walk }
 import ./rules/layout { Layout, layout_of, moon_floor, tile }
 import ./rules/library { posted_floor, saved_line }
-import ./rules/link { titled }
+import ./rules/link { design_of }
 import ./rules/temple { chambers }
 import ./words
 
 with test_tabs
 
-pub fn address_of(title: Str, layout: Layout) -> Text { "/#{link.write(titled(title, layout))}" }
+pub fn address_of(name: Str, layout: Layout) -> Text { "/#{link.write(design_of(name, layout))}" }
 
 pub fn heading(tab: BrowserTab) -> Text { tab.texts(css(".brief h2"))[0] }
 
@@ -96,10 +96,10 @@ pub fn my_chambers(tab: BrowserTab) -> List<Text> {
 }
 
 // Gives the address of the link that the list shows, and leaves the list closed.
-pub fn copy_link(tab: BrowserTab, title: Str) -> Text {
+pub fn copy_link(tab: BrowserTab, name: Str) -> Text {
   tab.press("c")
-  tab.click("Copy link to {title}")
-  shown = tab.value("Link to {title}")
+  tab.click("Copy link to {name}")
+  shown = tab.value("Link to {name}")
   expect tab.copied() == shown and tab.is_visible("Copied.")
   tab.press("escape")
   "/#{shown.cut_text("/#").1 else panic("it has no chamber")}"
@@ -152,9 +152,9 @@ test "a damaged chamber is dropped by itself, and one with a false par is never 
 }
 
 // Leaves the list closed.
-pub fn delete(tab: BrowserTab, title: Str, answer: Str = "Delete") {
+pub fn delete(tab: BrowserTab, name: Str, answer: Str = "Delete") {
   tab.press("c")
-  tab.click("Delete {title}")
+  tab.click("Delete {name}")
   tab.click(css(".confirm-buttons button", text: answer))
   tab.click("Close")
 }
@@ -165,8 +165,8 @@ test "deleting asks first, takes that best and run alone, and leaves for the las
   press_arrows(tab, "eeww")
   choose(tab, "2. Two Slopes")
   press_arrows(tab, "s")
-  for (title, layout, way) in [("Post", posted_floor(), "seewwn"), ("Moon", moon_floor(), "eeww")] {
-    tab.visit(address_of(title, layout))
+  for (name, layout, way) in [("Post", posted_floor(), "seewwn"), ("Moon", moon_floor(), "eeww")] {
+    tab.visit(address_of(name, layout))
     press_arrows(tab, way)
     tab.press("r")
     press_arrows(tab, "s")

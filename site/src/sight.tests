@@ -77,10 +77,10 @@ test "every kind of chamber is in sight on every device, with or without a messa
   device.expect_playable(tab)
 
   // The last of these is the widest character that there is.
-  for index, title in ["W".repeat(12), "W".repeat(40), "🌙".repeat(40), "﷽".repeat(40)] {
+  for index, name in ["W".repeat(12), "W".repeat(40), "🌙".repeat(40), "﷽".repeat(40)] {
     var layout = moon_floor()
     layout.threshold = [2, 3, 4, 5][index]
-    tab.visit(address_of(title, layout))
+    tab.visit(address_of(name, layout))
     device.expect_playable(tab)
   }
 }

@@ -163,7 +163,7 @@ test "no key of the game's or the workshop's saves anything in a trial, or edits
 
 test "during a trial the list marks the chamber from before, and choosing anything there ends it" {
   set_time_limit(120s)
-  (label, title, steps) = each(
+  (label, name, steps) = each(
     ("1. The First Step", "The First Step", "1"),
     ("2. Two Slopes", "Two Slopes", "0"),
     ("Today's floor", "The Floor of 2027-03-01", "0"),
@@ -183,11 +183,11 @@ test "during a trial the list marks the chamber from before, and choosing anythi
 
   try_draft(tab)
   choose(tab, label)
-  expect heading(tab) == title and steps_taken(tab) == steps
+  expect heading(tab) == name and steps_taken(tab) == steps
   press_arrows(tab, "s")
   after = steps_taken(tab)
   tab.reload()
-  expect heading(tab) == title and steps_taken(tab) == after and after != steps
+  expect heading(tab) == name and steps_taken(tab) == after and after != steps
 }
 
 test "a good link ends a trial, even if it's to the same floor, and a bad one doesn't" {

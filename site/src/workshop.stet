@@ -64,7 +64,7 @@ pub view Workshop() {
       "Tap a tile to use a tool, or drag something to move it. The arrow keys choose a tile, and "
       "Enter or a tool's own key uses the tool there. Z undoes, and T tries the draft."
     </p>
-    <button on.click={travel.leave_workshop()}>"Back to {game.title}"</button>
+    <button on.click={travel.leave_workshop()}>"Back to {game.name}"</button>
   </section>
 }
 
@@ -100,7 +100,7 @@ view Settings() {
       "Name"
       <input
         value={draft.name}
-        aria-invalid={draft.title is none}
+        aria-invalid={draft.valid_name is none}
         on.input={draft.set_name(value)}
       />
     </label>
@@ -125,7 +125,7 @@ view Settings() {
       </select>
     </label>
   </div>
-  if draft.title is none {
+  if draft.valid_name is none {
     <p class="problem" role="alert">"A name needs 1 to 40 characters."</p>
   }
   if @is_refused {
@@ -168,8 +168,8 @@ view Buttons() {
     <button disabled={not draft.can_undo} on.click={draft.take_back()}>"Undo"</button>
     <button title="Start from an empty floor" on.click={draft.start_empty()}>"Empty"</button>
     <button
-      title="Start from a copy of {game.title}"
-      on.click={draft.start_from(game.title, game.chamber.start)}
+      title="Start from a copy of {game.name}"
+      on.click={draft.start_from(game.name, game.chamber.start)}
     >
       "Copy chamber"
     </button>

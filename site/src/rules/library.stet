@@ -3,13 +3,13 @@ import crc
 import json { Json }
 import ./built { Built }
 import ./layout { Layout }
-import ./link { Design, Title }
+import ./link { Design, Name }
 import ./saves { merged_map }
 import ./temple { Chamber }
 import ./way { is_fewest }
 
 // `par` is as it was saved. Judging a hundred chambers would be slow, so that waits for `open`.
-pub data Label { title: Title, par: Int }
+pub data Label { name: Name, par: Int }
 pub Label is Json
 
 pub type Library { pub readonly labels: Map<Layout, Label> = Map() }
@@ -17,31 +17,33 @@ pub Library is Json
 
 pub fn Library.new() -> Library { Library {} }
 
-// The title of the chamber whose best and run are saved under this key, if it's here.
-pub fn Library.title_of(self, key: Str) -> Title? {
+// The label of the chamber whose best and run are saved under this key, if it's here.
+pub fn Library.label_at(self, key: Str) -> Label? {
   (layout, par) = try built.from_key(key)
   label = try @labels.get(layout)
-  if label.par == par { label.title } else { none }
+  if label.par == par { label } else { none }
 }
 
 // The keys of the sixteen and of the days' floors are plain words, so they serve as names too.
-pub fn Library.name_of(self, chamber: Chamber) -> Text { @title_of(chamber.key) else chamber.key }
-
-// Saving the same layout again only renames it.
-pub fn Library.save(edit self, chamber: Built, title: Title) {
-  claim @labels.get(chamber.layout) == Label { title, par: chamber.par }
-  claim keeps_others(old self, self, chamber.layout)
-
-  @labels[chamber.layout] = Label { title, par: chamber.par }
+pub fn Library.name_of(self, chamber: Chamber) -> Text {
+  @label_at(chamber.key)?.name else chamber.key
 }
 
-// A chamber that's here already keeps the player's own title.
-pub fn Library.receive(edit self, chamber: Built, title: Title) {
-  spec kept = if (old @labels).get(chamber.layout) is some(own) { own.title } else { title }
-  claim @labels.get(chamber.layout) == Label { title: kept, par: chamber.par }
+// Saving the same layout again only renames it.
+pub fn Library.save(edit self, chamber: Built, name: Name) {
+  claim @labels.get(chamber.layout) == Label { name, par: chamber.par }
   claim keeps_others(old self, self, chamber.layout)
 
-  @save(chamber, copy @labels.get(chamber.layout)?.title else title)
+  @labels[chamber.layout] = Label { name, par: chamber.par }
+}
+
+// A chamber that's here already keeps the player's own name.
+pub fn Library.receive(edit self, chamber: Built, name: Name) {
+  spec kept = if (old @labels).get(chamber.layout) is some(own) { own.name } else { name }
+  claim @labels.get(chamber.layout) == Label { name: kept, par: chamber.par }
+  claim keeps_others(old self, self, chamber.layout)
+
+  @save(chamber, copy @labels.get(chamber.layout)?.name else name)
 }
 
 pub fn Library.remove(edit self, layout: Layout) {
@@ -80,13 +82,13 @@ pub fn Library.from_text(text: Str) -> Library {
 }
 
 fn line_of(layout: Layout, label: Label) -> Text {
-  entry = "{label.par} {link.write(Design { title: label.title, layout })}"
+  entry = "{label.par} {link.write(Design { name: label.name, layout })}"
   "{entry} {crc.crc32(0, entry)}"
 }
 
 fn read_line(line: Str) -> (Layout, Label)? {
   [par, fragment, _] = line.split(' ').list() else return none
   design = try link.read(fragment)
-  label = Label { title: design.title, par: try par.to_int() }
+  label = Label { name: design.name, par: try par.to_int() }
   if line_of(design.layout, label) == line { (design.layout, label) } else { none }
 }

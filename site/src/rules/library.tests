@@ -8,13 +8,13 @@ pub fn posted_floor() -> Layout {
 }
 
 // What would be saved for this chamber, whether or not that's its par.
-pub fn saved_line(title: Title, layout: Layout, par: Int) -> Text {
-  line_of(layout, Label { title, par })
+pub fn saved_line(name: Name, layout: Layout, par: Int) -> Text {
+  line_of(layout, Label { name, par })
 }
 
 fn ready(layout: Layout) -> Built { Built.of(layout) else panic("it isn't ready") }
 
-fn listing(library: Library) -> List<Text> { library.labels.map((_, it) => "{it.title} {it.par}") }
+fn listing(library: Library) -> List<Text> { library.labels.map((_, it) => "{it.name} {it.par}") }
 
 fn three_chambers() -> Library {
   var library = Library(), low = moon_floor()
@@ -33,13 +33,14 @@ test "saving the same layout renames it, and being sent it doesn't" {
   library.remove(moon_floor())
   library.receive(ready(moon_floor()), "Theirs")
   expect listing(library) == ["Two\nlines 6", "One 2", "Theirs 4"]
-  expect library.title_of(ready(moon_floor()).chamber().key) == "Theirs"
-  expect library.title_of("The First Step") is none
+  expect library.label_at(ready(moon_floor()).chamber().key)?.name == "Theirs"
+  expect library.label_at("The First Step") is none
 }
 
 test "what has been saved goes on meaning the same" {
   code = "2.5." + "o".repeat(29) + "Moom" + "o".repeat(7) + "Y" + "o".repeat(40)
-  expect Library.from_text("4 chamber=1.T25l.{code} 1417364231").title_of("Built 4 {code}") == "One"
+  expect Library.from_text("4 chamber=1.T25l.{code} 1417364231").label_at("Built 4 {code}")?.name
+    == "One"
   expect ready(moon_floor()).chamber().key == "Built 4 {code}"
 }
 

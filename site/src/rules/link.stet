@@ -12,9 +12,9 @@ import ./stone { Symbol }
 const prefix = "chamber=1."
 
 // What a player calls a chamber that they've built.
-pub type Title = Text where 1 <= it.char_count() <= 40 and not it.is_blank()
+pub type Name = Text where 1 <= it.char_count() <= 40 and not it.is_blank()
 
-pub data Design { title: Title, layout: Layout }
+pub data Design { name: Name, layout: Layout }
 
 table letter_of(cell: Cell) -> Ascii {
   :bare           => 'o'
@@ -70,12 +70,12 @@ pub fn layout_in(code: Str) -> Layout? {
 pub fn write(design: Design) -> Text {
   claim read(result) == design
 
-  "{prefix}{codec.base64_url(design.title)}.{code_of(design.layout)}"
+  "{prefix}{codec.base64_url(design.name)}.{code_of(design.layout)}"
 }
 
 // This doesn't judge the layout.
 pub fn read(fragment: Str) -> Design? {
-  (name, some(code)) = (try fragment.strip_prefix(prefix)).cut('.') else return none
-  bytes = try codec.from_base64_exact(name, codec.base64_url_safe)
-  Design { title: try Title.of(try bytes.utf8()), layout: try layout_in(code) }
+  (encoded, some(code)) = (try fragment.strip_prefix(prefix)).cut('.') else return none
+  bytes = try codec.from_base64_exact(encoded, codec.base64_url_safe)
+  Design { name: try Name.of(try bytes.utf8()), layout: try layout_in(code) }
 }

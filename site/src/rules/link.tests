@@ -22,28 +22,28 @@ const sanctum_cells = "ooxoxooox"
   + "oxxooPxoo"
   + "xLooxoxoo"
 
-pub fn titled(title: Str, layout: Layout) -> Design {
-  Design { title: Title.of(title) else panic("it isn't a name"), layout }
+pub fn design_of(name: Str, layout: Layout) -> Design {
+  Design { name: Name.of(name) else panic("it isn't a name"), layout }
 }
 
 test "links that have been sent go on meaning the same" {
   (design, link) = each(
-    (titled("Zoë & 月?", moon_floor()), "chamber=1.Wm_DqyAmIOaciD8.2.5.{moon_cells}"),
-    (titled("S", layout_of(chambers[15].start)), "chamber=1.Uw.4.7.{sanctum_cells}"),
+    (design_of("Zoë & 月?", moon_floor()), "chamber=1.Wm_DqyAmIOaciD8.2.5.{moon_cells}"),
+    (design_of("S", layout_of(chambers[15].start)), "chamber=1.Uw.4.7.{sanctum_cells}"),
   )
 
   expect read(link) == design and write(design) == link
 }
 
-test "any design comes back, from a link that needs no escapes" (seed: u32, name: Text) {
-  design = Design { title: Title.of(name) else "x", layout: random_layout(seed, 4, 5) }
+test "any design comes back, from a link that needs no escapes" (seed: u32, text: Text) {
+  design = Design { name: Name.of(text) else "x", layout: random_layout(seed, 4, 5) }
   expect read(write(design)) == design
   expect write(design).bytes
     .all(it => it is 'a'..='z' | 'A'..='Z' | '0'..='9' | '=' | '.' | '-' | '_')
 }
 
 test "a link that's cut off anywhere can't be read" {
-  link = write(titled("The moon floor", moon_floor()))
+  link = write(design_of("The moon floor", moon_floor()))
   for size in 0..link.size { expect read(link.first_bytes(size)) is none }
 }
 
@@ -73,4 +73,4 @@ test "nor can one for something that the workshop wouldn't allow" {
   expect read(link.replace(part, altered)) is none
 }
 
-expect Title.of("月".repeat(40)) is not none and Title.of("🌙".repeat(40)) is not none
+expect Name.of("月".repeat(40)) is not none and Name.of("🌙".repeat(40)) is not none

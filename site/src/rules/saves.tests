@@ -2,13 +2,13 @@ import ./built { Built }
 import ./grid { Heading }
 import ./layout { Layout, moon_floor }
 import ./library { posted_floor }
-import ./link { Title }
+import ./link { Name }
 import ./run { Run }
 
 fn ready(layout: Layout) -> Built { Built.of(layout) else panic("it isn't ready") }
 
-fn Saves.with_chamber(take self, layout: Layout, title: Title) -> Saves {
-  @library.save(ready(layout), title)
+fn Saves.with_chamber(take self, layout: Layout, name: Name) -> Saves {
+  @library.save(ready(layout), name)
   self
 }
 
