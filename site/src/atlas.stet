@@ -64,7 +64,7 @@ pub view Atlas(on.close) {
     <div class="doors">
       for index, chamber in chambers key index {
         <Door
-          label="{index + 1}. {chamber.key}"
+          label="{index + 1}. {progress.my_chambers.name_of(chamber)}"
           chamber={chamber}
           on.choose={travel.go_to(chamber)}
         />
