@@ -1,8 +1,7 @@
 // Which chamber the page opens in.
 import test_tabs { css, wait }
+import ./helpers/floors { moon_floor, posted_floor, saved_line }
 import ./player { choose, marked_runs, open_game, press_arrows, steps_taken }
-import ./rules/layout { moon_floor }
-import ./rules/library { posted_floor, saved_line }
 import ./sharing { address_of, heading }
 
 with test_tabs

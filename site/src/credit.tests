@@ -1,8 +1,8 @@
 // Saving a draft whose door has been opened in a trial.
 import test_tabs { BrowserTab, css }
 import ./builder { build_moon_floor, open_workshop, press_keys, verdict }
+import ./helpers/floors { moon_floor }
 import ./player { open_game, press_arrows }
-import ./rules/layout { moon_floor }
 import ./sharing { address_of, delete, heading, my_chambers }
 import ./trial { go_back, open_moon_draft, score, trial_heading, try_draft }
 import ./workshop { save_as }

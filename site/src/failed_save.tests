@@ -2,11 +2,12 @@
 import random
 import test_tabs { BrowserTab, role }
 import ./builder { build_moon_floor, drawn, open_workshop, press_keys, verdict }
+import ./helpers/floors { moon_floor, moon_floor_at, posted_floor, saved_line, tile }
 import ./layout as layout_tests { is_in_window }
 import ./player { open_device, open_game, press_arrows }
 import ./rules/built
-import ./rules/layout { Layout, LayoutThreshold, moon_floor, tile }
-import ./rules/library { Library, posted_floor, saved_line }
+import ./rules/layout { Layout }
+import ./rules/library { Library }
 import ./rules/records { Records }
 import ./rules/shelf { Shelf }
 import ./sharing { address_of, delete, heading, my_chambers }
@@ -21,12 +22,6 @@ fn was_told(tab: BrowserTab) -> Bool {
   tab.click("Dismiss")
   expect tab.count(role(:alert)) == 0
   true
-}
-
-fn moon_floor_at(threshold: LayoutThreshold) -> Layout {
-  var layout = moon_floor()
-  layout.threshold = threshold
-  layout
 }
 
 test "each chamber and best that can't be saved is told of, though the last was dismissed" {

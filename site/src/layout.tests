@@ -1,9 +1,9 @@
 // Whether the notices keep clear of the floor, and the messages of the buttons.
 import test_tabs { BoundingBox, BrowserTab, css }
 import ./builder { drawn, open_workshop, spot, tap_tile, verdict }
+import ./helpers/floors { moon_floor }
 import ./player { choose, open_device, open_game, press_arrows, steps_taken, walk }
 import ./rules/floor { Floor }
-import ./rules/layout { moon_floor }
 import ./rules/temple { chambers }
 import ./scene/lens { Lens, Place, Tilt }
 import ./sharing { address_of, heading }

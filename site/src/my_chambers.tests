@@ -1,11 +1,10 @@
 // Two tabs send, rename, play and delete chambers at random, beside a plain account of each one.
 import random
-import test_tabs { BrowserTab, css }
+import test_tabs { css }
 import ./builder { open_workshop, verdict }
+import ./helpers/floors { moon_floor, posted_floor, random_layout, saved_line }
 import ./player { choose, open_game, press_arrows, steps_taken }
 import ./rules/built { Built }
-import ./rules/layout { moon_floor, random_layout }
-import ./rules/library { posted_floor, saved_line }
 import ./sharing { address_of, heading, my_chambers }
 
 with test_tabs

@@ -1,8 +1,10 @@
 import test_tabs { BrowserTab, css, role }
+import ./helpers/floors {
+  design_of, layout_of, moon_floor, moon_floor_at, posted_floor, saved_line, tile,
+}
 import ./player { choose, open_game, press_arrows, scene, steps_taken, walk }
-import ./rules/layout { Layout, layout_of, moon_floor, tile }
-import ./rules/library { posted_floor, saved_line }
-import ./rules/link { design_of }
+import ./rules/layout { Layout }
+import ./rules/link
 import ./rules/temple { chambers }
 import ./words
 
@@ -36,8 +38,7 @@ test "a link saves its chamber and enters it, and a second visit goes on with th
 
 test "a link that's cut off, or isn't ready, is refused, and the page opens as usual" {
   set_time_limit(120s)
-  var impossible = moon_floor(), intricate = layout_of(chambers[15].start)
-  impossible.threshold = 8
+  var intricate = layout_of(chambers[15].start)
   for post in [tile(2, 3), tile(0, 2)] { intricate.remove(post) }
   whole = address_of("Moon", moon_floor())
 
@@ -46,7 +47,7 @@ test "a link that's cut off, or isn't ready, is refused, and the page opens as u
   press_arrows(tab, "en")
   for address in [
     whole.first_bytes(whole.size - 40),
-    address_of("Moon", impossible),
+    address_of("Moon", moon_floor_at(8)),
     address_of("Big", intricate),
     address_of("Bare", Layout()),
     "/#%E0%A4%A",
@@ -134,13 +135,11 @@ test "if saving fails, the chamber can still be played and its link copied" {
 }
 
 test "a damaged chamber is dropped by itself, and one with a false par is never played" {
-  var impossible = moon_floor()
-  impossible.threshold = 8
   tab = open_game()
   lines = [
     saved_line("Cut", layout_of(chambers[1].start), 8).first_bytes(60),
     saved_line("Good", posted_floor(), 6),
-    saved_line("Forged", each(moon_floor(), impossible), 5),
+    saved_line("Forged", each(moon_floor(), moon_floor_at(8)), 5),
     saved_line("Changed", layout_of(chambers[2].start), 8).replace("8 ", "9 "),
   ]
 

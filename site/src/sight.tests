@@ -1,9 +1,9 @@
 // Whatever is being played, its buttons and its whole floor are in the window together.
 import test_tabs { BrowserTab, css }
 import ./builder { open_workshop, verdict }
+import ./helpers/floors { moon_floor_at }
 import ./layout { floor_box, is_in_window }
 import ./player { choose, open_device, press_arrows }
-import ./rules/layout as layouts { moon_floor }
 import ./rules/temple { chambers }
 import ./scene/lens { Tilt }
 import ./sharing { address_of }
@@ -78,9 +78,7 @@ test "every kind of chamber is in sight on every device, with or without a messa
 
   // The last of these is the widest character that there is.
   for index, name in ["W".repeat(12), "W".repeat(40), "🌙".repeat(40), "﷽".repeat(40)] {
-    var layout = moon_floor()
-    layout.threshold = [2, 3, 4, 5][index]
-    tab.visit(address_of(name, layout))
+    tab.visit(address_of(name, moon_floor_at(index + 2)))
     device.expect_playable(tab)
   }
 }

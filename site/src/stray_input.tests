@@ -1,8 +1,8 @@
 // Presses that weren't meant for what they land on.
 import test_tabs { BrowserTab, css, wait }
 import ./builder { drawn, open_workshop, press_keys, spot, verdict }
+import ./helpers/floors { posted_floor }
 import ./player { choose, marked_runs, open_device, pixel_of, scene, steps_taken, walk }
-import ./rules/library { posted_floor }
 import ./scene/lens { Pixel, Place, Tilt }
 import ./sharing { address_of }
 import ./trial { try_draft }

@@ -2,9 +2,8 @@
 import random
 import test_tabs { BrowserTab, css, role, wait }
 import ./builder { drawn, open_workshop, press_keys, verdict }
+import ./helpers/floors { moon_floor, posted_floor }
 import ./player { choose, marked_runs, open_game, press_arrows, scene, steps_taken, walk }
-import ./rules/layout { moon_floor }
-import ./rules/library { posted_floor }
 import ./sharing { address_of, delete, heading, my_chambers }
 import ./workshop { moon_drawn, save_as, tab_to }
 

@@ -1,9 +1,9 @@
 // The card that appears when the door opens.
 import icons { Icon }
-import ./rules/temple { chambers }
 import ./commands
 import ./game
 import ./rules/score
+import ./rules/temple { chambers }
 
 pub view Victory() {
   live steps = game.attempt.steps

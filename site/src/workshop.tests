@@ -1,7 +1,5 @@
 import test_tabs { BrowserTab, css, wait }
-import ./builder {
-  build_moon_floor, drawn, open_workshop, press_keys, spot, sums, tap_tile, verdict,
-}
+import ./builder { build_moon_floor, drawn, open_workshop, press_keys, spot, sums, verdict }
 import ./player { choose, open_game, press_arrows, steps_taken }
 import ./rules/stone { Symbol }
 import ./scene/color { color_of }

@@ -1,31 +1,8 @@
-import random
 import time { Date }
+import ../helpers/floors { layout_of, moon_floor, random_layout, tile }
 import ./daily
 import ./plan
 import ./temple { chambers }
-
-pub fn tile(east: Int, north: Int) -> Tile { Tile { east, north } }
-
-pub fn layout_of(room: Room) -> Layout { Layout.copy_of(room) else panic("it can't be built") }
-
-// The ticket's moon floor, which is the first chamber's.
-pub fn moon_floor() -> Layout { layout_of(chambers[0].start) }
-
-// Up to `most_stones` stones with their carvings, and a few posts.
-pub fn random_layout(seed: Int, most_radius: LayoutRadius, most_stones: Int) -> Layout {
-  var rng = random.new(seed), layout = Layout()
-  _ = layout.resize(rng.between(2, most_radius))
-  layout.threshold = rng.between(2, 9)
-  var tiles = rng.sample(layout.room().floor.tiles().filter(it => it != pivot), 16)
-  for symbol in rng.sample(Symbol.all, rng.between(1, most_stones)) {
-    layout.place(tiles.remove(0), :stone(symbol))
-    layout.place(tiles.remove(0), :carving(symbol))
-  }
-
-  for post in tiles[..rng.below(5)] { layout.place(post, :post) }
-  if rng.below(4) == 0 { layout.place(tiles[5], :explorer) }
-  layout
-}
 
 test "the order of placing makes no difference" {
   var layout = Layout()

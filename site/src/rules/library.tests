@@ -1,27 +1,12 @@
-import ./layout { moon_floor, tile }
-
-// The ticket's moon floor with a post at 1 east, whose par is 6.
-pub fn posted_floor() -> Layout {
-  var layout = moon_floor()
-  layout.place(tile(1, 0), :post)
-  layout
-}
-
-// What would be saved for this chamber, whether or not that's its par.
-pub fn saved_line(name: Name, layout: Layout, par: Int) -> Text {
-  line_of(layout, Label { name, par })
-}
-
-fn ready(layout: Layout) -> Built { Built.of(layout) else panic("it isn't ready") }
+import ../helpers/floors { moon_floor, moon_floor_at, posted_floor, ready, saved_line }
 
 fn listing(library: Library) -> List<Text> { library.labels.map((_, it) => "{it.name} {it.par}") }
 
 fn three_chambers() -> Library {
-  var library = Library(), low = moon_floor()
-  low.threshold = 2
+  var library = Library()
   library.save(ready(moon_floor()), "One")
   library.save(ready(posted_floor()), "Two\nlines")
-  library.save(ready(low), "One")
+  library.save(ready(moon_floor_at(2)), "One")
   library
 }
 

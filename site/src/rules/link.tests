@@ -1,4 +1,4 @@
-import ./layout { layout_of, moon_floor, random_layout, tile }
+import ../helpers/floors { design_of, layout_of, moon_floor, random_layout }
 import ./temple { chambers }
 
 // These are written out by hand. Whatever else changes, they have to go on being read like this.
@@ -21,10 +21,6 @@ const sanctum_cells = "ooxoxooox"
   + "ooooxxooo"
   + "oxxooPxoo"
   + "xLooxoxoo"
-
-pub fn design_of(name: Str, layout: Layout) -> Design {
-  Design { name: Name.of(name) else panic("it isn't a name"), layout }
-}
 
 test "links that have been sent go on meaning the same" {
   (design, link) = each(

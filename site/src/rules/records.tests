@@ -1,4 +1,4 @@
-import ./layout { moon_floor }
+import ../helpers/floors { moon_floor }
 
 fn bests_in(text: Str) -> Text {
   Records.from_text(text).map(it => json.encode(it.best)) else "unreadable"

@@ -1,11 +1,8 @@
-import ./built { Built }
+import ../helpers/floors { moon_floor, posted_floor, ready }
 import ./grid { Heading }
-import ./layout { Layout, moon_floor }
-import ./library { posted_floor }
+import ./layout { Layout }
 import ./link { Name }
 import ./run { Run }
-
-fn ready(layout: Layout) -> Built { Built.of(layout) else panic("it isn't ready") }
 
 fn Saves.with_chamber(take self, layout: Layout, name: Name) -> Saves {
   @library.save(ready(layout), name)

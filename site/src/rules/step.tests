@@ -1,8 +1,7 @@
+import ../helpers/floors { tile }
 import ./grid { Tile }
 import ./model { random_room, world_of }
 import ./plan
-
-fn tile(east: Int, north: Int) -> Tile { Tile { east, north } }
 
 // Where the stones are at each moment, in the order leaf, moon, sun, eye, peak.
 fn trail(room: Room, heading: Heading) -> List<List<Tile>> {

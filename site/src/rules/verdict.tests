@@ -1,4 +1,4 @@
-import ./layout { layout_of, moon_floor, random_layout, tile }
+import ../helpers/floors { layout_of, moon_floor, random_layout, ready, tile }
 import ./model { World, world_of }
 import ./plan
 import ./temple { chambers }
@@ -54,7 +54,7 @@ test "The Sanctum grows too intricate as its posts are removed" {
   expect survey.reachable(layout.room(), 100_000)?.size == 91_302 and judge(layout) == :intricate
 }
 
-// The ticket's verdict on a finished floor, by the plain model alone.
+// The verdict that README.md gives a finished floor, by the plain model alone.
 fn model_verdict(start: World, symbols: [Symbol]) -> Verdict {
   (east, north) = start.sums()
   if max(east.abs(), north.abs()) > start.threshold { return :tipping(Lean { east, north }) }
