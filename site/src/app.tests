@@ -1,5 +1,5 @@
 import test_tabs { BrowserTab, TestColor, css, wait }
-import ./player { choose, color_at, open_game, scene, walk }
+import ./helpers/player { choose, color_at, open_game, scene, settle, walk }
 import ./scene/hall { far_wall }
 import ./scene/lens { Lens, Place, Tilt }
 
@@ -34,7 +34,7 @@ fn pale_or_dark(tab: BrowserTab, tilt: Tilt) -> Text {
 
 test "the pale tiles are those that wouldn't tip the floor, and they follow the stones" {
   tab = open_game()
-  wait(3s)
+  settle()
 
   // The moon adds −2 to the eastward sum, so one step west would make it −7.
   expect pale_or_dark(tab, Tilt {}) == "ddppd"
@@ -47,7 +47,7 @@ test "the pale tiles are those that wouldn't tip the floor, and they follow the 
 test "W, A, S and D walk too, and the rim stops the explorer" {
   tab = open_game()
   for key in ["d", "s", "s", "s", "w", "a"] { tab.press(key) }
-  wait(3s)
+  settle()
   expect scene(tab).starts_with("You are at 1 south.")
 }
 
@@ -61,7 +61,7 @@ fn is_doorway_bright(tab: BrowserTab) -> Bool { wall_color(tab, 0.6, 0.5).g > 22
 
 test "the carving, the arrows, the rim and the door's lamp show what they should" {
   tab = open_game()
-  wait(3s)
+  settle()
   resting = Tilt { east: -0.012, north: 0.006 }
   expect color_at(tab, resting, Place { east: 1.28, north: 0.75 }).r < 100
   expect color_at(tab, resting, Place { east: 2.28, north: 0.75 }).r > 130
@@ -132,7 +132,7 @@ test "with reduced motion the camera is still, and a sleeping picture wakes for 
   wait(500ms)
   expect shows_moon(tab, Tilt {}, -2.0, 1.0)
 
-  wait(3s)
+  settle()
   walk(tab, "ee")
   expect shows_moon(tab, Tilt { east: 0.12 }, 1.0, 1.0)
   tab.press("z")

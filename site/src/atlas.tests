@@ -1,6 +1,8 @@
 import test_tabs { css, role, wait }
 import time { Date }
-import ./player { choose, open_game, press_arrows, scene, steps_taken, walk }
+import ./helpers/player {
+  choose, heading, open_game, press_arrows, scene, score, settle, steps_taken, walk,
+}
 import ./rules/daily
 import ./rules/solver
 
@@ -10,16 +12,16 @@ test "the best run is kept through a worse one and a reload, and the atlas adds 
   set_time_limit(120s)
   tab = open_game()
   walk(tab, "seewwn")
-  expect tab.texts(css(".score dd")) == ["6", "4", "6"]
+  expect score(tab) == ["6", "4", "6"]
   tab.click("Play again")
   walk(tab, "ewseewwn")
-  expect tab.texts(css(".score dd")) == ["8", "4", "6"]
+  expect score(tab) == ["8", "4", "6"]
 
   // This run is saved, though the page is reloaded before its door is seen to open.
   choose(tab, "2. Two Slopes")
   press_arrows(tab, "ssnwween")
   tab.reload()
-  expect tab.is_visible("Two Slopes") and tab.texts(css(".score dd")) == ["0", "8", "8"]
+  expect tab.is_visible("Two Slopes") and score(tab) == ["0", "8", "8"]
 
   tab.press("c")
   expect tab.is_visible("5 of 48 stars")
@@ -65,7 +67,7 @@ test "choosing a chamber in the middle of a slide shows only the new one" {
   tab = open_game()
   press_arrows(tab, "eeww")
   choose(tab, "4. Sun and Moon")
-  walk(tab, "")
+  settle()
   expect scene(tab).starts_with("You are at the pivot. Moon is at 2 west 1 south")
   expect not tab.is_visible("The door opens")
 }
@@ -104,7 +106,7 @@ test "records that can't be read start the game afresh" {
   tab.store(:local, "records", "not what was saved")
   tab.reload()
   walk(tab, "eeww")
-  expect tab.texts(css(".score dd")) == ["4", "4", "4"]
+  expect score(tab) == ["4", "4", "4"]
 }
 
 test "two tabs don't lose each other's records" {
@@ -150,8 +152,8 @@ test "everyone with the same date gets the same floor, and that date is their ow
 
   tab = open_game(time_zone: zone)
   choose(tab, "Today's floor")
-  expect tab.texts(css(".brief h2")) == ["The Floor of {date}"]
-  expect tab.texts(css(".score dd")) == ["0", par]
+  expect heading(tab) == "The Floor of {date}"
+  expect score(tab) == ["0", par]
   expect scene(tab).starts_with("You are at the pivot. {stones}")
 }
 
@@ -169,7 +171,7 @@ test "an atlas that's left open past midnight offers the new day's floor" {
   tab.show()
   expect tab.texts(css(".daily small")) == ["A new chamber each day, and the same for everyone."]
   tab.click(css(".daily"))
-  expect tab.texts(css(".brief h2")) == ["The Floor of 2027-03-01"]
+  expect heading(tab) == "The Floor of 2027-03-01"
 }
 
 test "a miniature has its stone and its carving in place, with north at the top" {

@@ -1,8 +1,9 @@
 // Which chamber the page opens in.
 import test_tabs { css, wait }
 import ./helpers/floors { moon_floor, posted_floor, saved_line }
-import ./player { choose, marked_runs, open_game, press_arrows, steps_taken }
-import ./sharing { address_of, heading }
+import ./helpers/player {
+  address_of, choose, heading, marked_runs, open_game, press_arrows, steps_taken,
+}
 
 with test_tabs
 

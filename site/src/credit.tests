@@ -1,11 +1,13 @@
 // Saving a draft whose door has been opened in a trial.
 import test_tabs { BrowserTab, css }
-import ./builder { build_moon_floor, open_workshop, press_keys, verdict }
+import ./helpers/builder {
+  build_moon_floor, go_back, open_empty_draft, open_moon_draft, open_workshop, save_as,
+  trial_heading, try_draft, verdict,
+}
 import ./helpers/floors { moon_floor }
-import ./player { open_game, press_arrows }
-import ./sharing { address_of, delete, heading, my_chambers }
-import ./trial { go_back, open_moon_draft, score, trial_heading, try_draft }
-import ./workshop { save_as }
+import ./helpers/player {
+  address_of, delete, heading, my_chambers, open_game, press_arrows, press_keys, score,
+}
 
 with test_tabs
 
@@ -41,8 +43,7 @@ test "a trial that didn't open the door leaves no best and no run" {
 
 test "a reload forgets a trial that opened the door" {
   set_time_limit(120s)
-  tab = open_game()
-  open_workshop(tab)
+  tab = open_empty_draft()
   build_moon_floor(tab)
   try_route(tab, "eeww")
   tab.reload()

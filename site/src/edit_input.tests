@@ -1,18 +1,11 @@
 import random
 import test_tabs { BrowserTab, css }
-import ./builder {
-  build_moon_floor, click_tile, drawn, open_workshop, point_at, press_keys, verdict,
+import ./helpers/builder {
+  build_moon_floor, click_tile, drawn, open_empty_draft, open_workshop, point_at, verdict,
 }
-import ./player { open_game }
-import ./workshop { tab_to }
+import ./helpers/player { open_game, press_keys, tab_to }
 
 with test_tabs
-
-fn open_bench() -> BrowserTab {
-  tab = open_game()
-  open_workshop(tab)
-  tab
-}
 
 fn pieces(tab: BrowserTab) -> Text {
   drawn(tab).replace("A floor of 5 by 5 tiles. You start at ", "")
@@ -22,7 +15,7 @@ fn remark_in(tab: BrowserTab) -> Text { tab.texts(css(".remark"))[0] }
 
 test "the keys place, move and remove things, and undo each edit" {
   set_time_limit(120s)
-  tab = open_bench()
+  tab = open_empty_draft()
   press_keys(tab, "left left left o up s right shift+s")
   placed = "the pivot. The sun is at 2 west 1 north. The sun's carving is at 1 west 1 north."
   expect pieces(tab) == "{placed} There are posts at 2 west."
@@ -38,7 +31,7 @@ test "the keys place, move and remove things, and undo each edit" {
 }
 
 test "a tile holds one thing, the start stays, and a refusal is no edit" {
-  tab = open_bench()
+  tab = open_empty_draft()
   tab.press("o")
   expect remark_in(tab) == "That tile already holds the explorer."
   tab.press("x")
@@ -51,7 +44,7 @@ test "a tile holds one thing, the start stays, and a refusal is no edit" {
 
 test "the mouse uses the chosen tool, and a drag moves a piece whatever the tool" {
   set_time_limit(120s)
-  tab = open_bench()
+  tab = open_empty_draft()
   tab.click("Post")
   for east in [1.0, 2.0] { click_tile(tab, east, -2.0) }
   point_at(tab, 1.0, -2.0)
@@ -69,16 +62,17 @@ test "the mouse uses the chosen tool, and a drag moves a piece whatever the tool
 }
 
 test "what's held is let go when an undo changes the floor under it" {
-  tab = open_bench()
+  tab = open_empty_draft()
   press_keys(tab, "right o v z")
   expect remark_in(tab) == "Choose something to move, or a tool below."
 }
 
 test "after a click on Empty, Enter uses the tool, until Empty is reached by Tab" {
   set_time_limit(120s)
-  tab = open_bench()
+  tab = open_empty_draft()
   tab.click("Empty")
-  press_keys(tab, "up left left m right right right shift+m down o down")
+  build_moon_floor(tab)
+  press_keys(tab, "down o down")
   expect verdict(tab) == "Ready. Par is 6."
   tab.press("enter")
   expect pieces(tab).ends_with("There are posts at 1 east, 1 east 1 south.")
@@ -92,8 +86,8 @@ test "after a click on Empty, Enter uses the tool, until Empty is reached by Tab
 
 test "after a click on Post or Undo, an arrow and Enter put down a post" {
   set_time_limit(120s)
-  tab = open_bench()
-  press_keys(tab, "up left left m right right right shift+m")
+  tab = open_empty_draft()
+  build_moon_floor(tab)
   tab.click("Post")
   press_keys(tab, "down enter")
   expect pieces(tab).ends_with("There are posts at 1 east.") and verdict(tab) == "Ready. Par is 6."
@@ -105,7 +99,7 @@ test "after a click on Post or Undo, an arrow and Enter put down a post" {
 
 test "Space uses the tool, and Backspace removes a thing and chooses Remove" {
   set_time_limit(120s)
-  tab = open_bench()
+  tab = open_empty_draft()
   build_moon_floor(tab)
   tab.click("Post")
   press_keys(tab, "down space")
@@ -121,7 +115,7 @@ test "whichever button came before, a key on the floor and then Enter do as if n
   set_time_limit(120s)
   var rng = random.new(each(0..2))
   buttons: List<Text> = ["Copy chamber", "Undo", "Empty", "7 wide", "5 wide", "Turn sound off"]
-  (tab, twin) = (open_bench(), open_game(browser: "twin"))
+  (tab, twin) = (open_empty_draft(), open_game(browser: "twin"))
   open_workshop(twin)
   for button in buttons + rng.sample(tools.map(it => it.label), 4) {
     (is_clicked, key) = (rng.below(2) == 0, floor_keys[rng.below(floor_keys.size)])

@@ -1,17 +1,19 @@
 // What's saved, and what the player is told, when the browser's storage is full for a while.
 import random
 import test_tabs { BrowserTab, role }
-import ./builder { build_moon_floor, drawn, open_workshop, press_keys, verdict }
+import ./helpers/builder {
+  build_moon_floor, drawn, moon_drawn, open_empty_draft, open_workshop, save_as, verdict,
+}
 import ./helpers/floors { moon_floor, moon_floor_at, posted_floor, saved_line, tile }
+import ./helpers/player {
+  address_of, delete, heading, my_chambers, open_device, open_game, press_arrows, press_keys,
+}
 import ./layout as layout_tests { is_in_window }
-import ./player { open_device, open_game, press_arrows }
 import ./rules/built
 import ./rules/layout { Layout }
 import ./rules/library { Library }
 import ./rules/records { Records }
 import ./rules/shelf { Shelf }
-import ./sharing { address_of, delete, heading, my_chambers }
-import ./workshop { moon_drawn, save_as }
 
 with test_tabs
 
@@ -53,8 +55,7 @@ test "the sound goes off though that can't be saved, and the message goes once i
 
 test "an edit doesn't bring the message back, and the first one with room saves the draft" {
   set_time_limit(120s)
-  tab = open_game()
-  open_workshop(tab)
+  tab = open_empty_draft()
   tab.set_storage_full(true)
   build_moon_floor(tab)
   expect was_told(tab)

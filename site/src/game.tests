@@ -1,5 +1,5 @@
-import test_tabs { css, role, wait }
-import ./player { open_game, press_arrows, scene, steps_taken, walk }
+import test_tabs { role, wait }
+import ./helpers/player { open_game, press_arrows, scene, score, settle, steps_taken, walk }
 
 with test_tabs
 
@@ -13,7 +13,7 @@ test "a perfect run earns three stars, and Enter goes on to a fresh chamber" {
 
   tab.press("enter")
   expect tab.is_visible("Chamber 2 of 16") and tab.is_visible("Two Slopes")
-  expect tab.texts(css(".score dd"))[..2] == ["0", "8"]
+  expect score(tab)[..2] == ["0", "8"]
   expect tab.is_disabled("Undo") and not tab.is_visible("The door opens")
   walk(tab, "s")
   expect scene(tab).starts_with("You are at 1 south.")
@@ -36,7 +36,7 @@ test "Undo frees a stone again, even while it's still sliding" {
   press_arrows(tab, "ee")
   wait(each(0ms, 500ms, 3s))
   tab.click("Undo")
-  wait(3s)
+  settle()
   expect scene(tab)
     == "You are at 1 east. Moon is at 2 west 1 north, and belongs at 1 east 1 north."
   expect steps_taken(tab) == "1"

@@ -1,13 +1,14 @@
 // Whether the notices keep clear of the floor, and the messages of the buttons.
 import test_tabs { BoundingBox, BrowserTab, css }
-import ./builder { drawn, open_workshop, spot, tap_tile, verdict }
+import ./helpers/builder { drawn, open_workshop, spot, tap_tile, trial_heading, verdict }
 import ./helpers/floors { moon_floor }
-import ./player { choose, open_device, open_game, press_arrows, steps_taken, walk }
+import ./helpers/player {
+  address_of, choose, heading, open_device, open_game, press_arrows, settle, steps_taken,
+  swipe_east, walk,
+}
 import ./rules/floor { Floor }
 import ./rules/temple { chambers }
 import ./scene/lens { Lens, Place, Tilt }
-import ./sharing { address_of, heading }
-import ./trial { trial_heading }
 
 with test_tabs
 
@@ -40,7 +41,7 @@ test "on a small phone, a hint or a warning leaves the floor clear, and where it
   choose(tab, "{index + 1}. {chambers[index].key}")
   before = floor_box(tab, chambers[index].start.floor, [Tilt {}])
   tab.press(key)
-  walk(tab, "")
+  settle()
   expect tab.is_visible(notice) and not tab.bounding_box(css(".notice")).overlaps(before)
   expect floor_box(tab, chambers[index].start.floor, [Tilt {}]) == before
 }
@@ -262,9 +263,7 @@ test "on a small phone, a draft is tried, swiped and left by touch, with no scro
   expect_floor_and_verdict(tab)
   expect_in_sight(tab, ["Try it", "Save and play"])
   tab.tap("Try it")
-  tab.finger_down(css("#floor"), 100.0, 150.0)
-  tab.finger_move(css("#floor"), 180.0, 150.0)
-  tab.finger_up()
+  swipe_east(tab)
   expect heading(tab) == trial_heading and steps_taken(tab) == "1"
   expect_in_sight(tab, [css("#floor"), "Back to the workshop", css(".tools button")])
   tab.tap("Back to the workshop")

@@ -1,5 +1,5 @@
 import test_tabs { css }
-import ./player { open_game, walk }
+import ./helpers/player { open_game, walk }
 
 with test_tabs
 

@@ -1,11 +1,12 @@
 // Two tabs send, rename, play and delete chambers at random, beside a plain account of each one.
 import random
 import test_tabs { css }
-import ./builder { open_workshop, verdict }
+import ./helpers/builder { open_workshop, verdict }
 import ./helpers/floors { moon_floor, posted_floor, random_layout, saved_line }
-import ./player { choose, open_game, press_arrows, steps_taken }
+import ./helpers/player {
+  address_of, choose, heading, my_chambers, open_game, press_arrows, steps_taken,
+}
 import ./rules/built { Built }
-import ./sharing { address_of, heading, my_chambers }
 
 with test_tabs
 

@@ -1,5 +1,5 @@
 import test_tabs { css, wait }
-import ./player { choose, color_at, open_game, scene, steps_taken, walk }
+import ./helpers/player { choose, color_at, open_game, scene, settle, steps_taken, walk }
 import ./scene/lens { Place, Tilt }
 
 with test_tabs
@@ -10,7 +10,7 @@ test "a hint is drawn on the floor, counts down as it's followed, and goes if it
   tab = open_game()
   notice = css(".notice p")
   moon_stop = Place { east: 1.12, north: 1.13 }
-  wait(3s)
+  settle()
   expect color_at(tab, Tilt {}, moon_stop).b < 150
   tab.click("Hint")
   wait(1s)

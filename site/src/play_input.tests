@@ -1,12 +1,12 @@
 import test_tabs { BrowserTab, css, wait }
-import ./player { color_at, open_game, pixel_of, scene, steps_taken, walk }
+import ./helpers/player { color_at, open_game, pixel_of, scene, settle, steps_taken, walk }
 import ./scene/lens { Pixel, Place, Tilt }
 
 with test_tabs
 
 fn settled_game() -> BrowserTab {
   tab = open_game()
-  wait(3s)
+  settle()
   tab
 }
 
@@ -37,7 +37,7 @@ test "pointing at a tile shows where the stone would stop, and a click walks the
 
   point_at_tile(tab, 2.0, -1.0)
   click(tab)
-  wait(3s)
+  settle()
   expect scene(tab) == "You are at 2 east 1 south. Moon is locked at 1 east 1 north."
   expect steps_taken(tab) == "3"
 }
@@ -51,10 +51,10 @@ test "a mouse that comes to rest while the camera rises is shown the tile that i
   tab = open_game()
   wait(1s)
   point_at_tile(tab, -1.0, -1.0)
-  wait(3s)
+  settle()
   expect shows_ring(tab, -1.0, -1.0)
   click(tab)
-  wait(3s)
+  settle()
   expect scene(tab).starts_with("You are at 1 west 1 south. Moon is at 2 west 1 north")
 }
 
@@ -70,7 +70,7 @@ fn rest_through(tab: BrowserTab, shift: Shift, pixel: Pixel) {
     :restart => walk(tab, "ess")
     :window => {
       tab.resize(1100, 760)
-      wait(3s)
+      settle()
     }
   }
 
@@ -82,7 +82,7 @@ fn rest_through(tab: BrowserTab, shift: Shift, pixel: Pixel) {
     :window => tab.resize(900, 540)
   }
 
-  wait(3s)
+  settle()
 }
 
 test "however the floor moves under a resting mouse, a click goes where the forecast shows" {
@@ -107,7 +107,7 @@ test "a walk stops when a stone slides, even if it was a double click" {
   point_at_tile(tab, 0.0, 2.0)
   click(tab)
   click(tab)
-  wait(3s)
+  settle()
   expect scene(tab).starts_with("You are at 1 north. Moon is at 2 west 2 north")
 }
 

@@ -1,5 +1,7 @@
 import test_tabs { css, role }
-import ./player { choose, marked_runs, open_game, press_arrows, scene, steps_taken, walk }
+import ./helpers/player {
+  choose, marked_runs, open_game, press_arrows, scene, score, steps_taken, walk,
+}
 
 with test_tabs
 
@@ -40,7 +42,7 @@ test "a look at another chamber leaves the run as it was, and the atlas marks bo
     and tab.is_visible(role(:img, "3 of 3 stars"))
   expect marked_runs(tab) == ["2. Two Slopes: 3 steps under way"]
   tab.reload()
-  expect tab.texts(css(".score dd")) == ["0", "4", "4"]
+  expect score(tab) == ["0", "4", "4"]
   expect scene(tab).starts_with("You are at the pivot. Moon is at 2 west 1 north")
   choose(tab, "2. Two Slopes")
   expect steps_taken(tab) == "3"
@@ -120,7 +122,7 @@ test "an open door ends the run, unless its last step is taken back" {
   is_undone = each(false, true)
   if is_undone { tab.press("z") }
   tab.reload()
-  expect tab.texts(css(".score dd")) == [if is_undone { "3" } else { "0" }, "4", "4"]
+  expect score(tab) == [if is_undone { "3" } else { "0" }, "4", "4"]
 }
 
 test "a saved run that opens the door earns no record, and costs no other chamber its run" {
@@ -128,7 +130,7 @@ test "a saved run that opens the door earns no record, and costs no other chambe
   won = `{"chamber":"The First Step","steps":["east","east","west","west"]}`
   tab.store(:local, "runs", won + "\n" + `{"chamber":"Two Slopes","steps":["south"]}`)
   tab.reload()
-  expect tab.texts(css(".score dd")) == ["0", "4"] and tab.is_disabled("Undo")
+  expect score(tab) == ["0", "4"] and tab.is_disabled("Undo")
   choose(tab, "3. Counterweight")
   expect marked_runs(tab) == ["2. Two Slopes: 1 step under way"]
   press_arrows(tab, "e")

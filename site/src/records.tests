@@ -1,7 +1,7 @@
 // What the page makes of the records that it finds in the browser.
 import random
 import test_tabs { BrowserTab, css }
-import ./player { open_game, press_arrows }
+import ./helpers/player { heading, open_game, press_arrows, score }
 import ./rules/temple { chambers }
 
 with test_tabs
@@ -37,7 +37,7 @@ test "a best that's under par is dropped, so that a real one can take its place"
   tab = open_with(`{"best":{"The First Step":1,"Two Slopes":9},"last_entered":""}`)
   expect stars(tab) == "2 of 48 stars"
   press_arrows(tab, "eeww")
-  expect tab.texts(css(".score dd")) == ["4", "4", "4"] and stars(tab) == "5 of 48 stars"
+  expect score(tab) == ["4", "4", "4"] and stars(tab) == "5 of 48 stars"
 }
 
 const not_whole = [`"x"`, `"40"`, "40.5", "null", "true", "[40]", `{"steps":40}`]
@@ -59,7 +59,7 @@ test "whatever is saved for the other chambers, each shows its own best if that'
   rng.shuffle(edit entries)
   tab = open_with(`{"last_entered":"Two Slopes","best":{` + entries.join(",") + "}}")
   for is_first in [true, false] {
-    expect tab.texts(css(".brief h2")) == ["Two Slopes"]
+    expect heading(tab) == "Two Slopes"
     tab.press("c")
     expect tab.texts(css(".doors small")) == shown and is_told(tab) == (is_first and has_bad)
     tab.reload()

@@ -1,27 +1,21 @@
 import test_tabs { BrowserTab, css, role }
-import ./helpers/floors {
-  design_of, layout_of, moon_floor, moon_floor_at, posted_floor, saved_line, tile,
+import ./helpers/floors { layout_of, moon_floor, moon_floor_at, posted_floor, saved_line, tile }
+import ./helpers/player {
+  address_of, choose, copy_link, delete, heading, my_chambers, odd_name, open_game, press_arrows,
+  scene, score, steps_taken, walk,
 }
-import ./player { choose, open_game, press_arrows, scene, steps_taken, walk }
 import ./rules/layout { Layout }
-import ./rules/link
 import ./rules/temple { chambers }
 import ./words
 
 with test_tabs
 
-pub fn address_of(name: Str, layout: Layout) -> Text { "/#{link.write(design_of(name, layout))}" }
-
-pub fn heading(tab: BrowserTab) -> Text { tab.texts(css(".brief h2"))[0] }
-
 fn saved_count(tab: BrowserTab) -> Int { (tab.stored(:local, "chambers") else "").lines().size }
-
-const odd_name = "<b>Zoë & 月</b> #1?"
 
 test "a link saves its chamber and enters it, and a second visit goes on with the run" {
   set_time_limit(120s)
   tab = open_game(address: address_of(odd_name, posted_floor()))
-  expect heading(tab) == odd_name and tab.texts(css(".score dd")) == ["0", "6"]
+  expect heading(tab) == odd_name and score(tab) == ["0", "6"]
   expect tab.address() == "/" and tab.count(css(".brief b")) == 0
   press_arrows(tab, "se")
   tab.reload()
@@ -70,7 +64,7 @@ test "a good link takes away the message about a bad one" {
   expect tab.texts(css(".message")) == ["That link couldn't be used."]
   tab.visit(address_of("Moon", moon_floor()))
   expect tab.count(css(".message")) == 0
-  expect heading(tab) == "Moon" and tab.texts(css(".score dd")) == ["0", "4"]
+  expect heading(tab) == "Moon" and score(tab) == ["0", "4"]
 }
 
 test "a built chamber has hints, warnings and a best, and shares none with the temple's twin" {
@@ -81,29 +75,12 @@ test "a built chamber has hints, warnings and a best, and shares none with the t
   walk(tab, "n")
   tab.click("Rewind to where it can")
   walk(tab, "eweeww")
-  expect tab.texts(css(".score dd")) == ["6", "4", "6"] and not tab.is_visible("Next chamber")
+  expect score(tab) == ["6", "4", "6"] and not tab.is_visible("Next chamber")
   tab.click("Play again")
   press_arrows(tab, "e")
   choose(tab, "1. The First Step")
-  expect tab.texts(css(".score dd")) == ["0", "4"]
+  expect score(tab) == ["0", "4"]
   expect scene(tab).starts_with("You are at the pivot.")
-}
-
-pub fn my_chambers(tab: BrowserTab) -> List<Text> {
-  tab.press("c")
-  shown = tab.texts(css(".my-chambers .door"))
-  tab.press("escape")
-  shown
-}
-
-// Gives the address of the link that the list shows, and leaves the list closed.
-pub fn copy_link(tab: BrowserTab, name: Str) -> Text {
-  tab.press("c")
-  tab.click("Copy link to {name}")
-  shown = tab.value("Link to {name}")
-  expect tab.copied() == shown and tab.is_visible("Copied.")
-  tab.press("escape")
-  "/#{shown.cut_text("/#").1 else panic("it has no chamber")}"
 }
 
 test "the list has each built chamber, with its own stars and run, and a link that a friend can use" {
@@ -117,7 +94,7 @@ test "the list has each built chamber, with its own stars and run, and a link th
   expect tab.is_visible("0 of 48 stars") and tab.count(role(:img, "2 of 3 stars")) == 1
   expect tab.texts(css("[aria-current=true] b")) == [odd_name]
   tab.click(css(".my-chambers b", text: "The First Step"))
-  expect tab.texts(css(".score dd")) == ["0", "4", "6"]
+  expect score(tab) == ["0", "4", "6"]
 
   friend = open_game(address: copy_link(tab, odd_name), browser: "friend")
   expect my_chambers(friend) == ["{odd_name} Par 6"] and heading(friend) == odd_name
@@ -129,7 +106,7 @@ test "if saving fails, the chamber can still be played and its link copied" {
   tab.set_storage_full(true)
   tab.visit(address_of("Moon", moon_floor()))
   walk(tab, "eeww")
-  expect heading(tab) == "Moon" and tab.texts(css(".score dd")) == ["4", "4", "4"]
+  expect heading(tab) == "Moon" and score(tab) == ["4", "4", "4"]
   expect tab.has_text(role(:alert), "couldn't be saved") and saved_count(tab) == 0
   expect copy_link(tab, "Moon") == address_of("Moon", moon_floor())
 }
@@ -148,14 +125,6 @@ test "a damaged chamber is dropped by itself, and one with a false par is never 
   expect tab.texts(css("dialog .message")) == ["A damaged chamber was dropped."]
   tab.press("escape")
   expect heading(tab) == "The First Step" and my_chambers(tab) == ["Good Par 6"]
-}
-
-// Leaves the list closed.
-pub fn delete(tab: BrowserTab, name: Str, answer: Str = "Delete") {
-  tab.press("c")
-  tab.click("Delete {name}")
-  tab.click(css(".confirm-buttons button", text: answer))
-  tab.click("Close")
 }
 
 test "deleting asks first, takes that best and run alone, and leaves for the last of the sixteen" {
@@ -182,7 +151,7 @@ test "deleting asks first, takes that best and run alone, and leaves for the las
   tab.visit(address_of("Moon", moon_floor()))
   expect my_chambers(tab) == [post, "Moon Par 4"]
   choose(tab, "1. The First Step")
-  expect tab.texts(css(".score dd")) == ["0", "4", "4"]
+  expect score(tab) == ["0", "4", "4"]
 }
 
 test "a tab whose chamber is deleted elsewhere leaves it, and saves nothing more for it" {

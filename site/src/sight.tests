@@ -1,12 +1,11 @@
 // Whatever is being played, its buttons and its whole floor are in the window together.
 import test_tabs { BrowserTab, css }
-import ./builder { open_workshop, verdict }
+import ./helpers/builder { open_workshop, verdict }
 import ./helpers/floors { moon_floor_at }
+import ./helpers/player { address_of, choose, open_device, press_arrows }
 import ./layout { floor_box, is_in_window }
-import ./player { choose, open_device, press_arrows }
 import ./rules/temple { chambers }
 import ./scene/lens { Tilt }
-import ./sharing { address_of }
 
 with test_tabs
 

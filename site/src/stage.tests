@@ -1,6 +1,6 @@
 // Reads each tile of the canvas back, and compares it with the room that's being played.
 import test_tabs { BrowserTab, TestColor, css, wait }
-import ./player { choose, open_game, press_arrows }
+import ./helpers/player { choose, open_game, press_arrows }
 import ./rules/grid { Heading, Tile }
 import ./rules/model { world_of }
 import ./rules/room { Room }

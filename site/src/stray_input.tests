@@ -1,12 +1,14 @@
 // Presses that weren't meant for what they land on.
 import test_tabs { BrowserTab, css, wait }
-import ./builder { drawn, open_workshop, press_keys, spot, verdict }
+import ./helpers/builder {
+  build_moon_floor, drawn, moon_drawn, open_workshop, spot, try_draft, verdict,
+}
 import ./helpers/floors { posted_floor }
-import ./player { choose, marked_runs, open_device, pixel_of, scene, steps_taken, walk }
+import ./helpers/player {
+  address_of, choose, marked_runs, open_device, pixel_of, press_keys, scene, settle, steps_taken,
+  swipe_east, walk,
+}
 import ./scene/lens { Pixel, Place, Tilt }
-import ./sharing { address_of }
-import ./trial { try_draft }
-import ./workshop { moon_drawn }
 
 with test_tabs
 
@@ -101,7 +103,7 @@ test "a quick second click that's more than 40 pixels from the first walks" {
   hand.press(label)
   wait(150ms)
   hand.press(east)
-  wait(3s)
+  settle()
   expect scene(tab).starts_with("You are at 1 east.") and steps_taken(tab) == "1"
 }
 
@@ -110,7 +112,7 @@ test "a double click on Workshop in the list doesn't edit the draft" {
   hand = open_hand(false)
   tab = hand.tab
   open_workshop(tab)
-  press_keys(tab, "up left left m right right right shift+m")
+  build_moon_floor(tab)
   tab.click("Post")
   free = hand.on_canvas(spot(tab, Place { north: 2.3 }))
   tab.click("Back to The First Step")
@@ -195,12 +197,6 @@ test "a double click outside a dialog closes it, and takes no step" {
   hand.tab.press("?")
   hand.press_twice(west, 150ms)
   expect hand.tab.count(css("dialog[open]")) == 0 and steps_taken(hand.tab) == "0"
-}
-
-fn swipe_east(tab: BrowserTab) {
-  tab.finger_down(css("#floor"), 100.0, 150.0)
-  tab.finger_move(css("#floor"), 180.0, 150.0)
-  tab.finger_up()
 }
 
 test "the floor still answers after a trial has ended under a finger" {

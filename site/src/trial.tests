@@ -1,36 +1,17 @@
 // Playing a draft without saving it.
 import random
 import test_tabs { BrowserTab, css, role, wait }
-import ./builder { drawn, open_workshop, press_keys, verdict }
+import ./helpers/builder {
+  drawn, go_back, moon_drawn, open_empty_draft, open_moon_draft, open_workshop, save_as,
+  trial_heading, try_draft, verdict,
+}
 import ./helpers/floors { moon_floor, posted_floor }
-import ./player { choose, marked_runs, open_game, press_arrows, scene, steps_taken, walk }
-import ./sharing { address_of, delete, heading, my_chambers }
-import ./workshop { moon_drawn, save_as, tab_to }
+import ./helpers/player {
+  address_of, choose, delete, heading, marked_runs, my_chambers, open_game, press_arrows,
+  press_keys, scene, score, settle, steps_taken, tab_to, walk,
+}
 
 with test_tabs
-
-pub const trial_heading = "Trial of your draft"
-
-// The cursor is left on the pivot.
-pub fn open_moon_draft() -> BrowserTab {
-  tab = open_game()
-  open_workshop(tab)
-  tab.click("Copy chamber")
-  tab
-}
-
-pub fn try_draft(tab: BrowserTab) {
-  expect verdict(tab).starts_with("Ready.")
-  tab.click("Try it")
-  expect heading(tab) == trial_heading
-}
-
-pub fn go_back(tab: BrowserTab) {
-  tab.click(css(".tools button", text: "Back to the workshop"))
-}
-
-// The steps, the par and any best.
-pub fn score(tab: BrowserTab) -> List<Text> { tab.texts(css(".score dd")) }
 
 test "by keys alone, a draft is tried and won, and is then as it was, with its edits to undo" {
   set_time_limit(120s)
@@ -66,8 +47,7 @@ fn expect_no_trial(tab: BrowserTab, reason: Str) {
 
 test "a draft can be tried just when it's ready, whatever its name" {
   set_time_limit(120s)
-  tab = open_game()
-  open_workshop(tab)
+  tab = open_empty_draft()
   expect_no_trial(tab, "Unfinished.")
   tab.click("Copy chamber")
   tab.type("Threshold", "8")
@@ -154,7 +134,7 @@ test "no key of the game's or the workshop's saves anything in a trial, or edits
   (before, saved) = (drawn(tab), all_saved(tab))
   try_draft(tab)
   press_keys(tab, "s z ctrl+z o x y l e p shift+l v enter delete up h r t d d a a")
-  walk(tab, "")
+  settle()
   expect tab.is_visible("4 steps. Nobody could take fewer.") and all_saved(tab) == saved
   tab.press("b")
   expect drawn(tab) == before and all_saved(tab) == saved

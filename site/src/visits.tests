@@ -1,7 +1,7 @@
 // Plays at random in two tabs, and compares each with a plain account of what the player left.
 import random
-import test_tabs { BrowserTab, css }
-import ./player { choose, open_game, press_arrows, scene, steps_taken }
+import test_tabs { BrowserTab }
+import ./helpers/player { choose, heading, open_game, press_arrows, scene, steps_taken }
 import ./rules/grid { Heading }
 import ./rules/model { World, world_of }
 import ./rules/temple { chambers }
@@ -33,7 +33,7 @@ fn place(at: (Int, Int)) -> Text {
 }
 
 fn expect_shown(tab: BrowserTab, visit: Visit) {
-  expect tab.texts(css(".brief h2")) == [chambers[visit.chamber].key]
+  expect heading(tab) == chambers[visit.chamber].key
   expect steps_taken(tab) == "{visit.steps().size}"
   expect tab.is_enabled("Undo") == (visit.trail.size > 1)
 }

@@ -1,25 +1,25 @@
 import test_tabs { BrowserTab, css, wait }
-import ./builder { build_moon_floor, drawn, open_workshop, press_keys, spot, sums, verdict }
-import ./player { choose, open_game, press_arrows, steps_taken }
+import ./helpers/builder {
+  build_moon_floor, drawn, empty_drawn, moon_drawn, open_empty_draft, open_moon_draft,
+  open_workshop, save_as, spot, sums, verdict,
+}
+import ./helpers/player {
+  choose, copy_link, heading, my_chambers, odd_name, open_game, press_arrows, press_keys, score,
+  steps_taken, tab_to,
+}
 import ./rules/stone { Symbol }
 import ./scene/color { color_of }
 import ./scene/lens { Place }
 import ./scene/sketch
-import ./sharing { copy_link, heading, my_chambers }
 
 with test_tabs
-
-const empty_floor = "A floor of 5 by 5 tiles. You start at the pivot."
-
-pub const moon_drawn =
-  empty_floor + " The moon is at 2 west 1 north. The moon's carving is at 1 east 1 north."
 
 test "a draft starts empty or as a copy of the chamber's start, and survives a reload or a game" {
   set_time_limit(120s)
   tab = open_game()
   press_arrows(tab, "ee")
   open_workshop(tab)
-  expect drawn(tab) == empty_floor and sums(tab) == ["0", "0"] and tab.is_disabled("Undo")
+  expect drawn(tab) == empty_drawn and sums(tab) == ["0", "0"] and tab.is_disabled("Undo")
   tab.click("Copy chamber")
   expect drawn(tab) == moon_drawn and sums(tab) == ["−2", "1"]
   tab.reload()
@@ -28,14 +28,14 @@ test "a draft starts empty or as a copy of the chamber's start, and survives a r
   // The game's keys do nothing here.
   tab.press("r")
   tab.click("Empty")
-  expect drawn(tab) == empty_floor
+  expect drawn(tab) == empty_drawn
   tab.click("Back to The First Step")
   expect steps_taken(tab) == "2"
   open_workshop(tab)
   tab.click("Undo")
   choose(tab, "2. Two Slopes")
   tab.reload()
-  expect tab.texts(css(".brief h2")) == ["Two Slopes"]
+  expect heading(tab) == "Two Slopes"
   open_workshop(tab)
   expect drawn(tab) == moon_drawn
 }
@@ -46,23 +46,14 @@ test "two tabs share the draft, and neither can undo what the other did" {
   first.click("Copy chamber")
   expect drawn(second) == moon_drawn and first.is_enabled("Undo")
   second.click("Empty")
-  expect drawn(first) == empty_floor and first.is_disabled("Undo")
+  expect drawn(first) == empty_drawn and first.is_disabled("Undo")
 }
 
 test "a saved draft that's damaged gives an empty floor" {
   tab = open_game()
   tab.store(:local, "draft", `{"name":"Bad","layout":"2.5.MMY"}`)
   open_workshop(tab)
-  expect drawn(tab) == empty_floor
-}
-
-pub fn tab_to(tab: BrowserTab, target: Str) {
-  for _ in 0..40 {
-    if tab.is_focused(target) { return }
-    tab.press("tab")
-  }
-
-  panic("the Tab key never gets there")
+  expect drawn(tab) == empty_drawn
 }
 
 test "the moon floor can be built by keys alone, with a verdict after each edit" {
@@ -91,8 +82,7 @@ test "the moon floor can be built by keys alone, with a verdict after each edit"
 
 test "widening moves nothing, and Undo takes back a threshold and then a width" {
   set_time_limit(120s)
-  tab = open_game()
-  open_workshop(tab)
+  tab = open_empty_draft()
   build_moon_floor(tab)
   tab.click("9 wide")
   widened = moon_drawn.replace("5 by 5", "9 by 9")
@@ -124,9 +114,7 @@ fn dotted(tab: BrowserTab, symbol: Symbol) -> List<(Int, Int)> {
 
 test "an impossible draft says why, and shows where a stone that can't lock can go" {
   set_time_limit(120s)
-  tab = open_game()
-  open_workshop(tab)
-  tab.click("Copy chamber")
+  tab = open_moon_draft()
   tab.type("Threshold", "8")
   expect verdict(tab) == "Impossible. The moon can never lock. Dots show where it can go."
   expect tab.is_disabled("Save and play")
@@ -180,17 +168,9 @@ test "a copy of The Sanctum can't be narrowed, and never shows an earlier draft'
   expect verdict(tab) == "Ready. Par is 36."
 }
 
-pub fn save_as(tab: BrowserTab, name: Str) {
-  tab.type("Name", name)
-  expect verdict(tab).starts_with("Ready.")
-  tab.click("Save and play")
-}
-
 test "saving the same floor renames it, and saving a changed one adds a chamber" {
   set_time_limit(120s)
-  tab = open_game()
-  open_workshop(tab)
-  tab.click("Copy chamber")
+  tab = open_moon_draft()
   save_as(tab, "The First Step")
   press_arrows(tab, "eweeww")
   tab.press("c")
@@ -219,9 +199,7 @@ test "saving the same floor renames it, and saving a changed one adds a chamber"
 
 test "a name has 1 to 40 characters, and typing one is a single edit" {
   set_time_limit(120s)
-  tab = open_game()
-  open_workshop(tab)
-  tab.click("Copy chamber")
+  tab = open_moon_draft()
   for name in ["", "  ", "x".repeat(41)] {
     tab.type("Name", name)
     expect verdict(tab) == "Ready. Par is 4." and tab.is_disabled("Save and play")
@@ -236,21 +214,21 @@ test "a name has 1 to 40 characters, and typing one is a single edit" {
 
 test "a friend gets the chamber that was built, even if it couldn't be saved" {
   set_time_limit(120s)
-  name = "<b>Zoë & 月</b> #1?"
   tab = open_game()
   tab.set_storage_full(each(false, true))
   open_workshop(tab)
   tab.click("Copy chamber")
   press_keys(tab, "right o")
-  save_as(tab, name)
+  save_as(tab, odd_name)
   press_arrows(tab, "s")
-  expect heading(tab) == name and steps_taken(tab) == "1"
+  expect heading(tab) == odd_name and steps_taken(tab) == "1"
 
-  friend = open_game(address: copy_link(tab, name), browser: "friend")
-  expect heading(friend) == name and friend.texts(css(".score dd")) == ["0", "6"]
+  friend = open_game(address: copy_link(tab, odd_name), browser: "friend")
+  expect heading(friend) == odd_name and score(friend) == ["0", "6"]
   open_workshop(friend)
   friend.click("Copy chamber")
-  expect drawn(friend) == "{moon_drawn} There are posts at 1 east." and friend.value("Name") == name
+  expect drawn(friend) == "{moon_drawn} There are posts at 1 east."
+    and friend.value("Name") == odd_name
 }
 
 test "a copy of the day's floor is a chamber of its own" {
@@ -261,15 +239,13 @@ test "a copy of the day's floor is a chamber of its own" {
   open_workshop(tab)
   tab.click("Copy chamber")
   save_as(tab, tab.value("Name"))
-  expect heading(tab) == "The Floor of 2027-03-01" and tab.texts(css(".score dd")) == ["0", "16"]
+  expect heading(tab) == "The Floor of 2027-03-01" and score(tab) == ["0", "16"]
   choose(tab, "Today's floor")
   expect steps_taken(tab) == "1"
 }
 
 test "clicking, typing and reloading at random never breaks the workshop" {
   set_time_limit(120s)
-  tab = open_game()
-  open_workshop(tab)
-  tab.click("Copy chamber")
+  tab = open_moon_draft()
   tab.run_random_steps(60)
 }

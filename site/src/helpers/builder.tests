@@ -1,12 +1,26 @@
-// Helpers that use the workshop as a person would.
+// Helpers that use the workshop, and try its draft, as a person would.
 import test_tabs { BrowserTab, css, wait }
-import ./rules/floor { Floor, Radius }
-import ./scene/lens { Pixel, Place, Tilt }
-import ./scene/sketch
+import ../rules/floor { Floor, Radius }
+import ../scene/lens { Pixel, Place, Tilt }
+import ../scene/sketch
+import ./player { heading, open_game, press_keys }
 
 pub fn open_workshop(tab: BrowserTab) {
   tab.press("c")
   tab.click(css(".door b", text: "Workshop"))
+}
+
+pub fn open_empty_draft() -> BrowserTab {
+  tab = open_game()
+  open_workshop(tab)
+  tab
+}
+
+// The cursor is left on the pivot.
+pub fn open_moon_draft() -> BrowserTab {
+  tab = open_empty_draft()
+  tab.click("Copy chamber")
+  tab
 }
 
 // What the workshop's canvas says that it shows.
@@ -14,12 +28,12 @@ pub fn drawn(tab: BrowserTab) -> Text {
   tab.attribute(css("#draft"), "aria-label") else panic("the canvas has no label")
 }
 
-pub fn sums(tab: BrowserTab) -> List<Text> { tab.texts(css(".brief .score dd")) }
+pub const empty_drawn = "A floor of 5 by 5 tiles. You start at the pivot."
 
-// Presses keys such as "left left m", one after another.
-pub fn press_keys(tab: BrowserTab, keys: Str) {
-  for key in keys.split(' ') { tab.press(key) }
-}
+pub const moon_drawn =
+  empty_drawn + " The moon is at 2 west 1 north. The moon's carving is at 1 east 1 north."
+
+pub fn sums(tab: BrowserTab) -> List<Text> { tab.texts(css(".brief .score dd")) }
 
 // It starts from an empty floor, and leaves the cursor on the carving.
 pub fn build_moon_floor(tab: BrowserTab) {
@@ -54,4 +68,22 @@ pub fn tap_tile(tab: BrowserTab, east: F64, north: F64, radius: Radius = 2, up: 
   pixel = spot(tab, Place { east, north, up }, radius: radius)
   tab.finger_down(css("#draft"), pixel.x, pixel.y)
   tab.finger_up()
+}
+
+pub fn save_as(tab: BrowserTab, name: Str) {
+  tab.type("Name", name)
+  expect verdict(tab).starts_with("Ready.")
+  tab.click("Save and play")
+}
+
+pub const trial_heading = "Trial of your draft"
+
+pub fn try_draft(tab: BrowserTab) {
+  expect verdict(tab).starts_with("Ready.")
+  tab.click("Try it")
+  expect heading(tab) == trial_heading
+}
+
+pub fn go_back(tab: BrowserTab) {
+  tab.click(css(".tools button", text: "Back to the workshop"))
 }
