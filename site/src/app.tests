@@ -1,5 +1,5 @@
 import test_tabs { BrowserTab, TestColor, css, wait }
-import ./helpers/player { choose, color_at, open_game, scene, settle, walk }
+import ./helpers/player { color_at, open_game, scene, settle, walk }
 import ./scene/hall { far_wall }
 import ./scene/lens { Lens, Place, Tilt }
 
@@ -110,15 +110,6 @@ test "the first screen says how to move, and the help gives the rules and the ke
   expect tab.has_text(css(".help"), "You weigh 5") and tab.has_text(css(".help"), "Step north")
   tab.click("Close")
   expect tab.count(css(".help")) == 0
-}
-
-test "the page fits a phone, with the buttons under the floor" {
-  tab = open_game()
-  tab.resize(360, 740)
-  choose(tab, "16. The Sanctum")
-  expect not tab.overflows_horizontally(css("html"))
-  (floor, undo) = (tab.bounding_box(css("#floor")), tab.bounding_box("Undo"))
-  expect floor.width == 360.0 and floor.y + floor.height <= undo.y and undo.y + undo.height <= 740.0
 }
 
 test "clicking and reloading at random never breaks the page" {

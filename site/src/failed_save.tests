@@ -8,7 +8,7 @@ import ./helpers/floors { moon_floor, moon_floor_at, posted_floor, saved_line, t
 import ./helpers/player {
   address_of, delete, heading, my_chambers, open_device, open_game, press_arrows, press_keys,
 }
-import ./layout as layout_tests { is_in_window }
+import ./helpers/screen { is_in_window }
 import ./rules/built
 import ./rules/layout { Layout }
 import ./rules/library { Library }
