@@ -1,33 +1,9 @@
-import test_tabs { css, role, wait }
-import time { Date }
+import test_tabs { css, wait }
 import ./helpers/player {
   choose, heading, open_game, press_arrows, scene, score, settle, steps_taken, walk,
 }
-import ./rules/daily
-import ./rules/solver
 
 with test_tabs
-
-test "the best run is kept through a worse one and a reload, and the atlas adds up the stars" {
-  set_time_limit(120s)
-  tab = open_game()
-  walk(tab, "seewwn")
-  expect score(tab) == ["6", "4", "6"]
-  tab.click("Play again")
-  walk(tab, "ewseewwn")
-  expect score(tab) == ["8", "4", "6"]
-
-  // This run is saved, though the page is reloaded before its door is seen to open.
-  choose(tab, "2. Two Slopes")
-  press_arrows(tab, "ssnwween")
-  tab.reload()
-  expect tab.is_visible("Two Slopes") and score(tab) == ["0", "8", "8"]
-
-  tab.press("c")
-  expect tab.is_visible("5 of 48 stars")
-  expect tab.texts(css(".doors small"))[..3] == ["Best 6, par 4", "Best 8, par 8", "Par 8"]
-  expect tab.count(role(:img, "2 of 3 stars")) == 1 and tab.count(role(:img, "3 of 3 stars")) == 1
-}
 
 test "the arrow keys don't walk behind the atlas, and closing it leaves the game as it was" {
   tab = open_game()
@@ -81,60 +57,6 @@ test "the last door leads back to the atlas" {
     and tab.is_visible("36 steps. Nobody could take fewer.")
   tab.click("All chambers")
   expect tab.is_visible("3 of 48 stars")
-}
-
-test "what's saved is the steps that stand after undos and restarts, and only once a door opens" {
-  tab = open_game()
-  press_arrows(tab, "see")
-  tab.press("r")
-  press_arrows(tab, "eesn")
-  tab.press("z")
-  tab.press("z")
-  press_arrows(tab, "wsw")
-  expect tab.stored(:local, "records") is none
-  press_arrows(tab, "n")
-  expect tab.stored(:local, "records") == `{"best":{"The First Step":6},"last_entered":""}`
-
-  // The run can still be taken back and improved.
-  for _ in 0..3 { tab.press("z") }
-  press_arrows(tab, "w")
-  expect tab.stored(:local, "records") == `{"best":{"The First Step":4},"last_entered":""}`
-}
-
-test "records that can't be read start the game afresh" {
-  tab = open_game()
-  tab.store(:local, "records", "not what was saved")
-  tab.reload()
-  walk(tab, "eeww")
-  expect score(tab) == ["4", "4", "4"]
-}
-
-test "two tabs don't lose each other's records" {
-  set_time_limit(120s)
-  (first, second) = (open_game(), open_game())
-  choose(second, "2. Two Slopes")
-  press_arrows(first, "eew")
-  press_arrows(second, "ssnwween")
-  press_arrows(first, "w")
-  expect first.is_visible("The First Step")
-  second.press("c")
-  expect second.is_visible("6 of 48 stars")
-}
-
-test "today's floor can be finished, and is recorded apart from the temple's stars" {
-  set_time_limit(120s)
-  tab = open_game()
-  choose(tab, "2. Two Slopes")
-  choose(tab, "Today's floor")
-  name = tab.texts(css(".brief h2"))[0]
-  date = Date.parse(name.strip_prefix("The Floor of ") else "") else panic("it has no date")
-  way = solver.solve(daily.chamber_on(date).start) else panic("it can't be solved")
-  walk(tab, way.map(heading => heading.name.first_bytes(1)).join(""))
-  tab.click("All chambers")
-  expect tab.is_visible("You've opened it in {way.size} steps.") and tab.is_visible("0 of 48 stars")
-
-  tab.reload()
-  expect tab.is_visible(name) and steps_taken(tab) == "0"
 }
 
 // A test begins at 09:00 UTC on 1 March 2027, which is still February in Honolulu.

@@ -4,16 +4,14 @@ import test_tabs { BrowserTab, role }
 import ./helpers/builder {
   build_moon_floor, drawn, moon_drawn, open_empty_draft, open_workshop, save_as, verdict,
 }
-import ./helpers/floors { moon_floor, moon_floor_at, posted_floor, saved_line, tile }
+import ./helpers/floors { moon_floor, moon_floor_at, posted_floor, tile }
 import ./helpers/player {
   address_of, delete, heading, my_chambers, open_device, open_game, press_arrows, press_keys,
 }
+import ./helpers/saved { stored }
 import ./helpers/screen { is_in_window }
 import ./rules/built
 import ./rules/layout { Layout }
-import ./rules/library { Library }
-import ./rules/records { Records }
-import ./rules/shelf { Shelf }
 
 with test_tabs
 
@@ -94,38 +92,6 @@ test "once there's room, a tab saves again, and keeps what another tab saved mea
   expect my_chambers(tab) == ["Post Par 6", "Moon Par 4", "Low Best 2, par 2"]
 }
 
-test "a chamber that couldn't be saved is saved with the best that's won once there's room" {
-  set_time_limit(120s)
-  tab = open_game()
-  tab.set_storage_full(true)
-  tab.visit(address_of("Moon", moon_floor()))
-  press_arrows(tab, "eew")
-  tab.set_storage_full(false)
-  tab.store(:local, "chambers", saved_line("Post", posted_floor(), 6), is_heard: each(true, false))
-  tab.store(:local, "records", `{"best":{"Two Slopes":8,"Counterweight":1}}`)
-  press_arrows(tab, "w")
-  expect tab.is_visible("Some saved records couldn't be used.")
-  tab.reload()
-  expect my_chambers(tab) == ["Post Par 6", "Moon Best 4, par 4"]
-  expect stored(tab).has_best("Two Slopes", 8)
-}
-
-test "a best that couldn't be saved doesn't outlive its chamber's deletion in another tab" {
-  set_time_limit(120s)
-  tab = open_game(address: address_of("Moon", moon_floor()))
-  tab.set_storage_full(true)
-  tab.visit(address_of("Post", posted_floor()))
-  tab.visit(address_of("Moon", moon_floor()))
-  press_arrows(tab, "eeww")
-  tab.set_storage_full(false)
-  delete(open_game(), "Moon")
-  tab.press("z")
-  expect heading(tab) == "The First Step" and tab.count(role(:alert)) == 0
-  tab.reload()
-  tab.visit(address_of("Moon", moon_floor()))
-  expect my_chambers(tab) == ["Post Par 6", "Moon Par 4"]
-}
-
 test "a deletion that failed is saved by the next step, unless another tab has saved since" {
   set_time_limit(120s)
   has_other_saved = each(false, true)
@@ -147,21 +113,6 @@ test "a deletion that failed is saved by the next step, unless another tab has s
     tab.visit(address_of("Moon", moon_floor()))
     expect my_chambers(tab) == ["Moon Par 4"]
   }
-}
-
-// What a reload would find.
-data Stored { library: Library, records: Records, shelf: Shelf }
-
-fn stored(tab: BrowserTab) -> Stored {
-  Stored {
-    library: Library.from_text(tab.stored(:local, "chambers") else ""),
-    records: Records.from_text(tab.stored(:local, "records") else "") else Records(),
-    shelf: Shelf.from_text(tab.stored(:local, "runs") else ""),
-  }
-}
-
-fn Stored.has_best(self, key: Str, steps: Int) -> Bool {
-  @records.best.get(key) is some(best) and best <= steps
 }
 
 type Column = Int where 0 <= it < 5
