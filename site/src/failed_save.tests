@@ -6,9 +6,10 @@ import ./helpers/builder {
 }
 import ./helpers/floors { moon_floor, moon_floor_at, posted_floor, tile }
 import ./helpers/player {
-  address_of, delete, heading, my_chambers, open_device, open_game, press_arrows, press_keys,
+  address_of, choose, copy_link, delete, heading, my_chambers, open_device, open_game, press_arrows,
+  press_keys, score, steps_taken, walk,
 }
-import ./helpers/saved { stored }
+import ./helpers/saved { saved_count, stored }
 import ./helpers/screen { is_in_window }
 import ./rules/built
 import ./rules/layout { Layout }
@@ -22,6 +23,36 @@ fn was_told(tab: BrowserTab) -> Bool {
   tab.click("Dismiss")
   expect tab.count(role(:alert)) == 0
   true
+}
+
+test "if saving fails the page says so, and the runs last until they can be saved" {
+  tab = open_game()
+  tab.set_storage_full(true)
+  press_arrows(tab, "ee")
+  failure: List<Text> = ["Your changes couldn't be saved on this device. Dismiss"]
+  expect steps_taken(tab) == "2" and tab.texts(role(:alert)) == failure
+  choose(tab, "2. Two Slopes")
+  press_arrows(tab, "s")
+  expect tab.texts(role(:alert)) == failure
+  choose(tab, "1. The First Step")
+  expect steps_taken(tab) == "2"
+
+  tab.set_storage_full(false)
+  press_arrows(tab, "w")
+  tab.reload()
+  expect steps_taken(tab) == "3"
+  choose(tab, "2. Two Slopes")
+  expect steps_taken(tab) == "1"
+}
+
+test "if saving fails, the chamber can still be played and its link copied" {
+  tab = open_game()
+  tab.set_storage_full(true)
+  tab.visit(address_of("Moon", moon_floor()))
+  walk(tab, "eeww")
+  expect heading(tab) == "Moon" and score(tab) == ["4", "4", "4"]
+  expect tab.has_text(role(:alert), "couldn't be saved") and saved_count(tab) == 0
+  expect copy_link(tab, "Moon") == address_of("Moon", moon_floor())
 }
 
 test "each chamber and best that can't be saved is told of, though the last was dismissed" {

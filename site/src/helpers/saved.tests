@@ -18,3 +18,5 @@ pub fn stored(tab: BrowserTab) -> Stored {
 pub fn Stored.has_best(self, key: Str, steps: Int) -> Bool {
   @records.best.get(key) is some(best) and best <= steps
 }
+
+pub fn saved_count(tab: BrowserTab) -> Int { (tab.stored(:local, "chambers") else "").lines().size }

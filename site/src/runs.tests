@@ -1,3 +1,4 @@
+// Which runs under way are kept, and how they come back.
 import test_tabs { css, role }
 import ./helpers/player {
   choose, marked_runs, open_game, press_arrows, scene, score, steps_taken, walk,
@@ -134,26 +135,6 @@ test "a saved run that opens the door earns no record, and costs no other chambe
   choose(tab, "3. Counterweight")
   expect marked_runs(tab) == ["2. Two Slopes: 1 step under way"]
   press_arrows(tab, "e")
-  choose(tab, "2. Two Slopes")
-  expect steps_taken(tab) == "1"
-}
-
-test "if saving fails the page says so, and the runs last until they can be saved" {
-  tab = open_game()
-  tab.set_storage_full(true)
-  press_arrows(tab, "ee")
-  failure: List<Text> = ["Your changes couldn't be saved on this device. Dismiss"]
-  expect steps_taken(tab) == "2" and tab.texts(role(:alert)) == failure
-  choose(tab, "2. Two Slopes")
-  press_arrows(tab, "s")
-  expect tab.texts(role(:alert)) == failure
-  choose(tab, "1. The First Step")
-  expect steps_taken(tab) == "2"
-
-  tab.set_storage_full(false)
-  press_arrows(tab, "w")
-  tab.reload()
-  expect steps_taken(tab) == "3"
   choose(tab, "2. Two Slopes")
   expect steps_taken(tab) == "1"
 }
