@@ -1,189 +1,215 @@
 # The Floor on a Pivot
 
-A puzzle on a 2D canvas. You stand on a temple floor that rests on one point, and your own weight
-tips it. Slide each carved stone onto its symbol in as few steps as you can, and then level the
-floor to open the door. There are sixteen chambers, a new one for each day, and a workshop in which
-to build your own and send them to friends.
+This is a puzzle game for a web browser. You stand on a temple floor that rests on one point, and
+your own weight tips it. The aim is to slide each stone onto the carving of its symbol in as few
+steps as you can, and then to level the floor so that the door opens. There are sixteen chambers, a
+new floor for each day, and a workshop in which to build your own and send them to friends.
 
-Walk with the arrow keys or W, A, S and D, click or tap a tile, or swipe. Pointing at a tile shows
-where the stones would stop. Z undoes, R restarts, H gives a hint, C lists the chambers, M turns the
-sound off and ? explains the rest. Your best runs are kept in the browser, and so is the run that
-you have under way in each chamber.
+## Running it
 
-It's written in Stet, whose pages are experimental. It has only been tried in Chromium.
+The game is written in Stet, whose pages are experimental, and it has only been tried in Chromium.
+You need `stet`, and Node 22.15 or later.
 
-    stet run --watch    # serves it at http://127.0.0.1:8080
-    stet prove          # proves the claims
-    stet test           # runs the tests, which need Node 22.15 or later, and Chromium
-    stet release        # writes the site to site/dist
+1. Run `stet run --watch` in this folder, and open http://127.0.0.1:8080.
+2. You begin in The First Step. Press Right twice, and the moon slides onto its carving. Press Left
+   twice to level the floor, and the door opens.
+3. To build a chamber, press C and choose "Workshop". Press Left, Left, Up and M to put down the
+   moon, and then Right, Right, Right and Shift+M for its carving. The page says "Ready. Par is 4."
+   Choose "Save and play".
+4. To send it, press C, and choose "Copy link" under "My chambers". Open that link in a private
+   window to see what a friend would get.
 
-These must always hold:
+That link only works on your own machine. To send one to a friend, run `stet release`, and put the
+folder site/dist on the web. Links need it to be served at the top of its site, and not in a folder.
 
-- Choosing where to go never takes a step or edits your draft.
-- A chamber or a best is saved, or you're told that it isn't.
+After changing the code, run `stet prove` for the claims and `stet test`, which needs Chromium.
 
-## The rules
+## What you can rely on
 
-1. The explorer weighs 5, and a stone 1, 2 or 3. Each weight is multiplied by its distance from the
-   pivot in tiles. That gives two exact sums, one to the east and one to the north.
-2. Stones slide only while a sum is past the chamber's threshold. Reaching it isn't enough.
-3. Loose stones slide together, a tile at a time, and the sums are worked out again after each
-   tile. The rim, a post, another stone or the explorer stops them.
-4. A stone locks as it crosses its own symbol. It never moves again, and it still counts.
-5. The door opens when every stone is locked and both sums are within ±2.
+**The game's rules are proved,** for every position and every step. That covers how the floor tips,
+stones slide and the door opens, that hints and warnings are true, and that undo and the step count
+are right. It also covers the verdict on a draft, and that a built chamber or a day's floor can be
+opened in its par and in no fewer steps.
 
-The brief left these open, so they were decided here:
+**The page around them is only tested.** That's the controls and the screen, what's saved in the
+browser and what other tabs do with it, and turning a draft's or a link's pieces into a floor. The
+sixteen chambers' pars are only tested too. [What's proved](#whats-proved) and
+[What's only tested](#whats-only-tested) have the detail.
 
-- If both sums are past the threshold, stones take the steeper slope, and the other one when they
-  all jam. That's how a slide can swing to a new direction. East or west wins an exact tie.
-- The explorer can't push a stone. Posts are part of the floor, and add nothing to the sums.
-- A chamber ends when its door opens. There's no walk to the door, since that would tip the floor.
-- Par is the fewest steps possible, and earns three stars. Half as many again earns two. Hints and
-  undo cost nothing, and every chamber is open from the start.
-- The small floors, which are the first seven, Tight Fit and any built one that's 5 wide, say at
-  once when they can no longer be solved. The others say so when nothing can move any more, or when
-  you ask for a hint.
-- Undo takes back up to 1,000 steps or restarts. A rewind goes to the latest of those from which the
-  door can be opened, or else to the start.
-- A click or a tap does nothing while stones are still to slide. Keys and swipes never wait.
-- A double click or tap does just what a single one does if it takes you to a floor or the workshop,
-  or closes a dialog. The rule is that for 0.6 seconds after such a click, one that begins within 40
-  pixels of it is ignored, whatever it lands on. Holding Enter on such a button presses it once.
-- A touch or a click that's under way when you leave a floor or the draft, or open a dialog over it,
-  does nothing.
-- Hints and warnings have a strip of their own under the floor. At 360 by 640 or larger, no notice
-  covers a tile or a stone, or moves the floor. The card for an open door isn't counted as a notice,
-  since that chamber is over, and it does cover some of the floor.
-- At 360 by 640 or larger, the whole floor is in the window together with Undo, Restart and Hint, or
-  with "Try it" and "Save and play". On a touch screen those are at least 44 pixels tall. The floor
-  shrinks to make room, a name is cut short after four lines, and a new floor scrolls into view.
-- No message covers a button. Messages go under the buttons, or on a narrow screen over the advice,
-  and stay until they're dismissed. On a small phone a second one hides the chamber's name too.
-- A day's floor goes by the date on your own device, and a date's floor never changes.
-
-## Building a chamber
-
-These must always hold:
+## What must always hold
 
 - Any chamber that you can play, however it reached you, can be opened in its par and in no fewer.
 - A link gives your friend exactly the chamber that you built, and goes on doing so for good.
 - A best or a run belongs to one chamber. No name, edit, link or deletion, in any tab, gives it to
   another or costs you another's.
-
-The list of chambers leads to the workshop. A draft starts as an empty floor, or as a copy of the
-start of the chamber that you're in. It's 5, 7 or 9 wide, with a threshold from 2 to 20. It has the
-explorer's start, any posts, and at most one stone and one carving of each kind. A tile holds one of
-those things, and a floor can't be narrowed while any lies outside. The verdict is the first of:
-
-1. Unfinished, if there's no stone, or a stone or a carving lacks its partner.
-2. Already tipping, if a sum is past the threshold at the start.
-3. Too intricate, if play can reach more than 50,000 positions at rest, counting the start.
-4. Impossible. It names each stone that can never lock, and shows the tiles that it can rest on or
-   slide over. Or else it says that they can't all lock, or that the floor then can't be levelled.
-5. Ready, with its par. Only then can it be tried, or saved under "My chambers", played and sent.
-
-Two built chambers are the same if their width, threshold and pieces are, so saving one again only
-renames it. None is the same as a temple chamber or a day's floor, or counts toward the 48 stars.
-Deleting one asks first, and takes its best and its run. Opening a link judges its chamber like a
-draft, and then saves it and enters it. One that you have already keeps your name for it.
-
-Choose a tool and click or tap a tile, or drag something to move it. The arrow keys choose a tile,
-and Enter uses the tool there. So does a tool's own key: V moves, X removes, O is a post, Y is the
-start, and L, M, S, E and P are the stones, or with Shift their carvings. Z undoes. An arrow or a
-tool's key gives the floor the focus, so Enter only presses a button that you've gone to since.
-
-The ticket left these open, so they were decided here:
-
-- Play ends at an open door, so what lies beyond one isn't counted among the 50,000.
-- A name's 1 to 40 characters are Unicode code points, and can't all be spaces.
-- Putting something on a tile that's taken is refused. Placing the start, a stone or a carving
-  that's already down moves it. The start can't be removed.
-- Undo takes back up to 1,000 edits, including a new name, an empty floor or a copy.
-- Tabs share one draft. Undo's history ends at a reload, or when another tab changes the draft.
-- A reload returns to the workshop if that tab was in it, or in a trial.
-- Deleting a chamber sends every tab that's in it to the last of the sixteen that you entered.
-- Anything after a `#` in the address is taken for a link, and is removed as soon as it's been read.
-
-## Trying a draft
-
-These must always hold:
-
+- A chamber or a best is saved, or you're told that it isn't.
 - A trial plays just like the chamber that you'd get by saving that draft.
 - A trial never changes the draft, or adds anything to "My chambers".
+- Choosing where to go never takes a step or edits your draft.
 
-"Try it", or T, plays a ready draft from its start, whatever its name. "Back to the workshop", or B,
-ends the trial, and Undo still takes back your edits. A reload returns to the workshop too. Choosing
-a chamber or opening a good link ends the trial and goes there. A trial isn't entering a chamber, so
-"Back to …", "Copy chamber" and the list still mean the one that you were in, whose run is as it
-was.
+## The rules
 
-If you've opened the door in a trial, saving the draft credits you with the shortest such run.
+### The floor
 
-The ticket left these open, so they were decided here:
+1. The explorer weighs 5, and a stone 1, 2 or 3. Each weight is multiplied by its distance from the
+   pivot in tiles. That gives two exact sums, one to the east and one to the north. Posts are part
+   of the floor, and add nothing.
+2. Stones slide only while a sum is past the chamber's threshold. Reaching it isn't enough, and the
+   explorer can't push a stone.
+3. Loose stones slide together, a tile at a time, and the sums are worked out again after each
+   tile. The rim, a post, another stone or the explorer stops them.
+4. If both sums are past the threshold, stones take the steeper slope, and the other one when they
+   all jam. That's how a slide can swing to a new direction. East or west wins an exact tie.
+5. A stone locks as it crosses its own carving. It never moves again, and it still counts.
+6. The door opens when every stone is locked and both sums are within ±2. That ends the chamber,
+   with no walk to the door.
 
-- A trial's run belongs to the width, threshold and pieces that were tried. Saving those credits it,
-  under any name and whatever you've edited or tried in between. Saving any others doesn't.
-- Until then only that tab knows of it, and a reload forgets it. Opening a link doesn't credit it.
-- A run is credited once, so it doesn't come back if you delete the chamber and save it again.
-- Trying a draft that's already under "My chambers" leaves that chamber's run and best alone, and
-  doesn't show them. Saving it again keeps the lower of its best and the trial's.
-- A trial goes on with the floor that it began with, even if another tab edits the draft or a
-  chamber is deleted. Choosing the workshop in the list ends it.
+### Playing
 
-## What's saved
+- Every chamber is open from the start. A day's floor goes by the date on your own device, and a
+  date's floor never changes.
+- A run is your steps from a chamber's start, and your best is the fewest that have opened its door.
+  Par is the fewest possible, and earns three stars. Half as many again earns two. Hints and undo
+  cost nothing.
+- The small floors, which are the first seven, Tight Fit and any built one that's 5 wide, say at
+  once when they can no longer be solved. The others say so when nothing can move any more, or when
+  you ask for a hint.
+- Undo takes back up to 1,000 steps or restarts. A rewind goes to the latest of those from which the
+  door can be opened, or else to the start.
 
-- Each chamber, and today's floor, keeps one run under way, which the list marks with its steps.
-  Coming back shows it at rest, with any warning that the floor gives by itself, and no hint. Undo
-  then takes back its steps, but not a restart from before you left.
-- A run whose door is open, or that's at 0 steps, isn't kept. Choosing the chamber that you're in
-  goes on with your run, or is a restart if its door is open.
-- A reload returns to the built chamber that the tab was in, or to the day's floor if it was on that
-  and it's still that date, and otherwise to the last of the sixteen that you entered. A new tab
-  goes by the last tab to enter a chamber. An earlier day's run is dropped as the page opens.
-- Two tabs each go on with their own run, and for each chamber the one that changed last is kept.
-  A step, an undo, a restart or a rewind is a change. Entering, leaving or a blocked step isn't.
-- A saved run that can't be read, has a blocked step or opens the door is dropped without a word,
-  and earns no record.
-- A saved best is dropped if it isn't a whole number or is under its chamber's par, which is taken
-  as 14 for a day's floor. So is one too large for 64 bits. Any other is believed. The page says
-  once that some records couldn't be used, and keeps the old text under `records.unread`.
-- A built chamber whose saved line is damaged is dropped without a word, and no other is. The list
-  believes a saved par, but a chamber is judged again whenever it's entered. If it isn't ready with
-  that par, it's dropped and the page says so. A damaged draft gives an empty floor.
-- If saving fails, the page says so and play goes on. Your runs, your draft and any new chambers
-  then last as long as the page does. The message goes once everything has been saved. If you
-  dismiss it, it comes back for each chamber or best that can't be saved, but not for each step or
-  edit.
+### Building a chamber
+
+A draft starts as an empty floor, or as a copy of the start of the chamber that you're in. It's 5, 7
+or 9 wide, with a threshold from 2 to 20. Its name is 1 to 40 Unicode code points, which can't all
+be spaces. It has the explorer's start, any posts, and at most one stone and one carving of each
+kind.
+
+A tile holds one thing, so putting a second there is refused. Placing the start, a stone or a
+carving that's already down moves it. The start can't be removed, and a floor can't be narrowed
+while anything lies outside. Undo takes back up to 1,000 edits, including a new name, "Empty" and
+"Copy chamber". Tabs share one draft, and Undo's history ends at a reload or another tab's edit.
+
+The verdict on a draft is the first of these that fits:
+
+1. It's unfinished if there's no stone, or a stone or a carving lacks its partner.
+2. It's already tipping if a sum is past the threshold at the start.
+3. It's too intricate if play can reach more than 50,000 positions at rest. That counts the start,
+   and nothing beyond an open door.
+4. It's impossible if its door can't be opened. The page names each stone that can never lock, and
+   shows the tiles that it can rest on or slide over. Or else it says that they can't all lock, or
+   that the floor then can't be levelled.
+5. It's ready, with its par. Only then can it be tried, or saved, played and sent.
+
+### Trying a draft
+
+- "Try it" plays a ready draft from its start, whatever its name. The trial keeps the floor that it
+  began with, even if another tab edits the draft or a chamber is deleted.
+- "Back to the workshop" or the list's "Workshop" ends it, and Undo still takes back your edits.
+  Choosing a chamber or opening a good link ends it and goes there.
+- A trial isn't entering a chamber. So "Back to …", "Copy chamber" and the list still mean the one
+  that you were in, whose run is as it was. If the draft is already under "My chambers", that
+  chamber's run and best are left alone and aren't shown.
+- Saving a draft credits you with the shortest trial that opened its door, unless your best there is
+  lower. That run belongs to the width, threshold and pieces that were tried, under any name and
+  whatever you've edited or tried in between.
+- Until then only that tab knows of the run, and a reload forgets it. Opening a link doesn't credit
+  it. It's credited once, so it doesn't come back if you delete the chamber and save it again.
+
+### My chambers, and links
+
+- Two built chambers are the same if their width, threshold and pieces are, so saving one again only
+  renames it. None is the same as a temple chamber or a day's floor, or counts toward the 48 stars.
+- Anything after a `#` in the address is taken for a link, and is removed as soon as it's been read.
+  Its chamber is judged like a draft, and then saved and entered. One that you have already keeps
+  your name for it.
+- Deleting a chamber asks first, and takes its best and its run. Every tab that's in it goes to the
+  last of the sixteen that you entered.
+
+### Keys, clicks and touches
+
+- Walk with the arrow keys or W, A, S and D, click or tap a tile, or swipe. Pointing at a tile shows
+  where the stones would stop. Z undoes, R restarts, H gives a hint, C lists the chambers and the
+  workshop, M turns the sound off, B ends a trial and ? explains the rest.
+- In the workshop, choose a tool and click or tap a tile, or drag something to move it. The arrow
+  keys choose a tile, and Enter or Space uses the tool there. So does a tool's own key: V moves, X
+  removes, O is a post, Y is the start, and L, M, S, E and P are the stones, or with Shift their
+  carvings. So M is the moon there, and not the sound. Z undoes, and T tries the draft.
+- An arrow or a tool's key gives the draft's floor the focus, so Enter only presses a button that
+  you've gone to since. Letter keys go by the letter, and not by where the key is.
+- A click or a tap does nothing while stones are still to slide. Keys and swipes never wait.
+- A click on a stone or a post means the tile that's under the pointer. So one on a tall stone's
+  top walks toward the tile behind it, and may tip the floor.
+- For 0.6 seconds after a click or a tap takes you to a floor or the workshop, or closes a dialog,
+  one that begins within 40 pixels of it is ignored, whatever it lands on. So a double click there
+  does just what a single one does. Holding Enter on such a button presses it once.
+- A touch or a click that's under way when you leave a floor or the draft, or open a dialog over it,
+  does nothing.
+
+### The screen
+
+- At 360 by 640 or larger, the whole floor is in the window together with Undo, Restart and Hint, or
+  with "Try it" and "Save and play". On a touch screen those are at least 44 pixels tall. The floor
+  shrinks to make room, a name is cut short after four lines, and a new floor scrolls into view.
+- Hints and warnings have a strip of their own under the floor, so at those sizes none covers a tile
+  or a stone, or moves the floor. The card for an open door does cover some of the floor.
+- No message covers a button. Messages go under the buttons, or on a narrow screen over the advice,
+  and stay until they're dismissed. On a small phone a second one hides the chamber's name too. The
+  message about a bad link also goes when a good one is opened.
+
+### What's saved
+
+- Your bests, your built chambers, your draft and one run under way for each chamber are kept in the
+  browser. The list marks each run with its steps. Coming back shows it at rest, with any warning
+  that the floor gives by itself, and no hint. Undo then takes back its steps, but not a restart
+  from before you left.
+- A run whose door is open, or that's at 0 steps, isn't kept, and an earlier day's is dropped as the
+  page opens. Choosing the chamber that you're in goes on with your run, or is a restart if its door
+  is open.
+- A reload returns to the workshop if the tab was in it, or in a trial. Otherwise it returns to the
+  built chamber that the tab was in, or to the day's floor if it was on that and it's still that
+  date, or else to the last of the sixteen that you entered. A new tab goes by the last tab to enter
+  a chamber.
+- Two tabs each go on with their own run, and for each chamber the one that changed last is kept,
+  even if it's the shorter. A step, an undo, a restart or a rewind is a change. Entering, leaving or
+  a blocked step isn't.
+- A browser that's killed, or two tabs that save at the same instant, may lose the last saves.
+
+### When a save fails
+
+- The page says so, and play goes on. Your runs, your draft and any new chambers then last as long
+  as the page does. The message goes once everything has been saved. If you dismiss it, it comes
+  back for each chamber or best that can't be saved, but not for each step or edit.
 - Once there's room, the next step, chamber or best also saves the runs, chambers and bests that
   failed. If another tab has saved meanwhile, its work is kept, with the lower of two bests, and a
   deletion that had failed is given up. Until that save, the tab may not show what the others have
   done. A draft is saved at its next edit, and of two drafts the one that's edited last is kept.
 
-## Limits
+### When what's saved is damaged
 
-- A click on a stone or a post means the tile that's under the pointer. So one on a tall stone's
-  top walks toward the tile behind it, and may tip the floor.
-- A reload forgets a won trial, and the Undo that takes back "Empty" or "Copy chamber".
-- A step in an idle tab replaces another tab's longer run in that chamber.
-- Letter keys go by the letter, and not by where the key is. In the workshop M is the moon, and not
-  the sound.
-- A draft is judged in a worker. Trying or saving it, entering a chamber or opening a link judges it
-  on the page's own thread, which for 40,000 positions stops the page for about half a second.
-- A browser that's killed, or two tabs that save at the same instant, may lose the last saves.
+- A run that can't be read, has a blocked step or opens the door is dropped without a word, and
+  earns no best.
+- A best is dropped if it isn't a whole number, is too large for 64 bits or is under its chamber's
+  par, which is taken as 14 for a day's floor. Any other is believed. The page says once that some
+  records couldn't be used, and keeps the old text under `records.unread`.
+- A built chamber whose saved line is damaged is dropped without a word, and no other is. The list
+  believes a saved par, but a chamber is judged again whenever it's entered. If it isn't ready with
+  that par, it's dropped and the page says so.
+- A damaged draft gives an empty floor.
+
+### Speed
+
+A draft is judged in a worker. Trying or saving it, entering a built chamber or opening a link
+judges it on the page's own thread, which for 40,000 positions stops the page for about half a
+second.
 
 ## What's proved
 
-These hold for every position and every step, unless the code panics. They stop short of three
-things, which are only tested:
+These hold for every position and every step, unless the code panics. None of them says that a key
+or a click leads to the right rule, that the page shows the right thing, or that a run, a best or a
+chamber is still there after a reload. Nor do they cover turning a draft's or a link's pieces into
+the floor that's judged and played, or copying a chamber into a draft.
 
-- The controls and the screen: that a key or a click leads to the right rule, and that the page
-  shows the right hint, warning, stars and picture.
-- Saving: what's written to the browser and read back, and what other tabs do with it. So nothing
-  below proves that a run, a best or a chamber is still there after a reload.
-- Turning a draft's or a link's pieces into the floor that's judged and played, and copying a
-  chamber into a draft.
-
-**The floor**
+### Steps and slides
 
 - Each sum is exactly the total of weight times distance, with the explorer and the locked stones.
   The explorer weighs 5, the leaf and the moon 1, the sun and the eye 2, and the peak 3.
@@ -196,7 +222,7 @@ things, which are only tested:
 - No stone is lost, and one that's on its symbol stays there.
 - The door counts as open exactly when every stone is on its symbol and both sums are within ±2.
 
-**Pars, hints and dead ends**
+### Pars, hints and dead ends
 
 - The solver's way opens the door, and no way is shorter. It finds none only if there is none.
 - A day's floor can be solved in its par and in no fewer steps, and that par is from 14 to 30. That
@@ -207,7 +233,7 @@ things, which are only tested:
 - A route, for a click or a hint, ends just where its steps lead, and moves no stone before the
   last.
 
-**Built chambers**
+### Built chambers
 
 - A draft has one start, at most one stone and one carving of each kind, and nothing off its floor.
   Placing, moving or removing one thing disturbs no other, and narrowing is refused just when
@@ -229,7 +255,7 @@ things, which are only tested:
 - "Delete" does nothing until you've said yes. But a damaged chamber is dropped without asking, and
   it's only tested that a sound one never is.
 
-**Trials**
+### Trials
 
 - A trial begins at the start of the draft's chamber, with no steps, no hint and nothing to undo.
   What's proved of steps, undo and hints holds in it too. That saving the draft gives that same
@@ -243,7 +269,7 @@ things, which are only tested:
 - A remembered run can only be credited to its own chamber. That it waits until you save that draft,
   and is then credited just once, is only tested.
 
-**Your run and your records**
+### Your run and your records
 
 - The step count is always the length of a series of steps that leads from the chamber's start to
   the position being played. A step adds one, unless it's blocked or the door is open.
@@ -315,15 +341,26 @@ The sounds are run by the tests, but nobody has listened to them.
 
 ## Where things are
 
-- site/src/rules has the game, with no vars or views. Start with room.stet and step.stet.
-  run.stet has undo and hints, shelf.stet the runs under way, records.stet the bests, way.stet the
-  words that claims use, and proofs/ the lemmas. For built chambers, read layout.stet, verdict.stet,
-  link.stet, built.stet and library.stet in that order. wins.stet has the trials that wait for a
-  save, and saves.stet the catching up after one fails.
-- site/src/scene draws it. playback.stet turns a step into motion, and lens.stet does perspective.
-- site/src has the state in game.stet, the saving in progress.stet, and the views from app.stet on.
-  The workshop's state is in draft.stet and edit_input.stet, and sharing.stet opens links. A trial is
-  played by game.stet, like any run. stray_input.stet ignores the clicks that weren't meant.
+The code is in site/src, and the styles are in site/style.css. In the code, a chamber's `name` is
+what a player sees, and its `key` is what its best and its run are saved under.
+
+- **rules/** has the game, with no vars or views. Start with room.stet and step.stet. run.stet has
+  undo and hints, shelf.stet the runs under way, records.stet the bests, way.stet the words that
+  claims use, and proofs/ the lemmas. For built chambers, read layout.stet, verdict.stet, link.stet,
+  built.stet and library.stet in that order. wins.stet has the trials that wait for a save, and
+  saves.stet the catching up after one fails.
+- **scene/** draws it. playback.stet turns a step into motion, and lens.stet does perspective.
+- **The views** begin in app.stet, which shows play_screen.stet or workshop.stet. The list of
+  chambers is atlas.stet.
+- **The state** of a run or a trial is in game.stet, and that of the draft is in draft.stet.
+  travel.stet goes between the chambers and the workshop, and sharing.stet opens links.
+- **Input** is handled by commands.stet for keys, play_input.stet for a pointer on the floor, and
+  edit_input.stet for editing the draft. stray_input.stet ignores presses that weren't meant.
+- **Saving** is in progress.stet. bookmark.stet decides where the page opens, and failed_save.stet
+  decides when a failed save's message comes and goes.
+- **The tests** are beside the code that they check, or in a file that's named for their rule:
+  bests.tests, runs.tests, trial.tests, credit.tests, sight.tests and overlap.tests. Whatever they
+  share is in helpers/, apart from the plain model, which is rules/model.tests.
 
 The page uses Stet's look, icons, dialog, tooltips, shortcuts, data_table and gestures. It leaves
 out toasts, because they float above the page and its dialogs, and so would cover buttons. A draft

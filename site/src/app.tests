@@ -1,5 +1,6 @@
 import test_tabs { BrowserTab, TestColor, css, wait }
-import ./helpers/player { color_at, open_game, scene, settle, walk }
+import ./helpers/builder { build_moon_floor, open_workshop, verdict }
+import ./helpers/player { color_at, copy_link, heading, open_game, scene, score, settle, walk }
 import ./scene/hall { far_wall }
 import ./scene/lens { Lens, Place, Tilt }
 
@@ -110,6 +111,19 @@ test "the first screen says how to move, and the help gives the rules and the ke
   expect tab.has_text(css(".help"), "You weigh 5") and tab.has_text(css(".help"), "Step north")
   tab.click("Close")
   expect tab.count(css(".help")) == 0
+}
+
+test "the example in README.md runs as it's shown" {
+  set_time_limit(120s)
+  tab = open_game()
+  walk(tab, "eeww")
+  expect tab.is_visible("The door opens")
+  open_workshop(tab)
+  build_moon_floor(tab)
+  expect verdict(tab) == "Ready. Par is 4."
+  tab.click("Save and play")
+  friend = open_game(address: copy_link(tab, "My chamber"), browser: "friend")
+  expect heading(friend) == "My chamber" and score(friend) == ["0", "4"]
 }
 
 test "clicking and reloading at random never breaks the page" {
