@@ -204,10 +204,8 @@ second.
 
 ## What's proved
 
-These hold for every position and every step, unless the code panics. None of them says that a key
-or a click leads to the right rule, that the page shows the right thing, or that a run, a best or a
-chamber is still there after a reload. Nor do they cover turning a draft's or a link's pieces into
-the floor that's judged and played, or copying a chamber into a draft.
+These hold unless the code panics. What's proved of app.stet, game.stet, draft.stet and
+progress.stet relies on Stet's model of a page, which is experimental.
 
 ### Steps and slides
 
@@ -219,57 +217,41 @@ the floor that's judged and played, or copying a chamber into a draft.
   two slopes that stones are free to take, they never take the gentler, and east or west wins a tie.
 - When stones slide, each one that stays behind is locked or blocked. Sliding always ends, and not
   while a loose stone is still free to follow a sum that's past the threshold.
-- No stone is lost, and one that's on its symbol stays there.
-- The door counts as open exactly when every stone is on its symbol and both sums are within ±2.
+- No stone is lost, and one that's on its carving stays there. The door counts as open exactly when
+  every stone is on its carving and both sums are within ±2.
 
 ### Pars, hints and dead ends
 
 - The solver's way opens the door, and no way is shorter. It finds none only if there is none.
-- A day's floor can be solved in its par and in no fewer steps, and that par is from 14 to 30. That
-  you get the floor for your device's date as you choose it is only tested.
+- A day's floor can be solved in its par and in no fewer steps, and that par is from 14 to 30.
 - A hint begins a shortest way and gives its true length, or rightly says that there's no way. That
   stays true of the position being played through every step, undo, restart and change of chamber.
 - A warning of a dead end is never false, and the small floors never miss one.
 - A route, for a click or a hint, ends just where its steps lead, and moves no stone before the
   last.
 
-### Built chambers
+### Built chambers and trials
 
 - A draft has one start, at most one stone and one carving of each kind, and nothing off its floor.
   Placing, moving or removing one thing disturbs no other, and narrowing is refused just when
   something lies outside.
-- A draft is called unfinished, tipping, too intricate, impossible or ready just when it is, in that
-  order. Its par is the fewest steps that open its door. If it's impossible, the stones that are
-  named are just those that can never lock, and either of the other two reasons is true if it's
-  given. Which pieces lack partners, and the tiles that are shown, are only tested.
+- A draft gets the first verdict that fits it. If it's impossible, the stones that are named are
+  just those that can never lock, and either of the other two reasons is true if it's given.
 - A chamber that's been judged ready, or is opened from "My chambers", can be solved in its par and
-  in no fewer steps. That the page enters a built chamber in no other way is only tested.
+  in no fewer steps.
 - Reading what follows a link's `#` gives back exactly the name, width, threshold and pieces that
-  were written there. That the browser carries it, and that old links keep their meaning, is only
-  tested.
+  were written there.
 - A built chamber's best and run are filed under its width, threshold, pieces and par, and not under
   your name for it. No different chamber, temple chamber or day's floor is filed in the same place.
 - Saving, receiving or removing a chamber changes no other, and one that's received keeps your name
-  for it. Forgetting a best or a run touches no other. That a deletion forgets the right ones is
-  only tested.
-- "Delete" does nothing until you've said yes. But a damaged chamber is dropped without asking, and
-  it's only tested that a sound one never is.
-
-### Trials
-
-- A trial begins at the start of the draft's chamber, with no steps, no hint and nothing to undo.
-  What's proved of steps, undo and hints holds in it too. That saving the draft gives that same
-  chamber is only tested.
-- Beginning a trial saves nothing. That playing or ending one never changes the draft, adds to "My
-  chambers" or saves anything else is only tested.
-- Your own run is set aside when a trial begins, is untouched by the trial's steps, and comes back
-  when it ends. That nothing else disturbs it meanwhile is only tested.
+  for it. Forgetting a best or a run touches no other. "Delete" does nothing until you've said yes.
+- A trial begins at the start of the draft's chamber, with no steps, no hint and nothing to undo,
+  and beginning it saves nothing. What's proved of steps, undo and hints holds in it too. Your own
+  run is set aside, is untouched by the trial's steps, and comes back when it ends.
 - When a trial opens its door, the shortest such run for that chamber is remembered, and no other
-  chamber's is touched. Each run that's remembered really did open its own chamber's door.
-- A remembered run can only be credited to its own chamber. That it waits until you save that draft,
-  and is then credited just once, is only tested.
+  chamber's is touched. Each really did open its own chamber's door, and can only be credited to it.
 
-### Your run and your records
+### Runs and bests
 
 - The step count is always the length of a series of steps that leads from the chamber's start to
   the position being played. A step adds one, unless it's blocked or the door is open.
@@ -281,61 +263,50 @@ the floor that's judged and played, or copying a chamber into a draft.
   chamber's is touched. Undo then takes back its last 1,000 steps one at a time. A run that's over
   or at 0 steps isn't kept, and one with a blocked step or an open door never comes back. Entering
   another chamber gives just the run that was kept for it, with no hint.
-- Outside a trial, each step asks for a save. That undos, restarts and rewinds do too, and that
-  nothing else does, is only tested.
-- Outside a trial, opening the door offers a run as a best, and no run with a shut door is ever
-  offered. Adding one keeps the lower count for its chamber, and leaves every other best as it was.
-  That it's really added, and that nothing else erases your bests, is only tested.
+- Outside a trial, each step asks for a save, and opening the door offers a run as a best. No run
+  with a shut door is ever offered. Adding one keeps the lower count for its chamber, and leaves
+  every other best as it was.
 - When some saved bests are bad, each good one is kept, or a lower one for the same chamber, and no
-  bad one is. Telling the good from the bad is only tested.
+  bad one is.
 - When a tab catches up after a failed save, and another has saved meanwhile, no stored chamber,
   best or run is dropped, no stored best gets worse, and no chamber that the other deleted comes
-  back. Each new chamber of its own is still there. That it catches up before each save, and says so
-  when a chamber or a best still can't be saved, is only tested.
+  back. Each new chamber of its own is still there.
 - Three stars go to just the runs that are no longer than par, and two to the rest of those that
   are at most half as long again.
 - The animation shows a step and its slides in order, and once it's done, it's on the last. A step,
   undo, restart, rewind, hint or change of chamber leaves it heading for the position being played.
 
-What's proved of app.stet, game.stet, draft.stet and progress.stet relies on Stet's model of a page,
-which is experimental.
-
 ## What's only tested
 
-The tests of the rules compare them with a plain model of the game, which shares none of their code.
+Everything else is only tested. The tests compare the rules with a plain model of the game, which
+shares none of their code, and drive the page in Chromium. These are the places where proofs stop.
 
-- The sixteen chambers' pars are written by hand. The proved solver and the model's own search both
-  find just that par for each, and following the hints reaches the door in it. "Nobody could take
-  fewer" rests on these tests in the temple, and on the proof for a day's floor.
-- That the searches end. A day's floor is found for 402 dates, and the floors of the 400 days from
-  8 January 2027 are pinned.
-- That a larger floor does warn when nothing can move, that a rewind goes no further back than it
-  must, and that a click's route is the shortest that gets nearest.
-- That the animation does finish. That it's heading for the room being played is also checked after
-  each event in tests, which would cover a function that's added to game.stet later.
-- That each way to a floor or the workshop does the same for a double click, a double tap or a held
-  Enter as for one press, and that a touch does nothing once its floor has been left.
-- That a click waits for the stones to stop, and goes where the forecast shows even if the floor has
-  moved under the mouse.
-- That two tabs which play, reload and change chambers at random show what a plain model says. Which
-  chamber a reload returns to, which runs count as an earlier day's, and the list's marks.
-- That no notice covers or moves the floor. Five kinds are tried in eight windows, from 360 by 640.
-  That no message covers a button is tried in four windows, and in two for the workshop.
-- That the floor and its buttons are in the window, on eight devices, six of them with touch.
-- The workshop's controls, its undo, its picture, and that it never shows an earlier verdict. The
-  verdicts on 800 random drafts, with their tiles, are compared with the model's.
-- When a draft can be tried, and what a reload, the list, a link, a deletion or another tab does to
-  a trial. The same random keys are pressed in three trials and in the chambers saved from them.
-- That two tabs which receive, rename, play and delete built chambers at random keep each one's best
-  and run its own, and that damage to one saved chamber drops no other.
-- That two tabs which receive and win chambers at random, while storage fills and empties, save each
-  one or say so, and lose nothing that was stored.
-- All of the page: keys, mouse and touch, the browser's storage, two tabs at once, time zones,
-  midnight, a phone's layout, and the figures in the ledger.
-- The picture. Tests read a pixel back from every tile and lamp at the start of all sixteen
-  chambers, and partway through two, for the stones, carvings, posts, explorer and pale tiles. They
-  read the forecast in two chambers, and an arrow, the rim and the door in the first alone. They
-  tell symbols by their colors and not their shapes, and find pixels with the page's own lens.
+- **Pars.** The sixteen chambers' pars are written by hand. The proved solver and the model's own
+  search both find just that par for each, so "Nobody could take fewer" rests on tests there.
+- **Searches.** Tests show that they end, that a larger floor warns when nothing can move, that a
+  rewind goes no further back than it must, and that a click's route is the shortest that gets
+  nearest. They pin the floors of the 400 days from 8 January 2027, and check that you get the one
+  for your device's date.
+- **Drafts.** Tests cover turning pieces into the floor that's judged and played, copying a chamber
+  into a draft, and which lone pieces and tiles a verdict shows. The verdicts on 800 random drafts
+  are compared with the model's.
+- **Built chambers.** Tests show that the page judges one before entering it, that a sound one is
+  never dropped as damaged, and that a deletion forgets the right best and run. They also show that
+  the browser carries a link, and that old links keep their meaning.
+- **Trials.** Tests show that saving a draft gives the chamber that was tried, and that playing or
+  ending a trial saves nothing and leaves the draft alone. They also show that nothing else disturbs
+  your own run meanwhile, and that a trial's run is credited just once, when its draft is saved.
+- **Saving.** Nothing proves that a run, a best or a chamber is still there after a reload. Tests
+  cover which actions save, what's written and read back, which bests count as bad, and that a tab
+  catches up before each save and tells of a failure. Two tabs play, reload, rename and delete at
+  random beside a plain model, and receive and win chambers while storage fills and empties.
+- **The controls and the screen.** Tests cover keys, mouse and touch, double presses, and the words
+  and figures that are shown. They try notices in eight windows, messages in four, and the floor and
+  its buttons on eight devices, six of them with touch.
+- **The picture.** Tests show that the animation finishes. They read a pixel back from every tile
+  and lamp at the start of all sixteen chambers, and partway through two. They read the forecast in
+  two chambers, and an arrow, the rim and the door in the first alone. They tell symbols by their
+  colors and not their shapes, and find pixels with the page's own lens.
 
 The sounds are run by the tests, but nobody has listened to them.
 
